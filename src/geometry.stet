@@ -1,0 +1,86 @@
+// Points, edges and areas in whole numbers. As in a map tile, x runs east and y runs south.
+//
+// A shape is just a list of edges, in any order, that form closed loops. A loop that runs clockwise
+// on the map encloses land and has a positive area, and one that runs the other way is a hole.
+
+// This has room for the whole map at its finest, and for what spills over its sides.
+pub type Coordinate = Int where -(1 << 42) <= it <= 1 << 42
+
+pub data Point { x: Coordinate, y: Coordinate }
+pub data Edge { from: Point, to: Point }
+
+// An upright rectangle. `low` is its northwest corner.
+pub data Bounds { low: Point, high: Point } where low.x <= high.x and low.y <= high.y
+
+// One term of the shoelace formula.
+pub spec fn shoelace_term(edge: Edge) -> Int { edge.from.x * edge.to.y - edge.to.x * edge.from.y }
+
+// Twice a shape's area, which unlike the area itself is always a whole number.
+pub spec fn shoelace(shape: [Edge]) -> Int { shape.sum(edge => shoelace_term(edge)) }
+
+pub fn twice_area(shape: [Edge]) -> i128 {
+  claim result == shoelace(shape)
+
+  var total: i128 = 0
+  for at, edge in shape {
+    invariant total == shoelace(shape[..at])
+
+    total += i128(edge.from.x) * edge.to.y - i128(edge.to.x) * edge.from.y
+  }
+
+  total
+}
+
+// Returns the loop through these corners.
+pub fn loop_through(corners: [Point]) -> List<Edge> {
+  List.filled_by(corners.size, at => Edge {
+    from: corners[at],
+    to: corners[(at + 1) % corners.size],
+  })
+}
+
+pub fn Edge.reversed(self) -> Edge { Edge { from: @to, to: @from } }
+
+// Positive if `next` heads to the right of this edge, negative if to the left, and 0 if they're
+// parallel.
+pub fn Edge.turn_to(self, next: Edge) -> i128 {
+  i128(@to.x - @from.x) * (next.to.y - next.from.y)
+    - i128(@to.y - @from.y) * (next.to.x - next.from.x)
+}
+
+// A point on the outline counts as inside if the land is just east or south of it, so it's never in
+// both of two shapes that lie side by side.
+pub fn covers(shape: [Edge], point: Point) -> Bool {
+  var winding = 0
+  for edge in shape {
+    turn = edge.turn_to(Edge { from: edge.from, to: point })
+    if edge.from.y <= point.y < edge.to.y and turn > 0 { winding += 1 }
+    if edge.to.y <= point.y < edge.from.y and turn < 0 { winding -= 1 }
+  }
+
+  winding != 0
+}
+
+// Returns none for a shape with no edges.
+pub fn bounds_of(shape: [Edge]) -> Bounds? {
+  var low = (try shape.first()).from, high = low
+  for edge in shape {
+    low = Point { x: min(low.x, edge.from.x), y: min(low.y, edge.from.y) }
+    high = Point { x: max(high.x, edge.from.x), y: max(high.y, edge.from.y) }
+  }
+
+  Bounds { low, high }
+}
+
+// Includes the border.
+pub fn Bounds.has(self, point: Point) -> Bool {
+  @low.x <= point.x <= @high.x and @low.y <= point.y <= @high.y
+}
+
+// False for two that only touch.
+pub fn Bounds.overlaps(self, other: Bounds) -> Bool {
+  @low.x < other.high.x
+    and other.low.x < @high.x
+    and @low.y < other.high.y
+    and other.low.y < @high.y
+}
