@@ -2,20 +2,23 @@
 // each direction, though the two sides needn't break it at the same places.
 import ./geometry { Coordinate, Edge, Point, shoelace, shoelace_term }
 
-type Line = column(Coordinate) | row(Coordinate) | slanted
+type Line = column(Coordinate) | row(Coordinate) | between(Point, Point)
 
 fn line_of(edge: Edge) -> Line {
   if edge.from.x == edge.to.x {
     :column(edge.from.x)
   } else if edge.from.y == edge.to.y {
     :row(edge.from.y)
+  } else if edge.from.x < edge.to.x {
+    :between(edge.from, edge.to)
   } else {
-    :slanted
+    :between(edge.to, edge.from)
   }
 }
 
-// Returns the same shape without the stretches that it goes along both ways, on any north-south or
-// east-west line. Where the two sides of a cut differ, the difference stays as part of the outline.
+// Returns the same shape without the stretches that it goes along both ways. A slanted edge only
+// cancels its exact opposite. Where the two sides of a cut differ, the difference stays as part of
+// the outline.
 pub fn dissolve(shape: [Edge]) -> List<Edge> {
   claim shoelace(result) == shoelace(shape)
 
@@ -27,11 +30,7 @@ pub fn dissolve(shape: [Edge]) -> List<Edge> {
   for at, line in lines {
     invariant shoelace(kept) == lines[..at].sum(done => shoelace(done.value))
 
-    if line.key is :slanted {
-      kept.extend(line.value)
-    } else {
-      kept.append(cancel_opposites(line.key, line.value))
-    }
+    kept.append(cancel_opposites(line.key, line.value))
   }
 
   kept
@@ -68,13 +67,17 @@ spec fn is_on(line: Line, point: Point) -> Bool {
   match line {
     :column(x) => point.x == x
     :row(y) => point.y == y
-    :slanted => false
+    :between(west, east) => point == west or point == east
   }
 }
 
 // An edge on `line` adds the sweep of its end to the area, and takes off that of its start.
 spec fn sweep(line: Line, point: Point) -> Int {
-  if line is :column(_) { point.x * point.y } else { -point.x * point.y }
+  match line {
+    :column(x) => x * point.y
+    :row(y) => -y * point.x
+    :between(west, _) => shoelace_term(Edge { from: west, to: point })
+  }
 }
 
 spec fn total_sweep(line: Line, points: [Point]) -> Int { points.sum(point => sweep(line, point)) }

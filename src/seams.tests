@@ -22,6 +22,11 @@ test "a shape with no land in it comes to nothing" {
   expect dissolve(rectangle(0, 0, 4, 4) + hole(rectangle(0, 0, 4, 4))).is_empty()
 }
 
+test "a slanted edge that two parts share disappears" {
+  kept = dissolve(polygon([(0, 0), (4, 0), (4, 4)]) + polygon([(0, 0), (4, 4), (0, 4)]))
+  expect Set.of(kept) == Set.of(rectangle(0, 0, 4, 4)) and kept.size == 4
+}
+
 type Small = Int where 0 <= it <= 4
 
 test "any loops cover the same land afterward" (loops: List<List<(Small, Small)>>) {
