@@ -1,0 +1,56 @@
+// Cuts a shape down to a rectangle. Servers draw a little past a tile's border, and that margin
+// would otherwise be counted in two tiles.
+import ./geometry { Bounds, Edge, Point, bounds_of, twice_area }
+import ./seams
+
+// Returns the part of the shape that's inside `bounds`. A point where an edge crosses the border is
+// rounded to whole numbers, in the same way from either side.
+pub fn trim(shape: [Edge], bounds: Bounds) -> List<Edge> {
+  // What's outside is flattened onto the border, where it doubles back on itself and dissolves.
+  var flattened = List<Edge>()
+  for edge in shape {
+    if bounds.has(edge.from) and bounds.has(edge.to) {
+      flattened.push(edge)
+    } else {
+      stops = flatten(edge, bounds)
+      for at in 1..stops.size { flattened.push(Edge { from: stops[at - 1], to: stops[at] }) }
+    }
+  }
+
+  seams.dissolve(flattened)
+}
+
+pub fn has_land_in(shape: [Edge], bounds: Bounds) -> Bool {
+  bounds_of(shape) is some(own) and own.overlaps(bounds) and twice_area(trim(shape, bounds)) != 0
+}
+
+// Returns the edge's ends and its crossings of the border's four lines, in order, each moved to the
+// nearest point in `bounds`.
+fn flatten(edge: Edge, bounds: Bounds) -> List<Point> {
+  (from, to) = (edge.from, edge.to)
+  var stops: List<Point> = [from, to]
+  for x in [bounds.low.x, bounds.high.x] {
+    if min(from.x, to.x) < x < max(from.x, to.x) {
+      stops.push(Point { x, y: interpolate(from.y, to.y, x - from.x, to.x - from.x) })
+    }
+  }
+
+  for y in [bounds.low.y, bounds.high.y] {
+    if min(from.y, to.y) < y < max(from.y, to.y) {
+      stops.push(Point { x: interpolate(from.x, to.x, y - from.y, to.y - from.y), y })
+    }
+  }
+
+  (east, south) = ((to.x - from.x).sign(), (to.y - from.y).sign())
+  stops.sort_by(stop => east * stop.x + south * stop.y)
+  stops.map(stop => Point {
+    x: stop.x.clamp(bounds.low.x, bounds.high.x),
+    y: stop.y.clamp(bounds.low.y, bounds.high.y),
+  })
+}
+
+// Goes `part / whole` of the way from `start` to `end`. A half rounds up, so that the answer
+// doesn't depend on which way the edge runs.
+fn interpolate(start: Int, end: Int, part: Int, whole: Int) -> Int {
+  start + Int((i128(end - start) * part * 2 + whole).floor_div(i128(whole) * 2))
+}
