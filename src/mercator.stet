@@ -1,0 +1,110 @@
+// The Web Mercator map: its tiles, and how they relate to degrees and to ground.
+//
+// Each server has integer coordinates of its own. To compare two servers, both are put in *map
+// units*, of which there are 2^40 across the world, so that one is 0.04 mm at most.
+import math { pi, tau }
+import ./geometry { Bounds, Point }
+import ./vector_tile { Extent }
+
+pub const map_size = 1 << 40
+
+pub type Zoom = Int where 0 <= it <= 24
+
+// A tile's column and row, at its server's zoom.
+pub data Tile { x: Int, y: Int }
+
+pub fn Tile.is_on_map(self, zoom: Zoom) -> Bool { 0 <= @x < 1 << zoom and 0 <= @y < 1 << zoom }
+
+pub fn Tile.name(self, zoom: Zoom) -> Text { "{zoom}/{@x}/{@y}" }
+
+// Returns the tiles that overlap `bounds`, which is in map units.
+pub fn tiles_under(bounds: Bounds, zoom: Zoom) -> List<Tile> {
+  side = map_size >> zoom
+  var tiles = List<Tile>()
+  for y in bounds.low.y.floor_div(side)..bounds.high.y.ceil_div(side) {
+    for x in bounds.low.x.floor_div(side)..bounds.high.x.ceil_div(side) {
+      tiles.push(Tile { x, y })
+    }
+  }
+
+  tiles
+}
+
+// A server's integer coordinates, which count from the map's northwest corner.
+pub data Units { zoom: Zoom, extent: Extent } where extent <= map_size >> zoom
+
+// Returns none for units that are finer than map units.
+pub fn Units.at(zoom: Zoom, extent: Extent) -> Units? {
+  if extent <= map_size >> zoom { Units { zoom, extent } } else { none }
+}
+
+fn Units.across_map(self) -> Int { @extent << @zoom }
+
+pub fn Units.square_of(self, tile: Tile) -> Bounds {
+  Bounds {
+    low: Point { x: tile.x * @extent, y: tile.y * @extent },
+    high: Point { x: (tile.x + 1) * @extent, y: (tile.y + 1) * @extent },
+  }
+}
+
+// This is exact if the extent is a power of two, as it nearly always is.
+pub fn Units.to_map(self, point: Point) -> Point {
+  Point {
+    x: scaled_down(point.x, map_size, @across_map()),
+    y: scaled_down(point.y, map_size, @across_map()),
+  }
+}
+
+// Returns the smallest rectangle in these units that holds one in map units.
+pub fn Units.around(self, bounds: Bounds) -> Bounds {
+  across = @across_map()
+  Bounds {
+    low: Point {
+      x: scaled_down(bounds.low.x, across, map_size),
+      y: scaled_down(bounds.low.y, across, map_size),
+    },
+    high: Point {
+      x: -scaled_down(-bounds.high.x, across, map_size),
+      y: -scaled_down(-bounds.high.y, across, map_size),
+    },
+  }
+}
+
+fn scaled_down(value: Int, numerator: Int, denominator: Int) -> Int {
+  Int((i128(value) * numerator).floor_div(denominator))
+}
+
+// The ground that a square of these units covers, at a place that's given in map units.
+pub fn Units.square_meters_at(self, place: Point) -> F64 {
+  square_meters_at(place) * (F64(map_size) / F64(@across_map())).powi(2)
+}
+
+// The WGS 84 ellipsoid. Taking the Earth as a sphere would put areas out by up to 0.9%.
+const equator_meters = 40_075_016.686
+const eccentricity_squared = 0.006_694_379_990_14
+
+// The ground that a square map unit covers.
+pub fn square_meters_at(place: Point) -> F64 {
+  angle = latitude_of(place).to_radians()
+  flattening =
+    (1.0 - eccentricity_squared) / (1.0 - eccentricity_squared * angle.sin().powi(2)).powi(2)
+  (equator_meters / F64(map_size) * angle.cos()).powi(2) * flattening
+}
+
+pub fn longitude_of(place: Point) -> F64 { F64(place.x) / F64(map_size) * 360.0 - 180.0 }
+
+pub fn latitude_of(place: Point) -> F64 {
+  (pi - tau * F64(place.y) / F64(map_size)).sinh().atan().to_degrees()
+}
+
+// Returns none for a place that's off the map, which ends at about 85 degrees north and south.
+pub fn place_at(longitude: F64, latitude: F64) -> Point? {
+  if not (-90.0 < latitude < 90.0) { return none }
+
+  east = (longitude + 180.0) / 360.0
+  south = 0.5 - latitude.to_radians().tan().asinh() / tau
+  Point {
+    x: try (east * F64(map_size)).round().to_int(0, map_size),
+    y: try (south * F64(map_size)).round().to_int(0, map_size),
+  }
+}
