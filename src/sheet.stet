@@ -1,0 +1,110 @@
+// What one tile says about the parcels or restrictions in it.
+import ./geometry { Bounds, Edge, Point, bounds_of }
+import ./mercator { Tile, Units, Zoom }
+import ./trim { has_land_in, trim }
+import ./vector_tile { Damage, Feature }
+
+// Where a server keeps things in its tiles.
+pub data Schema {
+  layers: List<Text>,  // All of them, if this is empty.
+  id_field: Text?,     // If this is none, a feature's own id is used.
+  edition_field: Text,
+}
+
+// A polygon with no id can't be matched with any other, so it's known by its place in its tile.
+pub type Id = named(Text) | unnamed(Tile, Size)
+
+// Pieces with the same key are parts of the same parcel or restriction.
+pub data Key { layer: Text, id: Id }
+
+pub data Piece {
+  key: Key,
+  tile: Tile,
+  units: Units,
+  edition: Text?,       // From the feature's attributes.
+  drawn: List<Edge>,    // As the server sent it, with its margin.
+  land: List<Edge>,     // Just what's inside the tile.
+  bounds: Bounds,       // Of `land`, in map units.
+  reaches: List<Tile>,  // The neighbors in which it may go on.
+}
+
+pub data Sheet {
+  edition: Text?,  // From the response's header.
+  pieces: List<Frozen<Piece>> = [],
+  layer_names: List<Text> = [],        // Including those that the schema leaves out.
+  layers_with_lines: List<Text> = [],  // A line has no width, so it can't be measured.
+}
+
+pub fn read(bytes: [u8], edition: Text?, tile: Tile, zoom: Zoom, schema: Schema) -> Sheet {
+  var sheet = Sheet { edition }
+  for layer in vector_tile.decode(bytes) {
+    sheet.layer_names.push(layer.name)
+    if not schema.layers.is_empty() and not schema.layers.has(layer.name) { continue }
+
+    units = Units.at(zoom, layer.extent) else fail Damage.bad_layer
+    square = units.square_of(tile)
+    for feature in layer.features {
+      if feature.geometry is :other { sheet.layers_with_lines.push_unique(layer.name) }
+      :polygon(shape) = feature.geometry else continue
+      drawn = shifted(shape, square.low)
+      land = trim(drawn, square)
+      bounds = bounds_of(land) else continue
+      id: Id = if id_of(feature, schema) is some(name) {
+        :named(name)
+      } else {
+        :unnamed(tile, sheet.pieces.size)
+      }
+
+      sheet.pieces.push(Frozen.of(Piece {
+        key: Key { layer: layer.name, id },
+        tile,
+        units,
+        edition: feature.attributes.get(schema.edition_field),
+        reaches: neighbors_reached(tile, units, drawn, land),
+        drawn,
+        land,
+        bounds: Bounds { low: units.to_map(bounds.low), high: units.to_map(bounds.high) },
+      }))
+    }
+  }
+
+  sheet
+}
+
+// Some servers give every feature the id 0, or a blank one, to mean that it has none. Believing
+// them would join unrelated parcels.
+fn id_of(feature: Feature, schema: Schema) -> Text? {
+  if schema.id_field is some(field) {
+    name = try feature.attributes.get(field)
+    if name.is_blank() { none } else { name }
+  } else {
+    number = try feature.id
+    if number == 0 { none } else { "{number}" }
+  }
+}
+
+fn shifted(shape: [Edge], offset: Point) -> List<Edge> {
+  shape.map(edge => Edge {
+    from: Point { x: edge.from.x + offset.x, y: edge.from.y + offset.y },
+    to: Point { x: edge.to.x + offset.x, y: edge.to.y + offset.y },
+  })
+}
+
+// Touching a neighbor at one point is enough, since rounding can shrink a narrow cut to that. The
+// margin may also show a detached part, such as one across a road.
+fn neighbors_reached(tile: Tile, units: Units, drawn: [Edge], land: [Edge]) -> List<Tile> {
+  var reached = List<Tile>()
+  for y in tile.y - 1..=tile.y + 1 {
+    for x in tile.x - 1..=tile.x + 1 {
+      neighbor = Tile { x, y }
+      if neighbor == tile { continue }
+
+      square = units.square_of(neighbor)
+      if land.any(edge => square.has(edge.from)) or has_land_in(drawn, square) {
+        reached.push(neighbor)
+      }
+    }
+  }
+
+  reached
+}

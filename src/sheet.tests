@@ -1,0 +1,57 @@
+import ./outline { join }
+import ./shapes { rectangle }
+import ./tile_writer { Drawing, layer }
+
+const plain = Schema { layers: [], id_field: none, edition_field: "edition" }
+
+fn box(west: Int, north: Int, east: Int, south: Int) -> List<(Int, Int)> {
+  [(west, north), (east, north), (east, south), (west, south)]
+}
+
+fn sheet_of(drawings: [Drawing], schema: Schema = plain) -> Sheet {
+  read(layer("lots", 100, drawings), none, Tile { x: 5, y: 7 }, 16, schema)
+}
+
+fn reaches_of(take rings: List<List<(Int, Int)>>) -> List<(Int, Int)> {
+  sheet_of([Drawing { id: 1, rings }]).pieces[0].reaches.map(tile => (tile.x, tile.y))
+}
+
+test "a piece is placed on the map, without its margin" {
+  lot = Drawing { id: 3, rings: [box(90, 10, 108, 20)], attributes: [("edition", "2026")] }
+  piece = sheet_of([lot]).pieces[0]
+  expect piece.key == Key { layer: "lots", id: :named("3") } and piece.edition == "2026"
+  expect join([piece.land]) == [rectangle(590, 710, 600, 720)]
+}
+
+test "a piece reaches the tiles that it touches, or is drawn in" {
+  expect reaches_of([box(1, 1, 99, 99)]).is_empty()
+  expect reaches_of([box(90, 10, 100, 20)]) == [(6, 7)]
+  expect reaches_of([[(50, 0), (60, 9), (40, 9)]]) == [(5, 6)]
+  expect reaches_of([box(0, 90, 10, 100)]) == [(4, 7), (4, 8), (5, 8)]
+  expect reaches_of([box(80, 10, 95, 20), box(103, 10, 108, 20)]) == [(6, 7)]
+  expect reaches_of([box(-8, -8, 108, 108)]).size == 8
+}
+
+test "what's only in the margin isn't a piece" {
+  expect sheet_of([Drawing { id: 1, rings: [box(100, 10, 108, 20)] }]).pieces.is_empty()
+}
+
+test "an id can come from an attribute, and polygons without one are kept apart" {
+  rings: List<List<(Int, Int)>> = [box(1, 1, 9, 9)]
+  drawings = [
+    Drawing { id: 0, rings, attributes: [("apn", "12-A")] },
+    Drawing { id: none, rings, attributes: [("apn", "")] },
+  ]
+  tile = Tile { x: 5, y: 7 }
+  expect sheet_of(drawings).pieces.map(piece => piece.key.id)
+    == [:unnamed(tile, 0), :unnamed(tile, 1)]
+  expect sheet_of(drawings, Schema { ..plain, id_field: "apn" }).pieces.map(piece => piece.key.id)
+    == [:named("12-A"), :unnamed(tile, 1)]
+}
+
+test "other layers are left out, and lines are noted" {
+  drawings = [Drawing { id: 1, rings: [box(1, 1, 9, 9)] }, Drawing { id: 2, rings: [], kind: 2 }]
+  expect sheet_of(drawings).layers_with_lines == ["lots"]
+  expect sheet_of(drawings, Schema { ..plain, layers: ["flood"] })
+    == Sheet { edition: none, layer_names: ["lots"] }
+}
