@@ -1,0 +1,73 @@
+// A made-up county of rectangles, for tests. Its northwest corner is at 0 degrees north and east.
+// A tile is 100 units across, and a unit is about 6.1 meters.
+import ./atlas { Answer, Atlas }
+import ./geometry { Bounds }
+import ./mercator { Tile, Units }
+import ./shapes { point }
+import ./sheet { Schema }
+import ./tile_writer { Drawing }
+
+pub const zoom = 16
+pub const extent = 100
+pub const first_tile = 1 << 15
+
+// West, north, east and south.
+pub type Rectangle = (Int, Int, Int, Int)
+
+pub data Plot {
+  id: Int?,
+  rectangles: List<Rectangle>,
+  layer: Text = "parcels",
+  edition: Text? = none,
+}
+
+pub fn tile_at(column: Int, row: Int) -> Tile {
+  Tile { x: first_tile + column, y: first_tile + row }
+}
+
+pub fn area_of(rectangle: Rectangle) -> Bounds {
+  (west, north, east, south) = rectangle
+  units = Units { zoom, extent }
+  origin = first_tile * extent
+  Bounds {
+    low: units.to_map(point(origin + west, origin + north)),
+    high: units.to_map(point(origin + east, origin + south)),
+  }
+}
+
+// Cuts the plots as a server would, leaving a margin around the tile.
+pub fn draw(plots: [Plot], tile: Tile, margin: Int = 8) -> List<u8> {
+  (left, top) = ((tile.x - first_tile) * extent, (tile.y - first_tile) * extent)
+  var layers = Map<Text, List<Drawing>>()
+  for plot in plots {
+    var drawing = Drawing { id: plot.id, rings: [] }
+    if plot.edition is some(edition) { drawing.attributes.push(("edition", edition)) }
+    for whole in plot.rectangles {
+      (west, east) = (max(whole.0 - left, -margin), min(whole.2 - left, extent + margin))
+      (north, south) = (max(whole.1 - top, -margin), min(whole.3 - top, extent + margin))
+      if west < east and north < south {
+        drawing.rings.push([(west, north), (east, north), (east, south), (west, south)])
+      }
+    }
+
+    if not drawing.rings.is_empty() { layers.get_or_insert(plot.layer, []).push(drawing) }
+  }
+
+  var bytes = List<u8>()
+  for name, drawings in layers { bytes += tile_writer.layer(name, extent, drawings) }
+  bytes
+}
+
+pub fn answer_of(bytes: [u8], tile: Tile, edition: Text? = none) -> Answer {
+  schema = Schema { layers: [], id_field: none, edition_field: "edition" }
+  :sheet(sheet.read(bytes, edition, tile, zoom, schema) catch e { panic("{e.message}") })
+}
+
+// Gathers what's on a site, from a server that answers as `serve` does.
+pub fn gather_from(site: Rectangle, serve: fn(Tile) -> Answer) -> Atlas {
+  atlas.gather(zoom, [area_of(site)], tiles => tiles.map(tile => serve(tile)))
+}
+
+pub fn gather(site: Rectangle, plots: [Plot], margin: Int = 8) -> Atlas {
+  gather_from(site, tile => answer_of(draw(plots, tile, margin), tile))
+}
