@@ -14,6 +14,13 @@ pub data Schema {
 // A polygon with no id can't be matched with any other, so it's known by its place in its tile.
 pub type Id = named(Text) | unnamed(Tile, Size)
 
+pub fn Id.name(self) -> Text {
+  match self {
+    :named(name) => name
+    :unnamed(tile, place) => "unnamed-{tile.x}-{tile.y}-{place + 1}"
+  }
+}
+
 // Pieces with the same key are parts of the same parcel or restriction.
 pub data Key { layer: Text, id: Id }
 

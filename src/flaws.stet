@@ -1,0 +1,87 @@
+// The reasons that an outline or a parcel gets no final area.
+import ./atlas { Atlas }
+import ./mercator { Tile }
+import ./sheet { Piece, Sheet }
+
+pub type Flaw = missing_tile(name: Text, reason: Text) | mixed_editions(Text?, Text?)
+
+pub table status_of(flaw: Flaw) -> Str {
+  :missing_tile(_, _)   => "missing_tile"
+  :mixed_editions(_, _) => "mixed_editions"
+}
+
+pub fn explain(flaw: Flaw) -> Text {
+  match flaw {
+    :missing_tile(name, reason) => "tile {name} is missing: {reason}"
+    :mixed_editions(one, other) => "editions differ: {one else "none"} and {other else "none"}"
+  }
+}
+
+pub spec fn has_every_tile(atlas: Atlas, tiles: [Tile]) -> Bool {
+  every tile in tiles { atlas.answers.get(tile) is some(:sheet(_)) }
+}
+
+pub spec fn tiles_agree(atlas: Atlas, tiles: [Tile]) -> Bool {
+  every one in tiles {
+    every other in tiles {
+      if atlas.answers.get(one) is some(:sheet(a)) and atlas.answers.get(other) is some(:sheet(b)) {
+        a.edition == b.edition or is_blank(a) or is_blank(b)
+      }
+    }
+  }
+}
+
+pub spec fn pieces_agree(pieces: [Frozen<Piece>]) -> Bool {
+  every one in pieces {
+    every other in pieces { one.edition == other.edition }
+  }
+}
+
+// Servers often send an empty tile without their usual headers, so that isn't another edition.
+pub fn is_blank(sheet: Sheet) -> Bool { sheet.edition is none and sheet.layer_names.is_empty() }
+
+// Checks that these tiles all came, and that their headers name one edition.
+pub fn check_tiles(atlas: Atlas, tiles: [Tile]) -> Flaw? {
+  claim (result is none) == (has_every_tile(atlas, tiles) and tiles_agree(atlas, tiles))
+
+  var editions = List<Text?>()
+  for at, tile in tiles {
+    invariant has_every_tile(atlas, tiles[..at])
+    invariant editions == tiles[..at].flat_map(done => edition_claimed(atlas, done))
+
+    match atlas.answers.get(tile) {
+      some(:sheet(sheet)) => if not is_blank(sheet) { editions.push(sheet.edition) }
+      some(:missing(reason)) => return :missing_tile(tile.name(atlas.zoom), reason)
+      none => return :missing_tile(tile.name(atlas.zoom), "it's off the edge of the map")
+    }
+  }
+
+  check_editions(editions)
+}
+
+spec fn edition_claimed(atlas: Atlas, tile: Tile) -> [Text?] {
+  if atlas.answers.get(tile) is some(:sheet(sheet)) and not is_blank(sheet) {
+    [sheet.edition]
+  } else {
+    []
+  }
+}
+
+// Checks that the attributes of one feature's pieces name one edition.
+pub fn check_pieces(pieces: [Frozen<Piece>]) -> Flaw? {
+  claim (result is none) == pieces_agree(pieces)
+
+  check_editions(pieces.map(piece => piece.edition))
+}
+
+fn check_editions(editions: [Text?]) -> Flaw? {
+  claim (result is none) == every one in editions {
+    every other in editions { one == other }
+  }
+
+  for edition in editions {
+    if edition != editions[0] { return :mixed_editions(editions[0], edition) }
+  }
+
+  none
+}

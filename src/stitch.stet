@@ -1,0 +1,61 @@
+// Joins a parcel's or a restriction's pieces, and decides whether the outline can be relied on.
+import ./atlas { Atlas }
+import ./flaws { Flaw, check_pieces, check_tiles, has_every_tile, pieces_agree, tiles_agree }
+import ./geometry { shoelace }
+import ./mercator { Tile, Units }
+import ./outline
+import ./rings { Ring, total_shoelace }
+import ./sheet { Key, Piece }
+
+pub data Stitched {
+  key: Key,
+  pieces: List<Frozen<Piece>>,
+  units: Units,
+  rings: List<Ring>,
+  edition: Text?,
+  flaw: Flaw?,
+}
+
+pub fn stitch_all(atlas: Atlas) -> List<Stitched> {
+  atlas.followed.values().map(pieces => stitch(atlas, pieces)).sorted_by(each => sort_key(each.key))
+}
+
+// Shorter ids come first, so that numbers are in order.
+fn sort_key(key: Key) -> (Text, Int, Text) {
+  name = key.id.name()
+  (key.layer, name.size, name)
+}
+
+pub fn stitch(atlas: Atlas, pieces: [Frozen<Piece>]) -> Stitched {
+  require not pieces.is_empty()
+
+  // An outline has a flaw if a tile that it's in or reaches is missing, or if editions differ.
+  claim if result.flaw is none {
+    tiles = tiles_needed(pieces)
+    has_every_tile(atlas, tiles) and tiles_agree(atlas, tiles) and pieces_agree(pieces)
+  }
+
+  // One without a flaw has exactly the area of its pieces.
+  claim if result.flaw is none {
+    total_shoelace(result.rings) == pieces.sum(piece => shoelace(piece.land))
+  }
+
+  first = pieces[0]
+  flaw = check_tiles(atlas, tiles_needed(pieces)) else check_pieces(pieces)
+  edition = if flaw is some(:mixed_editions(_, _)) {
+    none
+  } else {
+    first.edition else atlas.sheet_at(first.tile)?.edition
+  }
+
+  rings = outline.join(pieces.map(piece => piece.land))
+  Stitched { key: first.key, pieces, units: first.units, rings, edition, flaw }
+}
+
+pub fn tiles_needed(pieces: [Frozen<Piece>]) -> List<Tile> {
+  claim every piece in pieces {
+    result.has(piece.tile) and every tile in piece.reaches { result.has(tile) }
+  }
+
+  pieces.map(piece => piece.tile) + pieces.flat_map(piece => piece.reaches)
+}
