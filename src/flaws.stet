@@ -3,17 +3,32 @@ import ./atlas { Atlas }
 import ./mercator { Tile }
 import ./sheet { Piece, Sheet }
 
-pub type Flaw = missing_tile(name: Text, reason: Text) | mixed_editions(Text?, Text?)
+pub type Flaw =
+  | missing_tile(name: Text, reason: Text)
+  | mixed_editions(Text?, Text?)
+  | no_id
+  | mixed_extents
+  | open_cut(into_tile: Text)
+  | overlapping_pieces
+  | stray_hole
 
 pub table status_of(flaw: Flaw) -> Str {
   :missing_tile(_, _)   => "missing_tile"
   :mixed_editions(_, _) => "mixed_editions"
+  :no_id                => "no_id"
+  :open_cut(_)          => "open_cut"
+  :mixed_extents or :overlapping_pieces or :stray_hole => "bad_geometry"
 }
 
 pub fn explain(flaw: Flaw) -> Text {
   match flaw {
     :missing_tile(name, reason) => "tile {name} is missing: {reason}"
     :mixed_editions(one, other) => "editions differ: {one else "none"} and {other else "none"}"
+    :no_id => "it reaches its tile's border, and has no id to follow it by"
+    :mixed_extents => "its tiles have different extents, so their coordinates don't match"
+    :open_cut(name) => "the outline goes on into tile {name}, where nothing meets it"
+    :overlapping_pieces => "two pieces with this id cover the same land"
+    :stray_hole => "it has a hole with no land around it"
   }
 }
 

@@ -41,6 +41,9 @@ pub fn loop_through(corners: [Point]) -> List<Edge> {
 
 pub fn Edge.reversed(self) -> Edge { Edge { from: @to, to: @from } }
 
+// Whether the edge goes east, and whether it goes south, each as 1, 0 or -1.
+pub fn Edge.heading(self) -> (Int, Int) { ((@to.x - @from.x).sign(), (@to.y - @from.y).sign()) }
+
 // Positive if `next` heads to the right of this edge, negative if to the left, and 0 if they're
 // parallel.
 pub fn Edge.turn_to(self, next: Edge) -> i128 {

@@ -110,11 +110,7 @@ fn turn_between(arrival: Edge, next: Edge) -> Turn {
     return if turn > 0 { :right } else { :left }
   }
 
-  if heading(arrival) == heading(next) { :ahead } else { :back }
-}
-
-fn heading(edge: Edge) -> (Int, Int) {
-  ((edge.to.x - edge.from.x).sign(), (edge.to.y - edge.from.y).sign())
+  if arrival.heading() == next.heading() { :ahead } else { :back }
 }
 
 // The top left point is always a true corner, and doesn't depend on how the ring was cut.

@@ -1,9 +1,10 @@
 // Joins a parcel's or a restriction's pieces, and decides whether the outline can be relied on.
 import ./atlas { Atlas }
+import ./fit
 import ./flaws { Flaw, check_pieces, check_tiles, has_every_tile, pieces_agree, tiles_agree }
 import ./geometry { shoelace }
 import ./mercator { Tile, Units }
-import ./outline
+import ./outline { Polygon }
 import ./rings { Ring, total_shoelace }
 import ./sheet { Key, Piece }
 
@@ -12,6 +13,8 @@ pub data Stitched {
   pieces: List<Frozen<Piece>>,
   units: Units,
   rings: List<Ring>,
+  polygons: List<Polygon>?,  // The same rings, if they can be drawn.
+  open_cuts: List<Tile>,
   edition: Text?,
   flaw: Flaw?,
 }
@@ -41,15 +44,40 @@ pub fn stitch(atlas: Atlas, pieces: [Frozen<Piece>]) -> Stitched {
   }
 
   first = pieces[0]
-  flaw = check_tiles(atlas, tiles_needed(pieces)) else check_pieces(pieces)
-  edition = if flaw is some(:mixed_editions(_, _)) {
+  source_flaw = check_tiles(atlas, tiles_needed(pieces)) else check_pieces(pieces)
+  edition = if source_flaw is some(:mixed_editions(_, _)) {
     none
   } else {
     first.edition else atlas.sheet_at(first.tile)?.edition
   }
 
+  unjoined = Stitched {
+    key: first.key,
+    pieces,
+    units: first.units,
+    rings: [],
+    polygons: none,
+    open_cuts: [],
+    edition,
+    flaw: source_flaw else :mixed_extents,
+  }
+
+  if pieces.any(piece => piece.units != first.units) { return unjoined }
+
   rings = outline.join(pieces.map(piece => piece.land))
-  Stitched { key: first.key, pieces, units: first.units, rings, edition, flaw }
+  polygons = outline.polygons_of(rings)
+  open_cuts = fit.open_cuts(pieces)
+  flaw = source_flaw else check_fit(pieces, open_cuts, polygons)
+  Stitched { ..unjoined, rings, polygons, open_cuts, flaw }
+}
+
+fn check_fit(pieces: [Frozen<Piece>], open_cuts: [Tile], polygons: List<Polygon>?) -> Flaw? {
+  first = pieces[0]
+  if first.key.id is :unnamed(_, _) and not first.reaches.is_empty() { return :no_id }
+  if open_cuts.first() is some(tile) { return :open_cut(tile.name(first.units.zoom)) }
+  if fit.have_overlap(pieces) { return :overlapping_pieces }
+  if polygons is none { return :stray_hole }
+  none
 }
 
 pub fn tiles_needed(pieces: [Frozen<Piece>]) -> List<Tile> {

@@ -1,5 +1,6 @@
 import ./atlas { Answer }
 import ./county { Plot, answer_of, draw, tile_at }
+import ./tile_writer { Drawing }
 
 const site = (10, 10, 40, 40)
 
@@ -63,4 +64,59 @@ test "parcels are in the order of their numbers" {
   plots = [10, 9, 100].map(id => Plot { id, rectangles: [(20, 20, 30, 30)] })
   expect stitch_all(county.gather(site, plots)).map(each => each.key.id.name())
     == ["9", "10", "100"]
+}
+
+test "a cut that nothing meets is a flaw, whichever way it faces" {
+  cross = Plot { id: 1, rectangles: [(20, -50, 30, 150), (-50, 20, 20, 30), (30, 20, 150, 30)] }
+  gap = each(tile_at(1, 0), tile_at(-1, 0), tile_at(0, 1), tile_at(0, -1))
+  parcel =
+    stitched_from(tile => if tile == gap { answer_of([], tile) } else { served(cross, tile) })
+  expect parcel.flaw == :open_cut(gap.name(16)) and parcel.open_cuts == [gap]
+}
+
+test "the sides of a cut may differ by rounding, but not by much more" {
+  (south, is_whole) = each((59, true), (61, true), (58, true), (40, false), (80, false))
+  parcel = stitched_from(tile => {
+    plot = Plot {
+      id: 1,
+      rectangles: [(20, 20, 150, if tile == tile_at(0, 0) { 60 } else { south })],
+    }
+
+    served(plot, tile)
+  })
+
+  expect (parcel.flaw is none) == is_whole
+  expect outline.twice_joined_area(parcel.rings) == 2 * (80 * 40 + 50 * (south - 20))
+}
+
+test "a polygon with no id is only whole if it's inside one tile" {
+  (east, flaw): (Int, Flaw?) = each((90, none), (150, some(Flaw.no_id)))
+  plot = Plot { id: none, rectangles: [(20, 20, east, 30)] }
+  expect stitched_from(tile => served(plot, tile)).flaw == flaw
+}
+
+test "two features with one id may lie side by side, but not overlap" {
+  (west, flaw): (Int, Flaw?) = each((30, none), (29, some(Flaw.overlapping_pieces)))
+  plots = [
+    Plot { id: 1, rectangles: [(20, 20, 30, 30)] },
+    Plot { id: 1, rectangles: [(west, 20, 50, 30)] },
+  ]
+  expect stitched_from(tile => answer_of(draw(plots, tile), tile)).flaw == flaw
+}
+
+test "pieces in different units aren't joined" {
+  finer = Drawing { id: 1, rings: [[(0, 40), (90, 40), (90, 60), (0, 60)]] }
+  parcel = stitched_from(tile => if tile == tile_at(0, 0) {
+    served(long_lot(), tile)
+  } else {
+    answer_of(tile_writer.layer("parcels", 200, [finer]), tile)
+  })
+
+  expect parcel.flaw == :mixed_extents and parcel.polygons is none
+}
+
+test "a second part that runs the wrong way isn't taken off the first" {
+  lot = Drawing { id: 1, rings: [[(10, 10), (40, 10), (10, 40)], [(60, 60), (60, 70), (70, 60)]] }
+  parcel = stitched_from(tile => answer_of(tile_writer.layer("parcels", 100, [lot]), tile))
+  expect parcel.flaw == :stray_hole
 }

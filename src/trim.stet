@@ -41,7 +41,7 @@ fn flatten(edge: Edge, bounds: Bounds) -> List<Point> {
     }
   }
 
-  (east, south) = ((to.x - from.x).sign(), (to.y - from.y).sign())
+  (east, south) = edge.heading()
   stops.sort_by(stop => east * stop.x + south * stop.y)
   stops.map(stop => Point {
     x: stop.x.clamp(bounds.low.x, bounds.high.x),
