@@ -75,6 +75,17 @@ pub fn bounds_of(shape: [Edge]) -> Bounds? {
   Bounds { low, high }
 }
 
+pub fn Bounds.center(self) -> Point {
+  Point { x: (@low.x + @high.x) / 2, y: (@low.y + @high.y) / 2 }
+}
+
+pub fn Bounds.union(self, other: Bounds) -> Bounds {
+  Bounds {
+    low: Point { x: min(@low.x, other.low.x), y: min(@low.y, other.low.y) },
+    high: Point { x: max(@high.x, other.high.x), y: max(@high.y, other.high.y) },
+  }
+}
+
 // Includes the border.
 pub fn Bounds.has(self, point: Point) -> Bool {
   @low.x <= point.x <= @high.x and @low.y <= point.y <= @high.y

@@ -34,8 +34,10 @@ pub fn twice_joined_area(outline: [Ring]) -> i128 {
 }
 
 // Puts each hole in the smallest ring around it, and returns the polygons from the largest down.
-// Returns none if a hole has no ring around it.
+// Returns none if a hole has no ring around it, or the holes leave no land.
 pub fn polygons_of(outline: [Ring]) -> List<Polygon>? {
+  if twice_joined_area(outline) <= 0 { return none }
+
   var polygons = List<Polygon>()
   for ring in outline.sorted_by(ring => (-twice_area(ring).abs(), ring[0].from.y, ring[0].from.x)) {
     if twice_area(ring) > 0 {

@@ -22,6 +22,8 @@ test "a hole in an island belongs to the island" {
 
 test "a hole with nothing around it is refused" {
   expect polygons_of(join([rectangle(0, 0, 9, 9), hole(rectangle(20, 0, 22, 2))])) is none
+  expect polygons_of(join([rectangle(0, 0, 9, 9)] + List.filled(2, hole(rectangle(1, 1, 8, 8)))))
+    is none
 }
 
 test "any set of squares joins into polygons that cover just those squares" (squares: u64) {
@@ -34,7 +36,7 @@ test "any set of squares joins into polygons that cover just those squares" (squ
   outline = join(pieces)
   expect twice_joined_area(outline) == 8 * pieces.size
 
-  polygons = polygons_of(outline) else panic("each hole has a ring around it")
+  polygons = polygons_of(outline) else []
   for at in 0..64 {
     middle = point(at % 8 * 2 + 1, at / 8 * 2 + 1)
     owners = polygons.count(

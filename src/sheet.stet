@@ -1,5 +1,5 @@
 // What one tile says about the parcels or restrictions in it.
-import ./geometry { Bounds, Edge, Point, bounds_of }
+import ./geometry { Bounds, Edge, Point, bounds_of, twice_area }
 import ./mercator { Tile, Units, Zoom }
 import ./trim { has_land_in, trim }
 import ./vector_tile { Damage, Feature }
@@ -56,6 +56,8 @@ pub fn read(bytes: [u8], edition: Text?, tile: Tile, zoom: Zoom, schema: Schema)
       drawn = shifted(shape, square.low)
       land = trim(drawn, square)
       bounds = bounds_of(land) else continue
+      if twice_area(land) > i128(units.extent) * units.extent * 2 { fail Damage.bad_polygon }
+
       id: Id = if id_of(feature, schema) is some(name) {
         :named(name)
       } else {

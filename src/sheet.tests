@@ -36,6 +36,12 @@ test "what's only in the margin isn't a piece" {
   expect sheet_of([Drawing { id: 1, rings: [box(100, 10, 108, 20)] }]).pieces.is_empty()
 }
 
+test "a polygon with more land than its tile is refused" {
+  expect sheet_of([
+    Drawing { id: 1, rings: [box(0, 0, 100, 100), box(1, 1, 2, 2)] },
+  ]) fails :bad_polygon
+}
+
 test "an id can come from an attribute, and polygons without one are kept apart" {
   rings: List<List<(Int, Int)>> = [box(1, 1, 9, 9)]
   drawings = [

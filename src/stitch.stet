@@ -2,7 +2,7 @@
 import ./atlas { Atlas }
 import ./fit
 import ./flaws { Flaw, check_pieces, check_tiles, has_every_tile, pieces_agree, tiles_agree }
-import ./geometry { shoelace }
+import ./geometry { Bounds, shoelace }
 import ./mercator { Tile, Units }
 import ./outline { Polygon }
 import ./rings { Ring, total_shoelace }
@@ -17,6 +17,24 @@ pub data Stitched {
   open_cuts: List<Tile>,
   edition: Text?,
   flaw: Flaw?,
+}
+
+pub type SquareMeters = Decimal(2)
+
+// In map units.
+pub fn Stitched.bounds(self) -> Bounds {
+  var bounds = @pieces[0].bounds
+  for piece in @pieces { bounds = bounds.union(piece.bounds) }
+  bounds
+}
+
+// Only for an outline without a flaw, as the area of any other means nothing.
+pub fn Stitched.square_meters(self) -> SquareMeters {
+  require @flaw is none
+
+  units = F64(outline.twice_joined_area(@rings)) / 2.0
+  SquareMeters.from_float(units * @units.square_meters_at(@bounds().center()), :half_even)
+    else panic("pieces that don't overlap are no larger than the map")
 }
 
 pub fn stitch_all(atlas: Atlas) -> List<Stitched> {

@@ -1,0 +1,109 @@
+// Works out how much of a parcel is open.
+import ./atlas { Atlas }
+import ./flaws { Flaw, check_pieces, check_tiles, has_every_tile, tiles_agree }
+import ./geometry { Bounds, Edge, Point }
+import ./grid { Cell, Run }
+import ./mercator { Tile }
+import ./sheet { Piece }
+import ./stitch { SquareMeters, Stitched }
+
+pub type Areas {
+  pub readonly whole: SquareMeters,
+  pub readonly restricted: SquareMeters,
+  pub readonly open: SquareMeters,
+}
+  claim @open >= 0 and @restricted >= 0 and @open + @restricted == @whole
+
+pub type Verdict =
+  | measured(Areas, restricted_by: List<Text>)
+  | parcel_flaw(Flaw)
+  | restriction_flaw(Flaw)
+  | grid_too_coarse
+
+// What the second server sent. `open_cuts` has the tiles that lack a piece of some restriction.
+pub data Restrictions { atlas: Atlas, open_cuts: Set<Tile> }
+
+pub fn Restrictions.of(take atlas: Atlas, outlines: [Stitched]) -> Restrictions {
+  // The pieces of a polygon with no id can't be matched up, but each is still subtracted.
+  named = outlines.filter(each => each.key.id is :named(_))
+  Restrictions { atlas, open_cuts: Set.of(named.flat_map(each => each.open_cuts)) }
+}
+
+pub type GridMeters = Decimal(2) where 0.01 <= it <= 1000
+
+// Returns the cell, in map units, that's this wide on the ground at `place`.
+pub fn cell_at(place: Point, meters: GridMeters) -> Cell {
+  units = F64(meters.units) / 100.0 / mercator.square_meters_at(place).sqrt()
+  units.round().to_int(1, 1 << 42) else panic("a map unit is between 3 and 40 micrometers")
+}
+
+pub fn measure(parcel: Stitched, restrictions: Restrictions, cell: Cell) -> Verdict {
+  // A parcel gets an area only if its own outline is whole, and every tile of restrictions under it
+  // came, from one edition.
+  claim if result is :measured(_, _) {
+    tiles = tiles_under(parcel, restrictions.atlas)
+    parcel.flaw is none
+      and has_every_tile(restrictions.atlas, tiles)
+      and tiles_agree(restrictions.atlas, tiles)
+  }
+
+  if parcel.flaw is some(flaw) { return :parcel_flaw(flaw) }
+
+  tiles = tiles_under(parcel, restrictions.atlas)
+  if check_tiles(restrictions.atlas, tiles) is some(flaw) { return :restriction_flaw(flaw) }
+
+  nearby = tiles.flat_map(tile => restrictions.atlas.pieces_in(tile))
+  if restrictions.check_fit(tiles, nearby) is some(flaw) { return :restriction_flaw(flaw) }
+
+  count_on_grid(parcel, nearby, cell)
+}
+
+fn tiles_under(parcel: Stitched, atlas: Atlas) -> List<Tile> {
+  Set.of(parcel.pieces.flat_map(piece => mercator.tiles_under(piece.bounds, atlas.zoom))).keys()
+}
+
+// What's wrong with a restriction in other tiles doesn't change its overlap in these.
+fn Restrictions.check_fit(self, tiles: [Tile], nearby: [Frozen<Piece>]) -> Flaw? {
+  for _, pieces in nearby.group_by(piece => piece.key) {
+    if check_pieces(pieces) is some(flaw) { return flaw }
+  }
+
+  :open_cut((try tiles.first_where(tile => @open_cuts.has(tile))).name(@atlas.zoom))
+}
+
+fn count_on_grid(parcel: Stitched, restrictions: [Frozen<Piece>], cell: Cell) -> Verdict {
+  bounds = parcel.bounds()
+  land = parcel.pieces.flat_map(piece => runs_of(piece, cell, bounds))
+  cells = grid.count_cells(land)
+  if cells == 0 { return :grid_too_coarse }
+
+  var by_layer = Map<Text, List<Run>>()
+  for piece in restrictions {
+    if piece.bounds.overlaps(bounds) {
+      by_layer.get_or_insert(piece.key.layer, []).append(runs_of(piece, cell, bounds))
+    }
+  }
+
+  open_cells = grid.count_open(land, by_layer.values().flat_map(runs => runs))
+  restricted_by = by_layer.filter((_, runs) => grid.count_open(land, runs) < cells).keys().sorted()
+  :measured(share_out(parcel.square_meters(), open_cells, cells), restricted_by)
+}
+
+fn runs_of(piece: Piece, cell: Cell, within: Bounds) -> List<Run> {
+  shape = piece.land.map(edge => Edge {
+    from: piece.units.to_map(edge.from),
+    to: piece.units.to_map(edge.to),
+  })
+
+  grid.runs_of(shape, cell, within)
+}
+
+// The grid only gives the share that's open, so a parcel with no restriction keeps its exact area.
+fn share_out(whole: SquareMeters, open_cells: Int, cells: Int) -> Areas {
+  require whole >= 0
+  proved require 0 <= open_cells <= cells and cells > 0
+  claim result.whole == whole and result.open.units == whole.units * open_cells / cells
+
+  open = SquareMeters.units(Int(i128(whole.units) * open_cells / cells))
+  Areas { whole, restricted: whole - open, open }
+}
