@@ -1,0 +1,91 @@
+// Writes joined outlines as GeoJSON (RFC 7946).
+import json { Json }
+import ./flaws
+import ./geometry { Edge, twice_area }
+import ./mercator { Units }
+import ./outline
+import ./stitch { SquareMeters, Stitched }
+
+// Nine places are a tenth of a millimeter.
+type Degrees = Decimal(9)
+type Position = (Degrees, Degrees)
+
+type Kind = parcel | restriction
+
+data Feature { type: Text = "Feature", properties: Properties, geometry: Geometry? }
+data Geometry { type: Text = "MultiPolygon", coordinates: List<List<List<Position>>> }
+
+// Areas in the server's units are text, so that no reader rounds them.
+data Properties {
+  kind: Kind,
+  layer: Text,
+  id: Text,
+  status: Text,
+  note: Text?,
+  edition: Text?,
+  area_m2: SquareMeters?,
+  area_units: Text?,
+  extent: Int,
+  pieces: List<PieceArea>,
+}
+
+data PieceArea { tile: Text, area_units: Text }
+
+Feature is Json { writes_null = true }
+Properties is Json { writes_null = true }
+
+// Each feature is on a line of its own.
+pub fn write(parcels: [Stitched], restrictions: [Stitched]) -> Text {
+  lines = parcels.map(each => json.encode(feature_of(:parcel, each)))
+    + restrictions.map(each => json.encode(feature_of(:restriction, each)))
+  `{"type":"FeatureCollection","features":[` + "\n{lines.join(",\n")}\n]}\n"
+}
+
+fn feature_of(kind: Kind, stitched: Stitched) -> Feature {
+  // An unfinished outline is drawn as far as it's known, but has no area.
+  claim if stitched.flaw is not none {
+    result.properties.area_m2 is none and result.properties.area_units is none
+  }
+
+  is_whole = stitched.flaw is none
+  properties = Properties {
+    kind,
+    layer: stitched.key.layer,
+    id: stitched.key.id.name(),
+    status: if stitched.flaw is some(flaw) { flaws.status_of(flaw) } else { "whole" },
+    note: stitched.flaw.map(flaw => flaws.explain(flaw)),
+    edition: stitched.edition,
+    area_m2: if is_whole { stitched.square_meters() } else { none },
+    area_units: if is_whole { halved(outline.twice_joined_area(stitched.rings)) } else { none },
+    extent: stitched.units.extent,
+    pieces: stitched.pieces.map(piece => PieceArea {
+      tile: piece.tile.name(piece.units.zoom),
+      area_units: halved(twice_area(piece.land)),
+    }),
+  }
+
+  geometry = stitched.polygons.map(polygons => Geometry {
+    coordinates: polygons.map(
+      polygon => ([polygon.outside] + polygon.holes).map(ring => positions_of(ring, stitched.units))
+    ),
+  })
+
+  Feature { properties, geometry }
+}
+
+fn halved(twice: i128) -> Text {
+  "{if twice < 0 { "-" } else { "" }}{twice.abs() / 2}{if twice % 2 == 0 { "" } else { ".5" }}"
+}
+
+// GeoJSON's rings run the other way from a tile's, and end by repeating their first point.
+fn positions_of(ring: [Edge], units: Units) -> List<Position> {
+  corners = [ring[0].from] + ring.reversed().map(edge => edge.from)
+  corners.map(corner => {
+    place = units.to_map(corner)
+    (degrees(mercator.longitude_of(place)), degrees(mercator.latitude_of(place)))
+  })
+}
+
+fn degrees(angle: F64) -> Degrees {
+  Degrees.from_float(angle, :half_even) else panic("a place on the map is within 180 degrees")
+}

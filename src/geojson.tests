@@ -1,0 +1,38 @@
+import ./county { Plot, answer_of, draw, tile_at }
+
+const site = (0, 0, 40, 40)
+
+test "a whole parcel has its area, its pieces and a counterclockwise ring" {
+  parcels =
+    stitch.stitch_all(county.gather(site, [Plot { id: 7, rectangles: [(20, 20, 150, 30)] }]))
+  expect write(parcels, []).lines() == [
+    `{"type":"FeatureCollection","features":[`,
+    `{"type":"Feature","properties":{"kind":"parcel","layer":"parcels","id":"7","status":"whole",`
+      + `"note":null,"edition":null,"area_m2":48285.17,"area_units":"1300","extent":100,"pieces":[`
+      + `{"tile":"16/32768/32768","area_units":"800"},{"tile":"16/32769/32768","area_units":"500"}]},`
+      + `"geometry":{"type":"MultiPolygon","coordinates":[[[`
+      + `[0.001098633,-0.001098633],[0.001098633,-0.001647949],[0.008239746,-0.001647949],`
+      + `[0.008239746,-0.001098633],[0.001098633,-0.001098633]]]]}}`,
+    "]}",
+  ]
+}
+
+test "an unfinished outline is drawn, and says why it has no area" {
+  river = Plot { id: 1, rectangles: [(20, 20, 150, 30)], layer: "flood" }
+  zones = county.gather_from(site, tile => if tile == tile_at(1, 0) {
+    :missing("404")
+  } else {
+    answer_of(draw([river], tile), tile)
+  })
+
+  document = json.parse(write([], stitch.stitch_all(zones)))
+  feature = document.at("features").item(0)
+  properties = feature.at("properties")
+  expect properties.at("kind").text() == "restriction"
+  expect properties.at("status").text() == "missing_tile"
+  expect properties.at("note").text() == "tile 16/32769/32768 is missing: 404"
+  expect properties.at("area_m2").json() == "null" and properties.at("area_units").json() == "null"
+  expect feature.at("geometry").at("type").text() == "MultiPolygon"
+}
+
+expect [0, 1, 4, 7, -1].map(twice => halved(twice)) == ["0", "0.5", "2", "3.5", "-0.5"]
