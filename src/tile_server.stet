@@ -1,0 +1,51 @@
+// Fetches tiles over HTTP.
+import tasks
+import web
+import ./atlas { Answer }
+import ./mercator { Tile, Zoom }
+import ./sheet { Schema }
+
+// A browser makes as many calls at once, so a county's server is used to it.
+const calls_at_once = 6
+
+pub data Settings { zoom: Zoom, schema: Schema, edition_header: Text }
+
+// `template` may hold a key, so it's never printed.
+pub type TileServer { api: web.Client, template: Text, pub readonly settings: Settings }
+
+// Returns none unless the address has places for {z}, {x} and {y}.
+pub fn at(address: Url, take settings: Settings) -> TileServer? {
+  template = Str(address)
+  if not [`{z}`, `{x}`, `{y}`].all(place => template.contains(place)) { return none }
+
+  site = web.site(address.origin()) catch _ { return none }
+  api = web.Client { site, timeout: 30s, retry: web.Retry { statuses: [429, 500, 502, 503, 504] } }
+  server = TileServer { api, template, settings }
+  if server.path_of(Tile { x: 0, y: 0 }) is none { none } else { server }
+}
+
+fn TileServer.path_of(self, tile: Tile) -> Url? {
+  address = @template.replace(`{z}`, "{@settings.zoom}")
+  @api.site.path_to(address.replace(`{x}`, "{tile.x}").replace(`{y}`, "{tile.y}"))
+}
+
+pub fn TileServer.fetch_all(self, tiles: [Tile]) -> List<Answer> {
+  tasks.map(tiles, max_tasks: calls_at_once, tile => @fetch(tile))
+}
+
+fn TileServer.fetch(self, tile: Tile) -> Answer {
+  path = @path_of(tile) else panic("one tile's address is as valid as another's")
+  sent = @api.send(path, web.Request { decompress: true, max_redirects: 5 })
+  :response(response) = sent else return :missing(sent.describe())
+  if response.status is not 200 | 204 { return :missing("the server answered {response.status}") }
+
+  // A tile that's cut off between two layers would still be read, without the second.
+  if response.truncated or response.maybe_truncated {
+    return :missing("the server didn't give its length, so it may be cut short")
+  }
+
+  edition: Text? = response.header(@settings.edition_header)
+  :sheet(sheet.read(response.body, edition, tile, @settings.zoom, @settings.schema) catch damage {
+    return :missing(damage.message)
+  })
+}

@@ -1,0 +1,40 @@
+import ./county { Plot, tile_at }
+
+fn server_at(address: Url) -> TileServer? {
+  schema = Schema { layers: [], id_field: none, edition_field: "edition" }
+  at(address, Settings { zoom: 16, schema, edition_header: "X-Edition" })
+}
+
+fn answer_to(take replies: List<web.SendResult>) -> Answer {
+  server = server_at(`https://maps.example/{z}/{y}/{x}.pbf?key=k`) else panic("that's a template")
+  var http = web.FakeHttp { replies }
+  with Http = edit http { server.fetch(tile_at(1, 0)) }
+}
+
+fn whole_tile() -> web.Response {
+  body = county.draw([Plot { id: 1, rectangles: [(120, 20, 130, 30)] }], tile_at(1, 0))
+  web.Response { status: 200, body }
+}
+
+test "an address needs a place for each number" {
+  server = server_at(`https://maps.example/{z}/{y}/{x}.pbf?key=k`) else panic("that's a template")
+  expect server.path_of(Tile { x: 3, y: 4 }) is some(path) and Str(path) == "/16/4/3.pbf?key=k"
+  expect server_at(`https://maps.example/{z}/{x}.pbf`) is none
+}
+
+test "a busy server is asked again" {
+  expect answer_to([web.reply(503), :response(whole_tile())]) is :sheet(sheet)
+    and sheet.pieces.size == 1
+}
+
+test "204 is an empty tile, but 404 is a missing one" {
+  expect answer_to([web.reply(204)]) == :sheet(sheet.Sheet { edition: none })
+  expect answer_to([web.reply(404)]) == :missing("the server answered 404")
+}
+
+test "a tile that can't be read, or may be cut short, is missing" {
+  expect answer_to([web.reply(200, "<html>Sign in</html>")])
+    == :missing("it isn't a vector tile, or is cut short")
+  expect answer_to([:response(web.Response { ..whole_tile(), maybe_truncated: true })])
+    == :missing("the server didn't give its length, so it may be cut short")
+}
