@@ -1,0 +1,103 @@
+// The whole job for one site, apart from how tiles are fetched and results are saved.
+import ./atlas { Answer, Atlas }
+import ./flaws
+import ./geometry { Bounds }
+import ./measure { GridMeters, Restrictions, Verdict }
+import ./mercator { Tile, Zoom }
+import ./stitch { Stitched }
+
+// `site` is in map units. `restriction_layers` has those that the user asked for by name.
+pub data Plan {
+  site: Bounds,
+  grid: GridMeters,
+  parcel_zoom: Zoom,
+  restriction_zoom: Zoom,
+  restriction_layers: List<Text>,
+}
+
+pub data Survey {
+  parcels: List<Stitched>,
+  verdicts: List<Verdict>,  // One for each parcel.
+  restrictions: List<Stitched>,
+  site_gaps: List<Text>,  // The site's missing tiles, which may hide whole outlines.
+  warnings: List<Text>,
+}
+
+pub data NoParcels { site_gaps: List<Text>, layers_seen: List<Text> }
+
+pub fn run(
+  plan: Plan,
+  fetch_parcels: fn([Tile]) -> List<Answer>,
+  fetch_restrictions: fn([Tile]) -> List<Answer>,
+) -> Survey {
+  county = atlas.gather(plan.parcel_zoom, [plan.site], fetch_parcels)
+  parcels = stitch.stitch_all(county)
+  parcel_gaps = gaps_in(county, plan.site, "parcel")
+  if parcels.is_empty() {
+    fail NoParcels { site_gaps: parcel_gaps, layers_seen: layers_in(county) }
+  }
+
+  // A parcel may run far off the site, and is measured all the way.
+  areas = [plan.site] + parcels.flat_map(parcel => parcel.pieces.map(piece => piece.bounds))
+  zones = atlas.gather(plan.restriction_zoom, areas, fetch_restrictions)
+  outlines = stitch.stitch_all(zones)
+  restrictions = Restrictions.of(zones, outlines)
+
+  cell = measure.cell_at(plan.site.center(), plan.grid)
+  verdicts = parcels.map(parcel => measure.measure(parcel, restrictions, cell))
+  Survey {
+    parcels,
+    verdicts,
+    restrictions: outlines,
+    site_gaps: parcel_gaps + gaps_in(restrictions.atlas, plan.site, "restriction"),
+    warnings: warnings_about(restrictions.atlas, plan.restriction_layers),
+  }
+}
+
+pub fn Survey.final_count(self) -> Size { @verdicts.count(verdict => verdict is :measured(_, _)) }
+
+pub fn Survey.whole_restriction_count(self) -> Size {
+  @restrictions.count(each => each.flaw is none)
+}
+
+pub fn Survey.is_complete(self) -> Bool {
+  @site_gaps.is_empty()
+    and @final_count() == @parcels.size
+    and @whole_restriction_count() == @restrictions.size
+}
+
+fn gaps_in(atlas: Atlas, site: Bounds, kind: Str) -> List<Text> {
+  mercator.tiles_under(site, atlas.zoom)
+    .filter_map(tile => "{kind} {flaws.explain(try flaws.check_tiles(atlas, [tile]))}")
+}
+
+fn layers_in(atlas: Atlas) -> List<Text> {
+  var names = Set<Text>()
+  for _, answer in atlas.answers {
+    if answer is :sheet(sheet) { names.extend(sheet.layer_names) }
+  }
+
+  names.keys().sorted()
+}
+
+// Each of these may be harmless, or may mean that restricted land is counted as open.
+fn warnings_about(zones: Atlas, wanted_layers: [Text]) -> List<Text> {
+  var warnings = List<Text>()
+  seen = layers_in(zones)
+  if seen.is_empty() { warnings.push("no tile of restrictions has anything in it") }
+
+  for layer in wanted_layers {
+    if not seen.is_empty() and not seen.has(layer) {
+      warnings.push("no tile has the restriction layer {layer}, only: {seen.join(", ")}")
+    }
+  }
+
+  for _, answer in zones.answers {
+    :sheet(sheet) = answer else continue
+    for layer in sheet.layers_with_lines {
+      warnings.push_unique("the layer {layer} has lines, which have no width and aren't subtracted")
+    }
+  }
+
+  warnings
+}

@@ -1,0 +1,63 @@
+import ./county { Plot, answer_of, area_of, draw, tile_at }
+import ./tile_writer { Drawing }
+
+fn serve(plots: [Plot], tiles: [Tile], lost: Tile? = none) -> List<Answer> {
+  tiles.map(tile => if tile == lost { :missing("404") } else { answer_of(draw(plots, tile), tile) })
+}
+
+// The site covers the first two tiles of the top row.
+fn plan(take restriction_layers: List<Text> = []) -> Plan {
+  site = area_of((10, 10, 190, 40))
+  Plan { site, grid: 1, parcel_zoom: 16, restriction_zoom: 16, restriction_layers }
+}
+
+fn lots() -> List<Plot> { [Plot { id: 1, rectangles: [(20, 20, 30, 420)] }] }
+
+fn floods() -> List<Plot> {
+  [Plot { id: 1, rectangles: [(0, 320, 350, 500)], layer: "flood" }]
+}
+
+test "a restriction is found under the part of a parcel that's off the site" {
+  survey = run(plan(), tiles => serve(lots(), tiles), tiles => serve(floods(), tiles))
+  expect survey.is_complete() and survey.warnings.is_empty()
+  expect survey.restrictions.size == 1 and survey.restrictions[0].pieces.size == 8
+  expect survey.verdicts is [:measured(areas, _)]
+    and (F64(areas.open.units) / F64(areas.whole.units) - 0.75).abs() < 0.001
+}
+
+test "a missing tile on the site is reported, even if no known parcel needs it" {
+  survey =
+    run(plan(), tiles => serve(lots(), tiles, tile_at(1, 0)), tiles => serve(floods(), tiles))
+  expect survey.final_count() == 1 and not survey.is_complete()
+  expect survey.site_gaps == ["parcel tile 16/32769/32768 is missing: 404"]
+}
+
+test "an unfinished restriction leaves the survey incomplete" {
+  survey =
+    run(plan(), tiles => serve(lots(), tiles), tiles => serve(floods(), tiles, tile_at(3, 3)))
+  expect survey.final_count() == 1 and survey.site_gaps.is_empty() and not survey.is_complete()
+}
+
+test "a site with no parcels is refused" {
+  expect run(
+    plan(),
+    tiles => serve([], tiles),
+    _ => panic("there's nothing to measure"),
+  ) fails NoParcels { site_gaps: [], layers_seen: [] }
+}
+
+test "restrictions that may have been overlooked are warned of" {
+  expect run(plan(), tiles => serve(lots(), tiles), tiles => serve([], tiles)).warnings
+    == ["no tile of restrictions has anything in it"]
+
+  pipes = tile_writer.layer("pipes", 100, [Drawing { id: 1, rings: [], kind: 2 }])
+  survey = run(
+    plan(["pipes", "flod"]),
+    tiles => serve(lots(), tiles),
+    tiles => tiles.map(tile => answer_of(pipes, tile)),
+  )
+  expect survey.warnings == [
+    "no tile has the restriction layer flod, only: pipes",
+    "the layer pipes has lines, which have no width and aren't subtracted",
+  ]
+}
