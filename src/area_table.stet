@@ -17,7 +17,7 @@ pub fn write(parcels: [Stitched], verdicts: [Verdict]) -> Text {
   for at, parcel in parcels {
     (status, note) = status_and_note(verdicts[at])
     figures: List<Text> = if verdicts[at] is :measured(areas, layers) {
-      ["{areas.whole}", "{areas.restricted}", "{areas.open}", layers.join("; ")]
+      ["{areas.whole}", "{areas.restricted}", "{areas.open}", layers.join(" and ")]
     } else {
       ["", "", "", ""]
     }

@@ -10,23 +10,24 @@ const calls_at_once = 6
 
 pub data Settings { zoom: Zoom, schema: Schema, edition_header: Text }
 
-// `template` may hold a key, so it's never printed.
+// `template` is the address without its host. It may hold a key, so it's never printed.
 pub type TileServer { api: web.Client, template: Text, pub readonly settings: Settings }
 
 // Returns none unless the address has places for {z}, {x} and {y}.
 pub fn at(address: Url, take settings: Settings) -> TileServer? {
-  template = Str(address)
+  parts = try Url.raw_parts(Str(address))
+  template: Text = if parts.query is some(query) { "{parts.path}?{query}" } else { parts.path }
   if not [`{z}`, `{x}`, `{y}`].all(place => template.contains(place)) { return none }
 
-  site = web.site(address.origin()) catch _ { return none }
+  site = web.origin_site(address) catch _ { return none }
   api = web.Client { site, timeout: 30s, retry: web.Retry { statuses: [429, 500, 502, 503, 504] } }
   server = TileServer { api, template, settings }
   if server.path_of(Tile { x: 0, y: 0 }) is none { none } else { server }
 }
 
 fn TileServer.path_of(self, tile: Tile) -> Url? {
-  address = @template.replace(`{z}`, "{@settings.zoom}")
-  @api.site.path_to(address.replace(`{x}`, "{tile.x}").replace(`{y}`, "{tile.y}"))
+  path = @template.replace(`{z}`, "{@settings.zoom}")
+  Url.inside("/", path.replace(`{x}`, "{tile.x}").replace(`{y}`, "{tile.y}"))
 }
 
 pub fn TileServer.fetch_all(self, tiles: [Tile]) -> List<Answer> {
