@@ -132,3 +132,40 @@ test "a bad option is refused" {
     expect run.exit_code == 2 and run.stderr.contains(option.cut(' ').0)
   })
 }
+
+test "however the servers fail, a final area is the right one" {
+  with_servers(() => {
+    set_peer("county", :flaky(60))
+    set_peer("zones", :flaky(60))
+    run = simulate(only: [], () => run_command(arguments()))
+    final_rows = saved_table().filter(row => row.contains(",final,"))
+    expect final_rows.all(row => row == first_row or row == second_row)
+    if run.exit_code == 0 { expect final_rows.size == 2 }
+  })
+}
+
+// Both files show whether the run that wrote them knew the edition.
+fn expect_files_from_one_run() {
+  table = read_file("plan/areas.csv") else return
+  expect table.contains("2026") == (read_file("plan/outlines.geojson") else "").contains("2026")
+}
+
+test "after a crash or a disk failure, a table is never beside another run's outlines" {
+  with_servers(() => {
+    expect run_command("{arguments()} --edition-header other").exit_code == 0
+    _ = simulate(() => run_command(arguments()))
+    expect_files_from_one_run()
+
+    expect run_command(arguments()).exit_code == 0
+    expect saved_table()[1..] == [first_row, second_row]
+  })
+}
+
+test "two runs into one folder leave one run's files" {
+  with_servers(() => {
+    commands: List<Text> = [arguments(), "{arguments()} --edition-header other"]
+    runs = simulate(only: [], () => tasks.map(commands, command => run_command(command)))
+    expect runs.all(run => run.exit_code == 0) and saved_table().size == 3
+    expect_files_from_one_run()
+  })
+}
