@@ -1,0 +1,54 @@
+#!/usr/bin/env python3
+# Runs the built program on 40,000 irregular parcels, with a winding river that goes on for 60 km.
+# Every tile is sound, so rounding at their borders mustn't cost any parcel its area.
+import csv
+import math
+import os
+import random
+import subprocess
+import time
+
+import sample_county
+from sample_county import degrees, rectangle, sides
+
+COUNT, SIDE = 200, 50
+random.seed(1)
+corners = {
+    (x, y): (x * SIDE + random.uniform(-15, 15), y * SIDE + random.uniform(-15, 15))
+    for x in range(COUNT + 1)
+    for y in range(COUNT + 1)
+}
+lots = [[corners[at] for at in rectangle(x, y, x + 1, y + 1)] for x in range(COUNT) for y in range(COUNT)]
+
+# The river is 300 m across, and each strip is 10 m, measured along the axes.
+bank = [(5000 + 900 * math.sin(y / 700), y) for y in range(-25_000, 35_000, 100)]
+restrictions = [("flood", 1, [[(x + 300, y) for x, y in bank] + bank[::-1]])]
+restrictions += [("utility", y, [rectangle(-900, y, 11_000, y + 10)]) for y in range(250, 10_000, 500)]
+
+parcels = [("parcels", at + 1, [lot]) for at, lot in enumerate(lots)]
+sample_county.serve(
+    int(os.environ["PORT"]),
+    sample_county.cut(parcels, 16, 4096),
+    sample_county.cut(restrictions, 15, 4096),
+)
+
+longitudes, latitudes = zip(*(degrees(*corner) for corner in corners.values()))
+site = f"{min(longitudes)},{min(latitudes)},{max(longitudes)},{max(latitudes)}"
+url, start = os.environ["URL"], time.monotonic()
+subprocess.run([
+    os.environ["PROGRAM"], "--site", site, "--out", "plan",
+    "--parcels", url + "/parcels/{z}/{x}/{y}.pbf", "--zoom", "16",
+    "--restrictions", url + "/restrictions/{z}/{x}/{y}.pbf", "--restriction-zoom", "15",
+], check=True, timeout=120)
+print(f"{len(lots)} parcels took {time.monotonic() - start:.1f} s")
+
+rows = list(csv.DictReader(open("plan/areas.csv")))
+assert len(rows) == len(lots)
+for row, lot in zip(rows, lots):
+    true_area = sum(a[0] * b[1] - b[0] * a[1] for a, b in sides(lot)) / 2
+    assert abs(float(row["area_m2"]) - true_area) < 20, (row, true_area)
+
+# Subtracting the crossings twice would add 60,000 square meters.
+true_restricted = 300 * 10_000 + 20 * 10 * (10_000 - 300)
+restricted = sum(float(row["restricted_m2"]) for row in rows)
+assert abs(restricted - true_restricted) < 15_000, restricted
