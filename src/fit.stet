@@ -1,5 +1,5 @@
 // Looks for pieces that don't fit together. All of a call's pieces have to be in the same units.
-import ./geometry { Edge, Point, covers }
+import ./geometry { Edge, Point, bounds_of, covers }
 import ./grid
 import ./mercator { Tile }
 import ./seams
@@ -62,4 +62,13 @@ pub fn have_overlap(pieces: [Frozen<Piece>]) -> Bool {
       together.flat_map(piece => grid.runs_of(piece.land, cell, units.square_of(tile)))
     )
   })
+}
+
+// True if a piece crosses or overlaps itself, so that its area isn't that of its land. Rounding
+// makes tiny tangles in sound polygons, so it takes over 1% of a sample of points.
+pub fn is_tangled(piece: Piece) -> Bool {
+  bounds = bounds_of(piece.land) else panic("a piece has land")
+  cell = max(bounds.high.x - bounds.low.x, bounds.high.y - bounds.low.y).ceil_div(64)
+  tangled = grid.count_cells(grid.tangled_runs_of(piece.land, cell, bounds))
+  tangled > 2 and tangled * 100 > grid.count_cells(grid.runs_of(piece.land, cell, bounds))
 }

@@ -11,13 +11,14 @@ pub type Flaw =
   | open_cut(into_tile: Text)
   | overlapping_pieces
   | stray_hole
+  | tangled
 
 pub table status_of(flaw: Flaw) -> Str {
   :missing_tile(_, _)   => "missing_tile"
   :mixed_editions(_, _) => "mixed_editions"
   :no_id                => "no_id"
   :open_cut(_)          => "open_cut"
-  :mixed_extents or :overlapping_pieces or :stray_hole => "bad_geometry"
+  :mixed_extents or :overlapping_pieces or :stray_hole or :tangled => "bad_geometry"
 }
 
 pub fn explain(flaw: Flaw) -> Text {
@@ -29,6 +30,7 @@ pub fn explain(flaw: Flaw) -> Text {
     :open_cut(name) => "the outline goes on into tile {name}, where nothing meets it"
     :overlapping_pieces => "two pieces with this id cover the same land"
     :stray_hole => "it has a hole with no land around it"
+    :tangled => "its outline crosses or overlaps itself"
   }
 }
 

@@ -10,6 +10,16 @@ pub data Run { row: Coordinate, start: Coordinate, end: Coordinate } where start
 
 // Returns the cells that a shape covers, in the rows that pass through `within`.
 pub fn runs_of(shape: [Edge], cell: Cell, within: Bounds) -> List<Run> {
+  runs_where(shape, cell, within, winding => winding != 0)
+}
+
+// The same for the cells that it covers twice, or inside out, as no sound shape does.
+pub fn tangled_runs_of(shape: [Edge], cell: Cell, within: Bounds) -> List<Run> {
+  runs_where(shape, cell, within, winding => winding is not 0 | 1)
+}
+
+// `counts` is given the number of times that the shape goes clockwise around a cell's center.
+fn runs_where(shape: [Edge], cell: Cell, within: Bounds, counts: fn(Int) -> Bool) -> List<Run> {
   var crossings = List<Crossing>()
   for edge in shape {
     top = max(min(edge.from.y, edge.to.y), within.low.y)
@@ -24,9 +34,10 @@ pub fn runs_of(shape: [Edge], cell: Cell, within: Bounds) -> List<Run> {
   // The winding is back at 0 by the end of each row, since a shape's loops are closed.
   var runs = List<Run>(), winding = 0, start = 0
   for crossing in crossings {
-    if winding == 0 { start = crossing.column }
+    was_inside = counts(winding)
+    if not was_inside { start = crossing.column }
     winding += crossing.winding
-    if winding == 0 and start < crossing.column {
+    if was_inside and not counts(winding) and start < crossing.column {
       runs.push(Run { row: crossing.row, start, end: crossing.column })
     }
   }
@@ -41,7 +52,7 @@ fn crossing_of(edge: Edge, row: Int, cell: Cell) -> Crossing {
   (width, height) = (edge.to.x - edge.from.x, edge.to.y - edge.from.y)
   down = row * cell + cell / 2 - edge.from.y
   x_rounded_up = edge.from.x - Int((i128(-width) * down).floor_div(height))
-  Crossing { row, column: first_cell_from(x_rounded_up, cell), winding: height.sign() }
+  Crossing { row, column: first_cell_from(x_rounded_up, cell), winding: -height.sign() }
 }
 
 // Returns the first row or column whose center is at `position` or past it.

@@ -120,3 +120,20 @@ test "a second part that runs the wrong way isn't taken off the first" {
   parcel = stitched_from(tile => answer_of(tile_writer.layer("parcels", 100, [lot]), tile))
   expect parcel.flaw == :stray_hole
 }
+
+test "an outline that crosses or overlaps itself is a flaw" {
+  bow_tie: List<List<(Int, Int)>> = [[(10, 10), (90, 60), (90, 40), (10, 90)]]
+  overlapping_parts: List<List<(Int, Int)>> = [
+    [(10, 10), (50, 10), (50, 50), (10, 50)],
+    [(40, 40), (80, 40), (80, 80), (40, 80)],
+  ]
+  lot = Drawing { id: 1, rings: each(bow_tie, overlapping_parts) }
+  parcel = stitched_from(tile => answer_of(tile_writer.layer("parcels", 100, [lot]), tile))
+  expect parcel.flaw == :tangled
+}
+
+test "a tangle as small as rounding makes isn't a flaw" {
+  lot = Drawing { id: 1, rings: [[(10, 10), (91, 10), (90, 9), (90, 90), (10, 90)]] }
+  expect stitched_from(tile => answer_of(tile_writer.layer("parcels", 100, [lot]), tile)).flaw
+    is none
+}
