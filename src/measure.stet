@@ -47,6 +47,9 @@ pub fn measure(parcel: Stitched, restrictions: Restrictions, cell: Cell) -> Verd
       and tiles_agree(restrictions.atlas, tiles)
   }
 
+  // A flaw in its outline is the reason that's given.
+  claim if parcel.flaw is some(flaw) { result == :parcel_flaw(flaw) }
+
   if parcel.flaw is some(flaw) { return :parcel_flaw(flaw) }
 
   tiles = tiles_under(parcel, restrictions.atlas)

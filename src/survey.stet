@@ -84,7 +84,7 @@ fn layers_in(atlas: Atlas) -> List<Text> {
 fn warnings_about(zones: Atlas, wanted_layers: [Text]) -> List<Text> {
   var warnings = List<Text>()
   seen = layers_in(zones)
-  if seen.is_empty() { warnings.push("no tile of restrictions has anything in it") }
+  if seen.is_empty() { warnings.push("no restriction was found in any tile") }
 
   for layer in wanted_layers {
     if not seen.is_empty() and not seen.has(layer) {

@@ -48,7 +48,7 @@ test "a site with no parcels is refused" {
 
 test "restrictions that may have been overlooked are warned of" {
   expect run(plan(), tiles => serve(lots(), tiles), tiles => serve([], tiles)).warnings
-    == ["no tile of restrictions has anything in it"]
+    == ["no restriction was found in any tile"]
 
   pipes = tile_writer.layer("pipes", 100, [Drawing { id: 1, rings: [], kind: 2 }])
   survey = run(
