@@ -7,6 +7,8 @@ SPEC.md is a brief, so these were decided without the owner.
 - **How does a server name its edition?** The format has no place for one, so both a response header and a feature's attribute are read. If a server gives neither, its pieces count as one edition.
 - **Is a 404 an empty tile?** No, it's a missing one. Some servers answer 404 where there's nothing to draw, but taking it that way could pass a flood zone off as open land.
 - **Does a gap in a flood zone, far from a parcel, cost that parcel its area?** No. Only the restriction tiles under the parcel count. The zone's own outline is marked as unfinished.
+- **What if a server draws no margin, and drops a piece?** A cut that nothing meets then looks just like a boundary that lies on the tile's border. It's taken as a boundary if the next tile came and names no other edition. A margin of 6 units or more, which is usual, shows the difference, and gives `open_cut`.
+- **What about a parcel's detached parts?** A part is joined if it's in a tile that was fetched, or shows in the margin beside another part. Nothing in a tile points to one that's further off, so that one is left out without notice. A site that covers all the parts finds them.
 
 ## Rules that must always hold
 1. Joining neither adds land nor loses any: a parcel's joined area equals the sum of its pieces, exactly, in the server's integer coordinates.
@@ -14,4 +16,17 @@ SPEC.md is a brief, so these were decided without the owner.
 3. A parcel with a missing tile, or with pieces from different editions, gets no final area.
 4. Land is never called open because its restrictions couldn't be fetched.
 5. A parcel's open and restricted areas add up to its area, and neither is negative.
-6. A parcel on the site is followed to its end, however far from the site that is.
+6. A parcel on the site is followed across every cut, however far from the site that is.
+
+## Other rules
+- A piece is what's inside its own tile. Where an edge crosses the border, it's rounded to a whole unit. If two tiles round it differently, the outline keeps the small step between them.
+- Pieces belong together if they have the same layer and id. The feature id 0 and a blank attribute mean no id. A restriction with no id is still subtracted.
+- A piece or a tile that names no edition differs from one that does, except for a completely empty tile. Editions are never compared between the two servers.
+- A 204, or a 200 with no bytes, is an empty tile. Any other status is a missing one, and so is a body that can't be read, is over 16 MB, or has neither a length nor chunks.
+- Six tiles are fetched at once. Each gets up to four tries of 30 seconds, and redirects are only followed on the same host.
+- Outlines are followed with no limit on the number of tiles. One that reaches the edge of the map, as at 180 degrees, has a missing tile.
+- A cell belongs to a shape if its center does. Cells have the chosen width at the site's center. The open area is the parcel's area times the share of its cells that are open, rounded down, so a strip that's narrower than a cell may be missed.
+- Square meters are on the WGS 84 ellipsoid, at the scale of the outline's center.
+- Points and lines aren't subtracted. Lines get a warning, as do a named layer that no tile has, and restriction tiles that are all empty. Warnings don't change the exit code.
+- A polygon that crosses or overlaps itself over less than 1% of its area is taken as rounding, and keeps its area.
+- A run that finds no parcel leaves earlier results alone. After a crash, areas.csv may be gone, but it's never beside another run's outlines.
