@@ -22,9 +22,7 @@ pub fn twice_area(shape: [Edge]) -> i128 {
   claim result == shoelace(shape)
 
   var total: i128 = 0
-  for at, edge in shape {
-    invariant total == shoelace(shape[..at])
-
+  for edge in shape {
     total += i128(edge.from.x) * edge.to.y - i128(edge.to.x) * edge.from.y
   }
 

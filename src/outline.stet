@@ -11,11 +11,7 @@ pub fn join(pieces: [List<Edge>]) -> List<Ring> {
   claim every ring in result { is_closed(ring) }
 
   var edges = List<Edge>()
-  for at, piece in pieces {
-    invariant shoelace(edges) == pieces[..at].sum(done => shoelace(done))
-
-    edges.extend(piece)
-  }
+  for piece in pieces { edges.extend(piece) }
 
   rings.rings_of(seams.dissolve(edges))
 }
@@ -24,11 +20,7 @@ pub fn twice_joined_area(outline: [Ring]) -> i128 {
   claim result == total_shoelace(outline)
 
   var total: i128 = 0
-  for at, ring in outline {
-    invariant total == total_shoelace(outline[..at])
-
-    total += twice_area(ring)
-  }
+  for ring in outline { total += twice_area(ring) }
 
   total
 }

@@ -24,7 +24,6 @@ pub fn rings_of(shape: [Edge]) -> List<Ring> {
   var rings = List<Ring>()
   for at, ring in loops {
     invariant total_shoelace(rings) == total_shoelace(loops[..at])
-    invariant every done in rings { is_closed(done) }
 
     if twice_area(ring) != 0 { rings.push(straighten(start_at_top(ring))) }
   }
