@@ -19,6 +19,7 @@ pub data Plot {
   rectangles: List<Rectangle>,
   layer: Text = "parcels",
   edition: Text? = none,
+  attributes: List<(Text, Text)> = [],
 }
 
 pub fn tile_at(column: Int, row: Int) -> Tile {
@@ -40,7 +41,7 @@ pub fn draw(plots: [Plot], tile: Tile, margin: Int = 8) -> List<u8> {
   (left, top) = ((tile.x - first_tile) * extent, (tile.y - first_tile) * extent)
   var layers = Map<Text, List<Drawing>>()
   for plot in plots {
-    var drawing = Drawing { id: plot.id, rings: [] }
+    var drawing = Drawing { id: plot.id, rings: [], attributes: plot.attributes }
     if plot.edition is some(edition) { drawing.attributes.push(("edition", edition)) }
     for whole in plot.rectangles {
       (west, east) = (max(whole.0 - left, -margin), min(whole.2 - left, extent + margin))

@@ -10,7 +10,12 @@ import ./mercator { Tile }
 with scenarios
 
 // `lost` and `renewed` have the server's name and the tile.
-shared type Servers { lost: List<(Text, Tile)> = [], renewed: List<(Text, Tile)> = [] }
+shared type Servers {
+  lots: List<Plot> = lots(),
+  zones: List<Plot> = zones(),
+  lost: List<(Text, Tile)> = [],
+  renewed: List<(Text, Tile)> = [],
+}
 
 Servers is Peers {
   fn respond(edit self, request: PeerRequest) -> FakeResponse {
@@ -20,7 +25,7 @@ Servers is Peers {
     if @lost.has((request.peer, tile)) { return FakeResponse { status: 404 } }
 
     edition = if @renewed.has((request.peer, tile)) { "2027" } else { "2026" }
-    plots = if request.peer == "county" { lots() } else { zones() }
+    plots = if request.peer == "county" { @lots } else { @zones }
     FakeResponse { headers: [("x-edition", edition)], binary_body: county.draw(plots, tile) }
   }
 }
@@ -59,6 +64,14 @@ fn saved_table() -> List<Text> {
   (read_file("plan/areas.csv") else "").lines().map(line => "{line}")
 }
 
+// Returns one property of each saved outline.
+fn saved_outlines(property: Str) -> List<Text> {
+  json.parse(read_file("plan/outlines.geojson") else "")
+    .at("features")
+    .items()
+    .map(each => each.at("properties").at(property).text())
+}
+
 const first_row = "1,final,2026,14856.98,0.00,14856.98,,"
 
 // The grid's cells don't line up with the lot, so this is a little over five eighths.
@@ -69,12 +82,7 @@ test "it saves the joined outlines and the table" {
     expect run_command(arguments())
       == CommandResult { stdout: "Parcels with a final area: 2 of 2\nWhole restrictions: 2 of 2\n" }
     expect saved_table()[1..] == [first_row, second_row]
-
-    outlines = json.parse(read_file("plan/outlines.geojson") else "")
-    expect outlines.at("features")
-        .items()
-        .map(each => each.at("properties").at("area_units").text())
-      == ["400", "4000", "9000", "2200"]
+    expect saved_outlines("area_units") == ["400", "4000", "9000", "2200"]
   })
 }
 
@@ -122,6 +130,89 @@ test "layers can be chosen, and a wrong name is pointed out" {
 
     run = run_command("{arguments()} --parcel-layer lots")
     expect run.exit_code == 3 and run.stderr.contains("no tile has the layer lots, only: parcels")
+  })
+}
+
+// Both servers have both attributes, so an option that went to the wrong one would show.
+fn labeled(plot: Plot, label: Str) -> Plot {
+  Plot { ..plot, attributes: [("apn", "apn-{label}"), ("zone", "zone-{label}")] }
+}
+
+test "each server's ids can come from an attribute of its own" {
+  (options, ids): (Text, List<Text>) = each(
+    ("", ["1", "2", "1", "1"]),
+    ("--parcel-id apn", ["apn-a", "apn-b", "1", "1"]),
+    ("--restriction-id zone", ["1", "2", "zone-c", "zone-d"]),
+    ("--parcel-id apn --restriction-id zone", ["apn-a", "apn-b", "zone-c", "zone-d"]),
+  )
+  with_servers(() => {
+    Peers.lots = [labeled(lots()[0], "a"), labeled(lots()[1], "b")]
+    Peers.zones = [labeled(zones()[0], "c"), labeled(zones()[1], "d")]
+    expect run_command("{arguments()} {options}".trim()).exit_code == 0
+    expect saved_outlines("id") == ids
+    expect saved_table()[1..] == [ids[0] + first_row[1..], ids[1] + second_row[1..]]
+  })
+}
+
+test "a parcel with no id of its own is followed by --parcel-id" {
+  with_servers(() => {
+    Peers.lots = [Plot { ..labeled(lots()[1], "b"), id: none }]
+    expect run_command(arguments()).exit_code == 1
+    expect saved_table()[1].starts_with("unnamed-32768-32768-1,no_id,2026,,,,,")
+
+    expect run_command("{arguments()} --parcel-id apn").exit_code == 0
+    expect saved_table()[1..] == ["apn-b" + second_row[1..]]
+  })
+}
+
+// The same land as `whole`, which was drawn in one year west of x = 200, and in another east of it.
+fn redrawn(whole: Plot, field: Str) -> List<Plot> {
+  (west, north, east, south) = whole.rectangles[0]
+  [
+    Plot { ..whole, rectangles: [(west, north, 200, south)], attributes: [(field, "1999")] },
+    Plot { ..whole, rectangles: [(200, north, east, south)], attributes: [(field, "2005")] },
+  ]
+}
+
+test "editions are read from the attribute that --edition-field names, at both servers" {
+  (server, row) = each(
+    ("county", "2,mixed_editions,,,,,,editions differ: 1999 and 2005"),
+    (
+      "zones",
+      `2,restrictions_unknown,2026,,,,,"in the restrictions, editions differ: 1999 and 2005"`,
+    ),
+  )
+  (field, options, is_read) = each(
+    ("edition", "", true),
+    ("vintage", "", false),
+    ("vintage", "--edition-field vintage", true),
+    ("edition", "--edition-field vintage", false),
+  )
+  with_servers(() => {
+    if server == "county" {
+      Peers.lots = [lots()[0]] + redrawn(lots()[1], field)
+    } else {
+      Peers.zones = redrawn(zones()[0], field) + [zones()[1]]
+    }
+
+    expect run_command("{arguments()} {options}".trim()).exit_code == if is_read { 1 } else { 0 }
+    expect saved_table()[1..] == [first_row, if is_read { row } else { second_row }]
+  })
+}
+
+test "--edition-header applies to both servers" {
+  with_servers(() => {
+    Peers.renewed = [("county", tile_at(2, 0)), ("zones", tile_at(2, 0))]
+    expect run_command("{arguments()} --edition-header other").exit_code == 0
+    expect saved_table()[2] == second_row.replace("2026", "")
+  })
+}
+
+test "--restriction-zoom applies to the second server alone" {
+  with_servers(() => {
+    expect run_command("{arguments()} --restriction-zoom 15").exit_code == 1
+    expect saved_outlines("area_units") == ["400", "4000"]
+    expect saved_table()[1].contains("in the restrictions, tile 15/16384/16384 is missing")
   })
 }
 
