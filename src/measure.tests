@@ -1,6 +1,8 @@
+import random
 import ./atlas { Answer }
 import ./county { Plot, Rectangle, answer_of, area_of, draw, tile_at }
 import ./tile_writer { Drawing }
+import ./tracts { Form, Tract, random_tract }
 
 // It's 100 by 20 units, and lies in two tiles.
 const lot = (50, 20, 150, 40)
@@ -102,4 +104,67 @@ test "the open share matches a count of squares" (zones: List<(Step, Step, Step,
   parcel = (50, 75, 200, 225)
   plots = List.filled_by(zones.size, at => Plot { ..flood(rectangles[at]), id: at + 1 })
   expect is_open_share(verdict_of(parcel, county.gather(parcel, plots), one_unit() * 5), open, 36)
+}
+
+// In the tracts' units.
+const tract_cell = 500
+
+// Measures a tract, with the restrictions from every tile under it.
+fn verdict_for(tract: Tract, serve_zones: fn(Tile) -> Answer) -> Verdict {
+  parcel =
+    stitch.stitch_all(tracts.gather_from(tract.site(), tile => tracts.serve([tract], tile)))[0]
+  areas = parcel.pieces.map(piece => piece.bounds)
+  zones = atlas.gather(county.zoom, areas, tiles => tiles.map(tile => serve_zones(tile)))
+  cell = tract_cell * (mercator.map_size / (tracts.extent << county.zoom))
+  measure(parcel, Restrictions.of(zones, stitch.stitch_all(zones)), cell)
+}
+
+// Each choice is a zone's form, whether it has an id, and whether it's a flood zone.
+type ZoneChoices = List<(Form, Bool, Bool)> where it.size <= 3
+
+fn random_zones(edit rng: random.Rng, choices: ZoneChoices) -> List<Tract> {
+  var zones = List<Tract>()
+  for at, (form, has_id, is_flood) in choices {
+    zones.push(Tract {
+      ..random_tract(edit rng, form),
+      id: if has_id { at + 1 } else { none },
+      layer: if is_flood { "flood" } else { "utility" },
+    })
+  }
+
+  zones
+}
+
+test "the open share of any tract matches a look at each cell's center" (
+  seed: u64,
+  form: Form,
+  choices: ZoneChoices,
+  has_margin: Bool,
+) {
+  var rng = random.new(seed)
+  tract = random_tract(edit rng, form)
+  zones = random_zones(edit rng, choices)
+
+  // Rounding may put a center that's on a border to either side of it.
+  var cells = 0, open = 0, unsure = 0
+  first = tract_cell / 2 - 9000 - county.first_tile * tracts.extent % tract_cell
+  for x in first..13_000 by tract_cell {
+    for y in first..13_000 by tract_cell {
+      if tract.has_border_at((x, y)) {
+        unsure += 1
+      } else if tract.has((x, y)) {
+        if zones.any(zone => zone.has_border_at((x, y))) {
+          unsure += 1
+        } else {
+          cells += 1
+          if not zones.any(zone => zone.has((x, y))) { open += 1 }
+        }
+      }
+    }
+  }
+
+  verdict = verdict_for(tract, tile => tracts.serve(zones, tile, if has_margin { 64 } else { 0 }))
+  expect verdict is :measured(areas, _)
+    and areas.whole.units * open / (cells + unsure) <= areas.open.units
+    and areas.open.units <= areas.whole.units * (open + unsure) / (cells + unsure)
 }

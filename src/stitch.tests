@@ -1,6 +1,8 @@
+import random
 import ./atlas { Answer }
 import ./county { Plot, answer_of, draw, tile_at }
 import ./tile_writer { Drawing }
+import ./tracts { Form, Tract, random_tract }
 
 const site = (10, 10, 40, 40)
 
@@ -136,4 +138,35 @@ test "a tangle as small as rounding makes isn't a flaw" {
   lot = Drawing { id: 1, rings: [[(10, 10), (91, 10), (90, 9), (90, 90), (10, 90)]] }
   expect stitched_from(tile => answer_of(tile_writer.layer("parcels", 100, [lot]), tile)).flaw
     is none
+}
+
+fn followed_from_a_corner(tract: Tract, serve: fn(Tile) -> Answer) -> Stitched {
+  all = stitch_all(tracts.gather_from(tract.site(), serve))
+  expect all.size == 1
+  all[0]
+}
+
+test "any tract comes back whole from one of its corners" (
+  seed: u64,
+  form: Form,
+  has_margin: Bool,
+) {
+  var rng = random.new(seed)
+  tract = random_tract(edit rng, form)
+  parcel = followed_from_a_corner(
+    tract,
+    tile => tracts.serve([tract], tile, if has_margin { 64 } else { 0 }),
+  )
+  expect parcel.flaw is none
+
+  // Rounding can pinch off a sharp tip, which is kept as a speck of its own.
+  polygons = parcel.polygons else panic("an outline with no flaw can be drawn")
+  expect polygons[0].holes.size == tract.rings.size - 1
+  expect polygons[1..].all(speck => geometry.twice_area(speck.outside) < 32)
+
+  rings = polygons.flat_map(polygon => [polygon.outside] + polygon.holes)
+  joined = Tract { ..tract, rings: rings.map(ring => tracts.corners_of(ring)) }
+  expect tract.rings.all(ring => ring.all(corner => joined.has_corner(corner)))
+  expect joined.rings.all(ring => ring.all(corner => tract.has_border_at(corner)))
+  expect F64(joined.twice_area() - tract.twice_area()).abs() < tract.perimeter()
 }
