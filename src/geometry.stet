@@ -62,6 +62,21 @@ pub fn covers(shape: [Edge], point: Point) -> Bool {
   winding != 0
 }
 
+// True if the shape's land or its outline has a point in `bounds`.
+pub fn touches(shape: [Edge], bounds: Bounds) -> Bool {
+  shape.any(edge => edge.passes_through(bounds)) or covers(shape, bounds.low)
+}
+
+fn Edge.passes_through(self, bounds: Bounds) -> Bool {
+  (low, high) = (bounds.low, bounds.high)
+  if max(@from.x, @to.x) < low.x or high.x < min(@from.x, @to.x) { return false }
+  if max(@from.y, @to.y) < low.y or high.y < min(@from.y, @to.y) { return false }
+
+  corners = [low, high, Point { x: low.x, y: high.y }, Point { x: high.x, y: low.y }]
+  turns = corners.map(corner => @turn_to(Edge { from: @from, to: corner }))
+  turns.any(turn => turn <= 0) and turns.any(turn => turn >= 0)
+}
+
 // Returns none for a shape with no edges.
 pub fn bounds_of(shape: [Edge]) -> Bounds? {
   var low = (try shape.first()).from, high = low
@@ -81,6 +96,13 @@ pub fn Bounds.union(self, other: Bounds) -> Bounds {
   Bounds {
     low: Point { x: min(@low.x, other.low.x), y: min(@low.y, other.low.y) },
     high: Point { x: max(@high.x, other.high.x), y: max(@high.y, other.high.y) },
+  }
+}
+
+pub fn Bounds.grown(self, distance: Int) -> Bounds {
+  Bounds {
+    low: Point { x: @low.x - distance, y: @low.y - distance },
+    high: Point { x: @high.x + distance, y: @high.y + distance },
   }
 }
 

@@ -24,6 +24,13 @@ test "a point on a slanted border is in just one of two neighbors" {
     != covers(polygon([(0, 0), (6, 6), (0, 6)]), place)
 }
 
+test "a shape touches what's in it or on its outline" {
+  triangle = polygon([(0, 0), (8, 0), (0, 8)])
+  (x, y, side) = (each(-3..10), each(-3..10), each(0, 2))
+  expect touches(triangle, bounds(x, y, x + side, y + side))
+    == (x + side >= 0 and y + side >= 0 and max(x, 0) + max(y, 0) <= 8)
+}
+
 test "bounds" {
   expect bounds_of(polygon([(3, -1), (7, 4), (-2, 2)])) == bounds(-2, -1, 7, 4)
   expect bounds_of([]) is none

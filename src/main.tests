@@ -9,11 +9,12 @@ import ./mercator { Tile }
 
 with scenarios
 
-// `lost` and `renewed` have the server's name and the tile.
+// `lost`, `emptied` and `renewed` have the server's name and the tile.
 shared type Servers {
   lots: List<Plot> = lots(),
   zones: List<Plot> = zones(),
   lost: List<(Text, Tile)> = [],
+  emptied: List<(Text, Tile)> = [],
   renewed: List<(Text, Tile)> = [],
 }
 
@@ -23,6 +24,7 @@ Servers is Peers {
     (some(x), some(y)) = (column.to_int(), row.to_int()) else return FakeResponse { status: 404 }
     tile = Tile { x, y }
     if @lost.has((request.peer, tile)) { return FakeResponse { status: 404 } }
+    if @emptied.has((request.peer, tile)) { return FakeResponse { status: 204 } }
 
     edition = if @renewed.has((request.peer, tile)) { "2027" } else { "2026" }
     plots = if request.peer == "county" { @lots } else { @zones }
@@ -106,6 +108,23 @@ test "a missing tile or another edition, at either server, costs just that parce
 
     expect run_command(arguments()).exit_code == 1
     expect saved_table()[1] == first_row and saved_table()[2].starts_with(row)
+  })
+}
+
+test "a 204 where a zone goes on costs the parcel its area, even if the zone has no id" {
+  id: Int? = each(none, some(1))
+  with_servers(() => {
+    Peers.zones = zones().map(zone => Plot { ..zone, id })
+    _ = run_command(arguments())
+    expect saved_table()[1..] == [first_row, second_row]
+
+    Peers.emptied.push(("zones", tile_at(2, 0)))
+    expect run_command(arguments()).exit_code == 1
+    expect saved_table()[1..] == [
+      first_row,
+      `2,restrictions_unknown,2026,,,,,"in the restrictions, the outline goes on into tile `
+        + `16/32770/32768, where nothing meets it"`,
+    ]
   })
 }
 

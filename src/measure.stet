@@ -3,6 +3,7 @@ import ./atlas { Atlas }
 import ./flaws { Flaw, check_pieces, check_tiles, has_every_tile, tiles_agree }
 import ./geometry { Bounds, Edge, Point }
 import ./grid { Cell, Run }
+import ./margins
 import ./mercator { Tile }
 import ./sheet { Piece }
 import ./stitch { SquareMeters, Stitched }
@@ -24,9 +25,11 @@ pub type Verdict =
 pub data Restrictions { atlas: Atlas, open_cuts: Set<Tile> }
 
 pub fn Restrictions.of(take atlas: Atlas, outlines: [Stitched]) -> Restrictions {
-  // The pieces of a polygon with no id can't be matched up, but each is still subtracted.
+  // A polygon with no id is never joined, so all of its cuts look open. Its margins are still
+  // checked, as are those of the polygons that weren't followed.
   named = outlines.filter(each => each.key.id is :named(_))
-  Restrictions { atlas, open_cuts: Set.of(named.flat_map(each => each.open_cuts)) }
+  unmet = margins.unmet(atlas).map(overhang => overhang.into)
+  Restrictions { atlas, open_cuts: Set.of(named.flat_map(each => each.open_cuts) + unmet) }
 }
 
 pub type GridMeters = Decimal(2) where 0.01 <= it <= 1000

@@ -2,7 +2,7 @@ import random
 import ./atlas { Answer }
 import ./county { Plot, Rectangle, answer_of, area_of, draw, tile_at }
 import ./tile_writer { Drawing }
-import ./tracts { Form, Tract, random_tract }
+import ./tracts { Corner, Form, Tract, box, random_tract }
 
 // It's 100 by 20 units, and lies in two tiles.
 const lot = (50, 20, 150, 40)
@@ -109,10 +109,13 @@ test "the open share matches a count of squares" (zones: List<(Step, Step, Step,
 // In the tracts' units.
 const tract_cell = 500
 
+fn stitched(tract: Tract) -> Stitched {
+  stitch.stitch_all(tracts.gather_from(tract.site(), tile => tracts.serve([tract], tile)))[0]
+}
+
 // Measures a tract, with the restrictions from every tile under it.
 fn verdict_for(tract: Tract, serve_zones: fn(Tile) -> Answer) -> Verdict {
-  parcel =
-    stitch.stitch_all(tracts.gather_from(tract.site(), tile => tracts.serve([tract], tile)))[0]
+  parcel = stitched(tract)
   areas = parcel.pieces.map(piece => piece.bounds)
   zones = atlas.gather(county.zoom, areas, tiles => tiles.map(tile => serve_zones(tile)))
   cell = tract_cell * (mercator.map_size / (tracts.extent << county.zoom))
@@ -167,4 +170,95 @@ test "the open share of any tract matches a look at each cell's center" (
   expect verdict is :measured(areas, _)
     and areas.whole.units * open / (cells + unsure) <= areas.open.units
     and areas.open.units <= areas.whole.units * (open + unsure) / (cells + unsure)
+}
+
+fn wide_lot() -> Tract { Tract { id: 1, rings: [box(1000, 1000, 6000, 3000)] } }
+
+fn zone(take ring: List<Corner>, id: Int? = none) -> Tract {
+  Tract { id, rings: [ring], layer: "flood" }
+}
+
+// The lot's first tile has `west`, and its second has `east`.
+fn verdict_between(west: [Tract], east: [Tract]) -> Verdict {
+  verdict_for(
+    wide_lot(),
+    tile => tracts.serve(if tile == tile_at(1, 0) { east } else { west }, tile),
+  )
+}
+
+fn is_cut_off(verdict: Verdict) -> Bool {
+  verdict == :restriction_flaw(:open_cut(tile_at(1, 0).name(16)))
+}
+
+test "an empty tile isn't believed if its neighbor's margin shows a zone there, with an id or not" {
+  ring: List<Corner> = each(
+    box(2000, 1000, 5000, 3000),
+    box(4120, 1000, 5000, 3000),                               // It's only in the margin.
+    box(2000, 2000, 5000, 2002),                               // It's two units wide.
+    [(4000, 200), (5000, 200), (5000, 2000), (4500, 2000)],    // It crosses north of the lot.
+    [(4090, 1000), (4099, 1000), (4199, 3000), (4190, 3000)],  // It crosses at a slight angle.
+  )
+  zones = [zone(ring, each(none, some(1)))]
+  expect is_cut_off(verdict_between(zones, []))
+  expect verdict_between(zones, zones) is :measured(_, _)
+}
+
+test "a zone with no id is still subtracted on both sides of a cut" {
+  zones = [zone(box(2000, 1000, 5000, 3000))]
+  expect is_open_share(verdict_between(zones, zones), 2, 5)
+}
+
+test "another zone with no id doesn't stand in for one that was dropped" {
+  dropped = zone(box(2000, 1500, 5000, 2500))
+  others: List<Tract> = each(
+    [zone(box(5500, 1000, 5600, 3000))],
+    [zone(box(2000, 1000, 5000, 1500)), zone(box(2000, 2500, 5000, 3000))],
+    [zone(box(4000, 1000, 4300, 3000))],
+    [Tract { ..dropped, layer: "utility" }],
+    [Tract { ..dropped, id: 1 }],
+  )
+  expect is_cut_off(verdict_between([dropped] + others, others))
+  expect verdict_between([dropped] + others, others + [dropped]) is :measured(_, _)
+}
+
+test "a zone with no id has to be as wide, and of the same edition, on both sides of a cut" {
+  flood = zone(box(2000, 1000, 5000, 3000))
+  expect is_cut_off(verdict_between([flood], [zone(box(2000, 1000, 5000, 2990))]))
+  expect verdict_between([flood], [zone(box(2000, 1000, 5000, 2998))]) is :measured(_, _)
+  expect verdict_between([flood], [Tract { ..flood, edition: "2027" }]) is :restriction_flaw(_)
+}
+
+test "a zone's two tiles may have different extents" {
+  id: Int? = each(none, some(1))
+  (rings, is_whole): (List<List<Corner>>, Bool) =
+    each(([box(-4, 62, 56, 187)], true), ([box(-4, 62, 56, 100)], false))
+  coarse = answer_of(tile_writer.layer("flood", 256, [Drawing { id, rings }]), tile_at(1, 0))
+  verdict = verdict_for(wide_lot(), tile => if tile == tile_at(1, 0) {
+    coarse
+  } else {
+    tracts.serve([zone(box(2000, 1000, 5000, 3000), id)], tile)
+  })
+
+  if is_whole { expect is_open_share(verdict, 2, 5) } else { expect is_cut_off(verdict) }
+}
+
+test "whichever tile drops a zone that a margin shows there, no more land is called open" (
+  seed: u64,
+  form: Form,
+  first: (Form, Bool, Bool),
+  second: (Form, Bool, Bool),
+) {
+  var rng = random.new(seed)
+  tract = random_tract(edit rng, form)
+  zones = random_zones(edit rng, [first, second])
+  under = stitched(tract).pieces.map(piece => piece.tile)
+  gap = under[rng.below(under.size)]
+  sound = verdict_for(tract, tile => tracts.serve(zones, tile))
+  verdict =
+    verdict_for(tract, tile => tracts.serve(if tile == gap { zones[1..] } else { zones }, tile))
+  if under.any(tile => tile != gap and zones[0].shows_in_margin(tile, gap)) {
+    expect verdict is :restriction_flaw(:open_cut(_))
+  } else if zones[0].cut(gap, 0).rings.is_empty() {
+    expect verdict == sound
+  }
 }

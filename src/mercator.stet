@@ -15,6 +15,13 @@ pub data Tile { x: Int, y: Int }
 
 pub fn Tile.is_on_map(self, zoom: Zoom) -> Bool { 0 <= @x < 1 << zoom and 0 <= @y < 1 << zoom }
 
+// The eight tiles around this one, some of which may be off the map.
+pub fn Tile.neighbors(self) -> List<Tile> {
+  [(-1, -1), (0, -1), (1, -1), (-1, 0), (1, 0), (-1, 1), (0, 1), (1, 1)].map(
+    ((east, south)) => Tile { x: @x + east, y: @y + south }
+  )
+}
+
 pub fn Tile.name(self, zoom: Zoom) -> Text { "{zoom}/{@x}/{@y}" }
 
 // Returns the tiles that overlap `bounds`, which is in map units.
@@ -53,6 +60,10 @@ pub fn Units.to_map(self, point: Point) -> Point {
     x: scaled_down(point.x, map_size, @across_map()),
     y: scaled_down(point.y, map_size, @across_map()),
   }
+}
+
+pub fn Units.bounds_to_map(self, bounds: Bounds) -> Bounds {
+  Bounds { low: @to_map(bounds.low), high: @to_map(bounds.high) }
 }
 
 // Returns the smallest rectangle in these units that holds one in map units.

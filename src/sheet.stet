@@ -1,5 +1,6 @@
 // What one tile says about the parcels or restrictions in it.
 import ./geometry { Bounds, Edge, Point, bounds_of, twice_area }
+import ./margins { Label, Overhang }
 import ./mercator { Tile, Units, Zoom }
 import ./trim { has_land_in, trim }
 import ./vector_tile { Damage, Feature }
@@ -40,6 +41,9 @@ pub data Sheet {
   pieces: List<Frozen<Piece>> = [],
   layer_names: List<Text> = [],        // Including those that the schema leaves out.
   layers_with_lines: List<Text> = [],  // A line has no width, so it can't be measured.
+
+  // What the margin shows in other tiles, even of polygons that have no land in this one.
+  overhangs: Map<Overhang, List<List<Edge>>> = Map(),
 }
 
 pub fn read(bytes: [u8], edition: Text?, tile: Tile, zoom: Zoom, schema: Schema) -> Sheet {
@@ -54,25 +58,27 @@ pub fn read(bytes: [u8], edition: Text?, tile: Tile, zoom: Zoom, schema: Schema)
       if feature.geometry is :other { sheet.layers_with_lines.push_unique(layer.name) }
       :polygon(shape) = feature.geometry else continue
       drawn = shifted(shape, square.low)
+      name = id_of(feature, schema)
+      feature_edition: Text? = feature.attributes.get(schema.edition_field)
+      for (into, land) in margins.beyond(drawn, tile, units) {
+        overhang = Overhang { label: label_of(layer.name, name, feature_edition), units, into }
+        sheet.overhangs.get_or_insert(overhang, []).push(land)
+      }
+
       land = trim(drawn, square)
       bounds = bounds_of(land) else continue
       if twice_area(land) > i128(units.extent) * units.extent * 2 { fail Damage.bad_polygon }
 
-      id: Id = if id_of(feature, schema) is some(name) {
-        :named(name)
-      } else {
-        :unnamed(tile, sheet.pieces.size)
-      }
-
+      id: Id = if name is some(text) { :named(text) } else { :unnamed(tile, sheet.pieces.size) }
       sheet.pieces.push(Frozen.of(Piece {
         key: Key { layer: layer.name, id },
         tile,
         units,
-        edition: feature.attributes.get(schema.edition_field),
+        edition: feature_edition,
         reaches: neighbors_reached(tile, units, drawn, land),
         drawn,
         land,
-        bounds: Bounds { low: units.to_map(bounds.low), high: units.to_map(bounds.high) },
+        bounds: units.bounds_to_map(bounds),
       }))
     }
   }
@@ -92,6 +98,14 @@ fn id_of(feature: Feature, schema: Schema) -> Text? {
   }
 }
 
+fn label_of(layer: Str, name: Text?, edition: Text?) -> Label {
+  if name is some(text) {
+    :named(Key { layer, id: :named(text) })
+  } else {
+    :unnamed(layer, edition)
+  }
+}
+
 fn shifted(shape: [Edge], offset: Point) -> List<Edge> {
   shape.map(edge => Edge {
     from: Point { x: edge.from.x + offset.x, y: edge.from.y + offset.y },
@@ -102,18 +116,8 @@ fn shifted(shape: [Edge], offset: Point) -> List<Edge> {
 // Touching a neighbor at one point is enough, since rounding can shrink a narrow cut to that. The
 // margin may also show a detached part, such as one across a road.
 fn neighbors_reached(tile: Tile, units: Units, drawn: [Edge], land: [Edge]) -> List<Tile> {
-  var reached = List<Tile>()
-  for y in tile.y - 1..=tile.y + 1 {
-    for x in tile.x - 1..=tile.x + 1 {
-      neighbor = Tile { x, y }
-      if neighbor == tile { continue }
-
-      square = units.square_of(neighbor)
-      if land.any(edge => square.has(edge.from)) or has_land_in(drawn, square) {
-        reached.push(neighbor)
-      }
-    }
-  }
-
-  reached
+  tile.neighbors().filter(neighbor => {
+    square = units.square_of(neighbor)
+    land.any(edge => square.has(edge.from)) or has_land_in(drawn, square)
+  })
 }

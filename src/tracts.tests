@@ -142,6 +142,13 @@ pub fn Tract.cut(self, tile: Tile, margin: Int) -> Tract {
   Tract { ..self, rings: rings.filter(ring => ring.size >= 3) }
 }
 
+// True if `tile` is drawn with a clear piece of the tract inside `neighbor`.
+pub fn Tract.shows_in_margin(self, tile: Tile, neighbor: Tile) -> Bool {
+  (left, top) = (tile.x * extent - origin, tile.y * extent - origin)
+  rings = @cut(tile, 64).rings.map(ring => ring.map(((x, y)) => (x + left, y + top)))
+  Tract { ..self, rings }.cut(neighbor, -6).twice_area() > 200
+}
+
 pub fn draw(tracts: [Tract], tile: Tile, margin: Int = 64) -> List<u8> {
   var layers = Map<Text, List<Drawing>>()
   for tract in tracts {

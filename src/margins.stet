@@ -1,0 +1,98 @@
+// Holds each tile to what its neighbors' margins show in it. That's how a tile that came empty, or
+// without one of its polygons, is told from one where there's really nothing.
+import ./atlas { Atlas }
+import ./geometry { Bounds, Edge, Point, bounds_of, touches, twice_area }
+import ./mercator { Tile, Units }
+import ./sheet { Key, Piece }
+import ./trim { trim }
+
+// Two tiles may draw the same land this many units apart, since each is rounded by itself.
+const slack = 3
+
+// What a polygon has in common with its piece in the next tile.
+pub type Label = named(Key) | unnamed(layer: Text, edition: Text?)
+
+fn Label.fits(self, piece: Piece) -> Bool {
+  match self {
+    :named(key) => piece.key == key
+    :unnamed(layer, edition) =>
+      piece.key.id is :unnamed(_, _) and piece.key.layer == layer and piece.edition == edition
+  }
+}
+
+// Says that a tile's margin shows land with this label in a neighboring tile.
+pub data Overhang { label: Label, units: Units, into: Tile }
+
+// Returns the land that a polygon clearly has in each of its tile's neighbors.
+pub fn beyond(drawn: [Edge], tile: Tile, units: Units) -> List<(Tile, List<Edge>)> {
+  var found = List<(Tile, List<Edge>)>()
+  bounds = bounds_of(drawn) else return found
+  if units.extent <= 2 * slack { return found }
+
+  for neighbor in tile.neighbors() {
+    inner = units.square_of(neighbor).grown(-slack)
+    if not bounds.overlaps(inner) { continue }
+
+    land = trim(drawn, inner)
+    if not is_sliver(land) { found.push((neighbor, land)) }
+  }
+
+  found
+}
+
+// What's no more than about a unit wide may round to nothing in the other tile.
+fn is_sliver(shape: [Edge]) -> Bool {
+  twice_area(shape).abs()
+    <= shape.sum(edge => (edge.to.x - edge.from.x).abs() + (edge.to.y - edge.from.y).abs())
+}
+
+// Returns the overhangs that the tile they go into has no piece for.
+pub fn unmet(atlas: Atlas) -> List<Overhang> {
+  var found = List<Overhang>()
+  for _, answer in atlas.answers {
+    :sheet(sheet) = answer else continue
+    for overhang, shapes in sheet.overhangs {
+      pieces = atlas.pieces_in(overhang.into).filter(piece => overhang.label.fits(piece))
+      if not are_met(shapes, overhang.units, pieces) { found.push(overhang) }
+    }
+  }
+
+  found
+}
+
+// Polygons with no id can only be told apart by where they are. So they're counted, or one that
+// lies over another could stand in for it.
+fn are_met(shapes: [List<Edge>], units: Units, pieces: [Frozen<Piece>]) -> Bool {
+  for shape in shapes {
+    bounds = bounds_of(shape) else panic("an overhang has land")
+    reach = units.bounds_to_map(bounds.grown(slack))
+    nearby = pieces.filter(piece => piece.bounds.overlaps(reach))
+    for probe in probes_of(shape, bounds) {
+      spot = Bounds { low: probe, high: probe }
+      shown = max(shapes.count(other => touches(other, spot)), 1)
+      around = units.bounds_to_map(spot.grown(slack))
+      if nearby.count(piece => touches(piece.drawn, piece.units.around(around).grown(1))) < shown {
+        return false
+      }
+    }
+  }
+
+  true
+}
+
+// The outermost corners, and the middles of the edges that leave them. That takes in the ends and
+// the middle of each cut, however many other corners the shape has.
+fn probes_of(shape: [Edge], bounds: Bounds) -> List<Point> {
+  var probes = List<Point>()
+  for edge in shape {
+    if edge.from.x == bounds.low.x
+        or edge.from.x == bounds.high.x
+        or edge.from.y == bounds.low.y
+        or edge.from.y == bounds.high.y {
+      probes.push(edge.from)
+      probes.push(Point { x: (edge.from.x + edge.to.x) / 2, y: (edge.from.y + edge.to.y) / 2 })
+    }
+  }
+
+  probes
+}
