@@ -8,7 +8,7 @@ SPEC.md is a brief, so these were decided without the owner.
 - **Is a 404 an empty tile?** No, it's a missing one. Some servers answer 404 where there's nothing to draw, but taking it that way could pass a flood zone off as open land.
 - **Does a gap in a flood zone, far from a parcel, cost that parcel its area?** No. Only the restriction tiles under the parcel count. The zone's own outline is marked as unfinished.
 - **What if a server draws no margin, and drops a piece?** A cut that nothing meets then looks just like a boundary that lies on the tile's border. It's taken as a boundary if the next tile came and names no other edition. A margin of 6 units or more, which is usual, shows the difference, and gives `open_cut`.
-- **What about a parcel's detached parts?** A part is joined if it's in a tile that was fetched, or shows in the margin beside another part. Nothing in a tile points to one that's further off, so that one is left out without notice. A site that covers all the parts finds them.
+- **What about a parcel's detached parts?** A part is joined if it's in a tile that was fetched, or shows in such a tile's margin. Nothing in a tile points to one that's further off, so that one is left out without notice. A site that covers all the parts finds them.
 
 ## Rules that must always hold
 1. Joining neither adds land nor loses any: a parcel's joined area equals the sum of its pieces, exactly, in the server's integer coordinates.

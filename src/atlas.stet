@@ -47,10 +47,16 @@ pub fn gather(zoom: Zoom, areas: [Bounds], fetch: fn([Tile]) -> List<Answer>) ->
   loop {
     var next_wave = Set<Tile>()
     for tile in wave {
-      for piece in atlas.pieces_in(tile) {
+      sheet = atlas.sheet_at(tile) else continue
+      for piece in sheet.pieces {
         edit found = followed.get(piece.key) else continue
         found.push(piece)
         next_wave.extend(piece.reaches)
+      }
+
+      // A detached part may show in the margin of a tile that has none of its land.
+      for overhang, _ in sheet.overhangs {
+        if overhang.label is :named(key) and followed.has(key) { next_wave.add(overhang.into) }
       }
     }
 

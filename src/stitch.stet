@@ -3,6 +3,7 @@ import ./atlas { Atlas }
 import ./fit
 import ./flaws { Flaw, check_pieces, check_tiles, has_every_tile, pieces_agree, tiles_agree }
 import ./geometry { Bounds, shoelace }
+import ./margins { Overhang }
 import ./mercator { Tile, Units }
 import ./outline { Polygon }
 import ./rings { Ring, total_shoelace }
@@ -38,7 +39,10 @@ pub fn Stitched.square_meters(self) -> SquareMeters {
 }
 
 pub fn stitch_all(atlas: Atlas) -> List<Stitched> {
-  atlas.followed.values().map(pieces => stitch(atlas, pieces)).sorted_by(each => sort_key(each.key))
+  unmet = margins.unmet(atlas).group_by(overhang => overhang.label)
+  atlas.followed
+    .map((key, pieces) => stitch(atlas, pieces, unmet.get(:named(key)) else []))
+    .sorted_by(each => sort_key(each.key))
 }
 
 // Shorter ids come first, so that numbers are in order.
@@ -47,7 +51,8 @@ fn sort_key(key: Key) -> (Text, Int, Text) {
   (key.layer, name.size, name)
 }
 
-pub fn stitch(atlas: Atlas, pieces: [Frozen<Piece>]) -> Stitched {
+// `unmet` has what margins show of this outline in tiles that have no piece for it.
+pub fn stitch(atlas: Atlas, pieces: [Frozen<Piece>], unmet: [Overhang]) -> Stitched {
   require not pieces.is_empty()
 
   // An outline has a flaw if a tile that it's in or reaches is missing, or if editions differ.
@@ -84,7 +89,7 @@ pub fn stitch(atlas: Atlas, pieces: [Frozen<Piece>]) -> Stitched {
 
   rings = outline.join(pieces.map(piece => piece.land))
   polygons = outline.polygons_of(rings)
-  open_cuts = fit.open_cuts(pieces)
+  open_cuts = Set.of(fit.open_cuts(pieces) + unmet.map(overhang => overhang.into)).keys()
   flaw = source_flaw else check_fit(pieces, open_cuts, polygons)
   Stitched { ..unjoined, rings, polygons, open_cuts, flaw }
 }

@@ -2,7 +2,7 @@ import random
 import ./atlas { Answer }
 import ./county { Plot, answer_of, draw, tile_at }
 import ./tile_writer { Drawing }
-import ./tracts { Form, Tract, random_tract }
+import ./tracts { Corner, Form, Tract, box, random_tract }
 
 const site = (10, 10, 40, 40)
 
@@ -169,4 +169,80 @@ test "any tract comes back whole from one of its corners" (
   expect tract.rings.all(ring => ring.all(corner => joined.has_corner(corner)))
   expect joined.rings.all(ring => ring.all(corner => tract.has_border_at(corner)))
   expect F64(joined.twice_area() - tract.twice_area()).abs() < tract.perimeter()
+}
+
+test "a cut that nothing meets is a flaw, even if it's narrow, slanted or notched" {
+  lot = box(1000, 1000, 4000, 3000)
+  rings: List<List<Corner>> = each(
+    [lot, box(4000, 2000, 6000, 2002)],
+    [lot, box(4000, 1000, 4090, 1010), [(4090, 1000), (4099, 1000), (4199, 3000), (4190, 3000)]],
+    [lot, box(4000, 1000, 6000, 3000), box(4098, 1990, 4200, 2010).reversed()],
+    [lot, box(4120, 1000, 6000, 3000)],
+  )
+  tract = Tract { id: 1, rings }
+  gap = tile_at(1, 0)
+  expect followed_from_a_corner(tract, tile => tracts.serve([tract], tile)).flaw is none
+
+  parcel = followed_from_a_corner(
+    tract,
+    tile => tracts.serve(if tile == gap { [] } else { [tract] }, tile),
+  )
+  expect parcel.flaw == :open_cut(gap.name(16))
+}
+
+test "a detached part is followed from the margin of any tile that was fetched" {
+  plot = Plot { id: 1, rectangles: [(20, 20, 30, 30), (202, 20, 250, 30)] }
+  far = tile_at(2, 0)
+  (answer, flaw): (Answer, Flaw?) = each(
+    (served(plot, far), none),
+    (answer_of([], far), some(Flaw.open_cut(far.name(16)))),
+    (Answer.missing("404"), some(Flaw.open_cut(far.name(16)))),
+  )
+  atlas = county.gather_from((10, 10, 150, 40), tile => if tile == far {
+    answer
+  } else {
+    served(plot, tile)
+  })
+
+  parcel = stitch_all(atlas)[0]
+  expect parcel.flaw == flaw
+  if flaw is none {
+    expect outline.twice_joined_area(parcel.rings) == 2 * (100 + 480)
+  }
+}
+
+type Trouble = lost | emptied | renewed
+
+test "whichever tile of a tract is in trouble, it isn't passed off as whole" (
+  seed: u64,
+  form: Form,
+  trouble: Trouble,
+) {
+  var rng = random.new(seed)
+  tract = random_tract(edit rng, form)
+  sound = followed_from_a_corner(tract, tile => tracts.serve([tract], tile))
+  piece = sound.pieces[rng.below(sound.pieces.size)]
+  answer: Answer = match trouble {
+    :lost => :missing("404")
+    :emptied => answer_of([], piece.tile)
+    :renewed => answer_of(tracts.draw([tract], piece.tile), piece.tile, "2027")
+  }
+
+  atlas = tracts.gather_from(tract.site(), tile => if tile == piece.tile {
+    answer
+  } else {
+    tracts.serve([tract], tile)
+  })
+
+  // There's none if the site's own tile is gone.
+  for parcel in stitch_all(atlas) {
+    status = parcel.flaw.map(flaw => flaws.status_of(flaw))
+    match trouble {
+      :lost => expect status == "missing_tile"
+      :renewed => expect status == "mixed_editions"
+      :emptied => if parcel.pieces.any(other => tract.shows_in_margin(other.tile, piece.tile)) {
+        expect status == "open_cut"
+      }
+    }
+  }
 }
