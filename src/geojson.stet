@@ -1,9 +1,9 @@
 // Writes joined outlines as GeoJSON (RFC 7946).
 import json { Json }
 import ./flaws
-import ./geometry { Edge, twice_area }
+import ./geometry { Edge, Point, twice_area }
 import ./mercator { Units }
-import ./outline
+import ./outline { Polygon }
 import ./stitch { SquareMeters, Stitched }
 
 // Nine places are a tenth of a millimeter.
@@ -47,6 +47,13 @@ fn feature_of(kind: Kind, stitched: Stitched) -> Feature {
     result.properties.area_m2 is none and result.properties.area_units is none
   }
 
+  // Every ring of every polygon is written, corner by corner.
+  claim (result.geometry is none) == (stitched.polygons is none)
+  claim if result.geometry is some(geometry) and stitched.polygons is some(polygons) {
+    geometry.coordinates.size == polygons.size
+      and every at, polygon in polygons { draws(geometry.coordinates[at], polygon, stitched.units) }
+  }
+
   is_whole = stitched.flaw is none
   properties = Properties {
     kind,
@@ -65,9 +72,7 @@ fn feature_of(kind: Kind, stitched: Stitched) -> Feature {
   }
 
   geometry = stitched.polygons.map(polygons => Geometry {
-    coordinates: polygons.map(
-      polygon => ([polygon.outside] + polygon.holes).map(ring => positions_of(ring, stitched.units))
-    ),
+    coordinates: polygons.map(polygon => rings_of(polygon, stitched.units)),
   })
 
   Feature { properties, geometry }
@@ -77,13 +82,35 @@ fn halved(twice: i128) -> Text {
   "{if twice < 0 { "-" } else { "" }}{twice.abs() / 2}{if twice % 2 == 0 { "" } else { ".5" }}"
 }
 
+spec fn draws(written: [List<Position>], polygon: Polygon, units: Units) -> Bool {
+  written.size == polygon.holes.size + 1
+    and traces(written[0], polygon.outside, units)
+    and every at, hole in polygon.holes { traces(written[at + 1], hole, units) }
+}
+
+spec fn traces(written: [Position], ring: [Edge], units: Units) -> Bool {
+  written.size == ring.size + 1
+    and written[0] == written[ring.size]
+    and every at, edge in ring { written[ring.size - at] == position_of(edge.from, units) }
+}
+
+fn rings_of(polygon: Polygon, units: Units) -> List<List<Position>> {
+  claim draws(result, polygon, units)
+
+  ([polygon.outside] + polygon.holes).map(ring => positions_of(ring, units))
+}
+
 // GeoJSON's rings run the other way from a tile's, and end by repeating their first point.
 fn positions_of(ring: [Edge], units: Units) -> List<Position> {
+  claim traces(result, ring, units)
+
   corners = [ring[0].from] + ring.reversed().map(edge => edge.from)
-  corners.map(corner => {
-    place = units.to_map(corner)
-    (degrees(mercator.longitude_of(place)), degrees(mercator.latitude_of(place)))
-  })
+  corners.map(corner => position_of(corner, units))
+}
+
+fn position_of(corner: Point, units: Units) -> Position {
+  place = units.to_map(corner)
+  (degrees(mercator.longitude_of(place)), degrees(mercator.latitude_of(place)))
 }
 
 fn degrees(angle: F64) -> Degrees {

@@ -5,6 +5,16 @@ import ./seams
 
 pub data Polygon { outside: Ring, holes: List<Ring> }
 
+pub spec fn Polygon.shoelace(self) -> Int { shoelace(@outside) + total_shoelace(@holes) }
+
+spec fn Polygon.times_using(self, ring: Ring) -> Int {
+  @holes.count_of(ring) + if @outside == ring { 1 } else { 0 }
+}
+
+pub spec fn Polygon.is_closed(self) -> Bool {
+  is_closed(@outside) and every hole in @holes { is_closed(hole) }
+}
+
 pub fn join(pieces: [List<Edge>]) -> List<Ring> {
   // The joined area is exactly the sum of the pieces' areas.
   claim total_shoelace(result) == pieces.sum(piece => shoelace(piece))
@@ -28,10 +38,42 @@ pub fn twice_joined_area(outline: [Ring]) -> i128 {
 // Puts each hole in the smallest ring around it, and returns the polygons from the largest down.
 // Returns none if a hole has no ring around it, or the holes leave no land.
 pub fn polygons_of(outline: [Ring]) -> List<Polygon>? {
+  // Each ring is in the polygons just as often as it's in the outline, so they have its area.
+  claim if result is some(polygons) {
+    every ring: Ring {
+      polygons.sum(polygon => polygon.times_using(ring)) == outline.count_of(ring)
+    }
+  }
+
+  claim if result is some(polygons) {
+    polygons.sum(polygon => polygon.shoelace()) == total_shoelace(outline) > 0
+  }
+
+  claim if result is some(polygons) and every ring in outline { is_closed(ring) } {
+    every polygon in polygons { polygon.is_closed() }
+  }
+
+  // Land is never drawn as a hole, nor a hole as land.
+  claim if result is some(polygons) {
+    every polygon in polygons {
+      shoelace(polygon.outside) > 0 and every hole in polygon.holes { shoelace(hole) <= 0 }
+    }
+  }
+
+  // An outline with no holes can always be drawn.
+  claim if outline.size > 0 and every ring in outline { shoelace(ring) > 0 } { result is not none }
+
   if twice_joined_area(outline) <= 0 { return none }
 
+  sorted = outline.sorted_by(ring => (-twice_area(ring).abs(), ring[0].from.y, ring[0].from.x))
   var polygons = List<Polygon>()
-  for ring in outline.sorted_by(ring => (-twice_area(ring).abs(), ring[0].from.y, ring[0].from.x)) {
+  for at, ring in sorted {
+    invariant every other: Ring {
+      polygons.sum(polygon => polygon.times_using(other)) == sorted[..at].count_of(other)
+    }
+
+    invariant polygons.sum(polygon => polygon.shoelace()) == total_shoelace(sorted[..at])
+
     if twice_area(ring) > 0 {
       polygons.push(Polygon { outside: ring, holes: [] })
     } else {

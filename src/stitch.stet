@@ -9,16 +9,29 @@ import ./outline { Polygon }
 import ./rings { Ring, total_shoelace }
 import ./sheet { Key, Piece }
 
-pub data Stitched {
-  key: Key,
-  pieces: List<Frozen<Piece>>,
-  units: Units,
-  rings: List<Ring>,
-  polygons: List<Polygon>?,  // The same rings, if they can be drawn.
-  open_cuts: List<Tile>,
-  edition: Text?,
-  flaw: Flaw?,
+pub type Stitched {
+  pub readonly key: Key,
+  pub readonly pieces: List<Frozen<Piece>>,
+  pub readonly units: Units,
+  pub readonly rings: List<Ring>,
+  pub readonly polygons: List<Polygon>?,  // The same rings, if they can be drawn.
+  pub readonly open_cuts: List<Tile>,
+  pub readonly edition: Text?,
+  pub readonly flaw: Flaw?,
 }
+  // Without a flaw, both the rings that are measured and the polygons that are drawn have exactly
+  // the area of the pieces, which are all in the same units.
+  claim if @flaw is none {
+    area = @pieces.sum(piece => shoelace(piece.land))
+    total_shoelace(@rings) == area
+      and @polygons is some(polygons)
+      and polygons.sum(polygon => polygon.shoelace()) == area
+      and every polygon in polygons { polygon.is_closed() }
+  }
+  claim if @flaw is none {
+    every piece in @pieces { piece.units == @units }
+  }
+  claim if @flaw is none { @open_cuts.is_empty() }
 
 pub type SquareMeters = Decimal(2)
 
@@ -64,6 +77,16 @@ pub fn stitch(atlas: Atlas, pieces: [Frozen<Piece>], unmet: [Overhang]) -> Stitc
   // One without a flaw has exactly the area of its pieces.
   claim if result.flaw is none {
     total_shoelace(result.rings) == pieces.sum(piece => shoelace(piece.land))
+  }
+
+  // No piece is left out, and nothing is whole that a margin shows going on.
+  claim result.pieces == pieces
+  claim if result.flaw is none { unmet.is_empty() }
+
+  // A missing tile or mixed editions are only given as the reason when that's so.
+  claim if result.flaw is some(:missing_tile(_, _) | :mixed_editions(_, _)) {
+    tiles = tiles_needed(pieces)
+    not (has_every_tile(atlas, tiles) and tiles_agree(atlas, tiles) and pieces_agree(pieces))
   }
 
   first = pieces[0]
