@@ -79,6 +79,11 @@ fn Edge.passes_through(self, bounds: Bounds) -> Bool {
 
 // Returns none for a shape with no edges.
 pub fn bounds_of(shape: [Edge]) -> Bounds? {
+  claim (result is none) == shape.is_empty()
+  claim if result is some(bounds) {
+    every edge in shape { bounds.has(edge.from) }
+  }
+
   var low = (try shape.first()).from, high = low
   for edge in shape {
     low = Point { x: min(low.x, edge.from.x), y: min(low.y, edge.from.y) }
@@ -113,6 +118,11 @@ pub fn Bounds.has(self, point: Point) -> Bool {
 
 // False for two that only touch.
 pub fn Bounds.overlaps(self, other: Bounds) -> Bool {
+  claim if max(@low.x, other.low.x) < min(@high.x, other.high.x)
+      and max(@low.y, other.low.y) < min(@high.y, other.high.y) {
+    result
+  }
+
   @low.x < other.high.x
     and other.low.x < @high.x
     and @low.y < other.high.y

@@ -53,6 +53,19 @@ pub fn measure(parcel: Stitched, restrictions: Restrictions, cell: Cell) -> Verd
   // A flaw in its outline is the reason that's given.
   claim if parcel.flaw is some(flaw) { result == :parcel_flaw(flaw) }
 
+  // Its open area is the share of its cells that no piece in any of those tiles restricts.
+  claim if result is :measured(areas, _) {
+    bounds = parcel.bounds()
+    pieces =
+      tiles_under(parcel, restrictions.atlas).flat_map(tile => restrictions.atlas.pieces_in(tile))
+    areas.whole == parcel.square_meters()
+      and is_shared_out(
+        areas,
+        land_runs(parcel, cell, bounds),
+        restricted_runs(pieces, cell, bounds),
+      )
+  }
+
   if parcel.flaw is some(flaw) { return :parcel_flaw(flaw) }
 
   tiles = tiles_under(parcel, restrictions.atlas)
@@ -64,7 +77,30 @@ pub fn measure(parcel: Stitched, restrictions: Restrictions, cell: Cell) -> Verd
   count_on_grid(parcel, nearby, cell)
 }
 
+spec fn land_runs(parcel: Stitched, cell: Cell, bounds: Bounds) -> [Run] {
+  parcel.pieces.flat_map(piece => runs_of(piece, cell, bounds))
+}
+
+spec fn restricted_runs(pieces: [Frozen<Piece>], cell: Cell, bounds: Bounds) -> [Run] {
+  pieces.flat_map(piece => if piece.bounds.overlaps(bounds) {
+    runs_of(piece, cell, bounds)
+  } else {
+    []
+  })
+}
+
+spec fn is_shared_out(areas: Areas, land: [Run], restricted: [Run]) -> Bool {
+  cells = land.sum(run => run.end - run.start)
+  open_cells = land.sum(run => grid.open_between(restricted, run.row, run.start, run.end))
+  cells > 0 and areas.open.units == areas.whole.units * open_cells / cells
+}
+
 fn tiles_under(parcel: Stitched, atlas: Atlas) -> List<Tile> {
+  claim every tile: Tile {
+    result.has(tile)
+      == any piece in parcel.pieces { mercator.is_under(tile, atlas.zoom, piece.bounds) }
+  }
+
   Set.of(parcel.pieces.flat_map(piece => mercator.tiles_under(piece.bounds, atlas.zoom))).keys()
 }
 
@@ -78,21 +114,38 @@ fn Restrictions.check_fit(self, tiles: [Tile], nearby: [Frozen<Piece>]) -> Flaw?
 }
 
 fn count_on_grid(parcel: Stitched, restrictions: [Frozen<Piece>], cell: Cell) -> Verdict {
+  claim match result {
+    :measured(areas, _) => {
+      bounds = parcel.bounds()
+      areas.whole == parcel.square_meters()
+        and is_shared_out(
+          areas,
+          land_runs(parcel, cell, bounds),
+          restricted_runs(restrictions, cell, bounds),
+        )
+    }
+    :grid_too_coarse => land_runs(parcel, cell, parcel.bounds()).is_empty()
+    else => false
+  }
+
   bounds = parcel.bounds()
   land = parcel.pieces.flat_map(piece => runs_of(piece, cell, bounds))
   cells = grid.count_cells(land)
   if cells == 0 { return :grid_too_coarse }
 
-  var by_layer = Map<Text, List<Run>>()
-  for piece in restrictions {
+  var restricted = List<Run>(), by_layer = Map<Text, List<Run>>()
+  for at, piece in restrictions {
+    invariant restricted == restricted_runs(restrictions[..at], cell, bounds)
+
     if piece.bounds.overlaps(bounds) {
-      by_layer.get_or_insert(piece.key.layer, []).append(runs_of(piece, cell, bounds))
+      runs = runs_of(piece, cell, bounds)
+      restricted.extend(runs)
+      by_layer.get_or_insert(piece.key.layer, []).append(runs)
     }
   }
 
-  open_cells = grid.count_open(land, by_layer.values().flat_map(runs => runs))
-  restricted_by = by_layer.filter((_, runs) => grid.count_open(land, runs) < cells).keys().sorted()
-  :measured(share_out(parcel.square_meters(), open_cells, cells), restricted_by)
+  layers = by_layer.filter((_, runs) => grid.count_open(land, runs) < cells).keys().sorted()
+  :measured(share_out(parcel.square_meters(), grid.count_open(land, restricted), cells), layers)
 }
 
 fn runs_of(piece: Piece, cell: Cell, within: Bounds) -> List<Run> {

@@ -24,12 +24,33 @@ pub fn Tile.neighbors(self) -> List<Tile> {
 
 pub fn Tile.name(self, zoom: Zoom) -> Text { "{zoom}/{@x}/{@y}" }
 
+pub spec fn is_under(tile: Tile, zoom: Zoom, bounds: Bounds) -> Bool {
+  side = map_size >> zoom
+  tile.x * side < bounds.high.x
+    and bounds.low.x < (tile.x + 1) * side
+    and tile.y * side < bounds.high.y
+    and bounds.low.y < (tile.y + 1) * side
+}
+
 // Returns the tiles that overlap `bounds`, which is in map units.
 pub fn tiles_under(bounds: Bounds, zoom: Zoom) -> List<Tile> {
+  claim every tile: Tile { result.has(tile) == is_under(tile, zoom, bounds) }
+
   side = map_size >> zoom
+  (west, east) = (bounds.low.x.floor_div(side), bounds.high.x.ceil_div(side))
+  (north, south) = (bounds.low.y.floor_div(side), bounds.high.y.ceil_div(side))
   var tiles = List<Tile>()
-  for y in bounds.low.y.floor_div(side)..bounds.high.y.ceil_div(side) {
-    for x in bounds.low.x.floor_div(side)..bounds.high.x.ceil_div(side) {
+  for y in north..south {
+    invariant every tile: Tile {
+      tiles.has(tile) == (west <= tile.x < east and north <= tile.y < y)
+    }
+
+    for x in west..east {
+      invariant every tile: Tile {
+        tiles.has(tile)
+          == (west <= tile.x < east and north <= tile.y < y or tile.y == y and west <= tile.x < x)
+      }
+
       tiles.push(Tile { x, y })
     }
   }

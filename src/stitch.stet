@@ -19,6 +19,8 @@ pub type Stitched {
   pub readonly edition: Text?,
   pub readonly flaw: Flaw?,
 }
+  claim not @pieces.is_empty()
+
   // Without a flaw, both the rings that are measured and the polygons that are drawn have exactly
   // the area of the pieces, which are all in the same units.
   claim if @flaw is none {
@@ -37,6 +39,10 @@ pub type SquareMeters = Decimal(2)
 
 // In map units.
 pub fn Stitched.bounds(self) -> Bounds {
+  claim every piece in @pieces {
+    result.has(piece.bounds.low) and result.has(piece.bounds.high)
+  }
+
   var bounds = @pieces[0].bounds
   for piece in @pieces { bounds = bounds.union(piece.bounds) }
   bounds
