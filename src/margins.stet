@@ -3,7 +3,7 @@
 import ./atlas { Atlas }
 import ./geometry { Bounds, Edge, Point, bounds_of, touches, twice_area }
 import ./mercator { Tile, Units }
-import ./sheet { Key, Piece }
+import ./sheet { Key, Piece, Sheet }
 import ./trim { trim }
 
 // Two tiles may draw the same land this many units apart, since each is rounded by itself.
@@ -46,38 +46,52 @@ fn is_sliver(shape: [Edge]) -> Bool {
     <= shape.sum(edge => (edge.to.x - edge.from.x).abs() + (edge.to.y - edge.from.y).abs())
 }
 
+// Some tile's margin shows this land, and the tile that it's in has no piece with its label at all.
+pub spec fn is_dropped(atlas: Atlas, overhang: Overhang) -> Bool {
+  (any _, answer in atlas.answers { answer is :sheet(sheet) and shows(sheet, overhang) })
+    and every piece in atlas.pieces_in(overhang.into) { not overhang.label.fits(piece) }
+}
+
+spec fn shows(sheet: Sheet, overhang: Overhang) -> Bool {
+  sheet.overhangs.get(overhang) is some(shapes) and not shapes.is_empty()
+}
+
 // Returns the overhangs that the tile they go into has no piece for.
 pub fn unmet(atlas: Atlas) -> List<Overhang> {
+  claim every overhang: Overhang {
+    if is_dropped(atlas, overhang) { result.has(overhang) }
+  }
+
   var found = List<Overhang>()
   for _, answer in atlas.answers {
     :sheet(sheet) = answer else continue
     for overhang, shapes in sheet.overhangs {
       pieces = atlas.pieces_in(overhang.into).filter(piece => overhang.label.fits(piece))
-      if not are_met(shapes, overhang.units, pieces) { found.push(overhang) }
+      if not shapes.all(shape => is_met(shape, shapes, overhang.units, pieces)) {
+        found.push(overhang)
+      }
     }
   }
 
   found
 }
 
-// Polygons with no id can only be told apart by where they are. So they're counted, or one that
-// lies over another could stand in for it.
-fn are_met(shapes: [List<Edge>], units: Units, pieces: [Frozen<Piece>]) -> Bool {
-  for shape in shapes {
-    bounds = bounds_of(shape) else panic("an overhang has land")
-    reach = units.bounds_to_map(bounds.grown(slack))
-    nearby = pieces.filter(piece => piece.bounds.overlaps(reach))
-    for probe in probes_of(shape, bounds) {
-      spot = Bounds { low: probe, high: probe }
-      shown = max(shapes.count(other => touches(other, spot)), 1)
-      around = units.bounds_to_map(spot.grown(slack))
-      if nearby.count(piece => touches(piece.drawn, piece.units.around(around).grown(1))) < shown {
-        return false
-      }
-    }
-  }
+// Polygons with no id can only be told apart by where they are. So those that are `alike` are
+// counted, or one that lies over another could stand in for it.
+fn is_met(shape: [Edge], alike: [List<Edge>], units: Units, pieces: [Frozen<Piece>]) -> Bool {
+  claim if pieces.is_empty() { not result }
 
-  true
+  bounds = bounds_of(shape) else panic("an overhang has land")
+  reach = units.bounds_to_map(bounds.grown(slack))
+  nearby = pieces.filter(piece => piece.bounds.overlaps(reach))
+  if nearby.is_empty() { return false }
+
+  probes_of(shape, bounds).all(probe => {
+    spot = Bounds { low: probe, high: probe }
+    around = units.bounds_to_map(spot.grown(slack))
+    found = nearby.count(piece => touches(piece.drawn, piece.units.around(around).grown(1)))
+    found >= max(alike.count(other => touches(other, spot)), 1)
+  })
 }
 
 // The outermost corners, and the middles of the edges that leave them. That takes in the ends and

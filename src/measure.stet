@@ -1,9 +1,9 @@
 // Works out how much of a parcel is open.
 import ./atlas { Atlas }
-import ./flaws { Flaw, check_pieces, check_tiles, has_every_tile, tiles_agree }
+import ./flaws { Flaw, check_pieces, check_tiles, has_every_tile, pieces_agree, tiles_agree }
 import ./geometry { Bounds, Edge, Point }
 import ./grid { Cell, Run }
-import ./margins
+import ./margins { Overhang }
 import ./mercator { Tile }
 import ./sheet { Piece }
 import ./stitch { SquareMeters, Stitched }
@@ -22,9 +22,14 @@ pub type Verdict =
   | grid_too_coarse
 
 // What the second server sent. `open_cuts` has the tiles that lack a piece of some restriction.
-pub data Restrictions { atlas: Atlas, open_cuts: Set<Tile> }
+pub type Restrictions { pub readonly atlas: Atlas, open_cuts: Set<Tile> }
+  claim every overhang: Overhang {
+    if margins.is_dropped(@atlas, overhang) { @open_cuts.has(overhang.into) }
+  }
 
 pub fn Restrictions.of(take atlas: Atlas, outlines: [Stitched]) -> Restrictions {
+  claim identical(result.atlas, old atlas)
+
   // A polygon with no id is never joined, so all of its cuts look open. Its margins are still
   // checked, as are those of the polygons that weren't followed.
   named = outlines.filter(each => each.key.id is :named(_))
@@ -50,8 +55,27 @@ pub fn measure(parcel: Stitched, restrictions: Restrictions, cell: Cell) -> Verd
       and tiles_agree(restrictions.atlas, tiles)
   }
 
+  // Nor does it get one if a tile under it has dropped a restriction that a margin shows there,
+  // whether or not that has an id.
+  claim if result is :measured(_, _) {
+    every overhang: Overhang {
+      if margins.is_dropped(restrictions.atlas, overhang) {
+        not tiles_under(parcel, restrictions.atlas).has(overhang.into)
+      }
+    }
+  }
+
+  // It's only refused for its restrictions if something is wrong with the tiles under it.
+  claim (result is :restriction_flaw(_))
+    == (parcel.flaw is none
+      and not restrictions.are_sound_in(tiles_under(parcel, restrictions.atlas)))
+
   // A flaw in its outline is the reason that's given.
-  claim if parcel.flaw is some(flaw) { result == :parcel_flaw(flaw) }
+  claim if parcel.flaw is some(flaw) {
+    result == :parcel_flaw(flaw)
+  } else {
+    result is not :parcel_flaw(_)
+  }
 
   // Its open area is the share of its cells that no piece in any of those tiles restricts.
   claim if result is :measured(areas, _) {
@@ -75,6 +99,22 @@ pub fn measure(parcel: Stitched, restrictions: Restrictions, cell: Cell) -> Verd
   if restrictions.check_fit(tiles, nearby) is some(flaw) { return :restriction_flaw(flaw) }
 
   count_on_grid(parcel, nearby, cell)
+}
+
+spec fn Restrictions.are_sound_in(self, tiles: [Tile]) -> Bool {
+  has_every_tile(@atlas, tiles)
+    and tiles_agree(@atlas, tiles)
+    and each_agrees(tiles.flat_map(tile => @atlas.pieces_in(tile)))
+    and every tile in tiles { not @open_cuts.has(tile) }
+}
+
+// The pieces of each restriction name one edition.
+spec fn each_agrees(pieces: [Frozen<Piece>]) -> Bool {
+  every one in pieces {
+    every other in pieces {
+      if one.key == other.key { one.edition == other.edition }
+    }
+  }
 }
 
 spec fn land_runs(parcel: Stitched, cell: Cell, bounds: Bounds) -> [Run] {
@@ -106,6 +146,9 @@ fn tiles_under(parcel: Stitched, atlas: Atlas) -> List<Tile> {
 
 // What's wrong with a restriction in other tiles doesn't change its overlap in these.
 fn Restrictions.check_fit(self, tiles: [Tile], nearby: [Frozen<Piece>]) -> Flaw? {
+  claim (result is none)
+    == (each_agrees(nearby) and every tile in tiles { not @open_cuts.has(tile) })
+
   for _, pieces in nearby.group_by(piece => piece.key) {
     if check_pieces(pieces) is some(flaw) { return flaw }
   }
