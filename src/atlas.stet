@@ -7,13 +7,10 @@ import ./trim { has_land_in }
 // A tile is missing, for the reason given, unless the server sent it or said that it's empty.
 pub type Answer = sheet(Sheet) | missing(Text)
 
-pub data Atlas {
-  zoom: Zoom,
-  answers: Map<Tile, Answer> = Map(),
+// Each parcel or restriction that was followed, with all the pieces that were found of it.
+pub type Outlines = Map<Key, List<Frozen<Piece>>>
 
-  // Each parcel or restriction that was followed, with all the pieces that were found of it.
-  followed: Map<Key, List<Frozen<Piece>>> = Map(),
-}
+pub data Atlas { zoom: Zoom, answers: Map<Tile, Answer> = Map(), followed: Outlines = Map() }
 
 pub fn Atlas.sheet_at(self, tile: Tile) -> read Sheet? {
   if @answers.get(tile) is some(:sheet(sheet)) { sheet } else { none }
@@ -23,53 +20,225 @@ pub fn Atlas.pieces_in(self, tile: Tile) -> [Frozen<Piece>] {
   if @sheet_at(tile) is some(sheet) { sheet.pieces } else { [] }
 }
 
+// All of an outline's pieces that are in these tiles.
+pub spec fn pieces_of(answers: Map<Tile, Answer>, key: Key, tiles: [Tile]) -> [Frozen<Piece>] {
+  tiles.flat_map(tile => if answers.get(tile) is some(:sheet(sheet)) {
+    sheet.pieces.filter(piece => piece.key == key)
+  } else {
+    []
+  })
+}
+
+pub spec fn reaches(outlines: Outlines, tile: Tile) -> Bool {
+  any _, pieces in outlines {
+    any piece in pieces { piece.reaches.has(tile) }
+  }
+}
+
 // Fetches the tiles under `areas`, which are in map units, and follows everything that has land in
 // one of them to its end. `fetch` gives an answer for each tile in order, and no tile is asked for
 // twice.
 pub fn gather(zoom: Zoom, areas: [Bounds], fetch: fn([Tile]) -> List<Answer>) -> Atlas {
-  var areas_by_tile = Map<Tile, List<Bounds>>()
-  for area in areas {
-    for tile in mercator.tiles_under(area, zoom) {
-      areas_by_tile.get_or_insert(tile, []).push(area)
+  claim result.zoom == zoom
+
+  // Every tile under an area is asked for.
+  claim every area in areas {
+    every tile: Tile {
+      if mercator.is_under(tile, zoom, area) { result.answers.has(tile) }
     }
   }
 
+  // So is every tile on the map that a followed piece reaches, however far away it is.
+  claim every tile: Tile {
+    if reaches(result.followed, tile) and tile.is_on_map(zoom) { result.answers.has(tile) }
+  }
+
+  // An outline has each of its pieces from every tile that came, just once, and no others.
+  claim every key, pieces in result.followed {
+    pieces == pieces_of(result.answers, key, result.answers.keys())
+  }
+
+  areas_by_tile = by_tile(areas, zoom)
   var atlas = Atlas { zoom }, wave = areas_by_tile.keys()
   atlas.record(wave, fetch(wave))
 
-  var followed = Map<Key, List<Frozen<Piece>>>()
-  for tile, nearby in areas_by_tile {
-    for piece in atlas.pieces_in(tile) {
-      if nearby.any(area => is_in(piece, area)) { followed[piece.key] = [] }
-    }
-  }
-
+  var followed = atlas.keys_in(areas_by_tile)
+  spec var done: [Tile] = []
   loop {
-    var next_wave = Set<Tile>()
-    for tile in wave {
-      sheet = atlas.sheet_at(tile) else continue
-      for piece in sheet.pieces {
-        edit found = followed.get(piece.key) else continue
-        found.push(piece)
-        next_wave.extend(piece.reaches)
-      }
+    invariant atlas.zoom == zoom and atlas.answers.keys() == done + wave
+    invariant every tile, _ in areas_by_tile { atlas.answers.has(tile) }
+    invariant every key, pieces in followed { pieces == pieces_of(atlas.answers, key, done) }
+    invariant every tile: Tile {
+      if reaches(followed, tile) and tile.is_on_map(zoom) { atlas.answers.has(tile) }
+    }
 
-      // A detached part may show in the margin of a tile that has none of its land.
-      for overhang, _ in sheet.overhangs {
-        if overhang.label is :named(key) and followed.has(key) { next_wave.add(overhang.into) }
+    reached = atlas.follow(wave, edit followed)
+    spec done = done + wave
+    wave = reached.keys().filter(tile => tile.is_on_map(zoom) and not atlas.answers.has(tile))
+    if wave.is_empty() { return Atlas { ..atlas, followed } }
+
+    spec before = atlas.answers
+    atlas.record(wave, fetch(wave))
+    prove every key: Key {
+      pieces_of(atlas.answers, key, done) == pieces_of(before, key, done)
+    } by {
+      same_pieces(before, atlas.answers, key, done)
+    }
+  }
+}
+
+proof fn same_pieces(one: Map<Tile, Answer>, other: Map<Tile, Answer>, key: Key, tiles: [Tile]) {
+  require every tile in tiles { identical(one.get(tile), other.get(tile)) }
+  claim pieces_of(one, key, tiles) == pieces_of(other, key, tiles)
+}
+
+fn by_tile(areas: [Bounds], zoom: Zoom) -> Map<Tile, List<Bounds>> {
+  claim every area in areas {
+    every tile: Tile {
+      if mercator.is_under(tile, zoom, area) { result.has(tile) }
+    }
+  }
+
+  var found = Map<Tile, List<Bounds>>()
+  for at, area in areas {
+    invariant every done in areas[..at] {
+      every tile: Tile {
+        if mercator.is_under(tile, zoom, done) { found.has(tile) }
       }
     }
 
-    wave = next_wave.keys().filter(tile => tile.is_on_map(zoom) and not atlas.answers.has(tile))
-    if wave.is_empty() { return Atlas { ..atlas, followed } }
-    atlas.record(wave, fetch(wave))
+    tiles = mercator.tiles_under(area, zoom)
+    spec before = found
+    for place, tile in tiles {
+      invariant every known: Tile {
+        found.has(known) == (before.has(known) or tiles[..place].has(known))
+      }
+
+      found.get_or_insert(tile, []).push(area)
+    }
   }
+
+  found
+}
+
+// Returns the keys that have land in one of the areas, each with no pieces yet.
+fn Atlas.keys_in(self, areas_by_tile: Map<Tile, List<Bounds>>) -> Outlines {
+  claim every _, pieces in result { pieces.is_empty() }
+
+  var keys: Outlines = Map()
+  for tile, nearby in areas_by_tile {
+    for piece in @pieces_in(tile) {
+      if nearby.any(area => is_in(piece, area)) { keys[piece.key] = [] }
+    }
+  }
+
+  keys
+}
+
+// Adds these tiles' pieces to the outlines that are followed, and returns the tiles that they
+// reach.
+fn Atlas.follow(self, tiles: [Tile], edit followed: Outlines) -> Set<Tile> {
+  claim every key: Key { followed.has(key) == (old followed).has(key) }
+  claim every key, pieces in followed {
+    pieces == (old followed)[key] + pieces_of(@answers, key, tiles)
+  }
+
+  claim every next: Tile {
+    if reaches(followed, next) { reaches(old followed, next) or result.has(next) }
+  }
+
+  var reached = Set<Tile>()
+  for at, tile in tiles {
+    invariant every key: Key { followed.has(key) == (old followed).has(key) }
+    invariant every key, pieces in followed {
+      pieces == (old followed)[key] + pieces_of(@answers, key, tiles[..at])
+    }
+
+    invariant every next: Tile {
+      if reaches(followed, next) { reaches(old followed, next) or reached.has(next) }
+    }
+
+    sheet = @sheet_at(tile) else continue
+    add_pieces(sheet.pieces, edit followed, edit reached)
+    reached.extend(detached_parts(sheet, followed))
+  }
+
+  reached
+}
+
+fn add_pieces(pieces: [Frozen<Piece>], edit followed: Outlines, edit reached: Set<Tile>) {
+  claim every key: Key { followed.has(key) == (old followed).has(key) }
+  claim every key, found in followed {
+    found == (old followed)[key] + pieces.filter(piece => piece.key == key)
+  }
+
+  claim every next: Tile {
+    if (old reached).has(next) { reached.has(next) }
+  }
+
+  claim every next: Tile {
+    if reaches(followed, next) { reaches(old followed, next) or reached.has(next) }
+  }
+
+  for at, piece in pieces {
+    invariant every key: Key { followed.has(key) == (old followed).has(key) }
+    invariant every key, found in followed {
+      found == (old followed)[key] + pieces[..at].filter(done => done.key == key)
+    }
+
+    invariant every next: Tile {
+      if (old reached).has(next) { reached.has(next) }
+    }
+
+    invariant every next: Tile {
+      if reaches(followed, next) { reaches(old followed, next) or reached.has(next) }
+    }
+
+    edit found = followed.get(piece.key) else continue
+    found.push(piece)
+    reached.extend(piece.reaches)
+  }
+}
+
+// A detached part may show in the margin of a tile that has none of its outline's land.
+fn detached_parts(sheet: Sheet, followed: Outlines) -> List<Tile> {
+  sheet.overhangs.filter_map(
+    (overhang, _) => if overhang.label is :named(key) and followed.has(key) {
+      overhang.into
+    } else {
+      none
+    }
+  )
 }
 
 fn Atlas.record(edit self, tiles: [Tile], take answers: List<Answer>) {
   require answers.size == tiles.size
+  proved require every tile in tiles { not @answers.has(tile) }
+  proved require every i in 0..tiles.size {
+    every j in 0..i { tiles[i] != tiles[j] }
+  }
 
-  for at, answer in take answers { @answers[tiles[at]] = answer }
+  claim @zoom == old @zoom and @answers.keys() == (old @answers).keys() + tiles
+  claim every tile: Tile {
+    if tiles.has(tile) {
+      @answers.has(tile)
+    } else {
+      identical(@answers.get(tile), (old @answers).get(tile))
+    }
+  }
+
+  for at, answer in take answers {
+    invariant @answers.keys() == (old @answers).keys() + tiles[..at]
+    invariant every tile: Tile {
+      if tiles[..at].has(tile) {
+        @answers.has(tile)
+      } else {
+        identical(@answers.get(tile), (old @answers).get(tile))
+      }
+    }
+
+    @answers[tiles[at]] = answer
+  }
 }
 
 fn is_in(piece: Piece, area: Bounds) -> Bool {
