@@ -14,18 +14,30 @@ pub fn write(parcels: [Stitched], verdicts: [Verdict]) -> Text {
   // Ids and editions come from the server, so they mustn't run as formulas.
   var table = csv.Writer.for_people(',', line_ending: :lf)
   table.write_row(header)
-  for at, parcel in parcels {
-    (status, note) = status_and_note(verdicts[at])
-    figures: List<Text> = if verdicts[at] is :measured(areas, layers) {
-      ["{areas.whole}", "{areas.restricted}", "{areas.open}", layers.join(" and ")]
-    } else {
-      ["", "", "", ""]
-    }
-
-    table.write_row([parcel.key.id.name(), status, parcel.edition else ""] + figures + [note])
-  }
+  for at, parcel in parcels { table.write_row(row_of(parcel, verdicts[at])) }
 
   table.take_text()
+}
+
+fn row_of(parcel: Stitched, verdict: Verdict) -> List<Text> {
+  // Only a measured parcel is called final, and only its row has areas.
+  claim result.size == header.size and (result[1] == "final") == (verdict is :measured(_, _))
+  claim if verdict is :measured(areas, _) {
+    result[3] == "{areas.whole}"
+      and result[4] == "{areas.restricted}"
+      and result[5] == "{areas.open}"
+  } else {
+    every at in 3..=5 { result[at].is_empty() }
+  }
+
+  (status, note) = status_and_note(verdict)
+  figures: List<Text> = if verdict is :measured(areas, layers) {
+    ["{areas.whole}", "{areas.restricted}", "{areas.open}", layers.join(" and ")]
+  } else {
+    ["", "", "", ""]
+  }
+
+  [parcel.key.id.name(), status, parcel.edition else ""] + figures + [note]
 }
 
 fn status_and_note(verdict: Verdict) -> (Text, Text) {

@@ -27,6 +27,20 @@ test "any other row has none, and says why" {
   expect row_for(:grid_too_coarse) == "7,grid_too_coarse,,,,,,no cell has its center in this parcel"
 }
 
+test "each flaw has the status that README.md gives it" {
+  (flaw, status): (flaws.Flaw, Text) = each(
+    (flaws.Flaw.missing_tile("1/0/0", "404"), "missing_tile"),
+    (flaws.Flaw.mixed_editions(none, "May"), "mixed_editions"),
+    (flaws.Flaw.open_cut("1/0/0"), "open_cut"),
+    (flaws.Flaw.no_id, "no_id"),
+    (flaws.Flaw.mixed_extents, "bad_geometry"),
+    (flaws.Flaw.overlapping_pieces, "bad_geometry"),
+    (flaws.Flaw.stray_hole, "bad_geometry"),
+    (flaws.Flaw.tangled, "bad_geometry"),
+  )
+  expect row_for(:parcel_flaw(flaw)).starts_with("7,{status},,,,,,")
+}
+
 test "a server can't put a formula in the table" {
   expect csv.rows(row_for(:grid_too_coarse, "=1+1"), ',')[0][2] == "'=1+1"
 }

@@ -57,7 +57,24 @@ pub fn Stitched.square_meters(self) -> SquareMeters {
     else panic("pieces that don't overlap are no larger than the map")
 }
 
+// Every tile that the pieces are in or reach came, and neither tiles nor pieces differ in edition.
+pub spec fn has_one_source(atlas: Atlas, pieces: [Frozen<Piece>]) -> Bool {
+  tiles = pieces.map(piece => piece.tile) + pieces.flat_map(piece => piece.reaches)
+  has_every_tile(atlas, tiles) and tiles_agree(atlas, tiles) and pieces_agree(pieces)
+}
+
 pub fn stitch_all(atlas: Atlas) -> List<Stitched> {
+  // Each outline that was followed is stitched from all of its pieces, and is only whole if their
+  // tiles all came, from one edition.
+  claim result.size == atlas.followed.size
+  claim every _, pieces in atlas.followed {
+    any each in result { each.pieces == pieces }
+  }
+
+  claim every each in result {
+    if each.flaw is none { has_one_source(atlas, each.pieces) }
+  }
+
   unmet = margins.unmet(atlas).group_by(overhang => overhang.label)
   atlas.followed
     .map((key, pieces) => stitch(atlas, pieces, unmet.get(:named(key)) else []))
@@ -75,10 +92,7 @@ pub fn stitch(atlas: Atlas, pieces: [Frozen<Piece>], unmet: [Overhang]) -> Stitc
   require not pieces.is_empty()
 
   // An outline has a flaw if a tile that it's in or reaches is missing, or if editions differ.
-  claim if result.flaw is none {
-    tiles = tiles_needed(pieces)
-    has_every_tile(atlas, tiles) and tiles_agree(atlas, tiles) and pieces_agree(pieces)
-  }
+  claim if result.flaw is none { has_one_source(atlas, pieces) }
 
   // One without a flaw has exactly the area of its pieces.
   claim if result.flaw is none {
@@ -91,8 +105,7 @@ pub fn stitch(atlas: Atlas, pieces: [Frozen<Piece>], unmet: [Overhang]) -> Stitc
 
   // A missing tile or mixed editions are only given as the reason when that's so.
   claim if result.flaw is some(:missing_tile(_, _) | :mixed_editions(_, _)) {
-    tiles = tiles_needed(pieces)
-    not (has_every_tile(atlas, tiles) and tiles_agree(atlas, tiles) and pieces_agree(pieces))
+    not has_one_source(atlas, pieces)
   }
 
   first = pieces[0]

@@ -30,6 +30,15 @@ pub fn run(
   fetch_parcels: fn([Tile]) -> List<Answer>,
   fetch_restrictions: fn([Tile]) -> List<Answer>,
 ) -> Survey {
+  // Each verdict is beside its own parcel, and is only an area if that parcel is whole.
+  claim if succeeds {
+    result.verdicts.size == result.parcels.size and every at, parcel in result.parcels {
+      if result.verdicts[at] is :measured(areas, _) {
+        parcel.flaw is none and areas.whole == parcel.square_meters()
+      }
+    }
+  }
+
   county = atlas.gather(plan.parcel_zoom, [plan.site], fetch_parcels)
   parcels = stitch.stitch_all(county)
   parcel_gaps = gaps_in(county, plan.site, "parcel")
