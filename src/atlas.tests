@@ -34,6 +34,13 @@ test "parcels that are off the site aren't followed, even if they wrap around it
   expect followed_ids(atlas) == [:named("1")] and atlas.answers.size == 1
 }
 
+test "what's in any one of the areas is followed" {
+  plots = [20, 50, 80].map(west => Plot { id: west, rectangles: [(west, 20, west + 10, 30)] })
+  areas = [(20, 20, 25, 25), (80, 20, 85, 25)].map(area => county.area_of(area))
+  atlas = gather(16, areas, tiles => tiles.map(tile => answer_of(draw(plots, tile), tile)))
+  expect followed_ids(atlas) == [:named("20"), :named("80")]
+}
+
 test "a missing tile ends the search that way, but the parcel is followed around it" {
   plots = [Plot { id: 1, rectangles: [(20, 20, 280, 180)] }]
   atlas = county.gather_from((10, 10, 40, 40), tile => if tile == tile_at(1, 0) {

@@ -3,6 +3,7 @@ import json
 import tasks
 import server/scenarios {
   CommandResult, FakeResponse, PeerRequest, Peers, peer_address, read_file, run_command, set_peer,
+  write_file,
 }
 import ./county { Plot, tile_at }
 import ./mercator { Tile }
@@ -20,6 +21,13 @@ shared type Servers {
 
 Servers is Peers {
   fn respond(edit self, request: PeerRequest) -> FakeResponse {
+    if request.route is ["GET", "moved", server, zoom, x, y] {
+      return FakeResponse {
+        status: 302,
+        headers: [("location", "{peer_address(server)}/{zoom}/{x}/{y}")],
+      }
+    }
+
     ["GET", "16", column, row] = request.route else return FakeResponse { status: 404 }
     (some(x), some(y)) = (column.to_int(), row.to_int()) else return FakeResponse { status: 404 }
     tile = Tile { x, y }
@@ -232,6 +240,46 @@ test "--restriction-zoom applies to the second server alone" {
     expect run_command("{arguments()} --restriction-zoom 15").exit_code == 1
     expect saved_outlines("area_units") == ["400", "4000"]
     expect saved_table()[1].contains("in the restrictions, tile 15/16384/16384 is missing")
+  })
+}
+
+test "--grid sets the cells that are counted" {
+  with_servers(() => {
+    expect run_command("{arguments()} --grid 900").exit_code == 1
+    expect saved_table()[1] == "1,grid_too_coarse,2026,,,,,no cell has its center in this parcel"
+  })
+}
+
+test "a misspelled restriction layer is warned of" {
+  with_servers(() => {
+    run = run_command("{arguments()} --restriction-layer flod")
+    expect run.exit_code == 0
+    expect run.stderr == "parcels: no tile has the restriction layer flod, only: flood, utility\n"
+  })
+}
+
+test "a missing restriction tile on the site is reported" {
+  with_servers(() => {
+    Peers.lost.push(("zones", tile_at(0, 0)))
+    expect run_command(arguments()).stderr
+      == "parcels: restriction tile 16/32768/32768 is missing: the server answered 404\n"
+  })
+}
+
+test "a redirect is only followed on the same host" {
+  (server, exit_code) = each(("county", 0), ("zones", 3))
+  with_servers(() => {
+    address = "{peer_address("county")}/moved/{server}" + `/{z}/{x}/{y}`
+    run = run_command("{arguments()} --parcels {address}")
+    expect run.exit_code == exit_code and run.stderr.contains("302") == (server == "zones")
+  })
+}
+
+test "results that can't be saved aren't reported as a success" {
+  with_servers(() => {
+    write_file("plan", "This is in the folder's way.")
+    run = run_command(arguments())
+    expect run.exit_code == 3 and run.stdout.is_empty() and run.stderr.contains("can't save")
   })
 }
 

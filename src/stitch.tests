@@ -55,6 +55,7 @@ test "a parcel that ends on a border needs the next tile, from the same edition"
     (answer_of([], tile_at(1, 0)), none),
     (served(lot, tile_at(1, 0), "2026"), none),
     (answer_of([], tile_at(1, 0), "2027"), some("mixed_editions")),
+    (served(lot, tile_at(1, 0)), some("mixed_editions")),
     (Answer.missing("404"), some("missing_tile")),
   )
   parcel =

@@ -32,6 +32,29 @@ test "a missing tile on the site is reported, even if no known parcel needs it" 
   expect survey.site_gaps == ["parcel tile 16/32769/32768 is missing: 404"]
 }
 
+test "so is a missing restriction tile" {
+  survey =
+    run(plan(), tiles => serve(lots(), tiles), tiles => serve(floods(), tiles, tile_at(1, 0)))
+  expect survey.final_count() == 1 and not survey.is_complete()
+  expect survey.site_gaps == ["restriction tile 16/32769/32768 is missing: 404"]
+}
+
+test "a zone with an id has to be met all along a cut" {
+  notched = Plot {
+    ..floods()[0],
+    rectangles: [(0, 320, 350, 400), (0, 400, 15, 500), (35, 400, 350, 500)],
+  }
+
+  survey = run(
+    plan(),
+    tiles => serve(lots(), tiles),
+    tiles => tiles.flat_map(tile => {
+      serve(if tile == tile_at(0, 4) { [notched] } else { floods() }, [tile])
+    }),
+  )
+  expect survey.verdicts == [:restriction_flaw(:open_cut(tile_at(0, 4).name(16)))]
+}
+
 test "an unfinished restriction leaves the survey incomplete" {
   survey =
     run(plan(), tiles => serve(lots(), tiles), tiles => serve(floods(), tiles, tile_at(3, 3)))

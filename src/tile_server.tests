@@ -27,6 +27,18 @@ test "a busy server is asked again" {
     and sheet.pieces.size == 1
 }
 
+test "a tile gets four tries" {
+  failures = each(3, 4)
+  answer = answer_to(List.filled(failures, web.reply(500)) + [:response(whole_tile())])
+  expect (answer is :sheet(_)) == (failures == 3)
+}
+
+test "no other status is a tile, even with a sound body" {
+  status: u16 = each(202, 206, 304, 403)
+  expect answer_to([:response(web.Response { ..whole_tile(), status })])
+    == :missing("the server answered {status}")
+}
+
 test "204 is an empty tile, but 404 is a missing one" {
   expect answer_to([web.reply(204)]) == :sheet(sheet.Sheet { edition: none })
   expect answer_to([web.reply(404)]) == :missing("the server answered 404")
@@ -35,6 +47,7 @@ test "204 is an empty tile, but 404 is a missing one" {
 test "a tile that can't be read, or may be cut short, is missing" {
   expect answer_to([web.reply(200, "<html>Sign in</html>")])
     == :missing("it isn't a vector tile, or is cut short")
+  expect answer_to([:response(web.Response { ..whole_tile(), truncated: true })]) is :missing(_)
   expect answer_to([:response(web.Response { ..whole_tile(), maybe_truncated: true })])
     == :missing("the server didn't give its length, so it may be cut short")
 }
