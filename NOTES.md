@@ -7,7 +7,8 @@ SPEC.md is a brief, so these were decided without the owner.
 - **How does a server name its edition?** The format has no place for one, so both a response header and a feature's attribute are read. If a server gives neither, its pieces count as one edition.
 - **Is a 404 an empty tile?** No, it's a missing one. Some servers answer 404 where there's nothing to draw, but taking it that way could pass a flood zone off as open land.
 - **Does a gap in a flood zone, far from a parcel, cost that parcel its area?** No. Only the restriction tiles under the parcel count. The zone's own outline is marked as unfinished.
-- **What if a server draws no margin, and drops a piece?** A cut that nothing meets then looks just like a boundary that lies on the tile's border. It's taken as a boundary if the next tile came and names no other edition. A margin of 6 units or more, which is usual, shows the difference, and gives `open_cut`.
+- **What if a server draws no margin, and drops a piece?** A cut that nothing meets then looks just like a boundary that lies on the tile's border. It's taken as a boundary if the next tile came and names no other edition. A margin of 6 units or more, which is usual, shows the difference, and gives `open_cut`, or `restrictions_unknown` at the second server.
+- **Is an empty tile really empty?** It's believed, unless the margin of a neighbor that was fetched shows land in it. No tile is fetched just to check another, so a restriction that no other fetched tile shows would be missed.
 - **What about a parcel's detached parts?** A part is joined if it's in a tile that was fetched, or shows in such a tile's margin. Nothing in a tile points to one that's further off, so that one is left out without notice. A site that covers all the parts finds them.
 
 ## Rules that must always hold
@@ -21,7 +22,7 @@ SPEC.md is a brief, so these were decided without the owner.
 ## Other rules
 - A piece is what's inside its own tile. Where an edge crosses the border, it's rounded to a whole unit. If two tiles round it differently, the outline keeps the small step between them.
 - Pieces belong together if they have the same layer and id. The feature id 0 and a blank attribute mean no id. A restriction with no id is still subtracted.
-- A restriction tile isn't believed if it lacks a polygon that a fetched neighbor's margin shows in it. A polygon with no id has to be met by one of its own, in the same layer and edition.
+- A tile has to have each polygon that a fetched neighbor's margin shows in it, to within 4 units. One with no id needs a piece of its own with no id, in the same layer and edition. A sliver that's a unit wide, or a tip that's under 4 units deep, may be absent. A restriction tile that lacks one gives no area to any parcel over it.
 - A piece or a tile that names no edition differs from one that does, except for a completely empty tile. Editions are never compared between the two servers.
 - A 204, or a 200 with no bytes, is an empty tile. Any other status is a missing one, and so is a body that can't be read, is over 16 MB, or has neither a length nor chunks.
 - Six tiles are fetched at once. Each gets up to four tries of 30 seconds, and redirects are only followed on the same host.

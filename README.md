@@ -20,7 +20,8 @@ itself after ten minutes:
 come from the layer `parcels`, and every polygon on the second server is a restriction. Editions come
 from the header `X-Edition` and the attribute `edition`. `--help` lists the options that change these.
 
-**areas.csv** has a row for each parcel with land on the site. Its areas are for the whole parcel.
+**areas.csv** has a row for each parcel with land on the site. Its areas take in the land that's
+off the site too, as far as the tiles show it (see [Limits](#limits)).
 
     parcel,status,edition,area_m2,restricted_m2,open_m2,restricted_by,note
     101,final,2026-12,60004.56,5999.86,54004.70,utility,
@@ -45,19 +46,51 @@ is drawn as far as it's known, with one of the first five statuses above and no 
 It exits with 0 if everything is whole and measured, 1 if it saved results with something missing, 2
 for a bad option, and 3 if it found no parcel or couldn't save.
 
+## Limits
+The program only knows what the tiles show. In these cases a row is `final` and the exit code is 0,
+though its areas are wrong.
+
+- **A detached part of a parcel may be left out.** It's joined only if it's in a tile that was fetched,
+  or shows in such a tile's margin. Choose a site that covers all the parts.
+- **A piece that a server with no margin drops is left out.** The margin is what a tile draws past its
+  border. With less than 6 units of it, a cut that nothing meets may pass for a true boundary, and so
+  may a sliver that's one unit wide. Then a parcel is too small, or a restriction is.
+- **A tile that wrongly comes empty is believed, unless a fetched neighbor's margin shows otherwise.**
+  So a restriction or a whole parcel that no other fetched tile shows is lost with it.
+
 ## What's proved
-- A joined outline is made of closed rings, and their area is exactly the sum of its pieces' areas, in
-  the server's integer coordinates. Trimming each piece to its tile, and writing the rings in degrees,
+- **Following.** Every tile under the site is asked for, and so is every tile on the map that a followed
+  piece reaches. An outline has each of its pieces from all the tiles that came, just once. Choosing
+  the outlines to follow, and working out which tiles a piece reaches, are only tested.
+- **Joining.** A whole outline is made of closed rings, and their area is exactly the sum of its pieces'
+  areas, in the server's integer coordinates. The polygons for outlines.geojson keep every ring and
+  that area, and each corner is written in its order. Trimming each piece to its tile, putting a hole
+  in the right polygon, converting to degrees, and the file's text and figures are only tested.
+- **Measuring.** A parcel's open area is its area times the share of its cells that no restriction in
+  the tiles under it covers, rounded down. So a cell is taken off once, however many restrictions it's
+  under. The open and restricted areas add up to the whole, and neither is negative. Finding each
+  piece's bounds and cells, and converting to square meters, are only tested.
+- **Missing tiles and editions.** A parcel isn't measured if a tile that it's in or reaches is missing,
+  or if those tiles or its pieces name different editions. Telling which tiles are completely empty,
+  and so needn't name one, is only tested.
+- **Unknown restrictions.** Nor is it measured if a restriction tile under it is missing, or if those
+  tiles, or one restriction's pieces in them, name different editions. Nor if a margin shows a
+  restriction in one of them, and it has no piece with that id, or for one with no id, no such piece in
+  that layer and edition. Reading the margins, and judging whether a piece that is there meets them,
   are only tested.
-- Counting on the grid takes a restricted cell off once, however many restrictions it's under. Finding
-  the cells that each shape covers is only tested.
-- A parcel isn't measured if a tile that it needs is missing, or if those tiles or its pieces name
-  different editions. Nor is it if a restriction tile that it needs is missing, or if those tiles'
-  headers name different editions. Working out which tiles it needs is only tested.
-- A parcel's open and restricted areas add up to its area, and neither is negative.
+- **No other refusals.** A parcel with a whole outline is measured unless the grid has no cell in it, or
+  the restriction tiles under it are missing, differ in edition or were found to lack a piece. That
+  sound tiles give a whole outline, and aren't found to lack one, is only tested.
+- **The table.** A row is `final` and has areas just when its parcel was measured. Writing the rows as
+  CSV is only tested.
+
+The proofs cover runs that finish. Overflow and indexes are checked at run time.
 
 ## What's only tested
-Reading tiles, following outlines, the checks behind the other statuses, converting to square meters,
-and fetching and saving while servers or disks fail. The built program is also run against the sample
-county, and on 40,000 parcels, which take about two seconds and 120 MB. It hasn't been tried on a real
-county's server. Overflow and indexes are checked at run time.
+Besides what's named above: the options, reading tiles, the checks behind `open_cut`, `no_id` and
+`bad_geometry`, the exit code, and fetching and saving while servers or disks fail.
+
+Following and measuring are compared with a separate model, on generated shapes that have slanted cuts
+and holes, and that leave a tile and come back. Those shapes are also run with one tile lost, emptied
+or from another edition. The built program is run against the sample county, and on 40,000 parcels,
+which take about two seconds and 120 MB. It hasn't been tried on a real county's server.

@@ -84,3 +84,25 @@ test "restrictions that may have been overlooked are warned of" {
     "the layer pipes has lines, which have no width and aren't subtracted",
   ]
 }
+
+// These two are limits that README.md gives. If one is lifted, say so there.
+test "a detached part that no fetched tile shows is left out, until the site covers it" {
+  lot = [Plot { id: 1, rectangles: [(20, 20, 30, 30), (320, 20, 330, 30)] }]
+  (east, parts) = each((190, 1), (390, 2))
+  wider = Plan { ..plan(), site: area_of((10, 10, east, 40)) }
+  survey = run(wider, tiles => serve(lot, tiles), tiles => serve([], tiles))
+  expect survey.is_complete() and survey.parcels[0].pieces.size == parts
+}
+
+test "a dropped piece is only noticed if the server draws a margin" {
+  lot = [Plot { id: 1, rectangles: [(20, 20, 150, 30)] }]
+  margin = each(0, 6)
+  survey = run(
+    plan(),
+    tiles => tiles.map(
+      tile => answer_of(if tile == tile_at(0, 0) { draw(lot, tile, margin) } else { [] }, tile)
+    ),
+    tiles => serve([], tiles),
+  )
+  expect survey.is_complete() == (margin == 0)
+}
