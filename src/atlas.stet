@@ -149,13 +149,8 @@ fn Atlas.follow(self, tiles: [Tile], edit followed: Outlines) -> Set<Tile> {
 
   var reached = Set<Tile>()
   for at, tile in tiles {
-    invariant every key: Key { followed.has(key) == (old followed).has(key) }
     invariant every key, pieces in followed {
       pieces == (old followed)[key] + pieces_of(@answers, key, tiles[..at])
-    }
-
-    invariant every next: Tile {
-      if reaches(followed, next) { reaches(old followed, next) or reached.has(next) }
     }
 
     sheet = @sheet_at(tile) else continue

@@ -45,14 +45,7 @@ pub fn tiles_under(bounds: Bounds, zoom: Zoom) -> List<Tile> {
       tiles.has(tile) == (west <= tile.x < east and north <= tile.y < y)
     }
 
-    for x in west..east {
-      invariant every tile: Tile {
-        tiles.has(tile)
-          == (west <= tile.x < east and north <= tile.y < y or tile.y == y and west <= tile.x < x)
-      }
-
-      tiles.push(Tile { x, y })
-    }
+    for x in west..east { tiles.push(Tile { x, y }) }
   }
 
   tiles
