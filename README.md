@@ -47,7 +47,7 @@ It exits with 0 if everything is whole and measured, 1 if it saved results with 
 for a bad option, and 3 if it found no parcel or couldn't save.
 
 ## Limits
-The program only knows what the tiles show. In these cases a row is `final` and the exit code is 0,
+The program only knows what the tiles show. In these cases a row can be `final` and the exit code 0,
 though its areas are wrong.
 
 - **A detached part of a parcel may be left out.** It's joined only if it's in a tile that was fetched,

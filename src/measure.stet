@@ -70,6 +70,9 @@ pub fn measure(parcel: Stitched, restrictions: Restrictions, cell: Cell) -> Verd
     == (parcel.flaw is none
       and not restrictions.are_sound_in(tiles_under(parcel, restrictions.atlas)))
 
+  // The grid is only blamed if the parcel has no cell.
+  claim if result is :grid_too_coarse { land_runs(parcel, cell, parcel.bounds()).is_empty() }
+
   // A flaw in its outline is the reason that's given.
   claim if parcel.flaw is some(flaw) {
     result == :parcel_flaw(flaw)
