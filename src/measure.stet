@@ -1,6 +1,6 @@
 // Works out how much of a parcel is open.
 import ./atlas { Atlas }
-import ./flaws { Flaw, check_pieces, check_tiles, has_every_tile, pieces_agree, tiles_agree }
+import ./flaws { Flaw, check_pieces, check_tiles, has_every_tile, tiles_agree }
 import ./geometry { Bounds, Edge, Point }
 import ./grid { Cell, Run }
 import ./margins { Overhang }

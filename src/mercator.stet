@@ -45,7 +45,15 @@ pub fn tiles_under(bounds: Bounds, zoom: Zoom) -> List<Tile> {
       tiles.has(tile) == (west <= tile.x < east and north <= tile.y < y)
     }
 
-    for x in west..east { tiles.push(Tile { x, y }) }
+    for x in west..east {
+      // The rows above are done, and so is this one as far as x.
+      invariant every tile: Tile {
+        tiles.has(tile)
+          == (west <= tile.x < east and north <= tile.y < y or tile.y == y and west <= tile.x < x)
+      }
+
+      tiles.push(Tile { x, y })
+    }
   }
 
   tiles
