@@ -135,6 +135,17 @@ test "an outline that crosses or overlaps itself is a flaw" {
   expect parcel.flaw == :tangled
 }
 
+test "a tangle is found in a long strip too, or in a small part that's far from the rest" {
+  (strip, corner) = (box(50, 1000, 4050, 1030), box(200, 200, 280, 280))
+  rings: List<List<Corner>> = each(
+    [strip, strip],
+    [[(50, 1000), (4050, 1020), (4050, 1010), (50, 1030)]],
+    [corner, corner, box(3900, 3900, 3950, 3950)],
+  )
+  tract = Tract { id: 1, rings }
+  expect followed_from_a_corner(tract, tile => tracts.serve([tract], tile)).flaw == :tangled
+}
+
 test "a tangle as small as rounding makes isn't a flaw" {
   lot = Drawing { id: 1, rings: [[(10, 10), (91, 10), (90, 9), (90, 90), (10, 90)]] }
   expect stitched_from(tile => answer_of(tile_writer.layer("parcels", 100, [lot]), tile)).flaw
