@@ -146,6 +146,46 @@ test "a tangle is found in a long strip too, or in a small part that's far from 
   expect followed_from_a_corner(tract, tile => tracts.serve([tract], tile)).flaw == :tangled
 }
 
+type Slip = sound | ring_twice | feature_twice | corners_swapped
+
+// Returns a box of any size and proportions, in the square of this side that starts at `low`.
+fn random_box(edit rng: random.Rng, low: Int, side: Int) -> List<Corner> {
+  (width, height) = (4 + rng.below(side >> rng.below(10)), 4 + rng.below(side >> rng.below(10)))
+  (west, north) = (low + rng.below(side - width + 5), low + rng.below(side - height + 5))
+  box(west, north, west + width, north + height)
+}
+
+test "whatever its proportions, a whole outline has the area of its land, to within 2%" (
+  seed: u64,
+  slip: Slip,
+  is_fine: Bool,
+) {
+  var rng = random.new(seed)
+  extent = if is_fine { 1 << 20 } else { 4096 }
+  for _ in 0..20 {
+    body = random_box(edit rng, 1, extent / 2)
+    part = random_box(edit rng, extent / 2 + 10, extent / 2 - 20)
+    var features: List<List<List<Corner>>> = [[body, part]]
+    var land = Tract { id: 1, rings: [body, part] }.twice_area()
+    match slip {
+      :sound => {}
+      :ring_twice => features[0].push(part)
+      :feature_twice => features.push([part])
+      :corners_swapped => {
+        features[0][1].swap(1, 2)
+        land -= Tract { id: 1, rings: [part] }.twice_area() / 2
+      }
+    }
+
+    bytes = tile_writer.layer("parcels", extent, features.map(rings => Drawing { id: 1, rings }))
+    parcel = stitch_all(county.gather_from((0, 0, 100, 100), tile => answer_of(bytes, tile)))[0]
+    if slip == :sound { expect parcel.flaw is none }
+    if parcel.flaw is none {
+      expect (outline.twice_joined_area(parcel.rings) - land).abs() * 50 <= max(land, 400)
+    }
+  }
+}
+
 test "a tangle as small as rounding makes isn't a flaw" {
   lot = Drawing { id: 1, rings: [[(10, 10), (91, 10), (90, 9), (90, 90), (10, 90)]] }
   expect stitched_from(tile => answer_of(tile_writer.layer("parcels", 100, [lot]), tile)).flaw
