@@ -1,9 +1,10 @@
 // Looks for pieces that don't fit together. All of a call's pieces have to be in the same units.
-import ./geometry { Edge, Point, bounds_of, covers }
+import ./geometry { Edge, Point, covers }
 import ./grid
 import ./mercator { Tile }
 import ./seams
 import ./sheet { Piece }
+import ./tangles
 
 // Returns the tiles into which a piece is cut off with nothing there to meet it.
 //
@@ -64,11 +65,13 @@ pub fn have_overlap(pieces: [Frozen<Piece>]) -> Bool {
   })
 }
 
-// True if a piece crosses or overlaps itself, so that its area isn't that of its land. Rounding
-// makes tiny tangles in sound polygons, so it takes over 1% of a sample of points.
-pub fn is_tangled(piece: Piece) -> Bool {
-  bounds = bounds_of(piece.land) else panic("a piece has land")
-  cell = max(bounds.high.x - bounds.low.x, bounds.high.y - bounds.low.y).ceil_div(64)
-  tangled = grid.count_cells(grid.tangled_runs_of(piece.land, cell, bounds))
-  tangled > 2 and tangled * 100 > grid.count_cells(grid.runs_of(piece.land, cell, bounds))
+// True if the pieces cross or overlap themselves, so that their area isn't that of their land.
+// Rounding makes tiny tangles in sound polygons, so it takes over 1% of the land.
+pub fn are_tangled(pieces: [Frozen<Piece>]) -> Bool {
+  var cover = tangles.Cover {}
+  for _, together in pieces.group_by(piece => piece.tile) {
+    cover.add(together.flat_map(piece => piece.land))
+  }
+
+  cover.tangled > 2.0 and cover.tangled * 100.0 > cover.land
 }

@@ -10,16 +10,6 @@ pub data Run { row: Coordinate, start: Coordinate, end: Coordinate } where start
 
 // Returns the cells that a shape covers, in the rows that pass through `within`.
 pub fn runs_of(shape: [Edge], cell: Cell, within: Bounds) -> List<Run> {
-  runs_where(shape, cell, within, winding => winding != 0)
-}
-
-// The same for the cells that it covers twice, or inside out, as no sound shape does.
-pub fn tangled_runs_of(shape: [Edge], cell: Cell, within: Bounds) -> List<Run> {
-  runs_where(shape, cell, within, winding => winding is not 0 | 1)
-}
-
-// `counts` is given the number of times that the shape goes clockwise around a cell's center.
-fn runs_where(shape: [Edge], cell: Cell, within: Bounds, counts: fn(Int) -> Bool) -> List<Run> {
   var crossings = List<Crossing>()
   for edge in shape {
     top = max(min(edge.from.y, edge.to.y), within.low.y)
@@ -34,10 +24,9 @@ fn runs_where(shape: [Edge], cell: Cell, within: Bounds, counts: fn(Int) -> Bool
   // The winding is back at 0 by the end of each row, since a shape's loops are closed.
   var runs = List<Run>(), winding = 0, start = 0
   for crossing in crossings {
-    was_inside = counts(winding)
-    if not was_inside { start = crossing.column }
+    if winding == 0 { start = crossing.column }
     winding += crossing.winding
-    if was_inside and not counts(winding) and start < crossing.column {
+    if winding == 0 and start < crossing.column {
       runs.push(Run { row: crossing.row, start, end: crossing.column })
     }
   }

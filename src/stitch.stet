@@ -142,7 +142,7 @@ fn check_fit(pieces: [Frozen<Piece>], open_cuts: [Tile], polygons: List<Polygon>
   if open_cuts.first() is some(tile) { return :open_cut(tile.name(first.units.zoom)) }
   if fit.have_overlap(pieces) { return :overlapping_pieces }
   if polygons is none { return :stray_hole }
-  if pieces.any(piece => fit.is_tangled(piece)) { return :tangled }
+  if fit.are_tangled(pieces) { return :tangled }
   none
 }
 

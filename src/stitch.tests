@@ -192,6 +192,12 @@ test "a tangle as small as rounding makes isn't a flaw" {
     is none
 }
 
+test "a tangle may be 1% of the whole outline, however little of that is in its tile" {
+  (south, flaw): (Int, Flaw?) = each((1125, none), (1135, some(Flaw.tangled)))
+  tract = Tract { id: 1, rings: [box(3000, 1000, 4300, 2000), box(4150, 1000, 4250, south)] }
+  expect followed_from_a_corner(tract, tile => tracts.serve([tract], tile)).flaw == flaw
+}
+
 fn followed_from_a_corner(tract: Tract, serve: fn(Tile) -> Answer) -> Stitched {
   all = stitch_all(tracts.gather_from(tract.site(), serve))
   expect all.size == 1
