@@ -51,3 +51,18 @@ test "a tile that can't be read, or may be cut short, is missing" {
   expect answer_to([:response(web.Response { ..whole_tile(), maybe_truncated: true })])
     == :missing("the server didn't give its length, so it may be cut short")
 }
+
+// Each value is sent on a line of its own.
+fn edition_sent_as(values: [List<u8>]) -> Text? {
+  var head = List<u8>()
+  for value in values { head += concat(["x-edition: ", value, "\r\n"]) }
+
+  response = web.Response { ..whole_tile(), headers: web.Headers { head } }
+  :sheet(sheet) = answer_to([:response(response)]) else panic("the tile is sound")
+  sheet.edition
+}
+
+test "an edition that isn't in UTF-8 is read as Latin-1" {
+  latin = concat(["F", [u8(0xe9)], "vrier 2026"])
+  expect edition_sent_as([each(latin, copy "Février 2026".bytes)]) == "Février 2026"
+}
