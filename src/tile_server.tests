@@ -66,3 +66,16 @@ test "an edition that isn't in UTF-8 is read as Latin-1" {
   latin = concat(["F", [u8(0xe9)], "vrier 2026"])
   expect edition_sent_as([each(latin, copy "Février 2026".bytes)]) == "Février 2026"
 }
+
+type HeaderByte = u8 where it > 0x20 and it != 0x7f
+
+test "two tiles name one edition just if their headers are the same" (
+  one: HeaderByte,
+  other: HeaderByte,
+  is_on_second_line: Bool,
+) {
+  before: List<List<u8>> = if is_on_second_line { [copy "county".bytes] } else { [] }
+  first = edition_sent_as(before + [concat(["v", [one]])])
+  second = edition_sent_as(before + [concat(["v", [other]])])
+  expect first is not none and (first == second) == (one == other)
+}
