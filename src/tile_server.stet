@@ -45,8 +45,21 @@ fn TileServer.fetch(self, tile: Tile) -> Answer {
     return :missing("the server didn't give its length, so it may be cut short")
   }
 
-  edition: Text? = response.header(@settings.edition_header)
+  edition = edition_in(response.headers, @settings.edition_header)
   :sheet(sheet.read(response.body, edition, tile, @settings.zoom, @settings.schema) catch damage {
     return :missing(damage.message)
   })
+}
+
+// `Headers.get` would pass over a value that isn't UTF-8, and any line but the first. Tiles that
+// differ only there would then seem to agree.
+fn edition_in(headers: web.Headers, name: Str) -> Text? {
+  var values = List<Text>()
+  for (field, value) in headers.raw() {
+    if field.equals_no_case_ascii(name) {
+      values.push_unique(if value.utf8() is some(text) { text } else { Text.from_latin1(value) })
+    }
+  }
+
+  if values.is_empty() { none } else { values.join(", ") }
 }

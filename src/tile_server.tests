@@ -79,3 +79,7 @@ test "two tiles name one edition just if their headers are the same" (
   second = edition_sent_as(before + [concat(["v", [other]])])
   expect first is not none and (first == second) == (one == other)
 }
+
+test "a header's lines make one edition, and a line that's repeated counts once" {
+  expect edition_sent_as(["a", "b", "a"].map(value => copy value.bytes)) == "a, b"
+}
