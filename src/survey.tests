@@ -39,6 +39,18 @@ test "so is a missing restriction tile" {
   expect survey.site_gaps == ["restriction tile 16/32769/32768 is missing: 404"]
 }
 
+test "so is a tile that came without a parcel that its neighbor's margin shows" {
+  plots = lots() + [Plot { id: 2, rectangles: [(102, 20, 150, 30)] }]
+  survey = run(
+    plan(),
+    tiles => tiles.flat_map(tile => serve(if tile == tile_at(1, 0) { [] } else { plots }, [tile])),
+    tiles => serve(floods(), tiles),
+  )
+  expect survey.final_count() == 1 and not survey.is_complete()
+  expect survey.site_gaps
+    == ["parcel tile 16/32769/32768 lacks something that its neighbor's margin shows there"]
+}
+
 test "a zone with an id has to be met all along a cut" {
   notched = Plot {
     ..floods()[0],
