@@ -41,14 +41,48 @@ test "so is a missing restriction tile" {
 
 test "so is a tile that came without a parcel that its neighbor's margin shows" {
   plots = lots() + [Plot { id: 2, rectangles: [(102, 20, 150, 30)] }]
-  survey = run(
-    plan(),
-    tiles => tiles.flat_map(tile => serve(if tile == tile_at(1, 0) { [] } else { plots }, [tile])),
-    tiles => serve(floods(), tiles),
-  )
+  survey = run(plan(), tiles => serve_apart(plots, [], tiles), tiles => serve(floods(), tiles))
   expect survey.final_count() == 1 and not survey.is_complete()
   expect survey.site_gaps
     == ["parcel tile 16/32769/32768 lacks something that its neighbor's margin shows there"]
+}
+
+// The site's second tile has `second`, and every other has `plots`.
+fn serve_apart(plots: [Plot], second: [Plot], tiles: [Tile]) -> List<Answer> {
+  tiles.flat_map(tile => serve(if tile == tile_at(1, 0) { second } else { plots }, [tile]))
+}
+
+// A plot that starts here is in the margin of the site's first tile, or has land in that tile.
+type NearBorder = Int where 90 <= it <= 104
+
+test "a survey is only complete if it has all that a tile shows on the site" (
+  west: NearBorder,
+  is_parcel: Bool,
+  has_id: Bool,
+  is_emptied: Bool,
+  site_ends_at_border: Bool,
+) {
+  plot = Plot { id: if has_id { 2 } else { none }, rectangles: [(west, 20, 150, 30)] }
+  left: List<Plot> = if is_emptied {
+    []
+  } else {
+    [Plot { id: 3, rectangles: [(160, 20, 170, 30)] }]
+  }
+
+  (parcels, zones): (List<Plot>, List<Plot>) = if is_parcel {
+    (lots() + [plot], [])
+  } else {
+    (lots(), [plot])
+  }
+
+  site = area_of((10, 10, if site_ends_at_border { 100 } else { 190 }, 40))
+  survey = run(
+    Plan { ..plan(), site },
+    tiles => serve_apart(parcels, left, tiles),
+    tiles => serve_apart(zones, left, tiles),
+  )
+  is_on_site = west < 100 or not site_ends_at_border
+  expect survey.is_complete() == not is_on_site
 }
 
 test "a zone with an id has to be met all along a cut" {
