@@ -22,7 +22,7 @@ SPEC.md is a brief, so these were decided without the owner.
 ## Other rules
 - A piece is what's inside its own tile. Where an edge crosses the border, it's rounded to a whole unit. If two tiles round it differently, the outline keeps the small step between them.
 - Pieces belong together if they have the same layer and id. The feature id 0 and a blank attribute mean no id. A restriction with no id is still subtracted.
-- A tile has to have each polygon that a fetched neighbor's margin shows in it, to within 4 units. One with no id needs a piece of its own with no id, in the same layer and edition. A sliver that's a unit wide, or a tip that's under 5 units deep, may be absent. A restriction tile that lacks one gives no area to any parcel over it.
+- A tile has to have each polygon that a fetched neighbor's margin shows in it, to within 4 units. One with no id needs a piece of its own with no id, in the same layer and edition. A sliver that's a unit wide, or a tip that's under 5 units deep, may be absent. A restriction tile that lacks one gives no area to any parcel over it. A tile on the site that lacks one is reported like a missing tile, and the exit code is 1.
 - A piece or a tile that names no edition differs from one that does, except for a completely empty tile. Editions are never compared between the two servers.
 - An edition header that isn't UTF-8 is read as Latin-1. If it has several lines, their distinct values together are the edition.
 - A 204, or a 200 with no bytes, is an empty tile. Any other status is a missing one, and so is a body that can't be read, is over 16 MB, or has neither a length nor chunks.

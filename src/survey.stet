@@ -2,6 +2,7 @@
 import ./atlas { Answer, Atlas }
 import ./flaws
 import ./geometry { Bounds }
+import ./margins
 import ./measure { GridMeters, Restrictions, Verdict }
 import ./mercator { Tile, Zoom }
 import ./stitch { Stitched }
@@ -19,7 +20,7 @@ pub data Survey {
   parcels: List<Stitched>,
   verdicts: List<Verdict>,  // One for each parcel.
   restrictions: List<Stitched>,
-  site_gaps: List<Text>,  // The site's missing tiles, which may hide whole outlines.
+  site_gaps: List<Text>,  // The site's missing or lacking tiles, which may hide whole outlines.
   warnings: List<Text>,
 }
 
@@ -76,8 +77,18 @@ pub fn Survey.is_complete(self) -> Bool {
 }
 
 fn gaps_in(atlas: Atlas, site: Bounds, kind: Str) -> List<Text> {
-  mercator.tiles_under(site, atlas.zoom)
-    .filter_map(tile => "{kind} {flaws.explain(try flaws.check_tiles(atlas, [tile]))}")
+  lacking = Set.of(margins.unmet(atlas).map(overhang => overhang.into))
+  var gaps = List<Text>()
+  for tile in mercator.tiles_under(site, atlas.zoom) {
+    if flaws.check_tiles(atlas, [tile]) is some(flaw) {
+      gaps.push("{kind} {flaws.explain(flaw)}")
+    } else if lacking.has(tile) {
+      name = tile.name(atlas.zoom)
+      gaps.push("{kind} tile {name} lacks something that its neighbor's margin shows there")
+    }
+  }
+
+  gaps
 }
 
 fn layers_in(atlas: Atlas) -> List<Text> {
