@@ -131,6 +131,13 @@ test "restrictions that may have been overlooked are warned of" {
   ]
 }
 
+test "tiles that have a layer with nothing in it are warned of as empty" {
+  bare = tile_writer.layer("flood", 100, [])
+  survey =
+    run(plan(), tiles => serve(lots(), tiles), tiles => tiles.map(tile => answer_of(bare, tile)))
+  expect survey.warnings == ["no restriction was found in any tile"]
+}
+
 // These two are limits that README.md gives. If one is lifted, say so there.
 test "a detached part that no fetched tile shows is left out, until the site covers it" {
   lot = [Plot { id: 1, rectangles: [(20, 20, 30, 30), (320, 20, 330, 30)] }]
