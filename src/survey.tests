@@ -138,6 +138,32 @@ test "tiles that have a layer with nothing in it are warned of as empty" {
   expect survey.warnings == ["no restriction was found in any tile"]
 }
 
+type Content = no_layer | no_feature | point | line | no_area
+
+test "whatever the tiles hold, finding no restriction is never silent" {
+  content = each(Content.all)
+  drawings: List<Drawing> = match content {
+    :no_layer | :no_feature => []
+    :point => [Drawing { id: 1, rings: [], kind: 1 }]
+    :line => [Drawing { id: 1, rings: [], kind: 2 }]
+    :no_area => [Drawing { id: 1, rings: [[(10, 10), (20, 20), (30, 30)]] }]
+  }
+
+  bytes: List<u8> = if content == :no_layer {
+    []
+  } else {
+    tile_writer.layer("flood", 100, drawings)
+  }
+
+  wanted: List<Text> = each([], ["flood"], ["flod"])
+  survey = run(
+    plan(wanted),
+    tiles => serve(lots(), tiles),
+    tiles => tiles.map(tile => answer_of(bytes, tile)),
+  )
+  expect survey.restrictions.is_empty() and not survey.warnings.is_empty()
+}
+
 // These two are limits that README.md gives. If one is lifted, say so there.
 test "a detached part that no fetched tile shows is left out, until the site covers it" {
   lot = [Plot { id: 1, rectangles: [(20, 20, 30, 30), (320, 20, 330, 30)] }]
