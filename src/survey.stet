@@ -1,7 +1,7 @@
 // The whole job for one site, apart from how tiles are fetched and results are saved.
 import ./atlas { Answer, Atlas }
 import ./flaws
-import ./geometry { Bounds }
+import ./geometry { Bounds, twice_area }
 import ./margins
 import ./measure { GridMeters, Restrictions, Verdict }
 import ./mercator { Tile, Zoom }
@@ -104,8 +104,6 @@ fn layers_in(atlas: Atlas) -> List<Text> {
 fn warnings_about(zones: Atlas, wanted_layers: [Text]) -> List<Text> {
   var warnings = List<Text>()
   seen = layers_in(zones)
-  if seen.is_empty() { warnings.push("no restriction was found in any tile") }
-
   for layer in wanted_layers {
     if not seen.is_empty() and not seen.has(layer) {
       warnings.push("no tile has the restriction layer {layer}, only: {seen.join(", ")}")
@@ -118,6 +116,12 @@ fn warnings_about(zones: Atlas, wanted_layers: [Text]) -> List<Text> {
       warnings.push_unique("the layer {layer} has lines, which have no width and aren't subtracted")
     }
   }
+
+  has_land =
+    zones.answers.any((tile, _) => zones.pieces_in(tile).any(piece => twice_area(piece.land) != 0))
+
+  // Either of the other warnings would already say why there's none.
+  if not has_land and warnings.is_empty() { warnings.push("no restriction was found in any tile") }
 
   warnings
 }
