@@ -229,6 +229,12 @@ test "any tract comes back whole from one of its corners" (
   expect F64(joined.twice_area() - tract.twice_area()).abs() < tract.perimeter()
 }
 
+test "a hair of land that rounding turns inside out doesn't cost a parcel its outline" {
+  hair: List<Corner> = [(3812, 3998), (3848, 4046), (4255, 4592), (4170, 4478), (3939, 4170)]
+  tract = Tract { id: 1, rings: [[(3512, 3500)] + hair + [(3812, 4002), (3512, 4500)]] }
+  expect followed_from_a_corner(tract, tile => tracts.serve([tract], tile)).flaw is none
+}
+
 test "a cut that nothing meets is a flaw, even if it's narrow, slanted or notched" {
   lot = box(1000, 1000, 4000, 3000)
   rings: List<List<Corner>> = each(
