@@ -235,6 +235,21 @@ test "a hair of land that rounding turns inside out doesn't cost a parcel its ou
   expect followed_from_a_corner(tract, tile => tracts.serve([tract], tile)).flaw is none
 }
 
+test "a sound tract is whole, wherever a hair-thin part of it crosses a border" (seed: u64) {
+  var rng = random.new(seed)
+  for _ in 0..20 {
+    (x, y) = (4095 - rng.below(60), 4095 - rng.below(200))
+    (east, south) = (1 + rng.below(60), rng.below(60))
+    steps = 2 + rng.below(4)
+
+    // Its third corner is beside a point on its long side, by one unit.
+    hair = [(x, y), (x + east * steps, y + south * steps), (x + east, y + south + 1)]
+    tract = Tract { id: 1, rings: [box(3000, 3000, 4096, 3800), hair] }
+    parcel = followed_from_a_corner(tract, tile => tracts.serve([tract], tile))
+    expect parcel.flaw is none and parcel.polygons is not none
+  }
+}
+
 test "a cut that nothing meets is a flaw, even if it's narrow, slanted or notched" {
   lot = box(1000, 1000, 4000, 3000)
   rings: List<List<Corner>> = each(
