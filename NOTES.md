@@ -31,5 +31,5 @@ SPEC.md is a brief, so these were decided without the owner.
 - A cell belongs to a shape if its center does. Cells have the chosen width at the site's center. The open area is the parcel's area times the share of its cells that are open, rounded down, so a strip that's narrower than a cell may be missed.
 - Square meters are on the WGS 84 ellipsoid, at the scale of the outline's center.
 - Points and lines aren't subtracted. Lines get a warning, as do a named layer that no tile has, and restriction tiles that have no polygon at all. Warnings don't change the exit code.
-- An outline that crosses or overlaps itself over less than 1% of its whole area, or 2 square units, is taken as rounding, and keeps its area.
+- An outline that crosses or overlaps itself over less than 1% of its whole area, or 2 square units, is taken as rounding, and keeps its area. A bit that's under a unit wide, and that rounding turned inside out, is written as a hole of the largest polygon, though it lies outside it.
 - A run that finds no parcel leaves earlier results alone. After a crash, areas.csv may be gone, but it's never beside another run's outlines.

@@ -29,6 +29,12 @@ pub fn twice_area(shape: [Edge]) -> i128 {
   total
 }
 
+// Counts the steps east or west, and north or south. A shape whose `twice_area` is about this much
+// is about a unit wide.
+pub fn perimeter(shape: [Edge]) -> Int {
+  shape.sum(edge => (edge.to.x - edge.from.x).abs() + (edge.to.y - edge.from.y).abs())
+}
+
 // Returns the loop through these corners.
 pub fn loop_through(corners: [Point]) -> List<Edge> {
   List.filled_by(corners.size, at => Edge {

@@ -1,7 +1,7 @@
 // Holds each tile to what its neighbors' margins show in it. That's how a tile that came empty, or
 // without one of its polygons, is told from one where there's really nothing.
 import ./atlas { Atlas }
-import ./geometry { Bounds, Edge, Point, bounds_of, touches, twice_area }
+import ./geometry { Bounds, Edge, Point, bounds_of, perimeter, touches, twice_area }
 import ./mercator { Tile, Units }
 import ./sheet { Key, Piece, Sheet }
 import ./trim { trim }
@@ -41,10 +41,7 @@ pub fn beyond(drawn: [Edge], tile: Tile, units: Units) -> List<(Tile, List<Edge>
 }
 
 // What's no more than about a unit wide may round to nothing in the other tile.
-fn is_sliver(shape: [Edge]) -> Bool {
-  twice_area(shape).abs()
-    <= shape.sum(edge => (edge.to.x - edge.from.x).abs() + (edge.to.y - edge.from.y).abs())
-}
+fn is_sliver(shape: [Edge]) -> Bool { twice_area(shape).abs() <= perimeter(shape) }
 
 // Some tile's margin shows this land, and the tile that it's in has no piece with its label at all.
 pub spec fn is_dropped(atlas: Atlas, overhang: Overhang) -> Bool {

@@ -1,5 +1,5 @@
 // Joins pieces into one outline.
-import ./geometry { Edge, covers, shoelace, twice_area }
+import ./geometry { Edge, covers, perimeter, shoelace, twice_area }
 import ./rings { Ring, is_closed, total_shoelace }
 import ./seams
 
@@ -36,7 +36,7 @@ pub fn twice_joined_area(outline: [Ring]) -> i128 {
 }
 
 // Puts each hole in the smallest ring around it, and returns the polygons from the largest down.
-// Returns none if a hole has no ring around it, or the holes leave no land.
+// Returns none if a hole belongs to none of them, or the holes leave no land.
 pub fn polygons_of(outline: [Ring]) -> List<Polygon>? {
   // Each ring is in the polygons just as often as it's in the outline, so they have its area.
   claim if result is some(polygons) {
@@ -77,12 +77,23 @@ pub fn polygons_of(outline: [Ring]) -> List<Polygon>? {
     if twice_area(ring) > 0 {
       polygons.push(Polygon { outside: ring, holes: [] })
     } else {
-      owner = try polygons.find_last_where(polygon => surrounds(polygon.outside, ring))
+      owner = try owner_of(ring, polygons)
       polygons[owner].holes.push(ring)
     }
   }
 
   polygons
+}
+
+// `polygons` go from the largest down.
+fn owner_of(hole: [Edge], polygons: [Polygon]) -> Int? {
+  claim if result is some(at) { 0 <= at < polygons.size }
+
+  if polygons.find_last_where(polygon => surrounds(polygon.outside, hole)) is some(at) { return at }
+
+  // Rounding can turn land that's under a unit wide inside out. The largest polygon takes it, so
+  // that the area stays exact.
+  if twice_area(hole).abs() < perimeter(hole) and not polygons.is_empty() { 0 } else { none }
 }
 
 // A hole may touch the ring around it at one point, so one corner isn't enough to go by.
