@@ -235,6 +235,19 @@ test "a hair of land that rounding turns inside out doesn't cost a parcel its ou
   expect followed_from_a_corner(tract, tile => tracts.serve([tract], tile)).flaw is none
 }
 
+test "a tile isn't blamed for lacking a hair that it sent, and that trimming rounds away" {
+  hair: List<Corner> = [(4042, 4039), (4257, 4049), (4085, 4042)]
+  tract = Tract { id: 1, rings: [box(3000, 3000, 4096, 3800), hair] }
+  expect followed_from_a_corner(tract, tile => tracts.serve([tract], tile)).flaw is none
+
+  gap = tile_at(1, 0)
+  dropped = followed_from_a_corner(
+    tract,
+    tile => tracts.serve(if tile == gap { [] } else { [tract] }, tile),
+  )
+  expect dropped.flaw == :open_cut(gap.name(16))
+}
+
 test "a sound tract is whole, wherever a hair-thin part of it crosses a border" (seed: u64) {
   var rng = random.new(seed)
   for _ in 0..20 {
