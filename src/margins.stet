@@ -40,6 +40,11 @@ pub fn beyond(drawn: [Edge], tile: Tile, units: Units) -> List<(Tile, List<Edge>
   found
 }
 
+// True if a polygon goes far enough into its own tile for a neighbor's margin to show it there.
+pub fn may_show(drawn: [Edge], tile: Tile, units: Units) -> Bool {
+  units.extent > 2 * slack and touches(drawn, units.square_of(tile).grown(-slack))
+}
+
 // What's no more than about a unit wide may round to nothing in the other tile.
 fn is_sliver(shape: [Edge]) -> Bool { twice_area(shape).abs() <= perimeter(shape) }
 

@@ -32,7 +32,7 @@ pub data Piece {
   edition: Text?,       // From the feature's attributes.
   drawn: List<Edge>,    // As the server sent it, with its margin.
   land: List<Edge>,     // Just what's inside the tile.
-  bounds: Bounds,       // Of `land`, in map units.
+  bounds: Bounds,       // Of `land`, or of the tile if there's none, in map units.
   reaches: List<Tile>,  // The neighbors in which it may go on.
 }
 
@@ -65,8 +65,9 @@ pub fn read(bytes: [u8], edition: Text?, tile: Tile, zoom: Zoom, schema: Schema)
         sheet.overhangs.get_or_insert(overhang, []).push(land)
       }
 
+      // A hair that rounds to no land is still a piece, or the tile would seem to lack it.
       land = trim(drawn, square)
-      bounds = bounds_of(land) else continue
+      if land.is_empty() and not margins.may_show(drawn, tile, units) { continue }
       if twice_area(land) > i128(units.extent) * units.extent * 2 { fail Damage.bad_polygon }
 
       id: Id = if name is some(text) { :named(text) } else { :unnamed(tile, sheet.pieces.size) }
@@ -78,7 +79,7 @@ pub fn read(bytes: [u8], edition: Text?, tile: Tile, zoom: Zoom, schema: Schema)
         reaches: neighbors_reached(tile, units, drawn, land),
         drawn,
         land,
-        bounds: units.bounds_to_map(bounds),
+        bounds: units.bounds_to_map(bounds_of(land) else square),
       }))
     }
   }
