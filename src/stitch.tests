@@ -288,7 +288,7 @@ test "a detached part is followed from the margin of any tile that was fetched" 
   (answer, flaw): (Answer, Flaw?) = each(
     (served(plot, far), none),
     (answer_of([], far), some(Flaw.open_cut(far.name(16)))),
-    (Answer.missing("404"), some(Flaw.open_cut(far.name(16)))),
+    (Answer.missing("404"), some(Flaw.missing_tile(far.name(16), "404"))),
   )
   atlas = county.gather_from((10, 10, 150, 40), tile => if tile == far {
     answer
