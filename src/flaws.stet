@@ -60,6 +60,7 @@ pub fn is_blank(sheet: Sheet) -> Bool { sheet.edition is none and sheet.layer_na
 // Checks that these tiles all came, and that their headers name one edition.
 pub fn check_tiles(atlas: Atlas, tiles: [Tile]) -> Flaw? {
   claim (result is none) == (has_every_tile(atlas, tiles) and tiles_agree(atlas, tiles))
+  claim (result is some(:missing_tile(_, _))) == not has_every_tile(atlas, tiles)
 
   var editions = List<Text?>()
   for at, tile in tiles {

@@ -103,6 +103,11 @@ pub fn stitch(atlas: Atlas, pieces: [Frozen<Piece>], unmet: [Overhang]) -> Stitc
   claim result.pieces == pieces
   claim if result.flaw is none { unmet.is_empty() }
 
+  // If a tile that it's known to be in is missing, that's the reason given.
+  claim if not has_every_tile(atlas, tiles_needed(pieces) + tiles_shown(unmet)) {
+    result.flaw is some(:missing_tile(_, _))
+  }
+
   // A missing tile or mixed editions are only given as the reason when that's so.
   claim if result.flaw is some(:missing_tile(_, _) | :mixed_editions(_, _)) {
     not has_one_source(atlas, pieces)
@@ -131,7 +136,7 @@ pub fn stitch(atlas: Atlas, pieces: [Frozen<Piece>], unmet: [Overhang]) -> Stitc
 
   rings = outline.join(pieces.map(piece => piece.land))
   polygons = outline.polygons_of(rings)
-  open_cuts = Set.of(fit.open_cuts(pieces) + unmet.map(overhang => overhang.into)).keys()
+  open_cuts = Set.of(fit.open_cuts(pieces) + tiles_shown(unmet)).keys()
   flaw = source_flaw else check_fit(pieces, open_cuts, polygons)
   Stitched { ..unjoined, rings, polygons, open_cuts, flaw }
 }
@@ -153,3 +158,5 @@ pub fn tiles_needed(pieces: [Frozen<Piece>]) -> List<Tile> {
 
   pieces.map(piece => piece.tile) + pieces.flat_map(piece => piece.reaches)
 }
+
+fn tiles_shown(unmet: [Overhang]) -> List<Tile> { unmet.map(overhang => overhang.into) }
