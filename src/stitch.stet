@@ -110,11 +110,13 @@ pub fn stitch(atlas: Atlas, pieces: [Frozen<Piece>], unmet: [Overhang]) -> Stitc
 
   // A missing tile or mixed editions are only given as the reason when that's so.
   claim if result.flaw is some(:missing_tile(_, _) | :mixed_editions(_, _)) {
-    not has_one_source(atlas, pieces)
+    tiles = tiles_needed(pieces) + tiles_shown(unmet)
+    not (has_every_tile(atlas, tiles) and tiles_agree(atlas, tiles) and pieces_agree(pieces))
   }
 
   first = pieces[0]
-  source_flaw = check_tiles(atlas, tiles_needed(pieces)) else check_pieces(pieces)
+  source_flaw =
+    check_tiles(atlas, tiles_needed(pieces) + tiles_shown(unmet)) else check_pieces(pieces)
   edition = if source_flaw is some(:mixed_editions(_, _)) {
     none
   } else {
