@@ -132,6 +132,7 @@ def serve(port, parcels, restrictions, lost=()):
     http.server.ThreadingHTTPServer.request_queue_size = 32
     server = http.server.ThreadingHTTPServer(("127.0.0.1", port), Tiles)
     threading.Thread(target=server.serve_forever, daemon=True).start()
+    return server
 
 
 def serve_sample(port, lost=()):

@@ -1,0 +1,57 @@
+#!/usr/bin/env python3
+# Runs the built program on a town whose restrictions are finely drawn. Each kind of detail may add
+# its own cost, but not that cost again for every parcel. Times are compared with that of the town
+# alone, so a slow machine doesn't matter.
+import csv
+import os
+import resource
+import subprocess
+
+import sample_county
+from sample_county import cut, degrees, rectangle
+
+COUNT, SIDE = 100, 20
+WIDTH = COUNT * SIDE
+corners = [(x * SIDE, y * SIDE) for x in range(COUNT) for y in range(COUNT)]
+town = cut(
+    [("parcels", at + 1, [rectangle(x, y, x + SIDE, y + SIDE)]) for at, (x, y) in enumerate(corners)],
+    16,
+    4096,
+)
+
+
+def run(restrictions):
+    """Returns the processor's time, and the share of the town that's restricted."""
+    server = sample_county.serve(int(os.environ["PORT"]), town, cut(restrictions, 12, 1 << 16))
+    longitudes, latitudes = zip(*(degrees(*corner) for corner in rectangle(0, 0, WIDTH, WIDTH)))
+    site = f"{min(longitudes)},{min(latitudes)},{max(longitudes)},{max(latitudes)}"
+    url, before = os.environ["URL"], resource.getrusage(resource.RUSAGE_CHILDREN).ru_utime
+    subprocess.run([
+        os.environ["PROGRAM"], "--site", site, "--out", "plan",
+        "--parcels", url + "/parcels/{z}/{x}/{y}.pbf", "--zoom", "16",
+        "--restrictions", url + "/restrictions/{z}/{x}/{y}.pbf", "--restriction-zoom", "12",
+    ], check=True, timeout=300, capture_output=True)
+    seconds = resource.getrusage(resource.RUSAGE_CHILDREN).ru_utime - before
+    server.shutdown()
+    server.server_close()
+    rows = list(csv.DictReader(open("plan/areas.csv")))
+    assert len(rows) == len(corners)
+    return seconds, sum(float(row["restricted_m2"]) for row in rows) / WIDTH**2
+
+
+def easements():
+    strips = [rectangle(x + 2, y + 2, x + 18, y + 7) for x, y in corners]
+    return [("utility", at + 1, [strip]) for at, strip in enumerate(strips)], 0.2
+
+
+alone, _ = run([])
+slow = []
+for kind in [easements]:
+    restrictions, true_share = kind()
+    seconds, share = run(restrictions)
+    print(f"{kind.__name__} took {seconds:.1f} s, and the town alone {alone:.1f} s")
+    assert abs(share - true_share) < 0.005, (kind.__name__, share)
+    if seconds > 20 * alone:
+        slow.append(f"{kind.__name__}: {seconds / alone:.0f} times")
+
+assert not slow, slow
