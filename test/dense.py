@@ -44,9 +44,34 @@ def easements():
     return [("utility", at + 1, [strip]) for at, strip in enumerate(strips)], 0.2
 
 
+def coast(count, west, east):
+    """A rectangle over the town's whole height, with this many corners on its east side."""
+    side = [(east + at % 2 * 2 - 1, WIDTH * at / count) for at in range(count + 1)]
+    return side + [(west, WIDTH), (west, 0)]
+
+
+def many_corners():
+    return [("flood", 1, [coast(40_000, 0, WIDTH / 2)])], 0.5
+
+
+def many_islands():
+    islands = [rectangle(x - 2500, y + 2, x - 2490, y + 12)[::-1] for x, y in corners]
+    return [("flood", 1, [coast(100_000, -2600, -200)] + islands)], 0
+
+
+def many_parts():
+    marsh = [rectangle(x - 2500, y, x - 2485, y + 15) for x, y in corners]
+    return [("flood", 1, [ring for part in marsh for ring in (part, inset(part)[::-1])])], 0
+
+
+def inset(part):
+    (west, north), _, (east, south), _ = part
+    return rectangle(west + 5, north + 5, east - 5, south - 5)
+
+
 alone, _ = run([])
 slow = []
-for kind in [easements]:
+for kind in [easements, many_corners, many_islands, many_parts]:
     restrictions, true_share = kind()
     seconds, share = run(restrictions)
     print(f"{kind.__name__} took {seconds:.1f} s, and the town alone {alone:.1f} s")
