@@ -48,6 +48,11 @@ pub fn Edge.reversed(self) -> Edge { Edge { from: @to, to: @from } }
 // Whether the edge goes east, and whether it goes south, each as 1, 0 or -1.
 pub fn Edge.heading(self) -> (Int, Int) { ((@to.x - @from.x).sign(), (@to.y - @from.y).sign()) }
 
+// False if the edge is wholly north or wholly south of `bounds`.
+pub fn Edge.is_in_rows_of(self, bounds: Bounds) -> Bool {
+  bounds.low.y <= max(@from.y, @to.y) and min(@from.y, @to.y) <= bounds.high.y
+}
+
 // Positive if `next` heads to the right of this edge, negative if to the left, and 0 if they're
 // parallel.
 pub fn Edge.turn_to(self, next: Edge) -> i128 {
@@ -76,7 +81,7 @@ pub fn touches(shape: [Edge], bounds: Bounds) -> Bool {
 fn Edge.passes_through(self, bounds: Bounds) -> Bool {
   (low, high) = (bounds.low, bounds.high)
   if max(@from.x, @to.x) < low.x or high.x < min(@from.x, @to.x) { return false }
-  if max(@from.y, @to.y) < low.y or high.y < min(@from.y, @to.y) { return false }
+  if not @is_in_rows_of(bounds) { return false }
 
   corners = [low, high, Point { x: low.x, y: high.y }, Point { x: high.x, y: low.y }]
   turns = corners.map(corner => @turn_to(Edge { from: @from, to: corner }))

@@ -5,7 +5,7 @@ import ./geometry { Bounds, Edge, Point }
 import ./grid { Cell, Run }
 import ./margins { Overhang }
 import ./mercator { Tile }
-import ./sheet { Piece }
+import ./sheet { Key, Piece }
 import ./stitch { SquareMeters, Stitched }
 
 pub type Areas {
@@ -21,8 +21,10 @@ pub type Verdict =
   | restriction_flaw(Flaw)
   | grid_too_coarse
 
-// What the second server sent. `open_cuts` has the tiles that lack a piece of some restriction.
-pub type Restrictions { pub readonly atlas: Atlas, open_cuts: Set<Tile> }
+// What the second server sent. `open_cuts` has the tiles that lack a piece of some restriction, and
+// `mixed` has the restrictions whose pieces name different editions.
+pub type Restrictions { pub readonly atlas: Atlas, open_cuts: Set<Tile>, mixed: Set<Key> }
+  claim has_mixed_keys(@mixed, @atlas)
   claim every overhang: Overhang {
     if margins.is_dropped(@atlas, overhang) { @open_cuts.has(overhang.into) }
   }
@@ -34,7 +36,29 @@ pub fn Restrictions.of(take atlas: Atlas, outlines: [Stitched]) -> Restrictions 
   // checked, as are those of the polygons that weren't followed.
   named = outlines.filter(each => each.key.id is :named(_))
   unmet = margins.unmet(atlas).map(overhang => overhang.into)
-  Restrictions { atlas, open_cuts: Set.of(named.flat_map(each => each.open_cuts) + unmet) }
+  open_cuts = Set.of(named.flat_map(each => each.open_cuts) + unmet)
+  mixed = mixed_keys(atlas)
+  Restrictions { atlas, open_cuts, mixed }
+}
+
+spec fn has_mixed_keys(keys: Set<Key>, atlas: Atlas) -> Bool {
+  every here: Tile {
+    every there: Tile {
+      every one in atlas.pieces_in(here) {
+        every other in atlas.pieces_in(there) {
+          if one.key == other.key and one.edition != other.edition { keys.has(one.key) }
+        }
+      }
+    }
+  }
+}
+
+fn mixed_keys(atlas: Atlas) -> Set<Key> {
+  claim has_mixed_keys(result, atlas)
+
+  pieces = atlas.answers.keys().flat_map(tile => atlas.pieces_in(tile))
+  by_key = pieces.group_by(piece => piece.key)
+  Set.of(by_key.keys().filter(key => check_pieces(by_key[key]) is not none))
 }
 
 pub type GridMeters = Decimal(2) where 0.01 <= it <= 1000
@@ -149,10 +173,11 @@ fn tiles_under(parcel: Stitched, atlas: Atlas) -> List<Tile> {
 
 // What's wrong with a restriction in other tiles doesn't change its overlap in these.
 fn Restrictions.check_fit(self, tiles: [Tile], nearby: [Frozen<Piece>]) -> Flaw? {
+  proved require nearby == tiles.flat_map(tile => @atlas.pieces_in(tile))
   claim (result is none)
     == (each_agrees(nearby) and every tile in tiles { not @open_cuts.has(tile) })
 
-  for _, pieces in nearby.group_by(piece => piece.key) {
+  for _, pieces in nearby.filter(piece => @mixed.has(piece.key)).group_by(piece => piece.key) {
     if check_pieces(pieces) is some(flaw) { return flaw }
   }
 
@@ -195,10 +220,11 @@ fn count_on_grid(parcel: Stitched, restrictions: [Frozen<Piece>], cell: Cell) ->
 }
 
 fn runs_of(piece: Piece, cell: Cell, within: Bounds) -> List<Run> {
-  shape = piece.land.map(edge => Edge {
-    from: piece.units.to_map(edge.from),
-    to: piece.units.to_map(edge.to),
-  })
+  // Of a large restriction, few edges are in any one parcel's rows.
+  rows = piece.units.around(within)
+  shape = piece.land
+    .filter(edge => edge.is_in_rows_of(rows))
+    .map(edge => Edge { from: piece.units.to_map(edge.from), to: piece.units.to_map(edge.to) })
 
   grid.runs_of(shape, cell, within)
 }
