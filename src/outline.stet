@@ -1,5 +1,6 @@
 // Joins pieces into one outline.
-import ./geometry { Edge, covers, perimeter, shoelace, twice_area }
+import ./fence { Fence }
+import ./geometry { Edge, perimeter, shoelace, twice_area }
 import ./rings { Ring, is_closed, total_shoelace }
 import ./seams
 
@@ -66,7 +67,7 @@ pub fn polygons_of(outline: [Ring]) -> List<Polygon>? {
   if twice_joined_area(outline) <= 0 { return none }
 
   sorted = outline.sorted_by(ring => (-twice_area(ring).abs(), ring[0].from.y, ring[0].from.x))
-  var polygons = List<Polygon>()
+  var polygons = List<Polygon>(), fences = List<Fence>()
   for at, ring in sorted {
     invariant every other: Ring {
       polygons.sum(polygon => polygon.times_using(other)) == sorted[..at].count_of(other)
@@ -76,8 +77,9 @@ pub fn polygons_of(outline: [Ring]) -> List<Polygon>? {
 
     if twice_area(ring) > 0 {
       polygons.push(Polygon { outside: ring, holes: [] })
+      fences.push(Fence.along(ring))
     } else {
-      owner = try owner_of(ring, polygons)
+      owner = try owner_of(ring, fences)
       polygons[owner].holes.push(ring)
     }
   }
@@ -85,18 +87,16 @@ pub fn polygons_of(outline: [Ring]) -> List<Polygon>? {
   polygons
 }
 
-// `polygons` go from the largest down.
-fn owner_of(hole: [Edge], polygons: [Polygon]) -> Int? {
-  claim if result is some(at) { 0 <= at < polygons.size }
-
-  if polygons.find_last_where(polygon => surrounds(polygon.outside, hole)) is some(at) { return at }
+// `outsides` go from the largest down.
+fn owner_of(hole: [Edge], outsides: [Fence]) -> Int? {
+  if outsides.find_last_where(outside => surrounds(outside, hole)) is some(at) { return at }
 
   // Rounding can turn land that's under a unit wide inside out. The largest polygon takes it, so
   // that the area stays exact.
-  if twice_area(hole).abs() < perimeter(hole) and not polygons.is_empty() { 0 } else { none }
+  if twice_area(hole).abs() < perimeter(hole) and not outsides.is_empty() { 0 } else { none }
 }
 
 // A hole may touch the ring around it at one point, so one corner isn't enough to go by.
-fn surrounds(outside: [Edge], hole: [Edge]) -> Bool {
-  hole.first_items(3).count(edge => covers(outside, edge.from)) >= 2
+fn surrounds(outside: Fence, hole: [Edge]) -> Bool {
+  hole.first_items(3).count(edge => outside.covers(edge.from)) >= 2
 }

@@ -1,3 +1,4 @@
+import ./geometry { covers }
 import ./shapes { hole, point, polygon, rectangle }
 
 test "four quarters make a square" {
