@@ -57,8 +57,30 @@ fn mixed_keys(atlas: Atlas) -> Set<Key> {
   claim has_mixed_keys(result, atlas)
 
   pieces = atlas.answers.keys().flat_map(tile => atlas.pieces_in(tile))
-  by_key = pieces.group_by(piece => piece.key)
-  Set.of(by_key.keys().filter(key => check_pieces(by_key[key]) is not none))
+  prove every tile: Tile {
+    every piece in atlas.pieces_in(tile) { pieces.has(piece) }
+  }
+
+  mixed_among(pieces)
+}
+
+fn mixed_among(pieces: [Frozen<Piece>]) -> Set<Key> {
+  claim every one in pieces {
+    every other in pieces {
+      if one.key == other.key and one.edition != other.edition { result.has(one.key) }
+    }
+  }
+
+  var mixed = Set<Key>(), editions = Map<Key, Text?>()
+  for at, piece in pieces {
+    invariant every done in pieces[..at] {
+      editions.has(done.key) and (mixed.has(done.key) or editions[done.key] == done.edition)
+    }
+
+    if editions.get_or_insert(piece.key, piece.edition) != piece.edition { mixed.add(piece.key) }
+  }
+
+  mixed
 }
 
 pub type GridMeters = Decimal(2) where 0.01 <= it <= 1000
