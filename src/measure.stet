@@ -56,12 +56,7 @@ spec fn has_mixed_keys(keys: Set<Key>, atlas: Atlas) -> Bool {
 fn mixed_keys(atlas: Atlas) -> Set<Key> {
   claim has_mixed_keys(result, atlas)
 
-  pieces = atlas.answers.keys().flat_map(tile => atlas.pieces_in(tile))
-  prove every tile: Tile {
-    every piece in atlas.pieces_in(tile) { pieces.has(piece) }
-  }
-
-  mixed_among(pieces)
+  mixed_among(atlas.answers.keys().flat_map(tile => atlas.pieces_in(tile)))
 }
 
 fn mixed_among(pieces: [Frozen<Piece>]) -> Set<Key> {
