@@ -41,22 +41,30 @@ Only a `final` row has areas. In any other, the note says what went wrong.
 
 **outlines.geojson** has each joined parcel and restriction. One that's `whole` has its area in square
 meters, and its exact area in the server's coordinates beside those of its pieces. An unfinished one
-is drawn as far as it's known, with one of the first five statuses above and no area.
+has one of the first five statuses above and no area. It's drawn as far as it's known, unless it has a
+stray hole or its tiles' extents differ.
 
 It exits with 0 if everything is whole and measured, 1 if it saved results with something missing, 2
 for a bad option, and 3 if it found no parcel or couldn't save.
 
 ## Limits
-The program only knows what the tiles show. In these cases a row can be `final` and the exit code 0,
-though its areas are wrong.
+The program only knows what the tiles show. In these cases a row can be `final` though its areas are
+wrong, and the exit code may be 0.
 
-- **A detached part of a parcel may be left out.** It's joined only if it's in a tile that was fetched,
-  or shows in such a tile's margin. Choose a site that covers all the parts.
+- **A detached part of a parcel may be left out.** It's joined only if it's in a tile that came, or
+  shows in such a tile's margin. Choose a site that covers all the parts, and run again if one of the
+  site's tiles is reported, since it may hold a part of any parcel.
 - **A piece that a server with no margin drops is left out.** The margin is what a tile draws past its
   border. With less than 6 units of it, a cut that nothing meets may pass for a true boundary, and so
   may a sliver that's one unit wide. Then a parcel is too small, or a restriction is.
 - **A tile that wrongly comes empty is believed, unless a fetched neighbor's margin shows otherwise.**
   So a restriction or a whole parcel that no other fetched tile shows is lost with it.
+- **Only polygons in the chosen layers are subtracted.** A strip that's drawn as a line, or a misspelled
+  `--restriction-layer`, gets just a warning. A restriction with `bad_geometry` is subtracted as it's
+  drawn, and the exit code is 1.
+- **A restriction that's narrower than a cell may be missed.** Choose a `--grid` that's finer than the
+  narrowest strip.
+- **A tangle in up to 1% of an outline is put down to rounding.** Its area may then be off by 2%.
 
 ## What's proved
 - **Following.** Every tile under the site is asked for, and so is every tile on the map that a followed
@@ -70,9 +78,10 @@ though its areas are wrong.
   the tiles under it covers, rounded down. So a cell is taken off once, however many restrictions it's
   under. The open and restricted areas add up to the whole, and neither is negative. Finding each
   piece's bounds and cells, and converting to square meters, are only tested.
-- **Missing tiles and editions.** A parcel isn't measured if a tile that it's in or reaches is missing,
-  or if those tiles or its pieces name different editions. Telling which tiles are completely empty,
-  and so needn't name one, is only tested.
+- **Missing tiles and editions.** A parcel isn't measured if a tile that its known pieces reach is
+  missing, or if their tiles or the pieces themselves name different editions. That leaves out a
+  detached part that no tile shows. Reading the editions, and telling which tiles are completely empty
+  and so needn't name one, are only tested.
 - **Unknown restrictions.** Nor is it measured if a restriction tile under it is missing, or if those
   tiles, or one restriction's pieces in them, name different editions. Nor if a margin shows a
   restriction in one of them, and it has no piece with that id, or for one with no id, no such piece in
@@ -88,9 +97,11 @@ The proofs cover runs that finish. Overflow and indexes are checked at run time.
 
 ## What's only tested
 Besides what's named above: the options, reading tiles, the checks behind `open_cut`, `no_id` and
-`bad_geometry`, the exit code, and fetching and saving while servers or disks fail.
+`bad_geometry`, handing each step's results to the next, the warnings, the exit code, and fetching and
+saving while servers or disks fail.
 
 Following and measuring are compared with a separate model, on generated shapes that have slanted cuts
 and holes, and that leave a tile and come back. Those shapes are also run with one tile lost, emptied
 or from another edition. The built program is run against the sample county, and on 40,000 parcels,
-which take about two seconds and 120 MB. It hasn't been tried on a real county's server.
+which take about three seconds and 125 MB. It's also timed with restrictions that have many corners,
+islands, parts or features. It hasn't been tried on a real county's server.
