@@ -3,16 +3,8 @@
 ## Open questions
 SPEC.md is a brief, so these were decided without the owner.
 
-- **What do the servers speak?** Mapbox Vector Tiles in Web Mercator, at addresses with `{z}`, `{x}` and `{y}` in them.
-- **How does a server name its edition?** The format has no place for one, so both a response header and a feature's attribute are read. If a server gives neither, its pieces count as one edition.
-- **Is a 404 an empty tile?** No, it's a missing one. Some servers answer 404 where there's nothing to draw, but taking it that way could pass a flood zone off as open land.
-- **Does a gap in a flood zone, far from a parcel, cost that parcel its area?** No. Only the restriction tiles under the parcel count. The zone's own outline is marked as unfinished.
-- **What if a server draws no margin, and drops a piece?** A cut that nothing meets then looks just like a boundary that lies on the tile's border. It's taken as a boundary if the next tile came and names no other edition. A margin of 6 units or more, which is usual, shows the difference, and gives `open_cut`, or `restrictions_unknown` at the second server.
-- **Is an empty tile really empty?** It's believed, unless the margin of a neighbor that was fetched shows land in it. No tile is fetched just to check another, so a restriction that no other fetched tile shows would be missed.
 - **What about a parcel's detached parts?** A part is joined if it's in a tile that was fetched, or shows in such a tile's margin. Nothing in a tile points to one that's further off, so that one is left out without notice. A site that covers all the parts finds them.
 - **Should a missing tile on the site cost every parcel its area?** It doesn't. The tile is reported and the exit code is 1, but a parcel with a detached part in it is still `final`, without that part. Refusing them all would keep rule 3 even then, and leave no area at all whenever one tile fails.
-- **Should a warning change the exit code?** It doesn't. With a misspelled restriction layer, strips that are drawn as lines, or no restriction at all, the land is called open and the run exits with 0. A misspelled edition header or attribute isn't even warned of, and turns that check off.
-- **Should a restriction with bad geometry cost the parcels over it their areas?** It doesn't. It's subtracted as it's drawn, so a hole that runs the wrong way counts as restricted.
 - **Should following have a limit?** It has none, so a server that sends the same full tile for every address is followed until the run is stopped.
 
 ## Rules that must always hold
@@ -24,16 +16,22 @@ SPEC.md is a brief, so these were decided without the owner.
 6. A parcel on the site is followed across every cut, however far from the site that is.
 
 ## Other rules
+- The servers speak Mapbox Vector Tiles in Web Mercator, at addresses with `{z}`, `{x}` and `{y}` in them.
+- Editions are read from both a response header and a feature's attribute. If a server gives neither, its pieces count as one edition.
+- Only the restriction tiles under a parcel can cost it its area. A gap elsewhere in a zone just marks that zone's outline as unfinished.
+- A restriction with bad geometry is subtracted as it's drawn, so a hole that runs the wrong way counts as restricted. The parcels over it keep their areas.
+- If a server draws no margin, a cut that nothing meets is taken as a boundary, so long as the next tile came and names no other edition. A margin of 6 units or more shows the difference, and gives `open_cut`, or `restrictions_unknown` at the second server.
+- An empty tile is believed, unless the margin of a neighbor that was fetched shows land in it. No tile is fetched just to check that another is empty.
 - A piece is what's inside its own tile. Where an edge crosses the border, it's rounded to a whole unit. If two tiles round it differently, the outline keeps the small step between them. A hair that rounds to nothing is listed as a piece with no area.
 - Pieces belong together if they have the same layer and id. The feature id 0 and a blank attribute mean no id. A restriction with no id is still subtracted.
 - A tile has to have each polygon that a fetched neighbor's margin shows in it, to within 4 units. One with no id needs a piece of its own with no id, in the same layer and edition. A sliver that's a unit wide, or a tip that's under 5 units deep, may be absent. A restriction tile that lacks one gives no area to any parcel over it. A tile on the site that lacks one is reported like a missing tile, and the exit code is 1.
 - A piece or a tile that names no edition differs from one that does, except for a completely empty tile. Editions are never compared between the two servers.
 - An edition header that isn't UTF-8 is read as Latin-1. If it has several lines, their distinct values together are the edition.
-- A 204, or a 200 with no bytes, is an empty tile. Any other status is a missing one, and so is a body that can't be read, is over 16 MB, or has neither a length nor chunks.
+- A 204, or a 200 with no bytes, is an empty tile. Any other status is a missing one, even 404, and so is a body that can't be read, is over 16 MB, or has neither a length nor chunks.
 - Six tiles are fetched at once. Each gets up to four tries of 30 seconds, and redirects are only followed on the same host.
 - An outline that reaches the edge of the map, as at 180 degrees, has a missing tile.
 - A cell belongs to a shape if its center does. Cells have the chosen width at the site's center. The open area is the parcel's area times the share of its cells that are open, rounded down, so a strip that's narrower than a cell may be missed.
 - Square meters are on the WGS 84 ellipsoid, at the scale of the outline's center. A lopsided outline that's 45 km from north to south may be off by half a percent.
-- Points and lines aren't subtracted. Lines get a warning, as do a named layer that no tile has, and restriction tiles that have no polygon at all. Warnings don't change the exit code.
+- Points and lines aren't subtracted. Lines get a warning, as do a named layer that no tile has, and restriction tiles that have no polygon at all. Warnings change neither the rows nor the exit code.
 - An outline that crosses or overlaps itself over less than 1% of its whole area, or 2 square units, is taken as rounding, and keeps its area. A bit that's under a unit wide, and that rounding turned inside out, is written as a hole of the largest polygon, though it lies outside it.
 - A run that finds no parcel leaves earlier results alone. After a crash, areas.csv may be gone, but it's never beside another run's outlines.

@@ -66,6 +66,9 @@ wrong, and the exit code may be 0.
   narrowest strip.
 - **A tangle in up to 1% of an outline is put down to rounding.** Its area may then be off by 2%.
 
+Tiles that disagree by over 4 units are refused, as happens when a server simplifies each tile by
+itself.
+
 ## What's proved
 - **Following.** Every tile under the site is asked for, and so is every tile on the map that a followed
   piece reaches. An outline has each of its pieces from all the tiles that came, just once. Choosing
