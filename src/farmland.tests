@@ -1,0 +1,72 @@
+// These tests run the real main against two fake tile servers for some land in Iowa. Coordinates
+// count from the northwest corner of tile 16/15724/24420. A tile is 4096 units across, and a unit
+// is about 0.1116 meters.
+import server/scenarios {
+  CommandResult, FakeResponse, PeerRequest, Peers, peer_address, run_command,
+}
+import ./county { tile_at }
+import ./main
+import ./tracts { Tract, box }
+
+with scenarios
+
+// A tile's column and row, counting from that one.
+type Place = (Int, Int)
+
+data Call { server: Text, place: Place, at: Moment }
+
+shared type Servers { lots: List<Tract> = lots(), delay: Duration = 0s, calls: List<Call> = [] }
+
+Servers is Peers {
+  fn respond(edit self, request: PeerRequest) -> FakeResponse {
+    ["GET", "16", column, row] = request.route else return FakeResponse { status: 404 }
+    (some(x), some(y)) = (column.to_int(), row.to_int()) else return FakeResponse { status: 404 }
+    place = (x - 15_724, y - 24_420)
+    @calls.push(Call { server: request.peer, place, at: request.at })
+
+    body = tracts.draw(if request.peer == "county" { @lots } else { [] }, tile_at(place.0, place.1))
+    delay_ms = @delay.ms()
+    if body.is_empty() { return FakeResponse { status: 204, delay_ms } }
+
+    FakeResponse { headers: [("x-edition", "e1")], binary_body: body, delay_ms }
+  }
+}
+
+with Peers = Servers {}
+
+// A road along the first tile's eastern border splits the farm. The last lot is off the site.
+fn lots() -> List<Tract> {
+  [
+    Tract { id: 1, rings: [box(1000, 1000, 4000, 3000), box(4200, 1000, 6000, 3000)] },
+    Tract { id: 2, rings: [box(1500, 3100, 1800, 3400)] },
+    Tract { id: 3, rings: [box(3500, 3100, 3800, 3400)] },
+    Tract { id: 4, rings: [box(4500, 3100, 4800, 3400)] },
+  ]
+}
+
+fn with_servers(scene: fn()) {
+  _ = (peer_address("county"), peer_address("zones"))
+  scenarios.run(main.main, autostart: false, scene)
+}
+
+// The site is from 100 to 3900 both ways, unless `options` has another.
+fn run_with(options: Str) -> CommandResult {
+  template = `/{z}/{x}/{y}`
+  arguments = "--site -93.6253542,41.6197455,-93.6202580,41.6235551 --zoom 16 --out plan"
+    + " --parcels {peer_address("county")}{template} --restrictions {peer_address("zones")}{template}"
+  run_command("{arguments} {options}".trim())
+}
+
+fn calls_to(server: Str) -> List<Call> { Peers.calls.filter(call => call.server == server) }
+
+test "a server has six requests in hand at once, and never more" {
+  with_servers(() => {
+    Peers.delay = 50ms
+    expect run_with("--site -93.6253542,41.6071279,-93.5978884,41.6235551").exit_code == 0
+
+    // The fake counts its delay in whole milliseconds.
+    starts = calls_to(each("county", "zones")).map(call => call.at.ms())
+    in_hand = starts.map(now => starts.count(start => start <= now < start + 50))
+    expect starts.size == 30 and in_hand.max() == 6
+  })
+}
