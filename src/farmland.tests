@@ -1,8 +1,9 @@
 // These tests run the real main against two fake tile servers for some land in Iowa. Coordinates
 // count from the northwest corner of tile 16/15724/24420. A tile is 4096 units across, and a unit
 // is about 0.1116 meters.
+import json
 import server/scenarios {
-  CommandResult, FakeResponse, PeerRequest, Peers, peer_address, run_command,
+  CommandResult, FakeResponse, PeerRequest, Peers, peer_address, read_file, run_command,
 }
 import ./county { tile_at }
 import ./main
@@ -15,7 +16,14 @@ type Place = (Int, Int)
 
 data Call { server: Text, place: Place, at: Moment }
 
-shared type Servers { lots: List<Tract> = lots(), delay: Duration = 0s, calls: List<Call> = [] }
+// `down` and `renewed` are tiles at the parcel server.
+shared type Servers {
+  lots: List<Tract> = lots(),
+  down: Place? = none,
+  renewed: Place? = none,
+  delay: Duration = 0s,
+  calls: List<Call> = [],
+}
 
 Servers is Peers {
   fn respond(edit self, request: PeerRequest) -> FakeResponse {
@@ -24,11 +32,15 @@ Servers is Peers {
     place = (x - 15_724, y - 24_420)
     @calls.push(Call { server: request.peer, place, at: request.at })
 
-    body = tracts.draw(if request.peer == "county" { @lots } else { [] }, tile_at(place.0, place.1))
+    is_county = request.peer == "county"
+    if is_county and place == @down { return FakeResponse { status: 503 } }
+
+    body = tracts.draw(if is_county { @lots } else { [] }, tile_at(place.0, place.1))
     delay_ms = @delay.ms()
     if body.is_empty() { return FakeResponse { status: 204, delay_ms } }
 
-    FakeResponse { headers: [("x-edition", "e1")], binary_body: body, delay_ms }
+    edition = if is_county and place == @renewed { "e2" } else { "e1" }
+    FakeResponse { headers: [("x-edition", edition)], binary_body: body, delay_ms }
   }
 }
 
@@ -58,6 +70,46 @@ fn run_with(options: Str) -> CommandResult {
 }
 
 fn calls_to(server: Str) -> List<Call> { Peers.calls.filter(call => call.server == server) }
+
+fn saved_rows() -> List<Text> {
+  (read_file("plan/areas.csv") else "").lines()[1..].map(line => "{line}")
+}
+
+fn saved_statuses() -> List<Text> { saved_rows().map(row => "{row.split(',').list()[1]}") }
+
+// Returns one property of each saved outline.
+fn saved_outlines(property: Str) -> List<Text> {
+  json.parse(read_file("plan/outlines.geojson") else "")
+    .at("features")
+    .items()
+    .map(each => each.at("properties").at(property).text())
+}
+
+test "a farm's part across the road is joined, and its neighbor there gets no row" {
+  with_servers(() => {
+    expect run_with("").exit_code == 0
+    expect saved_outlines("area_units") == ["9600000", "90000", "90000"]
+    expect saved_statuses() == ["final", "final", "final"]
+    expect saved_rows()[0] == "1,final,e1,119472.53,0.00,119472.53,,"
+  })
+}
+
+test "a missing tile across the road costs the parcels near it their areas" {
+  options = each("", "--site -93.6253542,41.6197455,-93.6161005,41.6235551")
+  with_servers(() => {
+    Peers.down = (1, 0)
+    expect run_with(options).exit_code == 1
+    expect saved_statuses() == ["missing_tile", "final", "missing_tile"]
+  })
+}
+
+test "so does another edition there" {
+  with_servers(() => {
+    Peers.renewed = (1, 0)
+    expect run_with("").exit_code == 1
+    expect saved_statuses() == ["mixed_editions", "final", "mixed_editions"]
+  })
+}
 
 test "a server has six requests in hand at once, and never more" {
   with_servers(() => {
