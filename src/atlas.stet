@@ -1,6 +1,6 @@
 // Follows outlines from tile to tile, and keeps what one server has sent.
 import ./geometry { Bounds }
-import ./mercator { Tile, Zoom }
+import ./mercator { Length, Tile, Zoom }
 import ./sheet { Key, Piece, Sheet }
 import ./trim { has_land_in }
 
@@ -10,7 +10,12 @@ pub type Answer = sheet(Sheet) | missing(Text)
 // Each parcel or restriction that was followed, with all the pieces that were found of it.
 pub type Outlines = Map<Key, List<Frozen<Piece>>>
 
-pub data Atlas { zoom: Zoom, answers: Map<Tile, Answer> = Map(), followed: Outlines = Map() }
+pub data Atlas {
+  zoom: Zoom,
+  part_gap: Length,  // How far from each piece its outline's other parts are looked for.
+  answers: Map<Tile, Answer> = Map(),
+  followed: Outlines = Map(),
+}
 
 pub fn Atlas.sheet_at(self, tile: Tile) -> read Sheet? {
   if @answers.get(tile) is some(:sheet(sheet)) { sheet } else { none }
@@ -35,11 +40,23 @@ pub spec fn reaches(outlines: Outlines, tile: Tile) -> Bool {
   }
 }
 
+// The tile may hold another part of this piece's outline.
+pub spec fn is_near(tile: Tile, piece: Piece, zoom: Zoom, part_gap: Length) -> Bool {
+  piece.key.id is :named(_)
+    and tile.is_on_map(zoom)
+    and mercator.is_within(tile, zoom, piece.box, part_gap)
+}
+
 // Fetches the tiles under `areas`, which are in map units, and follows everything that has land in
 // one of them to its end. `fetch` gives an answer for each tile in order, and no tile is asked for
 // twice.
-pub fn gather(zoom: Zoom, areas: [Bounds], fetch: fn([Tile]) -> List<Answer>) -> Atlas {
-  claim result.zoom == zoom
+pub fn gather(
+  zoom: Zoom,
+  areas: [Bounds],
+  part_gap: Length,
+  fetch: fn([Tile]) -> List<Answer>,
+) -> Atlas {
+  claim result.zoom == zoom and result.part_gap == part_gap
 
   // Every tile under an area is asked for.
   claim every area in areas {
@@ -59,13 +76,14 @@ pub fn gather(zoom: Zoom, areas: [Bounds], fetch: fn([Tile]) -> List<Answer>) ->
   }
 
   areas_by_tile = by_tile(areas, zoom)
-  var atlas = Atlas { zoom }, wave = areas_by_tile.keys()
+  var atlas = Atlas { zoom, part_gap }, wave = areas_by_tile.keys()
   atlas.record(wave, fetch(wave))
 
   var followed = atlas.keys_in(areas_by_tile)
   spec var done: [Tile] = []
   loop {
-    invariant atlas.zoom == zoom and atlas.answers.keys() == done + wave
+    invariant atlas.zoom == zoom and atlas.part_gap == part_gap
+    invariant atlas.answers.keys() == done + wave
     invariant every tile, _ in areas_by_tile { atlas.answers.has(tile) }
     invariant every key, pieces in followed { pieces == pieces_of(atlas.answers, key, done) }
     invariant every tile: Tile {
@@ -213,7 +231,8 @@ fn Atlas.record(edit self, tiles: [Tile], take answers: List<Answer>) {
     every j in 0..i { tiles[i] != tiles[j] }
   }
 
-  claim @zoom == old @zoom and @answers.keys() == (old @answers).keys() + tiles
+  claim @zoom == old @zoom and @part_gap == old @part_gap
+  claim @answers.keys() == (old @answers).keys() + tiles
   claim every tile: Tile {
     if tiles.has(tile) {
       @answers.has(tile)

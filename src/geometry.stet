@@ -122,6 +122,10 @@ pub fn Bounds.grown(self, distance: Int) -> Bounds {
   }
 }
 
+pub fn Bounds.nearest_to(self, point: Point) -> Point {
+  Point { x: point.x.clamp(@low.x, @high.x), y: point.y.clamp(@low.y, @high.y) }
+}
+
 // Includes the border.
 pub fn Bounds.has(self, point: Point) -> Bool {
   @low.x <= point.x <= @high.x and @low.y <= point.y <= @high.y

@@ -11,7 +11,7 @@ import ./measure { GridMeters }
 import ./mercator { Zoom }
 import ./sheet { Schema }
 import ./site { Site }
-import ./survey { NoParcels, Survey }
+import ./survey { GapMeters, NoParcels, Survey }
 import ./tile_server { TileServer }
 
 // Joins parcels that a map server has cut into tiles, and measures how much of each is open.
@@ -22,6 +22,7 @@ data Options {
   zoom: Zoom,                          // the zoom to fetch, which should be the server's highest
   out: cli.File,                       // the folder for outlines.geojson and areas.csv
   grid: GridMeters = 1,                // the side of a cell of the measuring grid
+  part_gap: GapMeters = 100,           // how far from a parcel to look for its other parts
   restriction_zoom: Zoom?,             // the second server's zoom, if it differs
   parcel_layer: Text = "parcels",      // the layer that has the parcels
   restriction_layers: List<Text>,      // a layer to subtract (all of them, if none is named)
@@ -37,6 +38,7 @@ Options is cli.Cli {
   restrictions as "--restrictions URL"
   out as "--out FOLDER"
   grid as "--grid METERS"
+  part_gap as "--part-gap METERS"
   parcel_layer as "--parcel-layer NAME"
   restriction_layers as "--restriction-layer NAME"
   parcel_id as "--parcel-id NAME"
@@ -107,6 +109,7 @@ fn run_survey(options: Options, county: TileServer, zones: TileServer) -> Survey
   plan = survey.Plan {
     site: options.site.bounds,
     grid: options.grid,
+    part_gap: options.part_gap,
     parcel_zoom: county.settings.zoom,
     restriction_zoom: zones.settings.zoom,
     restriction_layers: options.restriction_layers,

@@ -4,7 +4,7 @@ import ./flaws { Flaw, check_pieces, check_tiles, has_every_tile, tiles_agree }
 import ./geometry { Bounds, Edge, Point }
 import ./grid { Cell, Run }
 import ./margins { Overhang }
-import ./mercator { Tile }
+import ./mercator { Meters, Tile }
 import ./sheet { Key, Piece }
 import ./stitch { SquareMeters, Stitched }
 
@@ -78,13 +78,10 @@ fn mixed_among(pieces: [Frozen<Piece>]) -> Set<Key> {
   mixed
 }
 
-pub type GridMeters = Decimal(2) where 0.01 <= it <= 1000
+pub type GridMeters = Meters where 0.01 <= it <= 1000
 
 // Returns the cell, in map units, that's this wide on the ground at `place`.
-pub fn cell_at(place: Point, meters: GridMeters) -> Cell {
-  units = F64(meters.units) / 100.0 / mercator.square_meters_at(place).sqrt()
-  units.round().to_int(1, 1 << 42) else panic("a map unit is between 3 and 40 micrometers")
-}
+pub fn cell_at(place: Point, meters: GridMeters) -> Cell { mercator.length_at(place, meters) }
 
 pub fn measure(parcel: Stitched, restrictions: Restrictions, cell: Cell) -> Verdict {
   // A parcel gets an area only if its own outline is whole, and every tile of restrictions under it

@@ -10,6 +10,11 @@ pub const map_size = 1 << 40
 
 pub type Zoom = Int where 0 <= it <= 24
 
+pub type Meters = Decimal(2)
+
+// A distance in map units.
+pub type Length = Int where 0 <= it <= map_size
+
 // A tile's column and row, at its server's zoom.
 pub data Tile { x: Int, y: Int }
 
@@ -30,6 +35,15 @@ pub spec fn is_under(tile: Tile, zoom: Zoom, bounds: Bounds) -> Bool {
     and bounds.low.x < (tile.x + 1) * side
     and tile.y * side < bounds.high.y
     and bounds.low.y < (tile.y + 1) * side
+}
+
+// The same, with `bounds` widened on every side.
+pub spec fn is_within(tile: Tile, zoom: Zoom, bounds: Bounds, gap: Length) -> Bool {
+  side = map_size >> zoom
+  tile.x * side < bounds.high.x + gap
+    and bounds.low.x - gap < (tile.x + 1) * side
+    and tile.y * side < bounds.high.y + gap
+    and bounds.low.y - gap < (tile.y + 1) * side
 }
 
 // Returns the tiles that overlap `bounds`, which is in map units.
@@ -122,6 +136,11 @@ pub fn square_meters_at(place: Point) -> F64 {
   flattening =
     (1.0 - eccentricity_squared) / (1.0 - eccentricity_squared * angle.sin().powi(2)).powi(2)
   (equator_meters / F64(map_size) * angle.cos()).powi(2) * flattening
+}
+
+pub fn length_at(place: Point, meters: Meters) -> Length {
+  units = F64(meters.units) / 100.0 / square_meters_at(place).sqrt()
+  units.round().to_int(0, map_size) else panic("a map unit is between 3 and 40 micrometers")
 }
 
 pub fn longitude_of(place: Point) -> F64 { F64(place.x) / F64(map_size) * 360.0 - 180.0 }

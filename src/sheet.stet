@@ -33,6 +33,7 @@ pub data Piece {
   drawn: List<Edge>,    // As the server sent it, with its margin.
   land: List<Edge>,     // Just what's inside the tile.
   bounds: Bounds,       // Of `land`, or of the tile if there's none, in map units.
+  box: Bounds,          // The same, but a hair with no land is just where it's drawn.
   reaches: List<Tile>,  // The neighbors in which it may go on.
 }
 
@@ -77,6 +78,7 @@ pub fn read(bytes: [u8], edition: Text?, tile: Tile, zoom: Zoom, schema: Schema)
         units,
         edition: feature_edition,
         reaches: neighbors_reached(tile, units, drawn, land),
+        box: units.bounds_to_map(bounds_of(land) else drawn_box(drawn, square)),
         drawn,
         land,
         bounds: units.bounds_to_map(bounds_of(land) else square),
@@ -112,6 +114,11 @@ fn shifted(shape: [Edge], offset: Point) -> List<Edge> {
     from: Point { x: edge.from.x + offset.x, y: edge.from.y + offset.y },
     to: Point { x: edge.to.x + offset.x, y: edge.to.y + offset.y },
   })
+}
+
+fn drawn_box(drawn: [Edge], square: Bounds) -> Bounds {
+  bounds = bounds_of(drawn) else panic("a piece is drawn in its tile")
+  Bounds { low: square.nearest_to(bounds.low), high: square.nearest_to(bounds.high) }
 }
 
 // Touching a neighbor at one point is enough, since rounding can shrink a narrow cut to that. The

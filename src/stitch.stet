@@ -1,5 +1,5 @@
 // Joins a parcel's or a restriction's pieces, and decides whether the outline can be relied on.
-import ./atlas { Atlas }
+import ./atlas { Atlas, is_near }
 import ./fit
 import ./flaws { Flaw, check_pieces, check_tiles, has_every_tile, pieces_agree, tiles_agree }
 import ./geometry { Bounds, shoelace }
@@ -57,10 +57,24 @@ pub fn Stitched.square_meters(self) -> SquareMeters {
     else panic("pieces that don't overlap are no larger than the map")
 }
 
-// Every tile that the pieces are in or reach came, and neither tiles nor pieces differ in edition.
+// One of the pieces is in the tile, reaches it or is near it.
+spec fn touches(atlas: Atlas, pieces: [Frozen<Piece>], tile: Tile) -> Bool {
+  any piece in pieces {
+    piece.tile == tile
+      or piece.reaches.has(tile)
+      or is_near(tile, piece, atlas.zoom, atlas.part_gap)
+  }
+}
+
+// Every tile that the pieces touch came, and neither tiles nor pieces differ in edition.
 pub spec fn has_one_source(atlas: Atlas, pieces: [Frozen<Piece>]) -> Bool {
-  tiles = pieces.map(piece => piece.tile) + pieces.flat_map(piece => piece.reaches)
-  has_every_tile(atlas, tiles) and tiles_agree(atlas, tiles) and pieces_agree(pieces)
+  pieces_agree(pieces) and every one: Tile {
+    every other: Tile {
+      if touches(atlas, pieces, one) and touches(atlas, pieces, other) {
+        has_every_tile(atlas, [one, other]) and tiles_agree(atlas, [one, other])
+      }
+    }
+  }
 }
 
 pub fn stitch_all(atlas: Atlas) -> List<Stitched> {
@@ -91,7 +105,7 @@ fn sort_key(key: Key) -> (Text, Int, Text) {
 pub fn stitch(atlas: Atlas, pieces: [Frozen<Piece>], unmet: [Overhang]) -> Stitched {
   require not pieces.is_empty()
 
-  // An outline has a flaw if a tile that it's in or reaches is missing, or if editions differ.
+  // An outline has a flaw if a tile that it touches is missing, or if editions differ.
   claim if result.flaw is none { has_one_source(atlas, pieces) }
 
   // One without a flaw has exactly the area of its pieces.

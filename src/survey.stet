@@ -4,13 +4,16 @@ import ./flaws
 import ./geometry { Bounds, twice_area }
 import ./margins
 import ./measure { GridMeters, Restrictions, Verdict }
-import ./mercator { Tile, Zoom }
+import ./mercator { Meters, Tile, Zoom }
 import ./stitch { Stitched }
+
+pub type GapMeters = Meters where 0 <= it <= 1000
 
 // `site` is in map units. `restriction_layers` has those that the user asked for by name.
 pub data Plan {
   site: Bounds,
   grid: GridMeters,
+  part_gap: GapMeters,
   parcel_zoom: Zoom,
   restriction_zoom: Zoom,
   restriction_layers: List<Text>,
@@ -40,7 +43,8 @@ pub fn run(
     }
   }
 
-  county = atlas.gather(plan.parcel_zoom, [plan.site], fetch_parcels)
+  part_gap = mercator.length_at(plan.site.center(), plan.part_gap)
+  county = atlas.gather(plan.parcel_zoom, [plan.site], part_gap, fetch_parcels)
   parcels = stitch.stitch_all(county)
   parcel_gaps = gaps_in(county, plan.site, "parcel")
   if parcels.is_empty() {
@@ -49,7 +53,7 @@ pub fn run(
 
   // A parcel may run far off the site, and is measured all the way.
   areas = [plan.site] + parcels.flat_map(parcel => parcel.pieces.map(piece => piece.bounds))
-  zones = atlas.gather(plan.restriction_zoom, areas, fetch_restrictions)
+  zones = atlas.gather(plan.restriction_zoom, areas, part_gap: 0, fetch_restrictions)
   outlines = stitch.stitch_all(zones)
   restrictions = Restrictions.of(zones, outlines)
 

@@ -8,7 +8,7 @@ fn serve(plots: [Plot], tiles: [Tile], lost: Tile? = none) -> List<Answer> {
 // The site covers the first two tiles of the top row.
 fn plan(take restriction_layers: List<Text> = []) -> Plan {
   site = area_of((10, 10, 190, 40))
-  Plan { site, grid: 1, parcel_zoom: 16, restriction_zoom: 16, restriction_layers }
+  Plan { site, grid: 1, part_gap: 100, parcel_zoom: 16, restriction_zoom: 16, restriction_layers }
 }
 
 fn lots() -> List<Plot> { [Plot { id: 1, rectangles: [(20, 20, 30, 420)] }] }

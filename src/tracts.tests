@@ -182,5 +182,5 @@ pub fn Tract.site(self) -> Rectangle {
 }
 
 pub fn gather_from(site: Rectangle, answer: fn(Tile) -> Answer) -> Atlas {
-  atlas.gather(zoom, [area_of(site)], tiles => tiles.map(tile => answer(tile)))
+  atlas.gather(zoom, [area_of(site)], part_gap: 0, tiles => tiles.map(tile => answer(tile)))
 }

@@ -43,10 +43,7 @@ fn flatten(edge: Edge, bounds: Bounds) -> List<Point> {
 
   (east, south) = edge.heading()
   stops.sort_by(stop => east * stop.x + south * stop.y)
-  stops.map(stop => Point {
-    x: stop.x.clamp(bounds.low.x, bounds.high.x),
-    y: stop.y.clamp(bounds.low.y, bounds.high.y),
-  })
+  stops.map(stop => bounds.nearest_to(stop))
 }
 
 // Goes `part / whole` of the way from `start` to `end`. A half rounds up, so that the answer
