@@ -20,6 +20,11 @@ itself after ten minutes:
 come from the layer `parcels`, and every polygon on the second server is a restriction. Editions come
 from the header `X-Edition` and the attribute `edition`. `--help` lists the options that change these.
 
+A parcel may be in several parts, as when a road splits a farm. So a parcel with an id *touches* each
+tile that overlaps the bounding box of one of its pieces, widened on every side by `--part-gap` meters
+(0 to 1000, and 100 by default). Those tiles are fetched too, and a part that's found there is joined,
+followed and looked around in the same way.
+
 **areas.csv** has a row for each parcel with land on the site. Its areas take in the land that's
 off the site too, as far as the tiles show it (see [Limits](#limits)).
 
@@ -51,9 +56,9 @@ for a bad option, and 3 if it found no parcel or couldn't save.
 The program only knows what the tiles show. In these cases a row can be `final` though its areas are
 wrong, and the exit code may be 0.
 
-- **A detached part of a parcel may be left out.** It's joined only if it's in a tile that came, or
-  shows in such a tile's margin. Choose a site that covers all the parts, and run again if one of the
-  site's tiles is reported, since it may hold a part of any parcel.
+- **A part that's further than `--part-gap` from the rest of its parcel may be left out.** It's joined
+  only if it's in a tile that came, or shows in such a tile's margin. Choose a wider gap or a site that
+  covers all the parts, and run again if one of the site's tiles is reported.
 - **A piece that a server with no margin drops is left out.** The margin is what a tile draws past its
   border. With less than 6 units of it, a cut that nothing meets may pass for a true boundary, and so
   may a sliver that's one unit wide. Then a parcel is too small, or a restriction is.

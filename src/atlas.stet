@@ -47,9 +47,20 @@ pub spec fn is_near(tile: Tile, piece: Piece, zoom: Zoom, part_gap: Length) -> B
     and mercator.is_within(tile, zoom, piece.box, part_gap)
 }
 
+pub fn Atlas.tiles_near(self, pieces: [Frozen<Piece>]) -> List<Tile> {
+  claim every tile: Tile {
+    result.has(tile) == any piece in pieces { is_near(tile, piece, @zoom, @part_gap) }
+  }
+
+  named = pieces.filter(piece => piece.key.id is :named(_))
+  named
+    .flat_map(piece => mercator.tiles_under(piece.box.grown(@part_gap), @zoom))
+    .filter(tile => tile.is_on_map(@zoom))
+}
+
 // Fetches the tiles under `areas`, which are in map units, and follows everything that has land in
-// one of them to its end. `fetch` gives an answer for each tile in order, and no tile is asked for
-// twice.
+// one of them to its end, looking around each piece for other parts. `fetch` gives an answer for
+// each tile in order, and no tile is asked for twice.
 pub fn gather(
   zoom: Zoom,
   areas: [Bounds],
@@ -154,7 +165,7 @@ fn Atlas.keys_in(self, areas_by_tile: Map<Tile, List<Bounds>>) -> Outlines {
 }
 
 // Adds these tiles' pieces to the outlines that are followed, and returns the tiles that they
-// reach.
+// reach or are near.
 fn Atlas.follow(self, tiles: [Tile], edit followed: Outlines) -> Set<Tile> {
   claim every key: Key { followed.has(key) == (old followed).has(key) }
   claim every key, pieces in followed {
@@ -176,6 +187,8 @@ fn Atlas.follow(self, tiles: [Tile], edit followed: Outlines) -> Set<Tile> {
     reached.extend(detached_parts(sheet, followed))
   }
 
+  found = tiles.flat_map(tile => @pieces_in(tile)).filter(piece => followed.has(piece.key))
+  reached.extend(@tiles_near(found))
   reached
 }
 

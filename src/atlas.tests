@@ -61,7 +61,7 @@ test "no tile off the edge of the map is asked for" {
   atlas = gather(
     1,
     [county.area_of((0, 0, 9, 9))],
-    part_gap: 0,
+    part_gap: each(0, mercator.map_size),
     tiles => tiles.map(tile => :sheet(sheet.read(everything, none, tile, 1, schema) catch e {
       panic("{e.message}")
     })),

@@ -19,6 +19,7 @@ data Call { server: Text, place: Place, at: Moment }
 // `down` and `renewed` are tiles at the parcel server.
 shared type Servers {
   lots: List<Tract> = lots(),
+  zones: List<Tract> = [],
   down: Place? = none,
   renewed: Place? = none,
   delay: Duration = 0s,
@@ -35,7 +36,7 @@ Servers is Peers {
     is_county = request.peer == "county"
     if is_county and place == @down { return FakeResponse { status: 503 } }
 
-    body = tracts.draw(if is_county { @lots } else { [] }, tile_at(place.0, place.1))
+    body = tracts.draw(if is_county { @lots } else { @zones }, tile_at(place.0, place.1))
     delay_ms = @delay.ms()
     if body.is_empty() { return FakeResponse { status: 204, delay_ms } }
 
@@ -91,6 +92,33 @@ test "a farm's part across the road is joined, and its neighbor there gets no ro
     expect saved_outlines("area_units") == ["9600000", "90000", "90000"]
     expect saved_statuses() == ["final", "final", "final"]
     expect saved_rows()[0] == "1,final,e1,119472.53,0.00,119472.53,,"
+  })
+}
+
+test "--part-gap says how far off a part is looked for" {
+  (options, area) =
+    each(("--part-gap 0", "6000000"), ("", "9600000"), ("--part-gap 300", "11000000"))
+  with_servers(() => {
+    Peers.lots[0].rings.push(box(8300, 1000, 9000, 3000))
+    expect run_with(options).exit_code == 0
+    expect saved_outlines("area_units") == [area, "90000", "90000"]
+  })
+}
+
+test "the gap is 100 meters, as measured at the site, and restrictions have none" {
+  (east, tiles) = each((3199, 1), (3201, 2))
+  with_servers(() => {
+    Peers.lots = [Tract { id: 1, rings: [box(1500, 1500, east, 1800)] }]
+    Peers.zones = [Tract { id: 1, rings: [box(100, 100, 4000, 4000)], layer: "flood" }]
+    expect run_with("").exit_code == 0
+    expect calls_to("county").size == tiles and calls_to("zones").size == 1
+  })
+}
+
+test "a parcel with no id isn't looked around" {
+  with_servers(() => {
+    Peers.lots = [Tract { ..lots()[2], id: none }]
+    expect run_with("").exit_code == 0 and calls_to("county").size == 1
   })
 }
 

@@ -284,7 +284,16 @@ test "results that can't be saved aren't reported as a success" {
 }
 
 test "a bad option is refused" {
-  option = each("--grid 0", "--zoom 25", "--site 1,2,3", "--parcels http://a.example/tiles")
+  option = each(
+    "--grid 0",
+    "--zoom 25",
+    "--site 1,2,3",
+    "--parcels http://a.example/tiles",
+    "--part-gap 1000.01",
+    "--part-gap wide",
+    "--part-gap -1",
+    "--part-gap 0.001",
+  )
   with_servers(() => {
     run = run_command("{arguments()} {option}")
     expect run.exit_code == 2 and run.stderr.contains(option.cut(' ').0)

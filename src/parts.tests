@@ -106,3 +106,14 @@ test "a parcel has every part within the gap, or no area if a tile there is in t
     expect found.final_count() == 0
   }
 }
+
+test "a parcel by the edge of the map isn't refused for the tiles that aren't there" {
+  corner = -county.first_tile * county.extent
+  lot = (corner + 5, corner + 5, corner + 20, corner + 20)
+  parcels = survey.run(
+    Plan { ..plan(150), site: area_of(lot) },
+    tiles => tiles.map(tile => answer_of(draw([Plot { id: 1, rectangles: [lot] }], tile), tile)),
+    tiles => tiles.map(tile => answer_of([], tile)),
+  ).parcels
+  expect parcels[0].flaw is none
+}

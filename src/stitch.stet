@@ -117,20 +117,19 @@ pub fn stitch(atlas: Atlas, pieces: [Frozen<Piece>], unmet: [Overhang]) -> Stitc
   claim result.pieces == pieces
   claim if result.flaw is none { unmet.is_empty() }
 
-  // If a tile that it's known to be in is missing, that's the reason given.
-  claim if not has_every_tile(atlas, tiles_needed(pieces) + tiles_shown(unmet)) {
+  // If a tile that it needs is missing, that's the reason given.
+  claim if not has_every_tile(atlas, tiles_needed(atlas, pieces, unmet)) {
     result.flaw is some(:missing_tile(_, _))
   }
 
   // A missing tile or mixed editions are only given as the reason when that's so.
   claim if result.flaw is some(:missing_tile(_, _) | :mixed_editions(_, _)) {
-    tiles = tiles_needed(pieces) + tiles_shown(unmet)
+    tiles = tiles_needed(atlas, pieces, unmet)
     not (has_every_tile(atlas, tiles) and tiles_agree(atlas, tiles) and pieces_agree(pieces))
   }
 
   first = pieces[0]
-  source_flaw =
-    check_tiles(atlas, tiles_needed(pieces) + tiles_shown(unmet)) else check_pieces(pieces)
+  source_flaw = check_tiles(atlas, tiles_needed(atlas, pieces, unmet)) else check_pieces(pieces)
   edition = if source_flaw is some(:mixed_editions(_, _)) {
     none
   } else {
@@ -167,12 +166,17 @@ fn check_fit(pieces: [Frozen<Piece>], open_cuts: [Tile], polygons: List<Polygon>
   none
 }
 
-pub fn tiles_needed(pieces: [Frozen<Piece>]) -> List<Tile> {
-  claim every piece in pieces {
-    result.has(piece.tile) and every tile in piece.reaches { result.has(tile) }
+// Those that it's known to be in come first, so that a note names one of them if it can.
+fn tiles_needed(atlas: Atlas, pieces: [Frozen<Piece>], unmet: [Overhang]) -> List<Tile> {
+  claim every tile: Tile {
+    result.has(tile)
+      == (touches(atlas, pieces, tile) or any overhang in unmet { overhang.into == tile })
   }
 
-  pieces.map(piece => piece.tile) + pieces.flat_map(piece => piece.reaches)
+  pieces.map(piece => piece.tile)
+    + pieces.flat_map(piece => piece.reaches)
+    + tiles_shown(unmet)
+    + atlas.tiles_near(pieces)
 }
 
 fn tiles_shown(unmet: [Overhang]) -> List<Tile> { unmet.map(overhang => overhang.into) }

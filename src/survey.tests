@@ -165,7 +165,7 @@ test "whatever the tiles hold, finding no restriction is never silent" {
 }
 
 // These two are limits that README.md gives. If one is lifted, say so there.
-test "a detached part that no fetched tile shows is left out, until the site covers it" {
+test "a detached part that's past the gap is left out, until the site covers it" {
   lot = [Plot { id: 1, rectangles: [(20, 20, 30, 30), (320, 20, 330, 30)] }]
   (east, parts) = each((190, 1), (390, 2))
   wider = Plan { ..plan(), site: area_of((10, 10, east, 40)) }
