@@ -107,16 +107,17 @@ def cut(features, zoom, extent):
 
 def serve(port, parcels, restrictions, lost=()):
     """Starts both servers on one port. A path that's in `lost` gets a 404."""
-    files = {f"/parcels/{name}.pbf": tile for name, tile in parcels.items()}
-    files |= {f"/restrictions/{name}.pbf": tile for name, tile in restrictions.items()}
+    servers = {"parcels": parcels, "restrictions": restrictions}
 
     class Tiles(http.server.BaseHTTPRequestHandler):
         protocol_version = "HTTP/1.1"
         disable_nagle_algorithm = True
 
         def do_GET(self):
-            status = 404 if self.path in lost else 200 if self.path in files else 204
-            body = gzip.compress(files[self.path], 1) if status == 200 else b""
+            kind, _, name = self.path[1:].removesuffix(".pbf").partition("/")
+            tile = servers.get(kind, {}).get(name)
+            status = 404 if self.path in lost else 200 if tile else 204
+            body = gzip.compress(tile, 1) if status == 200 else b""
             self.send_response(status)
             if status == 200:
                 self.send_header("Content-Encoding", "gzip")
