@@ -10,6 +10,8 @@ pub type Answer = sheet(Sheet) | missing(Text)
 // Each parcel or restriction that was followed, with all the pieces that were found of it.
 pub type Outlines = Map<Key, List<Frozen<Piece>>>
 
+pub type MaxTiles = Int where 0 <= it <= 1_000_000
+
 pub data Atlas {
   zoom: Zoom,
   part_gap: Length,  // How far from each piece its outline's other parts are looked for.
@@ -40,6 +42,10 @@ pub spec fn reaches(outlines: Outlines, tile: Tile) -> Bool {
   }
 }
 
+spec fn is_under_any(tile: Tile, zoom: Zoom, areas: [Bounds]) -> Bool {
+  any area in areas { mercator.is_under(tile, zoom, area) }
+}
+
 // The tile may hold another part of this piece's outline.
 pub spec fn is_near(tile: Tile, piece: Piece, zoom: Zoom, part_gap: Length) -> Bool {
   piece.key.id is :named(_)
@@ -65,6 +71,7 @@ pub fn gather(
   zoom: Zoom,
   areas: [Bounds],
   part_gap: Length,
+  max_tiles: MaxTiles,
   fetch: fn([Tile]) -> List<Answer>,
 ) -> Atlas {
   claim result.zoom == zoom and result.part_gap == part_gap
@@ -75,6 +82,9 @@ pub fn gather(
       if mercator.is_under(tile, zoom, area) { result.answers.has(tile) }
     }
   }
+
+  // Besides those, no more than `max_tiles` are.
+  claim result.answers.keys().count(tile => not is_under_any(tile, zoom, areas)) <= max_tiles
 
   // So is every tile on the map that a followed piece reaches, however far away it is.
   claim every tile: Tile {

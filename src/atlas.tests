@@ -37,8 +37,13 @@ test "parcels that are off the site aren't followed, even if they wrap around it
 test "what's in any one of the areas is followed" {
   plots = [20, 50, 80].map(west => Plot { id: west, rectangles: [(west, 20, west + 10, 30)] })
   areas = [(20, 20, 25, 25), (80, 20, 85, 25)].map(area => county.area_of(area))
-  atlas =
-    gather(16, areas, part_gap: 0, tiles => tiles.map(tile => answer_of(draw(plots, tile), tile)))
+  atlas = gather(
+    16,
+    areas,
+    part_gap: 0,
+    max_tiles: 1000,
+    tiles => tiles.map(tile => answer_of(draw(plots, tile), tile)),
+  )
   expect followed_ids(atlas) == [:named("20"), :named("80")]
 }
 
@@ -62,6 +67,7 @@ test "no tile off the edge of the map is asked for" {
     1,
     [county.area_of((0, 0, 9, 9))],
     part_gap: each(0, mercator.map_size),
+    max_tiles: 1000,
     tiles => tiles.map(tile => :sheet(sheet.read(everything, none, tile, 1, schema) catch e {
       panic("{e.message}")
     })),

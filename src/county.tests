@@ -66,7 +66,13 @@ pub fn answer_of(bytes: [u8], tile: Tile, edition: Text? = none) -> Answer {
 
 // Gathers what's on a site, from a server that answers as `serve` does.
 pub fn gather_from(site: Rectangle, serve: fn(Tile) -> Answer) -> Atlas {
-  atlas.gather(zoom, [area_of(site)], part_gap: 0, tiles => tiles.map(tile => serve(tile)))
+  atlas.gather(
+    zoom,
+    [area_of(site)],
+    part_gap: 0,
+    max_tiles: 1000,
+    tiles => tiles.map(tile => serve(tile)),
+  )
 }
 
 pub fn gather(site: Rectangle, plots: [Plot], margin: Int = 8) -> Atlas {

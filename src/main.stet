@@ -6,6 +6,7 @@ import io
 import settings
 import system
 import ./area_table
+import ./atlas { MaxTiles }
 import ./geojson
 import ./measure { GridMeters }
 import ./mercator { Zoom }
@@ -23,6 +24,7 @@ data Options {
   out: cli.File,                       // the folder for outlines.geojson and areas.csv
   grid: GridMeters = 1,                // the side of a cell of the measuring grid
   part_gap: GapMeters = 100,           // how far from a parcel to look for its other parts
+  max_tiles: MaxTiles = 10_000,        // the most tiles to ask of each server by following
   restriction_zoom: Zoom?,             // the second server's zoom, if it differs
   parcel_layer: Text = "parcels",      // the layer that has the parcels
   restriction_layers: List<Text>,      // a layer to subtract (all of them, if none is named)
@@ -39,6 +41,7 @@ Options is cli.Cli {
   out as "--out FOLDER"
   grid as "--grid METERS"
   part_gap as "--part-gap METERS"
+  max_tiles as "--max-tiles N"
   parcel_layer as "--parcel-layer NAME"
   restriction_layers as "--restriction-layer NAME"
   parcel_id as "--parcel-id NAME"
@@ -110,6 +113,7 @@ fn run_survey(options: Options, county: TileServer, zones: TileServer) -> Survey
     site: options.site.bounds,
     grid: options.grid,
     part_gap: options.part_gap,
+    max_tiles: options.max_tiles,
     parcel_zoom: county.settings.zoom,
     restriction_zoom: zones.settings.zoom,
     restriction_layers: options.restriction_layers,

@@ -47,10 +47,16 @@ test "restrictions may have another zoom and extent" {
   west_half = Drawing { id: 1, rings: [[(0, 0), (2048, 0), (2048, 2048), (0, 2048)]] }
   bytes = tile_writer.layer("flood", 4096, [west_half])
   schema = sheet.Schema { layers: [], id_field: none, edition_field: "edition" }
-  zones = atlas.gather(15, [area_of(lot)], part_gap: 0, tiles => tiles.map(tile => {
-    sent = if tile == Tile { x: 1 << 14, y: 1 << 14 } { bytes } else { [] }
-    :sheet(sheet.read(sent, none, tile, 15, schema) catch e { panic("{e.message}") })
-  }))
+  zones = atlas.gather(
+    15,
+    [area_of(lot)],
+    part_gap: 0,
+    max_tiles: 1000,
+    tiles => tiles.map(tile => {
+      sent = if tile == Tile { x: 1 << 14, y: 1 << 14 } { bytes } else { [] }
+      :sheet(sheet.read(sent, none, tile, 15, schema) catch e { panic("{e.message}") })
+    }),
+  )
 
   expect is_open_share(verdict_of(lot, zones), 1, 2)
 }
@@ -117,8 +123,13 @@ fn stitched(tract: Tract) -> Stitched {
 fn verdict_for(tract: Tract, serve_zones: fn(Tile) -> Answer) -> Verdict {
   parcel = stitched(tract)
   areas = parcel.pieces.map(piece => piece.bounds)
-  zones =
-    atlas.gather(county.zoom, areas, part_gap: 0, tiles => tiles.map(tile => serve_zones(tile)))
+  zones = atlas.gather(
+    county.zoom,
+    areas,
+    part_gap: 0,
+    max_tiles: 1000,
+    tiles => tiles.map(tile => serve_zones(tile)),
+  )
   cell = tract_cell * (mercator.map_size / (tracts.extent << county.zoom))
   measure(parcel, Restrictions.of(zones, stitch.stitch_all(zones)), cell)
 }

@@ -61,6 +61,7 @@ fn plan(gap: Int) -> Plan {
     site: area_of((10, 10, 90, 90)),
     grid: 10,
     part_gap: GapMeters.units((2 * gap + 1) * 60_945 / 200),
+    max_tiles: 1000,
     parcel_zoom: 16,
     restriction_zoom: 16,
     restriction_layers: [],

@@ -1,5 +1,5 @@
 // The whole job for one site, apart from how tiles are fetched and results are saved.
-import ./atlas { Answer, Atlas }
+import ./atlas { Answer, Atlas, MaxTiles }
 import ./flaws
 import ./geometry { Bounds, twice_area }
 import ./margins
@@ -14,6 +14,7 @@ pub data Plan {
   site: Bounds,
   grid: GridMeters,
   part_gap: GapMeters,
+  max_tiles: MaxTiles,
   parcel_zoom: Zoom,
   restriction_zoom: Zoom,
   restriction_layers: List<Text>,
@@ -44,7 +45,7 @@ pub fn run(
   }
 
   part_gap = mercator.length_at(plan.site.center(), plan.part_gap)
-  county = atlas.gather(plan.parcel_zoom, [plan.site], part_gap, fetch_parcels)
+  county = atlas.gather(plan.parcel_zoom, [plan.site], part_gap, plan.max_tiles, fetch_parcels)
   parcels = stitch.stitch_all(county)
   parcel_gaps = gaps_in(county, plan.site, "parcel")
   if parcels.is_empty() {
@@ -53,7 +54,8 @@ pub fn run(
 
   // A parcel may run far off the site, and is measured all the way.
   areas = [plan.site] + parcels.flat_map(parcel => parcel.pieces.map(piece => piece.bounds))
-  zones = atlas.gather(plan.restriction_zoom, areas, part_gap: 0, fetch_restrictions)
+  zones =
+    atlas.gather(plan.restriction_zoom, areas, part_gap: 0, plan.max_tiles, fetch_restrictions)
   outlines = stitch.stitch_all(zones)
   restrictions = Restrictions.of(zones, outlines)
 

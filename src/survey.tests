@@ -8,7 +8,15 @@ fn serve(plots: [Plot], tiles: [Tile], lost: Tile? = none) -> List<Answer> {
 // The site covers the first two tiles of the top row.
 fn plan(take restriction_layers: List<Text> = []) -> Plan {
   site = area_of((10, 10, 190, 40))
-  Plan { site, grid: 1, part_gap: 100, parcel_zoom: 16, restriction_zoom: 16, restriction_layers }
+  Plan {
+    site,
+    grid: 1,
+    part_gap: 100,
+    max_tiles: 1000,
+    parcel_zoom: 16,
+    restriction_zoom: 16,
+    restriction_layers,
+  }
 }
 
 fn lots() -> List<Plot> { [Plot { id: 1, rectangles: [(20, 20, 30, 420)] }] }
@@ -184,4 +192,72 @@ test "a dropped piece is only noticed if the server draws a margin" {
     tiles => serve([], tiles),
   )
   expect survey.is_complete() == (margin == 0)
+}
+
+// The islands only go on by the gap, so at the second server they end.
+type Spread = sea | river | islands | lake
+
+fn spread_in(tile: Tile, spread: Spread) -> List<Plot> {
+  (left, top) = ((tile.x - county.first_tile) * 100, (tile.y - county.first_tile) * 100)
+  rectangle: county.Rectangle = match spread {
+    :sea => (left - 50, top - 50, left + 150, top + 150)
+    :river => (left - 50, 20, left + 150, 30)
+    :islands => (left + 5, top + 5, left + 95, top + 95)
+    :lake => (-150, -50, 250, 150)
+  }
+
+  [Plot { id: 1, rectangles: [rectangle] }]
+}
+
+type FewTiles = Int where 0 <= it <= 40
+
+test "whatever a server sends, it's asked within the limit, and what's cut short has no area" (
+  spread: Spread,
+  is_parcel: Bool,
+  max_tiles: FewTiles,
+) {
+  lot = [Plot { id: 1, rectangles: [(40, 20, 60, 30)] }]
+  limited = Plan { ..plan(), max_tiles, grid: 10 }
+  var asked = List<Tile>()
+  survey = if is_parcel {
+    run(
+      limited,
+      tiles => serve_spread(spread, tiles, edit asked, max_tiles),
+      tiles => serve([], tiles),
+    )
+  } else {
+    run(
+      limited,
+      tiles => serve(lot, tiles),
+      tiles => serve_spread(spread, tiles, edit asked, max_tiles),
+    )
+  }
+
+  needed: Int? = match spread {
+    :lake => 5 * 3 - 2
+    :islands if not is_parcel => 0
+    else => none
+  }
+
+  is_whole = needed is some(count) and count <= max_tiles
+  expect asked.size == 2 + min(needed else max_tiles, max_tiles)
+  expect survey.is_complete() == is_whole
+
+  outline = if is_parcel { survey.parcels[0] } else { survey.restrictions[0] }
+  if not is_whole {
+    expect outline.flaw is some(:missing_tile(_, reason)) and reason.contains("--max-tiles")
+  }
+
+  expect survey.final_count() == if is_parcel and not is_whole { 0 } else { 1 }
+}
+
+fn serve_spread(
+  spread: Spread,
+  tiles: [Tile],
+  edit asked: List<Tile>,
+  max_tiles: Int,
+) -> List<Answer> {
+  asked.extend(tiles)
+  expect asked.size <= 2 + max_tiles  // The site's two tiles don't count.
+  tiles.flat_map(tile => serve(spread_in(tile, spread), [tile]))
 }

@@ -182,5 +182,11 @@ pub fn Tract.site(self) -> Rectangle {
 }
 
 pub fn gather_from(site: Rectangle, answer: fn(Tile) -> Answer) -> Atlas {
-  atlas.gather(zoom, [area_of(site)], part_gap: 0, tiles => tiles.map(tile => answer(tile)))
+  atlas.gather(
+    zoom,
+    [area_of(site)],
+    part_gap: 0,
+    max_tiles: 1000,
+    tiles => tiles.map(tile => answer(tile)),
+  )
 }
