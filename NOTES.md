@@ -4,7 +4,6 @@
 SPEC.md is a brief, so these were decided without the owner.
 
 - **Can a feature's attribute make a nearby tile "from another edition"?** It doesn't. As for any tile that a parcel touches, tiles are compared by their headers, and attributes only among the parcel's own pieces, since one tile may hold features of many ages. So at a server that sends no header, a part that another edition dropped or renumbered isn't noticed.
-- **Should following have a limit?** It has none, so a server that sends the same full tile for every address is followed until the run is stopped.
 
 ## Rules that must always hold
 1. Joining neither adds land nor loses any: a parcel's joined area equals the sum of its pieces, exactly, in the server's integer coordinates.
@@ -12,8 +11,9 @@ SPEC.md is a brief, so these were decided without the owner.
 3. A parcel with a missing tile, or with pieces from different editions, gets no final area.
 4. Land is never called open because its restrictions couldn't be fetched.
 5. A parcel's open and restricted areas add up to its area, and neither is negative.
-6. A parcel on the site is followed across every cut, however far from the site that is.
+6. A parcel on the site is followed across every cut, however far from the site that is, unless `--max-tiles` is reached first.
 7. A parcel with an id gets no final area if a tile within `--part-gap` of one of its pieces is missing or from another edition.
+8. No server is asked for more tiles than `--max-tiles` allows, and an outline that the limit cuts short never gets an area.
 
 ## Other rules
 - The servers speak Mapbox Vector Tiles in Web Mercator, at addresses with `{z}`, `{x}` and `{y}` in them.
@@ -25,6 +25,8 @@ SPEC.md is a brief, so these were decided without the owner.
 - A piece is what's inside its own tile. Where an edge crosses the border, it's rounded to a whole unit. If two tiles round it differently, the outline keeps the small step between them. A hair that rounds to nothing is listed as a piece with no area.
 - `--part-gap` is measured at the site's center, as the grid is. A tile that only borders on a piece's widened box isn't within it. A hair with no area has the box of what's drawn in its tile.
 - A part that's further off is still joined if it's in a tile that was fetched for any reason, or shows in such a tile's margin. A missing tile on the site is reported and the exit code is 1, but it only costs the parcels that touch it their areas.
+- Tiles are asked for in rounds. The first has the tiles that don't count against `--max-tiles`, and each of the others has what the last round's pieces reach or are near. If the limit ends a round early, the tiles that are fewest steps from the first round's rectangle go first. A diagonal is one step.
+- At the second server, the tiles under a parcel are those under its pieces' bounding boxes, even if it's unfinished.
 - Pieces belong together if they have the same layer and id. The feature id 0 and a blank attribute mean no id. A restriction with no id is still subtracted.
 - A tile has to have each polygon that a fetched neighbor's margin shows in it, to within 4 units. One with no id needs a piece of its own with no id, in the same layer and edition. A sliver that's a unit wide, or a tip that's under 5 units deep, may be absent. A restriction tile that lacks one gives no area to any parcel over it. A tile on the site that lacks one is reported like a missing tile, and the exit code is 1.
 - A piece or a tile that names no edition differs from one that does, except for a completely empty tile. Editions are never compared between the two servers.

@@ -25,6 +25,11 @@ tile that overlaps the bounding box of one of its pieces, widened on every side 
 (0 to 1000, and 100 by default). Those tiles are fetched too, and a part that's found there is joined,
 followed and looked around in the same way.
 
+`--max-tiles` (0 to 1,000,000, and 10,000 by default) is the most tiles that are asked of each server.
+Retries don't count, nor do the tiles under the site or, at the second server, under the parcels. Those
+that are fewer steps away go first. A tile that's needed but left unasked is a missing tile, and a line
+on standard error says which server reached the limit. The results are saved, and the exit code is 1.
+
 **areas.csv** has a row for each parcel with land on the site. Its areas take in the land that's
 off the site too, as far as the tiles show it (see [Limits](#limits)).
 
@@ -36,7 +41,7 @@ Only a `final` row has areas. In any other, the note says what went wrong.
 
 | Status | Meaning |
 |-|-|
-| `missing_tile` | A tile that the parcel lies in or touches couldn't be fetched or read. |
+| `missing_tile` | A tile that the parcel lies in or touches couldn't be fetched or read, or is past `--max-tiles`. |
 | `mixed_editions` | Those tiles, or its pieces, are from different editions. |
 | `open_cut` | One tile shows it going on into the next, which has nothing to meet it. |
 | `no_id` | It reaches a tile's border, and has no id to follow it by. Try `--parcel-id`. |

@@ -17,6 +17,7 @@ pub data Atlas {
   part_gap: Length,  // How far from each piece its outline's other parts are looked for.
   answers: Map<Tile, Answer> = Map(),
   followed: Outlines = Map(),
+  is_cut_short: Bool = false,  // A tile that's needed was left unasked, and so has no answer.
 }
 
 pub fn Atlas.sheet_at(self, tile: Tile) -> read Sheet? {
@@ -65,8 +66,9 @@ pub fn Atlas.tiles_near(self, pieces: [Frozen<Piece>]) -> List<Tile> {
 }
 
 // Fetches the tiles under `areas`, which are in map units, and follows everything that has land in
-// one of them to its end, looking around each piece for other parts. `fetch` gives an answer for
-// each tile in order, and no tile is asked for twice.
+// one of them, looking around each piece for other parts, until it all ends or `max_tiles` more
+// have been asked for. `fetch` gives an answer for each tile in order, and no tile is asked for
+// twice.
 pub fn gather(
   zoom: Zoom,
   areas: [Bounds],
@@ -86,9 +88,13 @@ pub fn gather(
   // Besides those, no more than `max_tiles` are.
   claim result.answers.keys().count(tile => not is_under_any(tile, zoom, areas)) <= max_tiles
 
-  // So is every tile on the map that a followed piece reaches, however far away it is.
-  claim every tile: Tile {
-    if reaches(result.followed, tile) and tile.is_on_map(zoom) { result.answers.has(tile) }
+  // Until that many have been, so is every tile on the map that a followed piece reaches.
+  claim if result.is_cut_short {
+    result.answers.keys().count(tile => not is_under_any(tile, zoom, areas)) == max_tiles
+  } else {
+    every tile: Tile {
+      if reaches(result.followed, tile) and tile.is_on_map(zoom) { result.answers.has(tile) }
+    }
   }
 
   // An outline has each of its pieces from every tile that came, just once, and no others.
@@ -100,7 +106,7 @@ pub fn gather(
   var atlas = Atlas { zoom, part_gap }, wave = areas_by_tile.keys()
   atlas.record(wave, fetch(wave))
 
-  var followed = atlas.keys_in(areas_by_tile)
+  var followed = atlas.keys_in(areas_by_tile), tiles_left: Int = max_tiles
   spec var done: [Tile] = []
   loop {
     invariant atlas.zoom == zoom and atlas.part_gap == part_gap
@@ -114,7 +120,14 @@ pub fn gather(
     reached = atlas.follow(wave, edit followed)
     spec done = done + wave
     wave = reached.keys().filter(tile => tile.is_on_map(zoom) and not atlas.answers.has(tile))
+    if wave.size > tiles_left {
+      wave = nearest(wave, areas, zoom, tiles_left)
+      atlas.is_cut_short = true
+    }
+
     if wave.is_empty() { return Atlas { ..atlas, followed } }
+
+    tiles_left -= wave.size
 
     spec before = atlas.answers
     atlas.record(wave, fetch(wave))
@@ -129,6 +142,16 @@ pub fn gather(
 proof fn same_pieces(one: Map<Tile, Answer>, other: Map<Tile, Answer>, key: Key, tiles: [Tile]) {
   require every tile in tiles { identical(one.get(tile), other.get(tile)) }
   claim pieces_of(one, key, tiles) == pieces_of(other, key, tiles)
+}
+
+// The gap can put tiles in one wave that are near the areas and others that are far from them.
+fn nearest(tiles: [Tile], areas: [Bounds], zoom: Zoom, count: Size) -> List<Tile> {
+  var around = areas[0]
+  for area in areas { around = around.union(area) }
+
+  var sorted = tiles.sorted_by(tile => tile.steps_from(around, zoom))
+  sorted.truncate(count)
+  sorted
 }
 
 fn by_tile(areas: [Bounds], zoom: Zoom) -> Map<Tile, List<Bounds>> {

@@ -70,11 +70,19 @@ pub fn check_tiles(atlas: Atlas, tiles: [Tile]) -> Flaw? {
     match atlas.answers.get(tile) {
       some(:sheet(sheet)) => if not is_blank(sheet) { editions.push(sheet.edition) }
       some(:missing(reason)) => return :missing_tile(tile.name(atlas.zoom), reason)
-      none => return :missing_tile(tile.name(atlas.zoom), "it's off the edge of the map")
+      none => return :missing_tile(tile.name(atlas.zoom), why_unasked(tile, atlas))
     }
   }
 
   check_editions(editions)
+}
+
+fn why_unasked(tile: Tile, atlas: Atlas) -> Str {
+  if tile.is_on_map(atlas.zoom) {
+    "--max-tiles was reached before it was asked for"
+  } else {
+    "it's off the edge of the map"
+  }
 }
 
 spec fn edition_claimed(atlas: Atlas, tile: Tile) -> [Text?] {

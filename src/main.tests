@@ -293,10 +293,28 @@ test "a bad option is refused" {
     "--part-gap wide",
     "--part-gap -1",
     "--part-gap 0.001",
+    "--max-tiles -1",
+    "--max-tiles 1000001",
+    "--max-tiles 1.5",
   )
   with_servers(() => {
     run = run_command("{arguments()} {option}")
     expect run.exit_code == 2 and run.stderr.contains(option.cut(' ').0)
+  })
+}
+
+test "the limits of --part-gap and --max-tiles are allowed" {
+  (options, reported) = each(
+    ("--part-gap 0 --max-tiles 0", "refused"),
+    ("--part-gap 1000 --max-tiles 1000000", "16/15724/24426"),
+  )
+  with_servers(() => {
+    nobody = `http://127.0.0.1:1/{z}/{x}/{y}.pbf`
+    run = run_command(
+      "--site -93.621,41.595,-93.620,41.596 --parcels {nobody} --restrictions {nobody} --zoom 16"
+        + " --out plan {options}"
+    )
+    expect run.exit_code == 3 and run.stdout.is_empty() and run.stderr.contains(reported)
   })
 }
 

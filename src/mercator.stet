@@ -73,6 +73,14 @@ pub fn tiles_under(bounds: Bounds, zoom: Zoom) -> List<Tile> {
   tiles
 }
 
+// Counts the steps to the nearest tile under `bounds`, each to one of a tile's eight neighbors.
+pub fn Tile.steps_from(self, bounds: Bounds, zoom: Zoom) -> Int {
+  side = map_size >> zoom
+  across = max(bounds.low.x.floor_div(side) - @x, @x + 1 - bounds.high.x.ceil_div(side))
+  down = max(bounds.low.y.floor_div(side) - @y, @y + 1 - bounds.high.y.ceil_div(side))
+  max(max(across, down), 0)
+}
+
 // A server's integer coordinates, which count from the map's northwest corner.
 pub data Units { zoom: Zoom, extent: Extent } where extent <= map_size >> zoom
 

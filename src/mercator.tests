@@ -38,3 +38,10 @@ test "ground area matches the length of a degree" {
   ratio = units * square_meters_at(middle) / (north_meters * east_meters / 10_000.0)
   expect (ratio - 1.0).abs() < 0.000_02
 }
+
+test "a tile's steps from a rectangle count diagonals as one" {
+  side = map_size >> 4
+  (x, y, steps) =
+    each((2, 1, 0), (3, 1, 1), (0, 0, 1), (1, 2, 1), (5, 2, 3), (-2, 1, 3), (1, -3, 4))
+  expect Tile { x, y }.steps_from(bounds(side, side + 9, 3 * side, 2 * side), 4) == steps
+}

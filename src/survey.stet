@@ -66,7 +66,9 @@ pub fn run(
     verdicts,
     restrictions: outlines,
     site_gaps: parcel_gaps + gaps_in(restrictions.atlas, plan.site, "restriction"),
-    warnings: warnings_about(restrictions.atlas, plan.restriction_layers),
+    warnings: server_warnings(county, "parcel", plan)
+      + server_warnings(restrictions.atlas, "restriction", plan)
+      + warnings_about(restrictions.atlas, plan.restriction_layers),
   }
 }
 
@@ -104,6 +106,17 @@ fn layers_in(atlas: Atlas) -> List<Text> {
   }
 
   names.keys().sorted()
+}
+
+fn server_warnings(atlas: Atlas, kind: Str, plan: Plan) -> List<Text> {
+  var warnings = List<Text>()
+  if atlas.is_cut_short {
+    warnings.push(
+      "--max-tiles {plan.max_tiles} was reached at the {kind} server, so some outlines are unfinished"
+    )
+  }
+
+  warnings
 }
 
 // Each of these may be harmless, or may mean that restricted land is counted as open.

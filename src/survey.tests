@@ -242,6 +242,7 @@ test "whatever a server sends, it's asked within the limit, and what's cut short
   is_whole = needed is some(count) and count <= max_tiles
   expect asked.size == 2 + min(needed else max_tiles, max_tiles)
   expect survey.is_complete() == is_whole
+  expect survey.warnings.count(line => line.contains("--max-tiles")) == if is_whole { 0 } else { 1 }
 
   outline = if is_parcel { survey.parcels[0] } else { survey.restrictions[0] }
   if not is_whole {

@@ -33,8 +33,8 @@ done = subprocess.run([
     "--restrictions", url + "/restrictions/{z}/{x}/{y}.pbf",
 ], timeout=300)
 
-# One tile is under the site and the lot, and the rest are the default limit.
-assert len(Sea.asked) == len(set(Sea.asked)) == 1 + 10_000, len(Sea.asked)
+# Two tiles are under the site and the lot, and the rest are the default limit.
+assert len(Sea.asked) == len(set(Sea.asked)) == 2 + 10_000, len(Sea.asked)
 assert done.returncode == 1
 [row] = csv.DictReader(open("plan/areas.csv"))
 assert (row["status"], row["open_m2"]) == ("final", "0.00"), row
