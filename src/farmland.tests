@@ -141,6 +141,19 @@ test "so does another edition there" {
   })
 }
 
+test "a misspelled edition header is warned of, and changes nothing else" {
+  with_servers(() => {
+    Peers.renewed = (1, 0)
+    run = run_with("--edition-header X-Editon")
+    expect run.exit_code == 0 and saved_statuses() == ["final", "final", "final"]
+    expect run.stderr.lines() == [
+      "parcels: the parcel server's editions weren't checked: no tile has the header X-Editon, and "
+        + "no polygon has the attribute edition",
+      "parcels: no restriction was found in any tile",
+    ]
+  })
+}
+
 test "a parcel that needs more tiles than --max-tiles gets no area" {
   with_servers(() => {
     Peers.lots = [Tract { id: 1, rings: [box(1000, 1000, 10_000, 3000)] }]
