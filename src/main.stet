@@ -139,6 +139,7 @@ fn save(folder: Path, found: Survey) {
 
 fn report_no_parcels(failure: NoParcels, options: Options) -> u8 {
   for gap in failure.site_gaps { warn(gap) }
+  for warning in failure.warnings { warn(warning) }
   if not failure.layers_seen.is_empty() and not failure.layers_seen.has(options.parcel_layer) {
     warn("no tile has the layer {options.parcel_layer}, only: {failure.layers_seen.join(", ")}")
   }

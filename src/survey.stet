@@ -28,7 +28,7 @@ pub data Survey {
   warnings: List<Text>,
 }
 
-pub data NoParcels { site_gaps: List<Text>, layers_seen: List<Text> }
+pub data NoParcels { site_gaps: List<Text>, layers_seen: List<Text>, warnings: List<Text> }
 
 pub fn run(
   plan: Plan,
@@ -49,7 +49,11 @@ pub fn run(
   parcels = stitch.stitch_all(county)
   parcel_gaps = gaps_in(county, plan.site, "parcel")
   if parcels.is_empty() {
-    fail NoParcels { site_gaps: parcel_gaps, layers_seen: layers_in(county) }
+    fail NoParcels {
+      site_gaps: parcel_gaps,
+      layers_seen: layers_in(county),
+      warnings: server_warnings(county, "parcel", plan),
+    }
   }
 
   // A parcel may run far off the site, and is measured all the way.

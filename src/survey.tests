@@ -2,7 +2,11 @@ import ./county { Plot, answer_of, area_of, draw, tile_at }
 import ./tile_writer { Drawing }
 
 fn serve(plots: [Plot], tiles: [Tile], lost: Tile? = none) -> List<Answer> {
-  tiles.map(tile => if tile == lost { :missing("404") } else { answer_of(draw(plots, tile), tile) })
+  tiles.map(tile => if tile == lost {
+    :missing("404")
+  } else {
+    answer_of(draw(plots, tile), tile, "2026")
+  })
 }
 
 // The site covers the first two tiles of the top row.
@@ -120,7 +124,7 @@ test "a site with no parcels is refused" {
     plan(),
     tiles => serve([], tiles),
     _ => panic("there's nothing to measure"),
-  ) fails NoParcels { site_gaps: [], layers_seen: [] }
+  ) fails NoParcels { site_gaps: [], layers_seen: [], warnings: [] }
 }
 
 test "restrictions that may have been overlooked are warned of" {
@@ -167,9 +171,59 @@ test "whatever the tiles hold, finding no restriction is never silent" {
   survey = run(
     plan(wanted),
     tiles => serve(lots(), tiles),
-    tiles => tiles.map(tile => answer_of(bytes, tile)),
+    tiles => tiles.map(tile => answer_of(bytes, tile, "2026")),
   )
   expect survey.restrictions.is_empty() and not survey.warnings.is_empty()
+}
+
+// What one of the site's tiles says of its edition.
+type Naming = nothing | blank | header | attribute
+
+// Where its polygon is, if it has one.
+type Placing = nowhere | in_tile | in_margin
+
+fn tile_with(content: (Naming, Placing), tile: Tile) -> Answer {
+  (naming, placing) = content
+  left = (tile.x - county.first_tile) * 100
+  rectangles: List<county.Rectangle> = match placing {
+    :nowhere => []
+    :in_tile => [(left + 40, 20, left + 60, 30)]
+    :in_margin => [(left + 40, -8, left + 60, -2)]
+  }
+
+  (header, edition): (Text?, Text?) = match naming {
+    :nothing => (none, none)
+    :blank => ("", " ")
+    :header => ("2026", none)
+    :attribute => (none, "2026")
+  }
+
+  answer_of(draw([Plot { id: 1, rectangles, edition }], tile), tile, header)
+}
+
+test "a server is warned of once, just if it sends polygons and names no edition" (
+  contents: [(Naming, Placing); 2],
+  is_parcel: Bool,
+) {
+  sent = List.filled_by(2, column => tile_with(contents[column], tile_at(column, 0)))
+  lot = [Plot { id: 1, rectangles: [(40, 20, 60, 30)] }]
+  warnings = run(
+    Plan { ..plan(), max_tiles: 0 },
+    tiles => if is_parcel { sent } else { serve(lot, tiles) },
+    tiles => if is_parcel { serve([], tiles) } else { sent },
+  ).warnings catch e {
+    e.warnings
+  }
+
+  has_polygons = contents.any(((_, placing)) => placing != :nowhere)
+  is_named = contents.any(
+    ((naming, placing)) => naming == :header or (naming == :attribute and placing != :nowhere)
+  )
+  unchecked = warnings.filter(line => line.contains("editions weren't checked"))
+  expect unchecked.size == if has_polygons and not is_named { 1 } else { 0 }
+  expect unchecked.all(
+    line => line.contains(if is_parcel { "parcel server" } else { "restriction server" })
+  )
 }
 
 // These two are limits that README.md gives. If one is lifted, say so there.
