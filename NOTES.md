@@ -17,7 +17,7 @@ SPEC.md is a brief, so these were decided without the owner.
 
 ## Other rules
 - The servers speak Mapbox Vector Tiles in Web Mercator, at addresses with `{z}`, `{x}` and `{y}` in them.
-- Editions are read from both a response header and a feature's attribute. If a server gives neither, its pieces count as one edition.
+- Editions are read from both a response header and a feature's attribute. If a server gives neither, its pieces count as one edition. That gets a warning if it sent a polygon, even in a run that finds no parcel. For the warning, only polygons in the chosen layers count, and a blank edition is none.
 - Only the restriction tiles under a parcel can cost it its area. A gap elsewhere in a zone just marks that zone's outline as unfinished.
 - A restriction with bad geometry is subtracted as it's drawn, so a hole that runs the wrong way counts as restricted. The parcels over it keep their areas.
 - If a server draws no margin, a cut that nothing meets is taken as a boundary, so long as the next tile came and names no other edition. A margin of 6 units or more shows the difference, and gives `open_cut`, or `restrictions_unknown` at the second server.

@@ -19,6 +19,8 @@ itself after ten minutes:
 `--site` is west, south, east and north in degrees, and `--grid` is a cell's side in meters. Parcels
 come from the layer `parcels`, and every polygon on the second server is a restriction. Editions come
 from the header `X-Edition` and the attribute `edition`. `--help` lists the options that change these.
+If a server sends polygons but names no edition in either way, a warning says that its editions weren't
+checked.
 
 A parcel may be in several parts, as when a road splits a farm. So a parcel with an id *touches* each
 tile that overlaps the bounding box of one of its pieces, widened on every side by `--part-gap` meters

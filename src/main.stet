@@ -117,6 +117,8 @@ fn run_survey(options: Options, county: TileServer, zones: TileServer) -> Survey
     parcel_zoom: county.settings.zoom,
     restriction_zoom: zones.settings.zoom,
     restriction_layers: options.restriction_layers,
+    edition_header: options.edition_header,
+    edition_field: options.edition_field,
   }
 
   // The results say why a tile is missing, so the client needn't log it too.

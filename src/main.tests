@@ -235,6 +235,17 @@ test "--edition-header applies to both servers" {
   })
 }
 
+test "each server whose editions weren't checked is named, with what was looked for" {
+  with_servers(() => {
+    run = run_command("{arguments()} --edition-header other --edition-field vintage")
+    expect run.exit_code == 0
+    expect run.stderr.lines().map(line => "{line}") == ["parcel", "restriction"].map(
+      kind => "parcels: the {kind} server's editions weren't checked: no tile has the header other, "
+        + "and no polygon has the attribute vintage"
+    )
+  })
+}
+
 test "--restriction-zoom applies to the second server alone" {
   with_servers(() => {
     expect run_command("{arguments()} --restriction-zoom 15").exit_code == 1

@@ -65,6 +65,8 @@ fn plan(gap: Int) -> Plan {
     parcel_zoom: 16,
     restriction_zoom: 16,
     restriction_layers: [],
+    edition_header: "X-Edition",
+    edition_field: "edition",
   }
 }
 

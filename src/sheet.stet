@@ -43,6 +43,9 @@ pub data Sheet {
   layer_names: List<Text> = [],        // Including those that the schema leaves out.
   layers_with_lines: List<Text> = [],  // A line has no width, so it can't be measured.
 
+  // From the attributes of all its polygons, including those that are only in the margin.
+  polygon_editions: Set<Text?> = Set(),
+
   // What the margin shows in other tiles, even of polygons that have no land in this one.
   overhangs: Map<Overhang, List<List<Edge>>> = Map(),
 }
@@ -61,6 +64,7 @@ pub fn read(bytes: [u8], edition: Text?, tile: Tile, zoom: Zoom, schema: Schema)
       drawn = shifted(shape, square.low)
       name = id_of(feature, schema)
       feature_edition: Text? = feature.attributes.get(schema.edition_field)
+      sheet.polygon_editions.add(feature_edition)
       for (into, land) in margins.beyond(drawn, tile, units) {
         overhang = Overhang { label: label_of(layer.name, name, feature_edition), units, into }
         sheet.overhangs.get_or_insert(overhang, []).push(land)

@@ -9,7 +9,8 @@ import ./stitch { Stitched }
 
 pub type GapMeters = Meters where 0 <= it <= 1000
 
-// `site` is in map units. `restriction_layers` has those that the user asked for by name.
+// `site` is in map units. `restriction_layers` has those that the user asked for by name. The
+// edition's header and field are only for a warning.
 pub data Plan {
   site: Bounds,
   grid: GridMeters,
@@ -18,6 +19,8 @@ pub data Plan {
   parcel_zoom: Zoom,
   restriction_zoom: Zoom,
   restriction_layers: List<Text>,
+  edition_header: Text,
+  edition_field: Text,
 }
 
 pub data Survey {
@@ -120,8 +123,32 @@ fn server_warnings(atlas: Atlas, kind: Str, plan: Plan) -> List<Text> {
     )
   }
 
+  if has_no_editions(atlas) {
+    warnings.push(
+      "the {kind} server's editions weren't checked: no tile has the header {plan.edition_header}, "
+        + "and no polygon has the attribute {plan.edition_field}"
+    )
+  }
+
   warnings
 }
+
+// True if the server sent polygons, and neither they nor any tile named an edition.
+fn has_no_editions(atlas: Atlas) -> Bool {
+  var has_polygons = false
+  for _, answer in atlas.answers {
+    :sheet(sheet) = answer else continue
+    if is_named(sheet.edition) or sheet.polygon_editions.any(edition => is_named(edition)) {
+      return false
+    }
+
+    if not sheet.polygon_editions.is_empty() { has_polygons = true }
+  }
+
+  has_polygons
+}
+
+fn is_named(edition: Text?) -> Bool { edition is some(name) and not name.is_blank() }
 
 // Each of these may be harmless, or may mean that restricted land is counted as open.
 fn warnings_about(zones: Atlas, wanted_layers: [Text]) -> List<Text> {

@@ -20,6 +20,8 @@ fn plan(take restriction_layers: List<Text> = []) -> Plan {
     parcel_zoom: 16,
     restriction_zoom: 16,
     restriction_layers,
+    edition_header: "X-Edition",
+    edition_field: "edition",
   }
 }
 
