@@ -60,9 +60,8 @@ pub fn Atlas.tiles_near(self, pieces: [Frozen<Piece>]) -> List<Tile> {
   }
 
   named = pieces.filter(piece => piece.key.id is :named(_))
-  named
-    .flat_map(piece => mercator.tiles_under(piece.box.grown(@part_gap), @zoom))
-    .filter(tile => tile.is_on_map(@zoom))
+  widened = named.map(piece => piece.box.grown(@part_gap))
+  mercator.tiles_under_any(widened, @zoom).filter(tile => tile.is_on_map(@zoom))
 }
 
 // Fetches the tiles under `areas`, which are in map units, and follows everything that has land in

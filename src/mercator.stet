@@ -46,13 +46,30 @@ pub spec fn is_within(tile: Tile, zoom: Zoom, bounds: Bounds, gap: Length) -> Bo
     and bounds.low.y - gap < (tile.y + 1) * side
 }
 
+// The tiles from `west` and `north` up to, but not including, `east` and `south`.
+data Block { west: Int, north: Int, east: Int, south: Int }
+
+spec fn Block.has(self, tile: Tile) -> Bool {
+  @west <= tile.x < @east and @north <= tile.y < @south
+}
+
+fn block_under(bounds: Bounds, zoom: Zoom) -> Block {
+  claim every tile: Tile { result.has(tile) == is_under(tile, zoom, bounds) }
+
+  side = map_size >> zoom
+  Block {
+    west: bounds.low.x.floor_div(side),
+    north: bounds.low.y.floor_div(side),
+    east: bounds.high.x.ceil_div(side),
+    south: bounds.high.y.ceil_div(side),
+  }
+}
+
 // Returns the tiles that overlap `bounds`, which is in map units.
 pub fn tiles_under(bounds: Bounds, zoom: Zoom) -> List<Tile> {
   claim every tile: Tile { result.has(tile) == is_under(tile, zoom, bounds) }
 
-  side = map_size >> zoom
-  (west, east) = (bounds.low.x.floor_div(side), bounds.high.x.ceil_div(side))
-  (north, south) = (bounds.low.y.floor_div(side), bounds.high.y.ceil_div(side))
+  Block { west, north, east, south } = block_under(bounds, zoom)
   var tiles = List<Tile>()
   for y in north..south {
     invariant every tile: Tile {
@@ -73,11 +90,29 @@ pub fn tiles_under(bounds: Bounds, zoom: Zoom) -> List<Tile> {
   tiles
 }
 
+// The same for several areas. However much they overlap, each tile is only gone over once.
+pub fn tiles_under_any(areas: [Bounds], zoom: Zoom) -> List<Tile> {
+  claim every tile: Tile {
+    result.has(tile) == any area in areas { is_under(tile, zoom, area) }
+  }
+
+  var tiles = List<Tile>(), row_ends = Map<Int, Int>()
+  for block in areas.map(area => block_under(area, zoom)).sorted_by(block => block.west) {
+    for y in block.north..block.south {
+      edit end = row_ends.get_or_insert(y, block.west)
+      for x in max(block.west, end)..block.east { tiles.push(Tile { x, y }) }
+      end = max(end, block.east)
+    }
+  }
+
+  tiles
+}
+
 // Counts the steps to the nearest tile under `bounds`, each to one of a tile's eight neighbors.
 pub fn Tile.steps_from(self, bounds: Bounds, zoom: Zoom) -> Int {
-  side = map_size >> zoom
-  across = max(bounds.low.x.floor_div(side) - @x, @x + 1 - bounds.high.x.ceil_div(side))
-  down = max(bounds.low.y.floor_div(side) - @y, @y + 1 - bounds.high.y.ceil_div(side))
+  block = block_under(bounds, zoom)
+  across = max(block.west - @x, @x + 1 - block.east)
+  down = max(block.north - @y, @y + 1 - block.south)
   max(max(across, down), 0)
 }
 

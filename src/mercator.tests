@@ -45,3 +45,15 @@ test "a tile's steps from a rectangle count diagonals as one" {
     each((2, 1, 0), (3, 1, 1), (0, 0, 1), (1, 2, 1), (5, 2, 3), (-2, 1, 3), (1, -3, 4))
   expect Tile { x, y }.steps_from(bounds(side, side + 9, 3 * side, 2 * side), 4) == steps
 }
+
+type Step = Int where 0 <= it <= 12
+
+test "the tiles under several areas are each listed once" (shapes: List<(Step, Step, Step, Step)>) {
+  half = map_size >> 5
+  areas = shapes.map(
+    ((x, y, width, height)) => bounds(x * half, y * half, (x + width) * half, (y + height) * half)
+  )
+  tiles = tiles_under_any(areas, 4)
+  expected = Set.of(areas.flat_map(area => tiles_under(area, 4)))
+  expect Set.of(tiles) == expected and tiles.size == expected.size
+}

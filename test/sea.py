@@ -14,29 +14,39 @@ water = field(3, field(15, 2) + field(1, b"sea") + field(2, feature) + field(5, 
 
 
 class Sea:
-    """Has every tile, and counts the calls. It dries up in the end, so that this test does."""
+    """Has every tile, and lists the calls. It dries up in the end, so that this test does."""
 
-    asked = []
+    def __init__(self):
+        self.asked = []
 
     def get(self, name):
         self.asked.append(name)
         return water if len(self.asked) <= 15_000 else None
 
 
-lot = cut([("parcels", 1, [rectangle(0, 0, 30, 30)])], 16, 4096)
-sample_county.serve(int(os.environ["PORT"]), lot, Sea())
+def run(parcels, restrictions, *options):
+    """Returns the table's one row, and each outline's properties."""
+    server = sample_county.serve(int(os.environ["PORT"]), parcels, restrictions)
+    url = os.environ["URL"]
+    done = subprocess.run([
+        os.environ["PROGRAM"], "--site", "-93.6201,41.5999,-93.6199,41.6001", "--out", "plan",
+        "--parcels", url + "/parcels/{z}/{x}/{y}.pbf",
+        "--restrictions", url + "/restrictions/{z}/{x}/{y}.pbf", *options,
+    ], timeout=300)
+    server.shutdown()
+    server.server_close()
+    assert done.returncode == 1
+    [row] = csv.DictReader(open("plan/areas.csv"))
+    return row, [each["properties"] for each in json.load(open("plan/outlines.geojson"))["features"]]
 
-url = os.environ["URL"]
-done = subprocess.run([
-    os.environ["PROGRAM"], "--site", "-93.6201,41.5999,-93.6199,41.6001", "--out", "plan",
-    "--parcels", url + "/parcels/{z}/{x}/{y}.pbf", "--zoom", "16",
-    "--restrictions", url + "/restrictions/{z}/{x}/{y}.pbf",
-], timeout=300)
 
 # Two tiles are under the site and the lot, and the rest are the default limit.
-assert len(Sea.asked) == len(set(Sea.asked)) == 2 + 10_000, len(Sea.asked)
-assert done.returncode == 1
-[row] = csv.DictReader(open("plan/areas.csv"))
+sea = Sea()
+row, outlines = run(cut([("parcels", 1, [rectangle(0, 0, 30, 30)])], 16, 4096), sea, "--zoom", "16")
+assert len(sea.asked) == len(set(sea.asked)) == 2 + 10_000, len(sea.asked)
 assert (row["status"], row["open_m2"]) == ("final", "0.00"), row
-sea = json.load(open("plan/outlines.geojson"))["features"][1]["properties"]
-assert (sea["status"], sea["area_m2"]) == ("missing_tile", None), sea["status"]
+assert (outlines[1]["status"], outlines[1]["area_m2"]) == ("missing_tile", None)
+
+# At the highest zoom, the widest gap puts over a million tiles near each piece.
+row, _ = run(Sea(), {}, "--zoom", "24", "--parcel-layer", "sea", "--part-gap", "1000", "--max-tiles", "100")
+assert row["status"] == "missing_tile" and "--max-tiles" in row["note"], row
