@@ -47,6 +47,16 @@ spec fn is_under_any(tile: Tile, zoom: Zoom, areas: [Bounds]) -> Bool {
   any area in areas { mercator.is_under(tile, zoom, area) }
 }
 
+spec fn count_outside(tiles: [Tile], zoom: Zoom, areas: [Bounds]) -> Int {
+  tiles.count(tile => not is_under_any(tile, zoom, areas))
+}
+
+spec fn are_distinct(tiles: [Tile]) -> Bool {
+  every i in 0..tiles.size {
+    every j in 0..i { tiles[i] != tiles[j] }
+  }
+}
+
 // The tile may hold another part of this piece's outline.
 pub spec fn is_near(tile: Tile, piece: Piece, zoom: Zoom, part_gap: Length) -> Bool {
   piece.key.id is :named(_)
@@ -85,11 +95,11 @@ pub fn gather(
   }
 
   // Besides those, no more than `max_tiles` are.
-  claim result.answers.keys().count(tile => not is_under_any(tile, zoom, areas)) <= max_tiles
+  claim count_outside(result.answers.keys(), zoom, areas) <= max_tiles
 
   // Until that many have been, so is every tile on the map that a followed piece reaches.
   claim if result.is_cut_short {
-    result.answers.keys().count(tile => not is_under_any(tile, zoom, areas)) == max_tiles
+    count_outside(result.answers.keys(), zoom, areas) == max_tiles
   } else {
     every tile: Tile {
       if reaches(result.followed, tile) and tile.is_on_map(zoom) { result.answers.has(tile) }
@@ -112,9 +122,12 @@ pub fn gather(
     invariant atlas.answers.keys() == done + wave
     invariant every tile, _ in areas_by_tile { atlas.answers.has(tile) }
     invariant every key, pieces in followed { pieces == pieces_of(atlas.answers, key, done) }
-    invariant every tile: Tile {
+    invariant atlas.is_cut_short or every tile: Tile {
       if reaches(followed, tile) and tile.is_on_map(zoom) { atlas.answers.has(tile) }
     }
+
+    invariant tiles_left >= 0 and (tiles_left == 0 or not atlas.is_cut_short)
+    invariant count_outside(atlas.answers.keys(), zoom, areas) == max_tiles - tiles_left
 
     reached = atlas.follow(wave, edit followed)
     spec done = done + wave
@@ -145,6 +158,9 @@ proof fn same_pieces(one: Map<Tile, Answer>, other: Map<Tile, Answer>, key: Key,
 
 // The gap can put tiles in one wave that are near the areas and others that are far from them.
 fn nearest(tiles: [Tile], areas: [Bounds], zoom: Zoom, count: Size) -> List<Tile> {
+  proved require are_distinct(tiles) and count <= tiles.size
+  claim result.size == count and are_distinct(result) and every tile in result { tiles.has(tile) }
+
   var around = areas[0]
   for area in areas { around = around.union(area) }
 
@@ -154,19 +170,11 @@ fn nearest(tiles: [Tile], areas: [Bounds], zoom: Zoom, count: Size) -> List<Tile
 }
 
 fn by_tile(areas: [Bounds], zoom: Zoom) -> Map<Tile, List<Bounds>> {
-  claim every area in areas {
-    every tile: Tile {
-      if mercator.is_under(tile, zoom, area) { result.has(tile) }
-    }
-  }
+  claim every tile: Tile { result.has(tile) == is_under_any(tile, zoom, areas) }
 
   var found = Map<Tile, List<Bounds>>()
   for at, area in areas {
-    invariant every done in areas[..at] {
-      every tile: Tile {
-        if mercator.is_under(tile, zoom, done) { found.has(tile) }
-      }
-    }
+    invariant every tile: Tile { found.has(tile) == is_under_any(tile, zoom, areas[..at]) }
 
     tiles = mercator.tiles_under(area, zoom)
     spec before = found
@@ -272,11 +280,9 @@ fn detached_parts(sheet: Sheet, followed: Outlines) -> List<Tile> {
 fn Atlas.record(edit self, tiles: [Tile], take answers: List<Answer>) {
   require answers.size == tiles.size
   proved require every tile in tiles { not @answers.has(tile) }
-  proved require every i in 0..tiles.size {
-    every j in 0..i { tiles[i] != tiles[j] }
-  }
+  proved require are_distinct(tiles)
 
-  claim @zoom == old @zoom and @part_gap == old @part_gap
+  claim identical(self, Atlas { ..old self, answers: @answers })
   claim @answers.keys() == (old @answers).keys() + tiles
   claim every tile: Tile {
     if tiles.has(tile) {

@@ -96,16 +96,55 @@ pub fn tiles_under_any(areas: [Bounds], zoom: Zoom) -> List<Tile> {
     result.has(tile) == any area in areas { is_under(tile, zoom, area) }
   }
 
+  tiles_in(areas.map(area => block_under(area, zoom)).sorted_by(block => block.west))
+}
+
+fn tiles_in(blocks: [Block]) -> List<Tile> {
+  proved require every i in 0..blocks.size {
+    every j in i..blocks.size { blocks[i].west <= blocks[j].west }
+  }
+
+  claim every tile: Tile {
+    result.has(tile) == any block in blocks { block.has(tile) }
+  }
+
   var tiles = List<Tile>(), row_ends = Map<Int, Int>()
-  for block in areas.map(area => block_under(area, zoom)).sorted_by(block => block.west) {
+  for at, block in blocks {
+    invariant every tile: Tile {
+      tiles.has(tile) == any done in blocks[..at] { done.has(tile) }
+    }
+
+    invariant at == blocks.size or are_listed(tiles, blocks[at].west, row_ends)
+
+    spec before = tiles
     for y in block.north..block.south {
-      edit end = row_ends.get_or_insert(y, block.west)
-      for x in max(block.west, end)..block.east { tiles.push(Tile { x, y }) }
-      end = max(end, block.east)
+      invariant are_listed(tiles, block.west, row_ends)
+      invariant every tile: Tile {
+        tiles.has(tile) == (before.has(tile) or block.has(tile) and tile.y < y)
+      }
+
+      start = max(block.west, row_ends.get(y) else block.west)
+      spec above = tiles
+      for x in start..block.east {
+        invariant every tile: Tile {
+          tiles.has(tile) == (above.has(tile) or tile.y == y and start <= tile.x < x)
+        }
+
+        tiles.push(Tile { x, y })
+      }
+
+      row_ends[y] = max(start, block.east)
     }
   }
 
   tiles
+}
+
+// Each row's tiles are in the list, from `west` up to that row's end.
+spec fn are_listed(tiles: [Tile], west: Int, row_ends: Map<Int, Int>) -> Bool {
+  every tile: Tile {
+    if row_ends.get(tile.y) is some(end) and west <= tile.x < end { tiles.has(tile) }
+  }
 }
 
 // Counts the steps to the nearest tile under `bounds`, each to one of a tile's eight neighbors.
