@@ -64,6 +64,12 @@ pub spec fn is_near(tile: Tile, piece: Piece, zoom: Zoom, part_gap: Length) -> B
     and mercator.is_within(tile, zoom, piece.box, part_gap)
 }
 
+spec fn is_near_any(tile: Tile, outlines: Outlines, zoom: Zoom, part_gap: Length) -> Bool {
+  any _, pieces in outlines {
+    any piece in pieces { is_near(tile, piece, zoom, part_gap) }
+  }
+}
+
 pub fn Atlas.tiles_near(self, pieces: [Frozen<Piece>]) -> List<Tile> {
   claim every tile: Tile {
     result.has(tile) == any piece in pieces { is_near(tile, piece, @zoom, @part_gap) }
@@ -97,12 +103,16 @@ pub fn gather(
   // Besides those, no more than `max_tiles` are.
   claim count_outside(result.answers.keys(), zoom, areas) <= max_tiles
 
-  // Until that many have been, so is every tile on the map that a followed piece reaches.
+  // Until that many have been, so is every tile on the map that a followed piece reaches or is
+  // near.
   claim if result.is_cut_short {
     count_outside(result.answers.keys(), zoom, areas) == max_tiles
   } else {
     every tile: Tile {
-      if reaches(result.followed, tile) and tile.is_on_map(zoom) { result.answers.has(tile) }
+      if reaches(result.followed, tile) and tile.is_on_map(zoom)
+          or is_near_any(tile, result.followed, zoom, part_gap) {
+        result.answers.has(tile)
+      }
     }
   }
 
@@ -123,7 +133,10 @@ pub fn gather(
     invariant every tile, _ in areas_by_tile { atlas.answers.has(tile) }
     invariant every key, pieces in followed { pieces == pieces_of(atlas.answers, key, done) }
     invariant atlas.is_cut_short or every tile: Tile {
-      if reaches(followed, tile) and tile.is_on_map(zoom) { atlas.answers.has(tile) }
+      if reaches(followed, tile) and tile.is_on_map(zoom)
+          or is_near_any(tile, followed, zoom, part_gap) {
+        atlas.answers.has(tile)
+      }
     }
 
     invariant tiles_left >= 0 and (tiles_left == 0 or not atlas.is_cut_short)
@@ -216,6 +229,12 @@ fn Atlas.follow(self, tiles: [Tile], edit followed: Outlines) -> Set<Tile> {
     if reaches(followed, next) { reaches(old followed, next) or result.has(next) }
   }
 
+  claim every next: Tile {
+    if is_near_any(next, followed, @zoom, @part_gap) {
+      is_near_any(next, old followed, @zoom, @part_gap) or result.has(next)
+    }
+  }
+
   var reached = Set<Tile>()
   for at, tile in tiles {
     invariant every key, pieces in followed {
@@ -228,6 +247,10 @@ fn Atlas.follow(self, tiles: [Tile], edit followed: Outlines) -> Set<Tile> {
   }
 
   found = tiles.flat_map(tile => @pieces_in(tile)).filter(piece => followed.has(piece.key))
+  prove every key, pieces in followed {
+    every piece in pieces { (old followed)[key].has(piece) or found.has(piece) }
+  }
+
   reached.extend(@tiles_near(found))
   reached
 }
