@@ -72,10 +72,6 @@ pub fn tiles_under(bounds: Bounds, zoom: Zoom) -> List<Tile> {
   Block { west, north, east, south } = block_under(bounds, zoom)
   var tiles = List<Tile>()
   for y in north..south {
-    invariant every tile: Tile {
-      tiles.has(tile) == (west <= tile.x < east and north <= tile.y < y)
-    }
-
     for x in west..east {
       // The rows above are done, and so is this one as far as x.
       invariant every tile: Tile {
@@ -110,10 +106,7 @@ fn tiles_in(blocks: [Block]) -> List<Tile> {
 
   var tiles = List<Tile>(), row_ends = Map<Int, Int>()
   for at, block in blocks {
-    invariant every tile: Tile {
-      tiles.has(tile) == any done in blocks[..at] { done.has(tile) }
-    }
-
+    // No later block starts further west, so a row never has to go back.
     invariant at == blocks.size or are_listed(tiles, blocks[at].west, row_ends)
 
     spec before = tiles
