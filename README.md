@@ -81,10 +81,18 @@ wrong, and the exit code may be 0.
 Tiles that disagree by over 4 units are refused, as happens when a server simplifies each tile by
 itself.
 
+Every tile is kept in memory, so a sea that's followed for 1,000,000 tiles takes about 4 GB. At a high
+zoom the gap covers many tiles, and may need a higher `--max-tiles`. The restriction tiles under an
+unfinished parcel don't count against the limit either, however far it was followed.
+
 ## What's proved
-- **Following.** Every tile under the site is asked for, and so is every tile on the map that a followed
-  piece reaches. An outline has each of its pieces from all the tiles that came, just once. Choosing
-  the outlines to follow, and working out which tiles a piece reaches, are only tested.
+- **Following.** Every tile under the site is asked for. Unless `--max-tiles` is used up, so is every
+  tile on the map that a followed piece reaches, or that's within the gap of a parcel's piece with an
+  id. An outline has each of its pieces from all the tiles that came, just once. Choosing the outlines
+  to follow, working out a piece's box and the tiles that it reaches, and converting the gap from
+  meters are only tested.
+- **The limit.** Besides the tiles that don't count, no more than `--max-tiles` of a server's answers
+  are recorded. That it's asked for no other tiles, and for the nearest first, is only tested.
 - **Joining.** A whole outline is made of closed rings, and their area is exactly the sum of its pieces'
   areas, in the server's integer coordinates. The polygons for outlines.geojson keep every ring and
   that area, and each corner is written in its order. Trimming each piece to its tile, putting a hole
@@ -93,10 +101,11 @@ itself.
   the tiles under it covers, rounded down. So a cell is taken off once, however many restrictions it's
   under. The open and restricted areas add up to the whole, and neither is negative. Finding each
   piece's bounds and cells, and converting to square meters, are only tested.
-- **Missing tiles and editions.** A parcel isn't measured if a tile that its known pieces reach is
-  missing, or if their tiles or the pieces themselves name different editions. That leaves out a
-  detached part that no tile shows. Reading the editions, and telling which tiles are completely empty
-  and so needn't name one, are only tested.
+- **Missing tiles and editions.** An outline gets no area, and a parcel isn't measured, if a tile that
+  its known pieces reach is missing or was left unasked, or if those tiles or the pieces themselves
+  name different editions. For a parcel with an id, that takes in every tile within the gap, but not a
+  part that's further off. Reading the editions, and telling which tiles are completely empty and so
+  needn't name one, are only tested.
 - **Unknown restrictions.** Nor is it measured if a restriction tile under it is missing, or if those
   tiles, or one restriction's pieces in them, name different editions. Nor if a margin shows a
   restriction in one of them, and it has no piece with that id, or for one with no id, no such piece in
@@ -117,6 +126,9 @@ saving while servers or disks fail.
 
 Following and measuring are compared with a separate model, on generated shapes that have slanted cuts
 and holes, and that leave a tile and come back. Those shapes are also run with one tile lost, emptied
-or from another edition. The built program is run against the sample county, and on 40,000 parcels,
-which take about three seconds and 125 MB. It's also timed with restrictions that have many corners,
-islands, parts or features. It hasn't been tried on a real county's server.
+or from another edition. Parcels in scattered parts have a model too, and the limit is tried against
+servers whose shapes never end.
+
+The built program is run against the sample county, against a sea, and on 40,000 parcels, which take
+about three seconds and 125 MB. It's also timed with restrictions that have many corners, islands, parts
+or features. It hasn't been tried on a real county's server.

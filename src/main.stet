@@ -24,7 +24,7 @@ data Options {
   out: cli.File,                       // the folder for outlines.geojson and areas.csv
   grid: GridMeters = 1,                // the side of a cell of the measuring grid
   part_gap: GapMeters = 100,           // how far from a parcel to look for its other parts
-  max_tiles: MaxTiles = 10_000,        // the most tiles to ask of each server, off the site
+  max_tiles: MaxTiles = 10_000,        // the most tiles that each server is followed into
   restriction_zoom: Zoom?,             // the second server's zoom, if it differs
   parcel_layer: Text = "parcels",      // the layer that has the parcels
   restriction_layers: List<Text>,      // a layer to subtract (all of them, if none is named)
