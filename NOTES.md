@@ -1,9 +1,7 @@
 # Notes
 
 ## Open questions
-SPEC.md is a brief, so these were decided without the owner.
-
-- **Can a feature's attribute make a nearby tile "from another edition"?** It doesn't. As for any tile that a parcel touches, tiles are compared by their headers, and attributes only among the parcel's own pieces, since one tile may hold features of many ages. So at a server that sends no header, a part that another edition dropped or renumbered isn't noticed.
+There are none.
 
 ## Rules that must always hold
 1. Joining neither adds land nor loses any: a parcel's joined area equals the sum of its pieces, exactly, in the server's integer coordinates.
@@ -14,21 +12,24 @@ SPEC.md is a brief, so these were decided without the owner.
 6. A parcel on the site is followed across every cut, however far from the site that is, unless `--max-tiles` is reached first.
 7. A parcel with an id gets no final area if a tile within `--part-gap` of one of its pieces is missing or from another edition.
 8. No server is asked for more tiles than `--max-tiles` allows, and an outline that the limit cuts short never gets an area.
+9. A setback doesn't stop at a tile's border. A parcel gets no final area unless every restriction tile within the largest setback of it came.
+10. `restricted_m2` is at least each name's area, and at most their sum.
 
 ## Other rules
 - The servers speak Mapbox Vector Tiles in Web Mercator, at addresses with `{z}`, `{x}` and `{y}` in them.
-- Editions are read from both a response header and a feature's attribute. If a server gives neither, its pieces count as one edition. That gets a warning if it sent a polygon, even in a run that finds no parcel. For the warning, only polygons in the chosen layers count, and a blank edition is none.
-- Only the restriction tiles under a parcel can cost it its area. A gap elsewhere in a zone just marks that zone's outline as unfinished.
+- Editions are read from both a response header and a feature's attribute. If a server gives neither, its pieces count as one edition. That gets a warning if it sent a polygon, even in a run that finds no parcel. For the warning, only polygons in the chosen layers count, or with `--rules` the picked features of every kind, and a blank edition is none.
+- Tiles are compared by their headers, and attributes only among one parcel's or restriction's own pieces, since one tile may hold features of many ages. So another feature's attribute never makes a nearby tile "from another edition".
+- Only the restriction tiles under a parcel, or within the largest setback of it, can cost it its area. A gap elsewhere in a zone just marks that zone's outline as unfinished.
 - A restriction with bad geometry is subtracted as it's drawn, so a hole that runs the wrong way counts as restricted. The parcels over it keep their areas.
 - If a server draws no margin, a cut that nothing meets is taken as a boundary, so long as the next tile came and names no other edition. A margin of 6 units or more shows the difference, and gives `open_cut`, or `restrictions_unknown` at the second server.
 - An empty tile is believed, unless the margin of a neighbor that was fetched shows land in it. No tile is fetched just to check that another is empty.
 - A piece is what's inside its own tile. Where an edge crosses the border, it's rounded to a whole unit. If two tiles round it differently, the outline keeps the small step between them. A hair that rounds to nothing is listed as a piece with no area.
 - `--part-gap` is measured at the site's center, as the grid is. A tile that only borders on a piece's widened box isn't within it. A hair with no area has the box of what's drawn in its tile.
 - A part that's further off is still joined if it's in a tile that was fetched for any reason, or shows in such a tile's margin. A missing tile on the site is reported and the exit code is 1, but it only costs the parcels that touch it their areas.
-- Tiles are asked for in rounds. The first has the tiles that don't count against `--max-tiles`, and each of the others has what the last round's pieces reach or are near. If the limit ends a round early, the tiles that are fewest steps from the first round's rectangle go first. A diagonal is one step.
-- At the second server, the tiles under a parcel are those under its pieces' bounding boxes, even if it's unfinished.
-- Pieces belong together if they have the same layer and id. The feature id 0 and a blank attribute mean no id. A restriction with no id is still subtracted.
-- A tile has to have each polygon that a fetched neighbor's margin shows in it, to within 4 units. One with no id needs a piece of its own with no id, in the same layer and edition. A sliver that's a unit wide, or a tip that's under 5 units deep, may be absent. A restriction tile that lacks one gives no area to any parcel over it. A tile on the site that lacks one is reported like a missing tile, and the exit code is 1.
+- Tiles are asked for in rounds. The first has the tiles that don't count against `--max-tiles`, and each of the others has what the last round's pieces reach or are near. At the second server, the tiles within the largest setback are a round of their own, right after the first. If the limit ends a round early, the tiles that are fewest steps from the first round's rectangle go first. A diagonal is one step.
+- At the second server, the tiles under a parcel are those under its pieces' bounding boxes, even if it's unfinished. The boxes that the largest setback widens are those that `--part-gap` does, but a parcel needs no id for it.
+- Pieces belong together if they have the same layer and id, and are all polygons, all lines or all points. The feature id 0 and a blank attribute mean no id. A restriction with no id is still subtracted.
+- A tile has to have each polygon, and each picked line or point, that a fetched neighbor's margin shows in it, to within 4 units. One with no id needs a piece of its own with no id, of the same kind, layer and edition, and picked by the same rules. A sliver that's a unit wide, or a tip, line or point that's under 5 units deep, may be absent. A restriction tile that lacks one gives no area to any parcel over it, or within the largest setback of it. A tile on the site that lacks one is reported like a missing tile, and the exit code is 1.
 - A piece or a tile that names no edition differs from one that does, except for a completely empty tile. Editions are never compared between the two servers.
 - An edition header that isn't UTF-8 is read as Latin-1. If it has several lines, their distinct values together are the edition.
 - A 204, or a 200 with no bytes, is an empty tile. Any other status is a missing one, even 404, and so is a body that can't be read, is over 16 MB, or has neither a length nor chunks.
@@ -36,6 +37,11 @@ SPEC.md is a brief, so these were decided without the owner.
 - An outline that reaches the edge of the map, as at 180 degrees, has a missing tile.
 - A cell belongs to a shape if its center does. Cells have the chosen width at the site's center. The open area is the parcel's area times the share of its cells that are open, rounded down, so a strip that's narrower than a cell may be missed.
 - Square meters are on the WGS 84 ellipsoid, at the scale of the outline's center. A lopsided outline that's 45 km from north to south may be off by half a percent.
-- Points and lines aren't subtracted. Lines get a warning, as do a named layer that no tile has, and restriction tiles that have no polygon at all. Warnings change neither the rows nor the exit code.
+- Without `--rules`, points and lines aren't subtracted. Lines get a warning, as do a named layer that no tile has, and restriction tiles that have no polygon at all. Warnings change neither the rows nor the exit code.
+- In a rules file, a row whose cells are all blank is a blank line, since that's how a spreadsheet saves one. Cells aren't trimmed. A rule whose cell has a line break in it is known by its first line.
+- A value that's sent as a float matches a number that rounds to it, so a 32-bit 0.1 matches `0.1`. One that's sent as true or false matches that word in any case, since a spreadsheet saves `TRUE`.
+- A feature with an unknown kind of geometry, or with nothing drawn, is never picked. One that's only in a tile's margin is. A broken shape makes its tile a missing one, but with `--rules` only if it's picked.
+- A polygon's setback is measured from its pieces, even a hair. That of a line or a point is measured from all that's drawn of it, margins included. A line or a point that's picked with no setback is still checked.
+- With `--rules`, picked polygons on the site are followed and written too, even if they're near no parcel.
 - An outline that crosses or overlaps itself over less than 1% of its whole area, or 2 square units, is taken as rounding, and keeps its area. A bit that's under a unit wide, and that rounding turned inside out, is written as a hole of the largest polygon, though it lies outside it.
 - A run that finds no parcel leaves earlier results alone. After a crash, areas.csv may be gone, but it's never beside another run's outlines.

@@ -66,6 +66,9 @@ wrong, and the exit code may be 0.
 - **A part that's further than `--part-gap` from the rest of its parcel may be left out.** It's joined
   only if it's in a tile that came, or shows in such a tile's margin. Choose a wider gap or a site that
   covers all the parts, and run again if one of the site's tiles is reported.
+- **A nearby tile's edition is only known by its header.** Attributes are only compared among a parcel's
+  own pieces. So at a server that sends no header, a part that another edition dropped or renumbered
+  isn't noticed.
 - **A piece that a server with no margin drops is left out.** The margin is what a tile draws past its
   border. With less than 6 units of it, a cut that nothing meets may pass for a true boundary, and so
   may a sliver that's one unit wide. Then a parcel is too small, or a restriction is.
