@@ -38,7 +38,7 @@ There are none.
 - A cell belongs to a shape if its center does. Cells have the chosen width at the site's center. The open area is the parcel's area times the share of its cells that are open, rounded down, so a strip that's narrower than a cell may be missed.
 - Square meters are on the WGS 84 ellipsoid, at the scale of the outline's center. A lopsided outline that's 45 km from north to south may be off by half a percent.
 - Without `--rules`, points and lines aren't subtracted. Lines get a warning, as do a named layer that no tile has, and restriction tiles that have no polygon at all. Warnings change neither the rows nor the exit code.
-- In a rules file, a row whose cells are all blank is a blank line, since that's how a spreadsheet saves one. Cells aren't trimmed. A rule whose cell has a line break in it is known by its first line.
+- In a rules file, a row whose cells are all blank is a blank line, since that's how a spreadsheet saves one. Cells aren't trimmed. A setback is read as `--grid` is, so it may have zeros past its second decimal. A rule whose cell has a line break in it is known by its first line.
 - A value that's sent as a float matches a number that rounds to it, so a 32-bit 0.1 matches `0.1`. One that's sent as true or false matches that word in any case, since a spreadsheet saves `TRUE`.
 - A feature with an unknown kind of geometry, or with nothing drawn, is never picked. One that's only in a tile's margin is. A broken shape makes its tile a missing one, but with `--rules` only if it's picked.
 - A polygon's setback is measured from its pieces, even a hair. That of a line or a point is measured from all that's drawn of it, margins included. A line or a point that's picked with no setback is still checked.
