@@ -3,7 +3,7 @@ import ./geometry { Bounds, Edge, Point, bounds_of, twice_area }
 import ./margins { Label, Overhang }
 import ./mercator { Tile, Units, Zoom }
 import ./trim { has_land_in, trim }
-import ./vector_tile { Damage, Feature }
+import ./vector_tile { Damage, Feature, Layer }
 
 // Where a server keeps things in its tiles.
 pub data Schema {
@@ -54,16 +54,20 @@ pub fn read(bytes: [u8], edition: Text?, tile: Tile, zoom: Zoom, schema: Schema)
   var sheet = Sheet { edition }
   for layer in vector_tile.decode(bytes) {
     sheet.layer_names.push(layer.name)
-    if not schema.layers.is_empty() and not schema.layers.has(layer.name) { continue }
+    if not schema.layers.is_empty() and not schema.layers.has(layer.name) {
+      check_polygons(layer)
+      continue
+    }
 
     units = Units.at(zoom, layer.extent) else fail Damage.bad_layer
     square = units.square_of(tile)
     for feature in layer.features {
-      if feature.geometry is :other { sheet.layers_with_lines.push_unique(layer.name) }
-      :polygon(shape) = feature.geometry else continue
-      drawn = shifted(shape, square.low)
+      if feature.kind is :line | :unknown { sheet.layers_with_lines.push_unique(layer.name) }
+      if feature.kind != :polygon { continue }
+
+      drawn = shifted(feature.shape(), square.low)
       name = id_of(feature, schema)
-      feature_edition: Text? = feature.attributes.get(schema.edition_field)
+      feature_edition = feature.attributes.get(schema.edition_field)?.text()
       sheet.polygon_editions.add(feature_edition)
       for (into, land) in margins.beyond(drawn, tile, units) {
         overhang = Overhang { label: label_of(layer.name, name, feature_edition), units, into }
@@ -93,11 +97,18 @@ pub fn read(bytes: [u8], edition: Text?, tile: Tile, zoom: Zoom, schema: Schema)
   sheet
 }
 
+// A broken polygon spoils its tile, even in a layer that's left out.
+fn check_polygons(layer: Layer) {
+  for feature in layer.features {
+    if feature.kind == :polygon { _ = feature.shape() }
+  }
+}
+
 // Some servers give every feature the id 0, or a blank one, to mean that it has none. Believing
 // them would join unrelated parcels.
 fn id_of(feature: Feature, schema: Schema) -> Text? {
   if schema.id_field is some(field) {
-    name = try feature.attributes.get(field)
+    name = (try feature.attributes.get(field)).text()
     if name.is_blank() { none } else { name }
   } else {
     number = try feature.id

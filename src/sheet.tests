@@ -67,3 +67,11 @@ test "other layers are left out, and lines are noted" {
   expect sheet_of(drawings, Schema { ..plain, layers: ["flood"] })
     == Sheet { edition: none, layer_names: ["lots"] }
 }
+
+test "a broken polygon spoils its tile in any layer, but a broken line doesn't" {
+  schema = Schema { ..plain, layers: [each("lots", "flood")] }
+  expect sheet_of([Drawing { id: 1, rings: [[(1, 1)]] }], schema) fails :bad_polygon
+
+  too_long = Drawing { id: 1, rings: [[(1 << 30, 0), (1 << 31, 0)]], kind: 2 }
+  expect sheet_of([too_long], schema).pieces.is_empty()
+}

@@ -2,6 +2,7 @@
 import cursor
 import leb128
 
+// With `kind` 2 the rings are lines, and with 1 each is a point.
 pub data Drawing {
   id: Int?,
   rings: List<List<(Int, Int)>>,
@@ -41,7 +42,7 @@ pub fn layer(name: Str, extent: Int, drawings: [Drawing]) -> List<u8> {
     }
 
     feature += packed_field(2, tags) + number_field(3, drawing.kind)
-    out += bytes_field(2, feature + packed_field(4, commands(drawing.rings)))
+    out += bytes_field(2, feature + packed_field(4, commands(drawing)))
   }
 
   for (key, value) in attributes {
@@ -51,9 +52,9 @@ pub fn layer(name: Str, extent: Int, drawings: [Drawing]) -> List<u8> {
   bytes_field(3, out + number_field(5, extent))
 }
 
-fn commands(rings: [List<(Int, Int)>]) -> List<Int> {
+fn commands(drawing: Drawing) -> List<Int> {
   var out = List<Int>(), pen = (0, 0)
-  for ring in rings {
+  for ring in drawing.rings {
     for at, (x, y) in ring {
       if at == 0 { out.push(9) }
       if at == 1 { out.push((ring.size - 1) * 8 + 2) }
@@ -61,7 +62,7 @@ fn commands(rings: [List<(Int, Int)>]) -> List<Int> {
       pen = (x, y)
     }
 
-    out.push(15)
+    if drawing.kind == 3 { out.push(15) }
   }
 
   out

@@ -8,11 +8,22 @@ pub type Extent = Int where 1 <= it < 1 << 32
 
 pub data Layer { name: Text, extent: Extent, features: List<Feature> }
 
-// An attribute that's a number or a Bool is kept as its text.
-pub data Feature { id: u64?, attributes: Map<Text, Text>, geometry: Geometry }
+// `commands` are only read by `shape`, so that a feature which nobody wants can't spoil its tile.
+pub data Feature { id: u64?, attributes: Map<Text, Value>, kind: Kind, commands: List<u32> }
 
-// A polygon's coordinates count from the tile's northwest corner. `other` is a line, or unknown.
-pub type Geometry = polygon(List<Edge>) | point | other
+pub type Kind = polygon | line | point | unknown
+
+pub type Value = string(Text) | float(F32) | double(F64) | integer(i128) | boolean(Bool)
+
+pub fn Value.text(self) -> Text {
+  match self {
+    :string(text) => text
+    :float(number) => "{number}"
+    :double(number) => "{number}"
+    :integer(number) => "{number}"
+    :boolean(is_true) => "{is_true}"
+  }
+}
 
 pub table Damage | message: Str {
   not_a_tile     | "it isn't a vector tile, or is cut short"
@@ -20,6 +31,7 @@ pub table Damage | message: Str {
   bad_layer      | "a layer has no name, a bad extent or an unknown version"
   bad_attribute  | "a feature has a broken attribute"
   bad_polygon    | "a polygon is broken"
+  bad_line       | "a line or a point is broken"
 }
 
 // No bytes at all make a tile with nothing in it.
@@ -44,7 +56,7 @@ fn read_layers(tile: [u8]) -> List<Layer> {
 
 fn read_layer(message: [u8]) -> Layer {
   fields = protobuf.fields(message)
-  var name: Text? = none, extent: Extent = 4096, keys = List<Text>(), values = List<Text>()
+  var name: Text? = none, extent: Extent = 4096, keys = List<Text>(), values = List<Value>()
   for field in fields {
     match field.number {
       1 => name = field.value.string()
@@ -67,16 +79,16 @@ fn read_layer(message: [u8]) -> Layer {
   Layer { name: name else fail Damage.bad_layer, extent, features }
 }
 
-fn read_value(message: [u8]) -> Text {
+fn read_value(message: [u8]) -> Value {
   for field in protobuf.fields(message) {
     match (field.number, field.value) {
-      (1, :bytes(_)) => return field.value.string()
-      (2, :fixed32(bits)) => return "{F32.from_bits(bits)}"
-      (3, :fixed64(bits)) => return "{F64.from_bits(bits)}"
-      (4, :varint(number)) => return "{Int.wrap(number)}"
-      (5, :varint(number)) => return "{number}"
-      (6, :varint(number)) => return "{leb128.from_zigzag(number)}"
-      (7, :varint(number)) => return "{number != 0}"
+      (1, :bytes(_)) => return :string(field.value.string())
+      (2, :fixed32(bits)) => return :float(F32.from_bits(bits))
+      (3, :fixed64(bits)) => return :double(F64.from_bits(bits))
+      (4, :varint(number)) => return :integer(Int.wrap(number))
+      (5, :varint(number)) => return :integer(number)
+      (6, :varint(number)) => return :integer(leb128.from_zigzag(number))
+      (7, :varint(number)) => return :boolean(number != 0)
       else => {}
     }
   }
@@ -84,36 +96,48 @@ fn read_value(message: [u8]) -> Text {
   fail Damage.bad_attribute
 }
 
-fn read_feature(message: [u8], keys: [Text], values: [Text]) -> Feature {
-  var id: u64? = none, tags = List<u32>(), kind: u64 = 0, commands = List<u32>()
+fn read_feature(message: [u8], keys: [Text], values: [Value]) -> Feature {
+  var id: u64? = none, tags = List<u32>(), kind = Kind.unknown, commands = List<u32>()
   for field in protobuf.fields(message) {
     match field.number {
       1 => id = field.value.number()
       2 => tags.append(field.value.numbers())
-      3 => kind = field.value.number()
+      3 => kind = kind_of(field.value.number())
       4 => commands.append(field.value.numbers())
       else => {}
     }
   }
 
-  var attributes = Map<Text, Text>()
+  var attributes = Map<Text, Value>()
   for tag in tags.chunks(2) {
     [key_index, value_index] = tag else fail Damage.bad_attribute
     key = keys.get(key_index) else fail Damage.bad_attribute
     attributes[key] = values.get(value_index) else fail Damage.bad_attribute
   }
 
-  geometry: Geometry = match kind {
-    1 => :point
-    3 => :polygon(read_polygon(commands))
-    else => :other
-  }
+  Feature { id, attributes, kind, commands }
+}
 
-  Feature { id, attributes, geometry }
+table kind_of(number: u64) -> Kind {
+  1    => :point
+  2    => :line
+  3    => :polygon
+  else => :unknown
+}
+
+// Coordinates count from the tile's northwest corner. A point is an edge with no length, and
+// so is the start of each line.
+pub fn Feature.shape(self) -> List<Edge> fails Damage {
+  match @kind {
+    :polygon => read_polygon(@commands)
+    :line | :point => read_paths(@commands)
+    :unknown => []
+  }
 }
 
 // A command has its kind in the low three bits, and a count of points above them.
 const move_to_one_point = 9
+const move_to = 1
 const line_to = 2
 const close_path = 15
 
@@ -126,10 +150,10 @@ fn read_polygon(commands: [u32]) -> List<Edge> {
       fail Damage.bad_polygon
     }
 
-    pen = moved(pen, east, south)
+    pen = moved(pen, east, south) else fail Damage.bad_polygon
     var corners: List<Point> = [pen]
     for at in 4..end by 2 {
-      pen = moved(pen, rest[at], rest[at + 1])
+      pen = moved(pen, rest[at], rest[at + 1]) else fail Damage.bad_polygon
       corners.push(pen)
     }
 
@@ -143,8 +167,28 @@ fn read_polygon(commands: [u32]) -> List<Edge> {
   if first_area < 0 { shape.map(edge => edge.reversed()) } else { shape }
 }
 
-fn moved(pen: Point, east: u32, south: u32) -> Point {
-  x = i32.of(pen.x + leb128.from_zigzag(east)) else fail Damage.bad_polygon
-  y = i32.of(pen.y + leb128.from_zigzag(south)) else fail Damage.bad_polygon
+fn read_paths(commands: [u32]) -> List<Edge> {
+  var edges = List<Edge>(), pen = Point { x: 0, y: 0 }, rest = commands
+  while rest.first() is some(command) {
+    end = 1 + 2 * Int(command >> 3)
+    is_line = (command & 7) == line_to and not edges.is_empty()
+    if end > rest.size or not (is_line or (command & 7) == move_to) { fail Damage.bad_line }
+
+    for at in 1..end by 2 {
+      to = moved(pen, rest[at], rest[at + 1]) else fail Damage.bad_line
+      edges.push(Edge { from: if is_line { pen } else { to }, to })
+      pen = to
+    }
+
+    rest = rest[end..]
+  }
+
+  edges
+}
+
+// Returns none for a place that doesn't fit in 32 bits.
+fn moved(pen: Point, east: u32, south: u32) -> Point? {
+  x = try i32.of(pen.x + leb128.from_zigzag(east))
+  y = try i32.of(pen.y + leb128.from_zigzag(south))
   Point { x, y }
 }
