@@ -1,6 +1,7 @@
 // Reads the file of rules, which say what restricts land and how far.
 import csv
 import ./mercator { Meters }
+import ./vector_tile { Feature, Value }
 
 pub type SetbackMeters = Meters where 0 <= it <= 500
 
@@ -8,6 +9,35 @@ pub type SetbackMeters = Meters where 0 <= it <= 500
 pub data Rule { line: Size, name: Text, layer: Text, filter: Filter?, setback: SetbackMeters }
 
 pub data Filter { attribute: Text, value: Text }
+
+pub fn Rule.picks(self, layer: Str, feature: Feature) -> Bool {
+  if layer != @layer { return false }
+
+  filter = @filter else return true
+  feature.attributes.get(filter.attribute) is some(sent) and matches(sent, filter.value)
+}
+
+fn matches(sent: Value, written: Str) -> Bool {
+  match sent {
+    :string(text) => text == written
+    :float(number) => written.to_f32() == number
+    :double(number) => written.to_float() == number
+    :integer(number) => is_integer(written, number)
+    :boolean(is_true) => written.equals_no_case_ascii("{is_true}")  // A spreadsheet saves TRUE.
+  }
+}
+
+// Long codes that differ in their last digit are the same float, so digits are compared if they can
+// be.
+fn is_integer(written: Str, number: i128) -> Bool {
+  (whole, fraction) = written.cut('.')
+  if (fraction else "").bytes.all(digit => digit == '0') {
+    if whole.to_int() is some(exact) { return exact == number }
+    if whole.to_u64() is some(exact) { return exact == number }
+  }
+
+  written.to_float() == F64(number)
+}
 
 pub data Mistake { line: Size?, reason: Text }
 

@@ -69,3 +69,50 @@ test "a damaged byte never crashes the reader" (position: u8, byte: u8) {
   file[Int(position) % file.size] = byte
   _ = read(file) catch _ {}
 }
+
+fn feature_with(attribute: Str, take value: Value) -> Feature {
+  Feature {
+    id: none,
+    attributes: Map.of_pairs([("{attribute}", value)]),
+    kind: :point,
+    commands: [],
+  }
+}
+
+fn is_picked(take sent: Value, written: Str) -> Bool {
+  read("{top}wet,wetlands,class,{written},")[0].picks("wetlands", feature_with("class", sent))
+}
+
+test "a rule picks from its own layer, and by its own attribute if it has one" {
+  rules = read("{top}wet,wetlands,,,\nwet,wetlands,class,A,")
+  (layer, attribute, picked) = each(
+    ("wetlands", "class", [true, true]),
+    ("wetlands", "Class", [true, false]),
+    ("Wetlands", "class", [false, false]),
+  )
+  expect rules.map(rule => rule.picks(layer, feature_with(attribute, :string("A")))) == picked
+}
+
+test "text has to match exactly, even if it looks like a number" {
+  expect is_picked(:string("AE"), "AE") and not is_picked(:string("AE"), each("ae", "A", "AE "))
+  expect is_picked(:string("1"), "1") and not is_picked(:string("1"), "1.0")
+}
+
+test "a number matches an equal number" {
+  one: Value = each(Value.integer(1), Value.float(1.0), Value.double(1.0))
+  expect is_picked(one, each("1", "1.0", "01", "1E+00"))
+  expect not is_picked(one, each("1.5", "10", "-1", "1x", "true"))
+}
+
+test "a fraction matches as it's written, and a long code only to its last digit" {
+  expect is_picked(:float(0.1), "0.1") and is_picked(:double(0.1), "0.10")
+  code: i128 = each(9_007_199_254_740_993, -9_007_199_254_740_993, 18_446_744_073_709_551_615)
+  places = each("", ".0")
+  expect is_picked(:integer(code), "{code}{places}")
+  expect not is_picked(:integer(code), "{code - code.sign()}{places}")
+}
+
+test "true matches as a spreadsheet saves it" {
+  expect is_picked(:boolean(true), each("true", "TRUE"))
+  expect not is_picked(:boolean(true), each("false", "1"))
+}
