@@ -10,6 +10,7 @@ import ./atlas { MaxTiles }
 import ./geojson
 import ./measure { GridMeters }
 import ./mercator { Zoom }
+import ./rules { Rule }
 import ./sheet { Schema }
 import ./site { Site }
 import ./survey { GapMeters, NoParcels, Survey }
@@ -28,11 +29,14 @@ data Options {
   restriction_zoom: Zoom?,             // the second server's zoom, if it differs
   parcel_layer: Text = "parcels",      // the layer that has the parcels
   restriction_layers: List<Text>,      // a layer to subtract (all of them, if none is named)
+  rules: cli.File?,                    // a CSV file that says what restricts land, and how far
   parcel_id: Text?,                    // the attribute that identifies a parcel, in place of its id
   restriction_id: Text?,               // the same for a restriction
   edition_field: Text = "edition",     // the attribute that names a feature's edition
   edition_header: Text = "X-Edition",  // the response header that names a tile's edition
 }
+  where rules is none or restriction_layers.is_empty(),
+    "--rules can't be used with --restriction-layer"
 
 Options is cli.Cli {
   site as "--site W,S,E,N"
@@ -44,6 +48,7 @@ Options is cli.Cli {
   max_tiles as "--max-tiles N"
   parcel_layer as "--parcel-layer NAME"
   restriction_layers as "--restriction-layer NAME"
+  rules as "--rules FILE"
   parcel_id as "--parcel-id NAME"
   restriction_id as "--restriction-id NAME"
   edition_field as "--edition-field NAME"
@@ -59,7 +64,8 @@ table Exit   | code: u8 {
 
 fn main() -> u8 {
   options = cli.read<Options>("parcels") catch e { return cli.report(e) }
-  (county, zones) = servers_of(options) catch e {
+  ordinance = read_rules(options.rules) catch e { return stop(:bad_option, "--rules {e}") }
+  (county, zones) = servers_of(options, ordinance) catch e {
     return stop(:bad_option, "{e.option} must be an http or https address with \{z}, \{x} and \{y}")
   }
 
@@ -77,9 +83,13 @@ fn main() -> u8 {
   if found.is_complete() { Exit.complete.code } else { Exit.incomplete.code }
 }
 
+fn read_rules(file: cli.File?) -> List<Rule> {
+  if file is some(named) { rules.read(io.read(named.path())) } else { [] }
+}
+
 data BadAddress { option: Text }
 
-fn servers_of(options: Options) -> (TileServer, TileServer) {
+fn servers_of(options: Options, ordinance: [Rule]) -> (TileServer, TileServer) {
   Options { edition_field, edition_header, .. } = options
   for_parcels = tile_server.Settings {
     zoom: options.zoom,
@@ -93,6 +103,7 @@ fn servers_of(options: Options) -> (TileServer, TileServer) {
       layers: options.restriction_layers,
       id_field: options.restriction_id,
       edition_field,
+      rules: ordinance,
     },
     edition_header,
   }
@@ -117,6 +128,7 @@ fn run_survey(options: Options, county: TileServer, zones: TileServer) -> Survey
     parcel_zoom: county.settings.zoom,
     restriction_zoom: zones.settings.zoom,
     restriction_layers: options.restriction_layers,
+    rules: zones.settings.schema.rules,
     edition_header: options.edition_header,
     edition_field: options.edition_field,
   }

@@ -2,14 +2,36 @@
 import ./geometry { Bounds, Edge, Point, bounds_of, twice_area }
 import ./margins { Label, Overhang }
 import ./mercator { Tile, Units, Zoom }
+import ./rules { Rule }
 import ./trim { has_land_in, trim }
-import ./vector_tile { Damage, Feature, Layer }
+import ./vector_tile { Damage, Feature, Kind, Layer }
 
 // Where a server keeps things in its tiles.
 pub data Schema {
   layers: List<Text>,  // All of them, if this is empty.
   id_field: Text?,     // If this is none, a feature's own id is used.
   edition_field: Text,
+  rules: List<Rule> = [],  // If there are any, they choose the features in place of `layers`.
+}
+
+// A rule is known by its place among the schema's.
+pub type RuleIndex = Size
+
+fn Schema.has_layer(self, name: Str) -> Bool {
+  if @rules.is_empty() {
+    @layers.is_empty() or @layers.has(name)
+  } else {
+    @rules.any(rule => rule.layer == name)
+  }
+}
+
+fn Schema.rules_picking(self, layer: Str, feature: Feature) -> List<RuleIndex> {
+  var picking = List<RuleIndex>()
+  for at, rule in @rules {
+    if rule.picks(layer, feature) { picking.push(at) }
+  }
+
+  picking
 }
 
 // A polygon with no id can't be matched with any other, so it's known by its place in its tile.
@@ -35,16 +57,18 @@ pub data Piece {
   bounds: Bounds,       // Of `land`, or of the tile if there's none, in map units.
   box: Bounds,          // The same, but a hair with no land is just where it's drawn.
   reaches: List<Tile>,  // The neighbors in which it may go on.
+  picked_by: List<RuleIndex>,
 }
 
 pub data Sheet {
   edition: Text?,  // From the response's header.
   pieces: List<Frozen<Piece>> = [],
   layer_names: List<Text> = [],        // Including those that the schema leaves out.
-  layers_with_lines: List<Text> = [],  // A line has no width, so it can't be measured.
+  layers_with_lines: List<Text> = [],  // Without rules, a line has no width to measure.
 
-  // From the attributes of all its polygons, including those that are only in the margin.
-  polygon_editions: Set<Text?> = Set(),
+  // These two are from all its chosen features, including those that are only in the margin.
+  feature_editions: Set<Text?> = Set(),
+  kinds_picked: Set<(RuleIndex, Kind)> = Set(),
 
   // What the margin shows in other tiles, even of polygons that have no land in this one.
   overhangs: Map<Overhang, List<List<Edge>>> = Map(),
@@ -54,21 +78,29 @@ pub fn read(bytes: [u8], edition: Text?, tile: Tile, zoom: Zoom, schema: Schema)
   var sheet = Sheet { edition }
   for layer in vector_tile.decode(bytes) {
     sheet.layer_names.push(layer.name)
-    if not schema.layers.is_empty() and not schema.layers.has(layer.name) {
-      check_polygons(layer)
+    if not schema.has_layer(layer.name) {
+      if schema.rules.is_empty() { check_polygons(layer) }
       continue
     }
 
     units = Units.at(zoom, layer.extent) else fail Damage.bad_layer
     square = units.square_of(tile)
     for feature in layer.features {
-      if feature.kind is :line | :unknown { sheet.layers_with_lines.push_unique(layer.name) }
+      picked_by = schema.rules_picking(layer.name, feature)
+      if schema.rules.is_empty() {
+        if feature.kind is :line | :unknown { sheet.layers_with_lines.push_unique(layer.name) }
+        if feature.kind != :polygon { continue }
+      } else if picked_by.is_empty() or feature.kind == :unknown or feature.commands.is_empty() {
+        continue
+      }
+
+      for rule in picked_by { sheet.kinds_picked.add((rule, feature.kind)) }
       if feature.kind != :polygon { continue }
 
       drawn = shifted(feature.shape(), square.low)
       name = id_of(feature, schema)
       feature_edition = feature.attributes.get(schema.edition_field)?.text()
-      sheet.polygon_editions.add(feature_edition)
+      sheet.feature_editions.add(feature_edition)
       for (into, land) in margins.beyond(drawn, tile, units) {
         overhang = Overhang { label: label_of(layer.name, name, feature_edition), units, into }
         sheet.overhangs.get_or_insert(overhang, []).push(land)
@@ -90,6 +122,7 @@ pub fn read(bytes: [u8], edition: Text?, tile: Tile, zoom: Zoom, schema: Schema)
         drawn,
         land,
         bounds: units.bounds_to_map(bounds_of(land) else square),
+        picked_by,
       }))
     }
   }
@@ -97,7 +130,7 @@ pub fn read(bytes: [u8], edition: Text?, tile: Tile, zoom: Zoom, schema: Schema)
   sheet
 }
 
-// A broken polygon spoils its tile, even in a layer that's left out.
+// Without rules, a broken polygon spoils its tile, even in a layer that's left out.
 fn check_polygons(layer: Layer) {
   for feature in layer.features {
     if feature.kind == :polygon { _ = feature.shape() }

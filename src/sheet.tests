@@ -75,3 +75,26 @@ test "a broken polygon spoils its tile in any layer, but a broken line doesn't" 
   too_long = Drawing { id: 1, rings: [[(1 << 30, 0), (1 << 31, 0)]], kind: 2 }
   expect sheet_of([too_long], schema).pieces.is_empty()
 }
+
+fn with_rules(lines: Str) -> Schema {
+  Schema { ..plain, rules: rules.read("name,layer,attribute,value,setback_m\n{lines}") }
+}
+
+test "a piece knows each rule that picked it" {
+  schema = with_rules("a,lots,zone,AE,\nb,lots,zone,X,\nc,lots,,,")
+  sheet =
+    sheet_of([Drawing { id: 1, rings: [box(1, 1, 9, 9)], attributes: [("zone", "AE")] }], schema)
+  expect sheet.pieces.map(piece => piece.picked_by) == [[0, 2]]
+}
+
+test "a feature that no rule picks leaves no trace, even if it's broken" {
+  drawings = [
+    Drawing { id: 1, rings: [box(50, 50, 108, 60)], attributes: [("zone", "X"), ("edition", "2")] },
+    Drawing { id: 2, rings: [[(1, 1)]] },
+    Drawing { id: 3, rings: [[(1, 1), (108, 1)]], kind: 2 },
+    Drawing { id: 4, rings: [[(1, 1)]], attributes: [("zone", "AE")], kind: 0 },
+    Drawing { id: 5, rings: [], attributes: [("zone", "AE")] },
+  ]
+  expect sheet_of(drawings, with_rules(each("a,lots,zone,AE,", "a,flood,,,")))
+    == Sheet { edition: none, layer_names: ["lots"] }
+}

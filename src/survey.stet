@@ -5,12 +5,16 @@ import ./geometry { Bounds, twice_area }
 import ./margins
 import ./measure { GridMeters, Restrictions, Verdict }
 import ./mercator { Meters, Tile, Zoom }
+import ./rules { Rule }
+import ./sheet { RuleIndex }
 import ./stitch { Stitched }
+import ./vector_tile { Kind }
 
 pub type GapMeters = Meters where 0 <= it <= 1000
 
-// `site` is in map units. `restriction_layers` has those that the user asked for by name. The
-// edition's header and field are only for a warning.
+// `site` is in map units. `restriction_layers` has those that the user asked for by name, and
+// `rules` are those of the second server's schema. The edition's header and field are only for a
+// warning.
 pub data Plan {
   site: Bounds,
   grid: GridMeters,
@@ -19,6 +23,7 @@ pub data Plan {
   parcel_zoom: Zoom,
   restriction_zoom: Zoom,
   restriction_layers: List<Text>,
+  rules: List<Rule> = [],
   edition_header: Text,
   edition_field: Text,
 }
@@ -75,7 +80,11 @@ pub fn run(
     site_gaps: parcel_gaps + gaps_in(restrictions.atlas, plan.site, "restriction"),
     warnings: server_warnings(county, "parcel", plan)
       + server_warnings(restrictions.atlas, "restriction", plan)
-      + warnings_about(restrictions.atlas, plan.restriction_layers),
+      + if plan.rules.is_empty() {
+        warnings_about(restrictions.atlas, plan.restriction_layers)
+      } else {
+        rule_warnings(restrictions.atlas, plan.rules)
+      },
   }
 }
 
@@ -124,28 +133,30 @@ fn server_warnings(atlas: Atlas, kind: Str, plan: Plan) -> List<Text> {
   }
 
   if has_no_editions(atlas) {
+    chosen = if kind == "parcel" or plan.rules.is_empty() { "polygon" } else { "picked feature" }
     warnings.push(
       "the {kind} server's editions weren't checked: no tile has the header {plan.edition_header}, "
-        + "and no polygon has the attribute {plan.edition_field}"
+        + "and no {chosen} has the attribute {plan.edition_field}"
     )
   }
 
   warnings
 }
 
-// True if the server sent polygons, and neither they nor any tile named an edition.
+// True if the server sent features that were chosen, and neither they nor any tile named an
+// edition.
 fn has_no_editions(atlas: Atlas) -> Bool {
-  var has_polygons = false
+  var has_features = false
   for _, answer in atlas.answers {
     :sheet(sheet) = answer else continue
-    if is_named(sheet.edition) or sheet.polygon_editions.any(edition => is_named(edition)) {
+    if is_named(sheet.edition) or sheet.feature_editions.any(edition => is_named(edition)) {
       return false
     }
 
-    if not sheet.polygon_editions.is_empty() { has_polygons = true }
+    if not sheet.feature_editions.is_empty() { has_features = true }
   }
 
-  has_polygons
+  has_features
 }
 
 fn is_named(edition: Text?) -> Bool { edition is some(name) and not name.is_blank() }
@@ -172,6 +183,32 @@ fn warnings_about(zones: Atlas, wanted_layers: [Text]) -> List<Text> {
 
   // Either of the other warnings would already say why there's none.
   if not has_land and warnings.is_empty() { warnings.push("no restriction was found in any tile") }
+
+  warnings
+}
+
+fn rule_warnings(zones: Atlas, rules: [Rule]) -> List<Text> {
+  var picked = Set<(RuleIndex, Kind)>()
+  for _, answer in zones.answers {
+    if answer is :sheet(sheet) { picked.add_all(sheet.kinds_picked) }
+  }
+
+  seen = layers_in(zones)
+  var warnings = List<Text>()
+  for at, rule in rules {
+    subject = "--rules line {rule.line}: the rule {rule.name}"
+    if picked.has((at, :line)) or picked.has((at, :point)) {
+      if rule.setback == 0 {
+        warnings.push("{subject} picks lines or points, and has no setback to subtract them by")
+      }
+    } else if not seen.is_empty() and not seen.has(rule.layer) {
+      warnings.push(
+        "{subject} picks nothing, as no tile has the layer {rule.layer}, only: {seen.join(", ")}"
+      )
+    } else if not picked.has((at, :polygon)) {
+      warnings.push("{subject} picks nothing in the tiles that were fetched")
+    }
+  }
 
   warnings
 }

@@ -7,6 +7,7 @@ pub data Drawing {
   id: Int?,
   rings: List<List<(Int, Int)>>,
   attributes: List<(Text, Text)> = [],
+  numbers: List<(Text, Int)> = [],  // More attributes.
   kind: Int = 3,
 }
 
@@ -32,11 +33,13 @@ pub fn packed_field(number: Int, values: [Int]) -> List<u8> {
 
 // Returns a tile with one layer. Tiles can be added together.
 pub fn layer(name: Str, extent: Int, drawings: [Drawing]) -> List<u8> {
-  var out = number_field(15, 2) + bytes_field(1, name), attributes = List<(Text, Text)>()
+  var out = number_field(15, 2) + bytes_field(1, name), attributes = List<(Text, List<u8>)>()
   for drawing in drawings {
     var feature = List<u8>(), tags = List<Int>()
     if drawing.id is some(id) { feature += number_field(1, id) }
-    for attribute in drawing.attributes {
+    encoded = drawing.attributes.map(((key, text)) => (key, bytes_field(1, text)))
+      + drawing.numbers.map(((key, number)) => (key, number_field(4, number)))
+    for attribute in encoded {
       tags.extend([attributes.size, attributes.size])
       attributes.push(attribute)
     }
@@ -45,9 +48,7 @@ pub fn layer(name: Str, extent: Int, drawings: [Drawing]) -> List<u8> {
     out += bytes_field(2, feature + packed_field(4, commands(drawing)))
   }
 
-  for (key, value) in attributes {
-    out += bytes_field(3, key) + bytes_field(4, bytes_field(1, value))
-  }
+  for (key, value) in attributes { out += bytes_field(3, key) + bytes_field(4, value) }
 
   bytes_field(3, out + number_field(5, extent))
 }

@@ -21,6 +21,8 @@ pub data Tract {
   rings: List<List<Corner>>,
   layer: Text = "parcels",
   edition: Text? = none,
+  attributes: List<(Text, Text)> = [],
+  numbers: List<(Text, Int)> = [],
 }
 
 pub fn box(west: Int, north: Int, east: Int, south: Int) -> List<Corner> {
@@ -152,7 +154,8 @@ pub fn Tract.shows_in_margin(self, tile: Tile, neighbor: Tile) -> Bool {
 pub fn draw(tracts: [Tract], tile: Tile, margin: Int = 64) -> List<u8> {
   var layers = Map<Text, List<Drawing>>()
   for tract in tracts {
-    var drawing = Drawing { id: tract.id, rings: tract.cut(tile, margin).rings }
+    Tract { id, attributes, numbers, .. } = tract
+    var drawing = Drawing { id, rings: tract.cut(tile, margin).rings, attributes, numbers }
     if tract.edition is some(edition) { drawing.attributes.push(("edition", edition)) }
     if not drawing.rings.is_empty() { layers.get_or_insert(tract.layer, []).push(drawing) }
   }

@@ -1,0 +1,180 @@
+// These tests run the real main with `--rules`, against two fake tile servers for some land in
+// Iowa. Coordinates count from the northwest corner of tile 16/15724/24420. A tile is 4096 units
+// across, and a unit is about 0.1116 meters.
+import csv
+import json
+import server/scenarios {
+  CommandResult, FakeResponse, PeerRequest, Peers, peer_address, read_file, run_command, write_file,
+}
+import ./county { tile_at }
+import ./main
+import ./tracts { Tract, box }
+
+with scenarios
+
+// A tile's column and row, counting from that one.
+type Place = (Int, Int)
+
+// How the second server answers for the tile east of the first.
+type East = sound | empty | down | renewed | redrawn(List<Tract>)
+
+shared type Servers {
+  lots: List<Tract> = [Tract { id: 1, rings: [box(1000, 1000, 6000, 3000)] }],
+  zones: List<Tract> = flood_map(),
+  east: East = :sound,
+  calls: List<(Text, Place)> = [],
+}
+
+Servers is Peers {
+  fn respond(edit self, request: PeerRequest) -> FakeResponse {
+    ["GET", "16", column, row] = request.route else return FakeResponse { status: 404 }
+    (some(x), some(y)) = (column.to_int(), row.to_int()) else return FakeResponse { status: 404 }
+    place = (x - 15_724, y - 24_420)
+    @calls.push((request.peer, place))
+
+    tile = tile_at(place.0, place.1)
+    if request.peer == "county" { return response_of(tracts.draw(@lots, tile)) }
+    if place != (1, 0) { return response_of(tracts.draw(@zones, tile)) }
+
+    match @east {
+      :sound => response_of(tracts.draw(@zones, tile))
+      :empty => response_of([])
+      :down => FakeResponse { status: 503 }
+      :renewed => response_of(tracts.draw(@zones, tile), "e2")
+      :redrawn(zones) => response_of(tracts.draw(zones, tile))
+    }
+  }
+}
+
+with Peers = Servers {}
+
+fn response_of(take body: List<u8>, edition: Str = "e1") -> FakeResponse {
+  if body.is_empty() { return FakeResponse { status: 204 } }
+
+  FakeResponse { headers: [("x-edition", edition)], binary_body: body }
+}
+
+fn flood_map() -> List<Tract> {
+  [flood(1, 2000, 3000, "AE"), flood(2, 500, 2000, "X"), flood(3, 3000, 20_000, "X")]
+}
+
+fn flood(id: Int, west: Int, east: Int, zone: Str) -> Tract {
+  Tract {
+    id,
+    rings: [box(west, 500, east, 3500)],
+    layer: "flood",
+    attributes: [("FLD_ZONE", zone)],
+  }
+}
+
+fn with_servers(scene: fn()) {
+  _ = (peer_address("county"), peer_address("zones"))
+  scenarios.run(main.main, autostart: false, scene)
+}
+
+// The site is from 100 to 3900 both ways.
+fn run_with(options: Str) -> CommandResult {
+  template = `/{z}/{x}/{y}`
+  arguments = "--site -93.6253542,41.6197455,-93.6202580,41.6235551 --zoom 16 --out plan --grid 0.1"
+    + " --parcels {peer_address("county")}{template} --restrictions {peer_address("zones")}{template}"
+  run_command("{arguments} {options}".trim())
+}
+
+fn run_rules(rules: Str, options: Str = "") -> CommandResult {
+  write_file("rules.csv", "name,layer,attribute,value,setback_m\n{rules}\n")
+  run_with("--rules rules.csv {options}")
+}
+
+fn zone_tiles_asked() -> List<Place> {
+  Peers.calls.filter(((server, _)) => server == "zones").map(((_, place)) => place)
+}
+
+// Returns each parcel's cell in one column of the table.
+fn saved(column: Str) -> List<Text> {
+  rows = csv.rows(read_file("plan/areas.csv") else "", ',')
+  at = rows[0].find(column) else panic("the table has no column {column}")
+  rows[1..].map(row => row[at])
+}
+
+// True if the first parcel's figure is right to within 1%.
+fn is_about(column: Str, square_meters: F64) -> Bool {
+  saved(column)[0].to_float() is some(area) and (area / square_meters - 1.0).abs() < 0.01
+}
+
+// Returns the layer, id and status of each saved restriction.
+fn saved_restrictions() -> List<Text> {
+  json.parse(read_file("plan/outlines.geojson") else "")
+    .at("features")
+    .items()
+    .map(each => each.at("properties"))
+    .filter(about => about.at("kind").text() == "restriction")
+    .map(about => "{about.at("layer").text()} {about.at("id").text()} {about.at("status").text()}")
+}
+
+test "only the zone that's picked is subtracted, followed and written" {
+  with_servers(() => {
+    run = run_rules("flood,flood,FLD_ZONE,AE,")
+    expect run.exit_code == 0 and run.stderr.is_empty()
+    expect saved("area_m2") == ["124450.55"] and is_about("restricted_m2", 24_890.0)
+    expect saved_restrictions() == ["flood 1 whole"] and zone_tiles_asked().size == 2
+  })
+}
+
+test "a zone that isn't picked isn't missed when a tile drops it" {
+  with_servers(() => {
+    Peers.east = :empty
+    expect run_rules("flood,flood,FLD_ZONE,AE,").exit_code == 0
+    expect run_rules("flood,flood,FLD_ZONE,X,").exit_code == 1
+    expect saved("status") == ["restrictions_unknown"]
+  })
+}
+
+test "each rule that picks nothing is warned of, in place of the other warnings" {
+  with_servers(() => {
+    run = run_rules("flood,flood,FLD_ZONE,ae,\n\nflood,flod,,,\nflood,flood,FLDZONE,AE,")
+    expect run.exit_code == 0 and saved("restricted_m2") == ["0.00"]
+    expect run.stderr.lines() == [
+      "parcels: --rules line 2: the rule flood picks nothing in the tiles that were fetched",
+      "parcels: --rules line 4: the rule flood picks nothing, as no tile has the layer flod, only: flood",
+      "parcels: --rules line 5: the rule flood picks nothing in the tiles that were fetched",
+    ]
+  })
+}
+
+test "a rules file that's wrong or unreadable is refused before anything is fetched" {
+  top = "name,layer,attribute,value,setback_m\n"
+  (file, reported): (Text?, Text) = each(
+    ("{top}pipe,pipelines,,,15\n\nwell,wells,,,500.01\n", "--rules line 4: the setback"),
+    ("{top}open,parks,,,\n", "--rules line 2: the name"),
+    ("{top}pipe,pipelines,,,15\nflood,flood,,AE,\n", "--rules line 3: a rule has both"),
+    ("name,layer,setback_m\npipe,pipelines,15\n", "--rules line 1: the header"),
+    (top, "--rules has no rule"),
+    (none, `--rules "rules.csv": no such file`),
+  )
+  with_servers(() => {
+    if file is some(text) { write_file("rules.csv", text) }
+    run = run_with("--rules rules.csv")
+    expect run.exit_code == 2 and run.stdout.is_empty() and run.stderr.contains(reported)
+    expect Peers.calls.is_empty()
+  })
+}
+
+test "--rules can't be used with --restriction-layer" {
+  with_servers(() => {
+    run = run_rules("pipe,pipelines,,,15", "--restriction-layer flood")
+    expect run.exit_code == 2 and run.stdout.is_empty() and Peers.calls.is_empty()
+    expect run.stderr.contains("--rules") and run.stderr.contains("--restriction-layer")
+  })
+}
+
+test "a spreadsheet's file gets as far as the servers" {
+  with_servers(() => {
+    write_file(
+      "rules.csv",
+      "\u{feff}name,layer,attribute,value,setback_m\r\nflood,flood,FLD_ZONE,AE,\r\n"
+        + "flood,flood,SUBTYPE,\"FLOODWAY, COASTAL\",0.25\r\n\r\nwell_2,wells,,,500\r\n",
+    )
+    run = run_with(`--rules rules.csv --parcels http://127.0.0.1:1/{z}/{x}/{y}.pbf`)
+    expect run.exit_code == 3 and run.stdout.is_empty() and run.stderr.contains("refused")
+  })
+}
