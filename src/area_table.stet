@@ -1,20 +1,23 @@
 // Writes the table of areas, as CSV for a spreadsheet.
 import csv
 import ./flaws
-import ./measure { Verdict }
-import ./stitch { Stitched }
+import ./measure { Share, Verdict }
+import ./stitch { SquareMeters, Stitched }
 
 const header: List<Text> = [
   "parcel", "status", "edition", "area_m2", "restricted_m2", "open_m2", "restricted_by", "note",
 ]
 
-pub fn write(parcels: [Stitched], verdicts: [Verdict]) -> Text {
+// Each of `names` gets a column, after the others.
+pub fn write(parcels: [Stitched], verdicts: [Verdict], names: [Text] = []) -> Text {
   require parcels.size == verdicts.size
 
   // Ids and editions come from the server, so they mustn't run as formulas.
   var table = csv.Writer.for_people(',', line_ending: :lf)
-  table.write_row(header)
-  for at, parcel in parcels { table.write_row(row_of(parcel, verdicts[at])) }
+  table.write_row(header + names.map(name => "{name}_m2"))
+  for at, parcel in parcels {
+    table.write_row(row_of(parcel, verdicts[at]) + cells_by_name(verdicts[at], names))
+  }
 
   table.take_text()
 }
@@ -31,13 +34,27 @@ fn row_of(parcel: Stitched, verdict: Verdict) -> List<Text> {
   }
 
   (status, note) = status_and_note(verdict)
-  figures: List<Text> = if verdict is :measured(areas, layers) {
-    ["{areas.whole}", "{areas.restricted}", "{areas.open}", layers.join(" and ")]
+  figures: List<Text> = if verdict is :measured(areas, shares) {
+    [
+      "{areas.whole}",
+      "{areas.restricted}",
+      "{areas.open}",
+      shares.map(share => share.name).join(" and "),
+    ]
   } else {
     ["", "", "", ""]
   }
 
   [parcel.key.id.name(), status, parcel.edition else ""] + figures + [note]
+}
+
+fn cells_by_name(verdict: Verdict, names: [Text]) -> List<Text> {
+  names.map(name => if verdict is :measured(_, shares) { "{area_under(name, shares)}" } else { "" })
+}
+
+// A name that restricts none of the parcel has no share.
+fn area_under(name: Str, shares: [Share]) -> SquareMeters {
+  shares.first_where(share => share.name == name)?.area else 0
 }
 
 fn status_and_note(verdict: Verdict) -> (Text, Text) {

@@ -70,7 +70,7 @@ fn main() -> u8 {
   }
 
   found = run_survey(options, county, zones) catch e { return report_no_parcels(e, options) }
-  save(options.out.path(), found) catch e {
+  save(options.out.path(), found, rules.names_of(ordinance)) catch e {
     return stop(:no_results, "can't save the results: {e}")
   }
 
@@ -141,9 +141,9 @@ fn run_survey(options: Options, county: TileServer, zones: TileServer) -> Survey
 
 // The old table goes first and the new one comes last, so that even after a crash, a table is never
 // beside another run's outlines.
-fn save(folder: Path, found: Survey) {
+fn save(folder: Path, found: Survey, names: [Text]) {
   outlines = geojson.write(found.parcels, found.restrictions)
-  table = area_table.write(found.parcels, found.verdicts)
+  table = area_table.write(found.parcels, found.verdicts, names)
   io.make_folders(folder)
   _lock = io.lock("{folder}/")
   io.remove("{folder}/areas.csv")

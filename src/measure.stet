@@ -5,6 +5,7 @@ import ./geometry { Bounds, Edge, Point }
 import ./grid { Cell, Run }
 import ./margins { Overhang }
 import ./mercator { Meters, Tile }
+import ./rules { MapRule }
 import ./sheet { Key, Piece }
 import ./stitch { SquareMeters, Stitched }
 
@@ -15,21 +16,34 @@ pub type Areas {
 }
   claim @open >= 0 and @restricted >= 0 and @open + @restricted == @whole
 
+// What would be restricted if only this name subtracted anything. Without rules, it's a layer's.
+pub data Share { name: Text, area: SquareMeters }
+
 pub type Verdict =
-  | measured(Areas, restricted_by: List<Text>)
+  | measured(Areas, restricted_by: List<Share>)
   | parcel_flaw(Flaw)
   | restriction_flaw(Flaw)
   | grid_too_coarse
 
 // What the second server sent. `open_cuts` has the tiles that lack a piece of some restriction, and
-// `mixed` has the restrictions whose pieces name different editions.
-pub type Restrictions { pub readonly atlas: Atlas, open_cuts: Set<Tile>, mixed: Set<Key> }
+// `mixed` has the restrictions whose pieces name different editions. `rules` are in the order that
+// the pieces know them by.
+pub type Restrictions {
+  pub readonly atlas: Atlas,
+  rules: List<MapRule>,
+  open_cuts: Set<Tile>,
+  mixed: Set<Key>,
+}
   claim has_mixed_keys(@mixed, @atlas)
   claim every overhang: Overhang {
     if margins.is_dropped(@atlas, overhang) { @open_cuts.has(overhang.into) }
   }
 
-pub fn Restrictions.of(take atlas: Atlas, outlines: [Stitched]) -> Restrictions {
+pub fn Restrictions.of(
+  take atlas: Atlas,
+  outlines: [Stitched],
+  rules: [MapRule] = [],
+) -> Restrictions {
   claim identical(result.atlas, old atlas)
 
   // A polygon with no id is never joined, so all of its cuts look open. Its margins are still
@@ -38,7 +52,7 @@ pub fn Restrictions.of(take atlas: Atlas, outlines: [Stitched]) -> Restrictions 
   unmet = margins.unmet(atlas).map(overhang => overhang.into)
   open_cuts = Set.of(named.flat_map(each => each.open_cuts) + unmet)
   mixed = mixed_keys(atlas)
-  Restrictions { atlas, open_cuts, mixed }
+  Restrictions { atlas, rules, open_cuts, mixed }
 }
 
 spec fn has_mixed_keys(keys: Set<Key>, atlas: Atlas) -> Bool {
@@ -139,7 +153,7 @@ pub fn measure(parcel: Stitched, restrictions: Restrictions, cell: Cell) -> Verd
   nearby = tiles.flat_map(tile => restrictions.atlas.pieces_in(tile))
   if restrictions.check_fit(tiles, nearby) is some(flaw) { return :restriction_flaw(flaw) }
 
-  count_on_grid(parcel, nearby, cell)
+  count_on_grid(parcel, nearby, restrictions.rules, cell)
 }
 
 spec fn Restrictions.are_sound_in(self, tiles: [Tile]) -> Bool {
@@ -198,7 +212,12 @@ fn Restrictions.check_fit(self, tiles: [Tile], nearby: [Frozen<Piece>]) -> Flaw?
   :open_cut((try tiles.first_where(tile => @open_cuts.has(tile))).name(@atlas.zoom))
 }
 
-fn count_on_grid(parcel: Stitched, restrictions: [Frozen<Piece>], cell: Cell) -> Verdict {
+fn count_on_grid(
+  parcel: Stitched,
+  restrictions: [Frozen<Piece>],
+  rules: [MapRule],
+  cell: Cell,
+) -> Verdict {
   claim match result {
     :measured(areas, _) => {
       bounds = parcel.bounds()
@@ -218,19 +237,39 @@ fn count_on_grid(parcel: Stitched, restrictions: [Frozen<Piece>], cell: Cell) ->
   cells = grid.count_cells(land)
   if cells == 0 { return :grid_too_coarse }
 
-  var restricted = List<Run>(), by_layer = Map<Text, List<Run>>()
-  for at, piece in restrictions {
-    invariant restricted == restricted_runs(restrictions[..at], cell, bounds)
+  whole = parcel.square_meters()
+  covers = covers_of(restrictions, rules, cell, bounds)
+  areas = share_out(whole, grid.count_open(land, covers.flat_map(cover => cover.runs)), cells)
 
-    if piece.bounds.overlaps(bounds) {
-      runs = runs_of(piece, cell, bounds)
-      restricted.extend(runs)
-      by_layer.get_or_insert(piece.key.layer, []).append(runs)
+  var shares = List<Share>()
+  for name in Set.of(covers.flat_map(cover => cover.names)).keys().sorted() {
+    named = covers.filter(cover => cover.names.has(name))
+    open_cells = grid.count_open(land, named.flat_map(cover => cover.runs))
+    if open_cells < cells {
+      shares.push(Share { name, area: share_out(whole, open_cells, cells).restricted })
     }
   }
 
-  layers = by_layer.filter((_, runs) => grid.count_open(land, runs) < cells).keys().sorted()
-  :measured(share_out(parcel.square_meters(), grid.count_open(land, restricted), cells), layers)
+  :measured(areas, shares)
+}
+
+// Some cells that are restricted under each of these names.
+data Cover { names: List<Text>, runs: List<Run> }
+
+fn covers_of(pieces: [Frozen<Piece>], rules: [MapRule], cell: Cell, bounds: Bounds) -> List<Cover> {
+  pieces.filter_map(piece => if piece.bounds.overlaps(bounds) {
+    Cover { names: names_of(piece, rules), runs: runs_of(piece, cell, bounds) }
+  } else {
+    none
+  })
+}
+
+fn names_of(piece: Piece, rules: [MapRule]) -> List<Text> {
+  if piece.picked_by.is_empty() {
+    [piece.key.layer]
+  } else {
+    piece.picked_by.map(at => rules[at].name)
+  }
 }
 
 fn runs_of(piece: Piece, cell: Cell, within: Bounds) -> List<Run> {

@@ -40,7 +40,7 @@ test "land that's both flooded and under a strip is subtracted once" {
     Plot { id: 1, rectangles: [(150, 0, 160, 90)], layer: "next door" },
   ]))
   expect is_open_share(verdict, 40 * 15, 2000)
-  expect verdict is :measured(_, layers) and layers == ["flood", "utility"]
+  expect verdict is :measured(_, shares) and shares.map(share => share.name) == ["flood", "utility"]
 }
 
 test "restrictions may have another zoom and extent" {

@@ -178,3 +178,20 @@ test "a spreadsheet's file gets as far as the servers" {
     expect run.exit_code == 3 and run.stdout.is_empty() and run.stderr.contains("refused")
   })
 }
+
+test "each name has a column, in the file's order, and land under two is in both" {
+  with_servers(() => {
+    rules =
+      "zone,flood,FLD_ZONE,AE,\nmap,flood,FLD_ZONE,X,\nwet,wetlands,,,\nmap,flood,FLD_ZONE,AE,"
+    expect run_rules(rules).exit_code == 0
+    expect (read_file("plan/areas.csv") else "").lines()[0]
+      == "parcel,status,edition,area_m2,restricted_m2,open_m2,restricted_by,note,zone_m2,map_m2,wet_m2"
+    expect is_about("zone_m2", 24_890.0) and saved("wet_m2") == ["0.00"]
+    expect saved("map_m2") == ["124450.55"] and saved("restricted_m2") == ["124450.55"]
+    expect saved("restricted_by") == ["map and zone"]
+
+    Peers.east = :down
+    expect run_rules(rules).exit_code == 1
+    expect saved(each("zone_m2", "wet_m2")) == [""]
+  })
+}

@@ -1,6 +1,7 @@
 // Reads the file of rules, which say what restricts land and how far.
 import csv
-import ./mercator { Meters }
+import ./geometry { Point }
+import ./mercator { Length, Meters }
 import ./vector_tile { Feature, Value }
 
 pub type SetbackMeters = Meters where 0 <= it <= 500
@@ -9,6 +10,16 @@ pub type SetbackMeters = Meters where 0 <= it <= 500
 pub data Rule { line: Size, name: Text, layer: Text, filter: Filter?, setback: SetbackMeters }
 
 pub data Filter { attribute: Text, value: Text }
+
+// What's left of a rule once its features are picked. The setback is in map units.
+pub data MapRule { name: Text, setback: Length }
+
+pub fn Rule.measured_at(self, place: Point) -> MapRule {
+  MapRule { name: @name, setback: mercator.length_at(place, @setback) }
+}
+
+// Returns each name once, in order of first appearance.
+pub fn names_of(rules: [Rule]) -> List<Text> { Set.of(rules.map(rule => rule.name)).keys() }
 
 pub fn Rule.picks(self, layer: Str, feature: Feature) -> Bool {
   if layer != @layer { return false }

@@ -64,12 +64,14 @@ pub fn run(
     }
   }
 
+  map_rules = plan.rules.map(rule => rule.measured_at(plan.site.center()))
+
   // A parcel may run far off the site, and is measured all the way.
   areas = [plan.site] + parcels.flat_map(parcel => parcel.pieces.map(piece => piece.bounds))
   zones =
     atlas.gather(plan.restriction_zoom, areas, part_gap: 0, plan.max_tiles, fetch_restrictions)
   outlines = stitch.stitch_all(zones)
-  restrictions = Restrictions.of(zones, outlines)
+  restrictions = Restrictions.of(zones, outlines, map_rules)
 
   cell = measure.cell_at(plan.site.center(), plan.grid)
   verdicts = parcels.map(parcel => measure.measure(parcel, restrictions, cell))
