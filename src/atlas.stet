@@ -84,12 +84,16 @@ pub fn Atlas.tiles_near(self, pieces: [Frozen<Piece>]) -> List<Tile> {
 // one of them, looking around each piece for other parts, until it all ends or `max_tiles` more
 // have been asked for. `fetch` gives an answer for each tile in order, and no tile is asked for
 // twice.
+//
+// `surroundings` are more areas, whose tiles count against `max_tiles` and go before any others
+// that do.
 pub fn gather(
   zoom: Zoom,
   areas: [Bounds],
   part_gap: Length,
   max_tiles: MaxTiles,
   fetch: fn([Tile]) -> List<Answer>,
+  surroundings: [Bounds] = [],
 ) -> Atlas {
   claim result.zoom == zoom and result.part_gap == part_gap
 
@@ -103,13 +107,14 @@ pub fn gather(
   // Besides those, no more than `max_tiles` are.
   claim count_outside(result.answers.keys(), zoom, areas) <= max_tiles
 
-  // Until that many have been, so is every tile on the map that a followed piece reaches or is
-  // near.
+  // Until that many have been, so is every tile on the map that's under the surroundings, or that a
+  // followed piece reaches or is near.
   claim if result.is_cut_short {
     count_outside(result.answers.keys(), zoom, areas) == max_tiles
   } else {
     every tile: Tile {
-      if reaches(result.followed, tile) and tile.is_on_map(zoom)
+      if (is_under_any(tile, zoom, surroundings) or reaches(result.followed, tile))
+            and tile.is_on_map(zoom)
           or is_near_any(tile, result.followed, zoom, part_gap) {
         result.answers.has(tile)
       }
@@ -125,7 +130,11 @@ pub fn gather(
   var atlas = Atlas { zoom, part_gap }, wave = areas_by_tile.keys()
   atlas.record(wave, fetch(wave))
 
-  var followed = atlas.keys_in(areas_by_tile), tiles_left: Int = max_tiles
+  var tiles_left: Int = max_tiles
+  around = Set.of(mercator.tiles_under_any(surroundings, zoom))
+  wave += atlas.ask(around, areas, edit tiles_left, fetch)
+
+  var followed = atlas.keys_in(areas_by_tile, surroundings)
   spec var done: [Tile] = []
   loop {
     invariant atlas.zoom == zoom and atlas.part_gap == part_gap
@@ -144,24 +153,36 @@ pub fn gather(
 
     reached = atlas.follow(wave, edit followed)
     spec done = done + wave
-    wave = reached.keys().filter(tile => tile.is_on_map(zoom) and not atlas.answers.has(tile))
-    if wave.size > tiles_left {
-      wave = nearest(wave, areas, zoom, tiles_left)
-      atlas.is_cut_short = true
-    }
-
+    spec before = atlas.answers
+    wave = atlas.ask(reached, areas, edit tiles_left, fetch)
     if wave.is_empty() { return Atlas { ..atlas, followed } }
 
-    tiles_left -= wave.size
-
-    spec before = atlas.answers
-    atlas.record(wave, fetch(wave))
     prove every key: Key {
       pieces_of(atlas.answers, key, done) == pieces_of(before, key, done)
     } by {
       same_pieces(before, atlas.answers, key, done)
     }
   }
+}
+
+// Fetches as many of the `wanted` tiles as are new, on the map and within the limit, and returns
+// them.
+fn Atlas.ask(
+  edit self,
+  wanted: Set<Tile>,
+  areas: [Bounds],
+  edit tiles_left: Int,
+  fetch: fn([Tile]) -> List<Answer>,
+) -> List<Tile> {
+  var wave = wanted.keys().filter(tile => tile.is_on_map(@zoom) and not @answers.has(tile))
+  if wave.size > tiles_left {
+    wave = nearest(wave, areas, @zoom, tiles_left)
+    @is_cut_short = true
+  }
+
+  if not wave.is_empty() { @record(wave, fetch(wave)) }
+  tiles_left -= wave.size
+  wave
 }
 
 proof fn same_pieces(one: Map<Tile, Answer>, other: Map<Tile, Answer>, key: Key, tiles: [Tile]) {
@@ -203,13 +224,24 @@ fn by_tile(areas: [Bounds], zoom: Zoom) -> Map<Tile, List<Bounds>> {
   found
 }
 
-// Returns the keys that have land in one of the areas, each with no pieces yet.
-fn Atlas.keys_in(self, areas_by_tile: Map<Tile, List<Bounds>>) -> Outlines {
+// Returns the keys that have land in one of the areas or the surroundings, each with no pieces yet.
+fn Atlas.keys_in(self, areas_by_tile: Map<Tile, List<Bounds>>, surroundings: [Bounds]) -> Outlines {
   claim every _, pieces in result { pieces.is_empty() }
 
   var keys: Outlines = Map()
   for tile, nearby in areas_by_tile {
     for piece in @pieces_in(tile) {
+      if nearby.any(area => is_in(piece, area)) { keys[piece.key] = [] }
+    }
+  }
+
+  // At a high zoom each of the surroundings has too many tiles to be listed by them.
+  for tile, _ in @answers {
+    others = @pieces_in(tile).filter(piece => not piece.land.is_empty() and not keys.has(piece.key))
+    first = others.first() else continue
+    square = first.units.bounds_to_map(first.units.square_of(tile))
+    nearby = surroundings.filter(area => area.overlaps(square))
+    for piece in others {
       if nearby.any(area => is_in(piece, area)) { keys[piece.key] = [] }
     }
   }

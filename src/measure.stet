@@ -4,8 +4,8 @@ import ./flaws { Flaw, check_pieces, check_tiles, has_every_tile, tiles_agree }
 import ./geometry { Bounds, Edge, Point }
 import ./grid { Cell, Run }
 import ./margins { Overhang }
-import ./mercator { Meters, Tile }
-import ./rules { MapRule }
+import ./mercator { Length, Meters, Tile }
+import ./rules { MapRule, largest_setback }
 import ./sheet { Key, Piece }
 import ./stitch { SquareMeters, Stitched }
 
@@ -31,9 +31,11 @@ pub type Verdict =
 pub type Restrictions {
   pub readonly atlas: Atlas,
   rules: List<MapRule>,
+  largest_setback: Length,
   open_cuts: Set<Tile>,
   mixed: Set<Key>,
 }
+  claim every rule in @rules { rule.setback <= @largest_setback }
   claim has_mixed_keys(@mixed, @atlas)
   claim every overhang: Overhang {
     if margins.is_dropped(@atlas, overhang) { @open_cuts.has(overhang.into) }
@@ -52,7 +54,7 @@ pub fn Restrictions.of(
   unmet = margins.unmet(atlas).map(overhang => overhang.into)
   open_cuts = Set.of(named.flat_map(each => each.open_cuts) + unmet)
   mixed = mixed_keys(atlas)
-  Restrictions { atlas, rules, open_cuts, mixed }
+  Restrictions { atlas, rules, largest_setback: largest_setback(rules), open_cuts, mixed }
 }
 
 spec fn has_mixed_keys(keys: Set<Key>, atlas: Atlas) -> Bool {
@@ -99,28 +101,27 @@ pub fn cell_at(place: Point, meters: GridMeters) -> Cell { mercator.length_at(pl
 
 pub fn measure(parcel: Stitched, restrictions: Restrictions, cell: Cell) -> Verdict {
   // A parcel gets an area only if its own outline is whole, and every tile of restrictions under it
-  // came, from one edition.
+  // or within the largest setback came, from one edition.
   claim if result is :measured(_, _) {
-    tiles = tiles_under(parcel, restrictions.atlas)
+    tiles = restrictions.tiles_for(parcel)
     parcel.flaw is none
       and has_every_tile(restrictions.atlas, tiles)
       and tiles_agree(restrictions.atlas, tiles)
   }
 
-  // Nor does it get one if a tile under it has dropped a restriction that a margin shows there,
+  // Nor does it get one if one of those has dropped a restriction that a margin shows there,
   // whether or not that has an id.
   claim if result is :measured(_, _) {
     every overhang: Overhang {
       if margins.is_dropped(restrictions.atlas, overhang) {
-        not tiles_under(parcel, restrictions.atlas).has(overhang.into)
+        not restrictions.tiles_for(parcel).has(overhang.into)
       }
     }
   }
 
-  // It's only refused for its restrictions if something is wrong with the tiles under it.
+  // It's only refused for its restrictions if something is wrong with those tiles.
   claim (result is :restriction_flaw(_))
-    == (parcel.flaw is none
-      and not restrictions.are_sound_in(tiles_under(parcel, restrictions.atlas)))
+    == (parcel.flaw is none and not restrictions.are_sound_in(restrictions.tiles_for(parcel)))
 
   // The grid is only blamed if the parcel has no cell.
   claim if result is :grid_too_coarse { land_runs(parcel, cell, parcel.bounds()).is_empty() }
@@ -135,8 +136,7 @@ pub fn measure(parcel: Stitched, restrictions: Restrictions, cell: Cell) -> Verd
   // Its open area is the share of its cells that no piece in any of those tiles restricts.
   claim if result is :measured(areas, _) {
     bounds = parcel.bounds()
-    pieces =
-      tiles_under(parcel, restrictions.atlas).flat_map(tile => restrictions.atlas.pieces_in(tile))
+    pieces = restrictions.tiles_for(parcel).flat_map(tile => restrictions.atlas.pieces_in(tile))
     areas.whole == parcel.square_meters()
       and is_shared_out(
         areas,
@@ -147,7 +147,7 @@ pub fn measure(parcel: Stitched, restrictions: Restrictions, cell: Cell) -> Verd
 
   if parcel.flaw is some(flaw) { return :parcel_flaw(flaw) }
 
-  tiles = tiles_under(parcel, restrictions.atlas)
+  tiles = restrictions.tiles_for(parcel)
   if check_tiles(restrictions.atlas, tiles) is some(flaw) { return :restriction_flaw(flaw) }
 
   nearby = tiles.flat_map(tile => restrictions.atlas.pieces_in(tile))
@@ -190,13 +190,25 @@ spec fn is_shared_out(areas: Areas, land: [Run], restricted: [Run]) -> Bool {
   cells > 0 and areas.open.units == areas.whole.units * open_cells / cells
 }
 
-fn tiles_under(parcel: Stitched, atlas: Atlas) -> List<Tile> {
+// The tiles under the parcel, and then the others on the map that are within the largest setback.
+fn Restrictions.tiles_for(self, parcel: Stitched) -> List<Tile> {
   claim every tile: Tile {
-    result.has(tile)
-      == any piece in parcel.pieces { mercator.is_under(tile, atlas.zoom, piece.bounds) }
+    result.has(tile) == any piece in parcel.pieces {
+      mercator.is_under(tile, @atlas.zoom, piece.bounds)
+        or @largest_setback > 0
+          and tile.is_on_map(@atlas.zoom)
+          and mercator.is_within(tile, @atlas.zoom, piece.box, @largest_setback)
+    }
   }
 
-  Set.of(parcel.pieces.flat_map(piece => mercator.tiles_under(piece.bounds, atlas.zoom))).keys()
+  under = parcel.pieces.flat_map(piece => mercator.tiles_under(piece.bounds, @atlas.zoom))
+  around = mercator.tiles_under_any(surroundings_of(parcel, @largest_setback), @atlas.zoom)
+  Set.of(under + around.filter(tile => tile.is_on_map(@atlas.zoom))).keys()
+}
+
+// Returns where a feature has to be for its setback to reach the parcel.
+pub fn surroundings_of(parcel: Stitched, setback: Length) -> List<Bounds> {
+  if setback == 0 { [] } else { parcel.pieces.map(piece => piece.box.grown(setback)) }
 }
 
 // What's wrong with a restriction in other tiles doesn't change its overlap in these.

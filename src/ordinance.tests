@@ -195,3 +195,65 @@ test "each name has a column, in the file's order, and land under two is in both
     expect saved(each("zone_m2", "wet_m2")) == [""]
   })
 }
+
+// The first is 22 meters from the stream, which is in the next tile and past the margin.
+fn lots_by_stream() {
+  Peers.lots = [
+    Tract { id: 2, rings: [box(3700, 1000, 4000, 1300)] },
+    Tract { id: 3, rings: [box(1500, 1000, 1800, 1300)] },
+  ]
+  Peers.zones = [Tract { id: 1, rings: [box(4200, 500, 4210, 3500)], layer: "streams" }]
+}
+
+fn pond() -> Tract {
+  Tract { id: 1, rings: [box(-3000, 2000, 500, 2500)], layer: "streams" }
+}
+
+test "the tiles within the file's largest setback are fetched, and no others" {
+  (rules, tiles): (Text, List<Place>) = each(
+    ("stream,streams,,,10.7", [(0, 0)]),
+    ("stream,streams,,,10.72", [(0, 0), (1, 0)]),
+    ("stream,streams,,,\nwell,wells,,,50", [(0, 0), (1, 0)]),
+    ("stream,streams,,,120", [(0, 0), (0, -1), (1, -1), (1, 0)]),
+  )
+  with_servers(() => {
+    lots_by_stream()
+    expect run_rules(rules).exit_code == 0
+    expect Set.of(zone_tiles_asked()) == Set.of(tiles) and zone_tiles_asked().size == tiles.size
+  })
+}
+
+test "a polygon off the site is followed and written if it's in a widened box" {
+  (setback, written): (Int, List<Text>) = each((20, []), (25, ["streams 1 whole"]))
+  with_servers(() => {
+    lots_by_stream()
+    Peers.zones = [Tract { id: 1, rings: [box(4200, 500, 9000, 3500)], layer: "streams" }]
+    expect run_rules("stream,streams,,,{setback}").exit_code == 0
+    expect saved_restrictions() == written and zone_tiles_asked().size == 2 + written.size
+  })
+}
+
+test "trouble in a tile within the setback costs just the lot that's near it its area" {
+  east: East = each(East.down, East.renewed)
+  with_servers(() => {
+    lots_by_stream()
+    Peers.zones.push(Tract { id: 1, rings: [box(10, 10, 20, 20)], layer: "parks" })
+    Peers.east = east
+    expect run_rules("stream,streams,,,50").exit_code == 1
+    expect saved("status") == ["restrictions_unknown", "final"]
+  })
+}
+
+test "tiles within the setback count against --max-tiles, and go before those that follow a zone" {
+  with_servers(() => {
+    lots_by_stream()
+    expect run_rules("stream,streams,,,50", "--part-gap 0 --max-tiles 0").exit_code == 1
+    expect saved("status") == ["restrictions_unknown", "final"]
+    expect saved("note")[0].contains("--max-tiles") and zone_tiles_asked().size == 1
+
+    Peers.zones.push(Tract { ..pond(), id: 2 })
+    expect run_rules("stream,streams,,,50", "--part-gap 0 --max-tiles 1").exit_code == 1
+    expect saved("status") == ["final", "final"]
+    expect saved_restrictions() == ["streams 1 whole", "streams 2 missing_tile"]
+  })
+}

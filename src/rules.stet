@@ -18,6 +18,8 @@ pub fn Rule.measured_at(self, place: Point) -> MapRule {
   MapRule { name: @name, setback: mercator.length_at(place, @setback) }
 }
 
+pub fn largest_setback(rules: [MapRule]) -> Length { rules.map(rule => rule.setback).max() else 0 }
+
 // Returns each name once, in order of first appearance.
 pub fn names_of(rules: [Rule]) -> List<Text> { Set.of(rules.map(rule => rule.name)).keys() }
 

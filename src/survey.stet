@@ -65,11 +65,19 @@ pub fn run(
   }
 
   map_rules = plan.rules.map(rule => rule.measured_at(plan.site.center()))
+  setback = rules.largest_setback(map_rules)
+  surroundings = parcels.flat_map(parcel => measure.surroundings_of(parcel, setback))
 
   // A parcel may run far off the site, and is measured all the way.
   areas = [plan.site] + parcels.flat_map(parcel => parcel.pieces.map(piece => piece.bounds))
-  zones =
-    atlas.gather(plan.restriction_zoom, areas, part_gap: 0, plan.max_tiles, fetch_restrictions)
+  zones = atlas.gather(
+    plan.restriction_zoom,
+    areas,
+    part_gap: 0,
+    plan.max_tiles,
+    fetch_restrictions,
+    surroundings,
+  )
   outlines = stitch.stitch_all(zones)
   restrictions = Restrictions.of(zones, outlines, map_rules)
 

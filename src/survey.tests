@@ -318,3 +318,18 @@ fn serve_spread(
   expect asked.size <= 2 + max_tiles  // The site's two tiles don't count.
   tiles.flat_map(tile => serve(spread_in(tile, spread), [tile]))
 }
+
+test "a parcel by the edge of the map isn't refused for a setback that goes off it" {
+  corner = -county.first_tile * county.extent
+  lot = [Plot { id: 1, rectangles: [(corner + 5, corner + 5, corner + 20, corner + 20)] }]
+  rule = Rule { line: 2, name: "well", layer: "wells", filter: none, setback: 20 }
+  survey = run(
+    Plan { ..plan(), site: area_of(lot[0].rectangles[0]), rules: [rule] },
+    tiles => serve(lot, tiles),
+    tiles => {
+      expect tiles == [Tile { x: 0, y: 0 }]
+      serve([], tiles)
+    },
+  )
+  expect survey.is_complete()
+}
