@@ -53,6 +53,10 @@ pub fn Edge.is_in_rows_of(self, bounds: Bounds) -> Bool {
   bounds.low.y <= max(@from.y, @to.y) and min(@from.y, @to.y) <= bounds.high.y
 }
 
+pub fn Edge.is_in_columns_of(self, bounds: Bounds) -> Bool {
+  bounds.low.x <= max(@from.x, @to.x) and min(@from.x, @to.x) <= bounds.high.x
+}
+
 // Positive if `next` heads to the right of this edge, negative if to the left, and 0 if they're
 // parallel.
 pub fn Edge.turn_to(self, next: Edge) -> i128 {
@@ -80,8 +84,7 @@ pub fn touches(shape: [Edge], bounds: Bounds) -> Bool {
 
 fn Edge.passes_through(self, bounds: Bounds) -> Bool {
   (low, high) = (bounds.low, bounds.high)
-  if max(@from.x, @to.x) < low.x or high.x < min(@from.x, @to.x) { return false }
-  if not @is_in_rows_of(bounds) { return false }
+  if not @is_in_columns_of(bounds) or not @is_in_rows_of(bounds) { return false }
 
   corners = [low, high, Point { x: low.x, y: high.y }, Point { x: high.x, y: low.y }]
   turns = corners.map(corner => @turn_to(Edge { from: @from, to: corner }))

@@ -45,7 +45,7 @@ fn crossing_of(edge: Edge, row: Int, cell: Cell) -> Crossing {
 }
 
 // Returns the first row or column whose center is at `position` or past it.
-fn first_cell_from(position: Int, cell: Cell) -> Int { (position - cell / 2).ceil_div(cell) }
+pub fn first_cell_from(position: Int, cell: Cell) -> Int { (position - cell / 2).ceil_div(cell) }
 
 pub fn count_cells(runs: [Run]) -> Int { runs.sum(run => run.end - run.start) }
 
