@@ -6,6 +6,7 @@ import ./grid { Cell, Run }
 import ./margins { Overhang }
 import ./mercator { Length, Meters, Tile }
 import ./rules { MapRule, largest_setback }
+import ./setback
 import ./sheet { Key, Piece }
 import ./stitch { SquareMeters, Stitched }
 
@@ -207,8 +208,8 @@ fn Restrictions.tiles_for(self, parcel: Stitched) -> List<Tile> {
 }
 
 // Returns where a feature has to be for its setback to reach the parcel.
-pub fn surroundings_of(parcel: Stitched, setback: Length) -> List<Bounds> {
-  if setback == 0 { [] } else { parcel.pieces.map(piece => piece.box.grown(setback)) }
+pub fn surroundings_of(parcel: Stitched, distance: Length) -> List<Bounds> {
+  if distance == 0 { [] } else { parcel.pieces.map(piece => piece.box.grown(distance)) }
 }
 
 // What's wrong with a restriction in other tiles doesn't change its overlap in these.
@@ -250,7 +251,8 @@ fn count_on_grid(
   if cells == 0 { return :grid_too_coarse }
 
   whole = parcel.square_meters()
-  covers = covers_of(restrictions, rules, cell, bounds)
+  covers = polygon_covers(restrictions, rules, cell, bounds)
+    + setback_covers(restrictions, rules, cell, bounds)
   areas = share_out(whole, grid.count_open(land, covers.flat_map(cover => cover.runs)), cells)
 
   var shares = List<Share>()
@@ -268,12 +270,44 @@ fn count_on_grid(
 // Some cells that are restricted under each of these names.
 data Cover { names: List<Text>, runs: List<Run> }
 
-fn covers_of(pieces: [Frozen<Piece>], rules: [MapRule], cell: Cell, bounds: Bounds) -> List<Cover> {
+fn polygon_covers(
+  pieces: [Frozen<Piece>],
+  rules: [MapRule],
+  cell: Cell,
+  bounds: Bounds,
+) -> List<Cover> {
   pieces.filter_map(piece => if piece.bounds.overlaps(bounds) {
     Cover { names: names_of(piece, rules), runs: runs_of(piece, cell, bounds) }
   } else {
     none
   })
+}
+
+fn setback_covers(
+  pieces: [Frozen<Piece>],
+  rules: [MapRule],
+  cell: Cell,
+  bounds: Bounds,
+) -> List<Cover> {
+  var rims = List.filled(rules.size, List<[Edge]>())
+  for piece in pieces {
+    for at in piece.picked_by {
+      distance = rules[at].setback
+      if distance > 0 and piece.bounds.overlaps(bounds.grown(distance)) { rims[at].push(piece.rim) }
+    }
+  }
+
+  var covers = List<Cover>()
+  for at, rule in rules {
+    if not rims[at].is_empty() {
+      covers.push(Cover {
+        names: [rule.name],
+        runs: setback.runs_near(rims[at], rule.setback, cell, bounds),
+      })
+    }
+  }
+
+  covers
 }
 
 fn names_of(piece: Piece, rules: [MapRule]) -> List<Text> {
@@ -287,9 +321,8 @@ fn names_of(piece: Piece, rules: [MapRule]) -> List<Text> {
 fn runs_of(piece: Piece, cell: Cell, within: Bounds) -> List<Run> {
   // Of a large restriction, few edges are in any one parcel's rows.
   rows = piece.units.around(within)
-  shape = piece.land
-    .filter(edge => edge.is_in_rows_of(rows))
-    .map(edge => Edge { from: piece.units.to_map(edge.from), to: piece.units.to_map(edge.to) })
+  shape =
+    piece.land.filter(edge => edge.is_in_rows_of(rows)).map(edge => piece.units.edge_to_map(edge))
 
   grid.runs_of(shape, cell, within)
 }

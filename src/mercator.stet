@@ -3,7 +3,7 @@
 // Each server has integer coordinates of its own. To compare two servers, both are put in *map
 // units*, of which there are 2^40 across the world, so that one is 0.04 mm at most.
 import math { pi, tau }
-import ./geometry { Bounds, Point }
+import ./geometry { Bounds, Edge, Point }
 import ./vector_tile { Extent }
 
 pub const map_size = 1 << 40
@@ -171,6 +171,10 @@ pub fn Units.to_map(self, point: Point) -> Point {
     x: scaled_down(point.x, map_size, @across_map()),
     y: scaled_down(point.y, map_size, @across_map()),
   }
+}
+
+pub fn Units.edge_to_map(self, edge: Edge) -> Edge {
+  Edge { from: @to_map(edge.from), to: @to_map(edge.to) }
 }
 
 pub fn Units.bounds_to_map(self, bounds: Bounds) -> Bounds {

@@ -257,3 +257,32 @@ test "tiles within the setback count against --max-tiles, and go before those th
     expect saved_restrictions() == ["streams 1 whole", "streams 2 missing_tile"]
   })
 }
+
+test "two rules with one name share a column, and the wider setback counts" {
+  with_servers(() => {
+    Peers.zones = [
+      Tract {
+        id: 1,
+        rings: [box(3900, 1800, 4300, 2200)],
+        layer: "wetlands",
+        numbers: [("class", 1)],
+      },
+    ]
+    run = run_rules("wet,wetlands,class,1.0,10\nwet,wetlands,class,1,20")
+    expect run.exit_code == 0 and run.stderr.is_empty()
+    expect (read_file("plan/areas.csv") else "").lines()[0].ends_with(",note,wet_m2")
+    expect is_about("wet_m2", 6818.0) and saved("restricted_m2") == saved("wet_m2")
+    expect saved_restrictions() == ["wetlands 1 whole"]
+  })
+}
+
+test "a setback isn't measured from where a server has clipped a polygon" {
+  with_servers(() => {
+    // The first tile gets the horseshoe's two ends, which are joined along its margin.
+    ends: List<tracts.Corner> = [(4000, 200), (6000, 200), (6000, 3900), (4000, 3900)]
+    inside: List<tracts.Corner> = [(4000, 3800), (5900, 3800), (5900, 300), (4000, 300)]
+    Peers.zones = [Tract { id: 1, rings: [ends + inside], layer: "wetlands" }]
+    Peers.lots = [Tract { id: 1, rings: [box(3700, 1000, 4500, 3000)] }]
+    expect run_rules("wet,wetlands,,,50").exit_code == 0 and saved("wet_m2") == ["0.00"]
+  })
+}

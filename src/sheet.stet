@@ -3,7 +3,7 @@ import ./geometry { Bounds, Edge, Point, bounds_of, twice_area }
 import ./margins { Label, Overhang }
 import ./mercator { Tile, Units, Zoom }
 import ./rules { Rule }
-import ./trim { has_land_in, trim }
+import ./trim { clip, has_land_in, trim }
 import ./vector_tile { Damage, Feature, Kind, Layer }
 
 // Where a server keeps things in its tiles.
@@ -58,6 +58,7 @@ pub data Piece {
   box: Bounds,          // The same, but a hair with no land is just where it's drawn.
   reaches: List<Tile>,  // The neighbors in which it may go on.
   picked_by: List<RuleIndex>,
+  rim: List<Edge>,  // What its setback is measured from, in map units, if it has one.
 }
 
 pub data Sheet {
@@ -112,6 +113,7 @@ pub fn read(bytes: [u8], edition: Text?, tile: Tile, zoom: Zoom, schema: Schema)
       if twice_area(land) > i128(units.extent) * units.extent * 2 { fail Damage.bad_polygon }
 
       id: Id = if name is some(text) { :named(text) } else { :unnamed(tile, sheet.pieces.size) }
+      has_setback = picked_by.any(at => schema.rules[at].setback > 0)
       sheet.pieces.push(Frozen.of(Piece {
         key: Key { layer: layer.name, id },
         tile,
@@ -119,6 +121,11 @@ pub fn read(bytes: [u8], edition: Text?, tile: Tile, zoom: Zoom, schema: Schema)
         edition: feature_edition,
         reaches: neighbors_reached(tile, units, drawn, land),
         box: units.bounds_to_map(bounds_of(land) else drawn_box(drawn, square)),
+        rim: if has_setback {
+          rim_of(drawn, land, square).map(edge => units.edge_to_map(edge))
+        } else {
+          []
+        },
         drawn,
         land,
         bounds: units.bounds_to_map(bounds_of(land) else square),
@@ -162,6 +169,12 @@ fn shifted(shape: [Edge], offset: Point) -> List<Edge> {
     from: Point { x: edge.from.x + offset.x, y: edge.from.y + offset.y },
     to: Point { x: edge.to.x + offset.x, y: edge.to.y + offset.y },
   })
+}
+
+// A server's clipping leaves edges along the margin that aren't the polygon's, so only what's
+// inside the tile is used.
+fn rim_of(drawn: [Edge], land: [Edge], square: Bounds) -> List<Edge> {
+  if land.is_empty() { clip(drawn, square) } else { land }
 }
 
 fn drawn_box(drawn: [Edge], square: Bounds) -> Bounds {

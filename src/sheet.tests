@@ -98,3 +98,10 @@ test "a feature that no rule picks leaves no trace, even if it's broken" {
   expect sheet_of(drawings, with_rules(each("a,lots,zone,AE,", "a,flood,,,")))
     == Sheet { edition: none, layer_names: ["lots"] }
 }
+
+test "a hair with no land still has a setback" {
+  hair = Drawing { id: 1, rings: [[(90, 10), (140, 59), (140, 60)]] }
+  piece = sheet_of([hair], with_rules("a,lots,,,10")).pieces[0]
+  expect piece.land.is_empty()
+  expect bounds_of(piece.rim) == piece.units.bounds_to_map(shapes.bounds(590, 710, 600, 720))
+}

@@ -12,7 +12,7 @@ pub fn trim(shape: [Edge], bounds: Bounds) -> List<Edge> {
     if bounds.has(edge.from) and bounds.has(edge.to) {
       flattened.push(edge)
     } else {
-      stops = flatten(edge, bounds)
+      stops = stops_along(edge, bounds).map(stop => bounds.nearest_to(stop))
       for at in 1..stops.size { flattened.push(Edge { from: stops[at - 1], to: stops[at] }) }
     }
   }
@@ -24,9 +24,18 @@ pub fn has_land_in(shape: [Edge], bounds: Bounds) -> Bool {
   bounds_of(shape) is some(own) and own.overlaps(bounds) and twice_area(trim(shape, bounds)) != 0
 }
 
-// Returns the edge's ends and its crossings of the border's four lines, in order, each moved to the
-// nearest point in `bounds`.
-fn flatten(edge: Edge, bounds: Bounds) -> List<Point> {
+// Returns the part of each edge that's in `bounds`, and adds nothing along the border.
+pub fn clip(edges: [Edge], bounds: Bounds) -> List<Edge> {
+  edges.filter_map(edge => {
+    if bounds.has(edge.from) and bounds.has(edge.to) { return edge }
+
+    stops = stops_along(edge, bounds).filter(stop => bounds.has(stop))
+    Edge { from: try stops.first(), to: try stops.last() }
+  })
+}
+
+// Returns the edge's ends and its crossings of the border's four lines, in order.
+fn stops_along(edge: Edge, bounds: Bounds) -> List<Point> {
   (from, to) = (edge.from, edge.to)
   var stops: List<Point> = [from, to]
   for x in [bounds.low.x, bounds.high.x] {
@@ -43,7 +52,7 @@ fn flatten(edge: Edge, bounds: Bounds) -> List<Point> {
 
   (east, south) = edge.heading()
   stops.sort_by(stop => east * stop.x + south * stop.y)
-  stops.map(stop => bounds.nearest_to(stop))
+  stops
 }
 
 // Goes `part / whole` of the way from `start` to `end`. A half rounds up, so that the answer
