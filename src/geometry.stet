@@ -43,6 +43,9 @@ pub fn loop_through(corners: [Point]) -> List<Edge> {
   })
 }
 
+// Returns lines or points as loops that enclose nothing, so that they can be used as a shape.
+pub fn there_and_back(edges: [Edge]) -> List<Edge> { edges + edges.map(edge => edge.reversed()) }
+
 pub fn Edge.reversed(self) -> Edge { Edge { from: @to, to: @from } }
 
 // Whether the edge goes east, and whether it goes south, each as 1, 0 or -1.

@@ -1,22 +1,26 @@
 // Holds each tile to what its neighbors' margins show in it. That's how a tile that came empty, or
-// without one of its polygons, is told from one where there's really nothing.
+// without one of its features, is told from one where there's really nothing.
 import ./atlas { Atlas }
-import ./geometry { Bounds, Edge, Point, bounds_of, perimeter, touches, twice_area }
+import ./geometry { Bounds, Edge, Point, bounds_of, perimeter, there_and_back, touches, twice_area }
 import ./mercator { Tile, Units }
-import ./sheet { Key, Piece, Sheet }
-import ./trim { trim }
+import ./sheet { Key, Piece, RuleIndex, Sheet }
+import ./trim { clip, trim }
+import ./vector_tile { Kind }
 
 // Two tiles may draw the same land this many units apart, since each is rounded by itself.
 const slack = 3
 
-// What a polygon has in common with its piece in the next tile.
-pub type Label = named(Key) | unnamed(layer: Text, edition: Text?)
+// What a feature has in common with its piece in the next tile.
+pub type Label = named(Key) | unnamed(layer: Text, Kind, edition: Text?, picked_by: List<RuleIndex>)
 
 fn Label.fits(self, piece: Piece) -> Bool {
   match self {
     :named(key) => piece.key == key
-    :unnamed(layer, edition) =>
-      piece.key.id is :unnamed(_, _) and piece.key.layer == layer and piece.edition == edition
+    :unnamed(layer, kind, edition, picked_by) => piece.key.id is :unnamed(_, _)
+      and piece.key.layer == layer
+      and piece.key.kind == kind
+      and piece.edition == edition
+      and piece.picked_by == picked_by
   }
 }
 
@@ -38,6 +42,19 @@ pub fn beyond(drawn: [Edge], tile: Tile, units: Units) -> List<(Tile, List<Edge>
   }
 
   found
+}
+
+// The same for lines or points, which have to be as deep as a polygon's tip that isn't a sliver.
+pub fn paths_beyond(paths: [Edge], tile: Tile, units: Units) -> List<(Tile, List<Edge>)> {
+  depth = slack + 2
+  if units.extent < 2 * depth { return [] }
+
+  square = units.square_of(tile)
+  leaving = paths.filter(edge => not (square.has(edge.from) and square.has(edge.to)))
+  tile.neighbors().filter_map(neighbor => {
+    shown = clip(leaving, units.square_of(neighbor).grown(-depth))
+    if shown.is_empty() { none } else { (neighbor, there_and_back(shown)) }
+  })
 }
 
 // True if a polygon goes far enough into its own tile for a neighbor's margin to show it there.
@@ -78,7 +95,7 @@ pub fn unmet(atlas: Atlas) -> List<Overhang> {
   found
 }
 
-// Polygons with no id can only be told apart by where they are. So those that are `alike` are
+// Features with no id can only be told apart by where they are. So those that are `alike` are
 // counted, or one that lies over another could stand in for it.
 fn is_met(shape: [Edge], alike: [List<Edge>], units: Units, pieces: [Frozen<Piece>]) -> Bool {
   claim if pieces.is_empty() { not result }

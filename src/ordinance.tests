@@ -20,7 +20,7 @@ type East = sound | empty | down | renewed | redrawn(List<Tract>)
 
 shared type Servers {
   lots: List<Tract> = [Tract { id: 1, rings: [box(1000, 1000, 6000, 3000)] }],
-  zones: List<Tract> = flood_map(),
+  zones: List<Tract> = flood_map() + [pipeline(), well(5000, 1500)],
   east: East = :sound,
   calls: List<(Text, Place)> = [],
 }
@@ -65,6 +65,14 @@ fn flood(id: Int, west: Int, east: Int, zone: Str) -> Tract {
     layer: "flood",
     attributes: [("FLD_ZONE", zone)],
   }
+}
+
+fn pipeline() -> Tract {
+  Tract { id: none, rings: [[(500, 2000), (7000, 2000)]], layer: "pipelines", kind: 2 }
+}
+
+fn well(x: Int, y: Int) -> Tract {
+  Tract { id: none, rings: [[(x, y)]], layer: "wells", kind: 1 }
 }
 
 fn with_servers(scene: fn()) {
@@ -135,7 +143,8 @@ test "each rule that picks nothing is warned of, in place of the other warnings"
     expect run.exit_code == 0 and saved("restricted_m2") == ["0.00"]
     expect run.stderr.lines() == [
       "parcels: --rules line 2: the rule flood picks nothing in the tiles that were fetched",
-      "parcels: --rules line 4: the rule flood picks nothing, as no tile has the layer flod, only: flood",
+      "parcels: --rules line 4: the rule flood picks nothing, as no tile has the layer flod, "
+        + "only: flood, pipelines, wells",
       "parcels: --rules line 5: the rule flood picks nothing in the tiles that were fetched",
     ]
   })
@@ -202,7 +211,7 @@ fn lots_by_stream() {
     Tract { id: 2, rings: [box(3700, 1000, 4000, 1300)] },
     Tract { id: 3, rings: [box(1500, 1000, 1800, 1300)] },
   ]
-  Peers.zones = [Tract { id: 1, rings: [box(4200, 500, 4210, 3500)], layer: "streams" }]
+  Peers.zones = [Tract { id: 1, rings: [[(4200, 500), (4200, 3500)]], layer: "streams", kind: 2 }]
 }
 
 fn pond() -> Tract {
@@ -251,10 +260,11 @@ test "tiles within the setback count against --max-tiles, and go before those th
     expect saved("status") == ["restrictions_unknown", "final"]
     expect saved("note")[0].contains("--max-tiles") and zone_tiles_asked().size == 1
 
-    Peers.zones.push(Tract { ..pond(), id: 2 })
+    // The pond has the stream's id, and still isn't joined to it.
+    Peers.zones.push(pond())
     expect run_rules("stream,streams,,,50", "--part-gap 0 --max-tiles 1").exit_code == 1
-    expect saved("status") == ["final", "final"]
-    expect saved_restrictions() == ["streams 1 whole", "streams 2 missing_tile"]
+    expect saved("status") == ["final", "final"] and is_about("stream_m2", 927.0)
+    expect saved_restrictions() == ["streams 1 missing_tile"]
   })
 }
 
@@ -284,5 +294,79 @@ test "a setback isn't measured from where a server has clipped a polygon" {
     Peers.zones = [Tract { id: 1, rings: [ends + inside], layer: "wetlands" }]
     Peers.lots = [Tract { id: 1, rings: [box(3700, 1000, 4500, 3000)] }]
     expect run_rules("wet,wetlands,,,50").exit_code == 0 and saved("wet_m2") == ["0.00"]
+  })
+}
+
+test "a farm is measured against a flood zone, a pipeline and a well" {
+  with_servers(() => {
+    run = run_rules("flood,flood,FLD_ZONE,AE,\npipe,pipelines,,,15\nwell,wells,,,30")
+    expect run.exit_code == 0 and run.stderr.is_empty() and saved("status") == ["final"]
+    expect is_about("flood_m2", 24_890.0) and is_about("pipe_m2", 16_734.0)
+    expect is_about("well_m2", 2827.0) and is_about("restricted_m2", 41_104.0)
+    expect saved("restricted_by") == ["flood and pipe and well"]
+    expect saved_restrictions() == ["flood 1 whole"] and zone_tiles_asked().size == 2
+  })
+}
+
+test "a misspelled value is warned of, and the other rules still apply" {
+  with_servers(() => {
+    run = run_rules("flood,flood,FLD_ZONE,ae,\npipe,pipelines,,,15\nwell,wells,,,30")
+    expect run.exit_code == 0 and run.stderr.lines().size == 1 and run.stderr.contains("line 2")
+    expect saved("flood_m2") == ["0.00"] and is_about("restricted_m2", 19_561.0)
+  })
+}
+
+test "lines or points with no setback are warned of, and not subtracted" {
+  with_servers(() => {
+    run = run_rules("pipe,pipelines,,,\nwell,wells,,,0\nwell,wells,,,30")
+    expect run.exit_code == 0 and saved("pipe_m2") == ["0.00"] and is_about("well_m2", 2827.0)
+    expect run.stderr.lines().map(line => "{line}") == ["2: the rule pipe", "3: the rule well"].map(
+      rule => "parcels: --rules line {rule} picks lines or points, and has no setback to subtract them by"
+    )
+  })
+}
+
+test "a setback reaches a lot from a tile that it isn't in" {
+  with_servers(() => {
+    lots_by_stream()
+    run = run_rules("stream,streams,,,50")
+    expect run.exit_code == 0 and run.stderr.is_empty() and saved("status") == ["final", "final"]
+    expect is_about("stream_m2", 927.0) and saved("stream_m2")[1] == "0.00"
+  })
+}
+
+test "a line or a point that a margin shows has to be in the next tile, from the same edition" {
+  feature = Tract { ..each(pipeline(), well(4120, 2000)), id: each(none, some(1)), edition: "May" }
+  east: East = each(
+    East.empty,
+    East.redrawn([Tract { ..feature, edition: "June" }]),
+    East.redrawn([
+      Tract { ..feature, rings: feature.rings.map(ring => ring.map(((x, y)) => (x, y + 5))) },
+    ]),
+    East.redrawn([Tract { ..feature, rings: [box(4096, 1900, 4300, 2100)], kind: 3 }]),
+  )
+  with_servers(() => {
+    Peers.zones = [feature]
+    Peers.east = east
+    expect run_rules("pipe,{feature.layer},,,15", "--grid 5").exit_code == 1
+    expect saved("status") == ["restrictions_unknown"] and saved("pipe_m2") == [""]
+  })
+}
+
+test "a well that's only just over a border is subtracted, whichever tile has it" {
+  with_servers(() => {
+    Peers.zones = [well(each(4096, 4100), 2000)]
+    Peers.east = each(East.sound, East.empty)
+    expect run_rules("well,wells,,,30").exit_code == 0 and is_about("well_m2", 2827.0)
+  })
+}
+
+test "picked lines that name no edition are warned of" {
+  with_servers(() => {
+    expect run_rules("pipe,pipelines,,,15", "--edition-header other").stderr
+      .lines()
+      .has(
+        "parcels: the restriction server's editions weren't checked: no tile has the header other, and no picked feature has the attribute edition"
+      )
   })
 }

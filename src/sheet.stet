@@ -1,5 +1,5 @@
 // What one tile says about the parcels or restrictions in it.
-import ./geometry { Bounds, Edge, Point, bounds_of, twice_area }
+import ./geometry { Bounds, Edge, Point, bounds_of, there_and_back, twice_area }
 import ./margins { Label, Overhang }
 import ./mercator { Tile, Units, Zoom }
 import ./rules { Rule }
@@ -34,7 +34,7 @@ fn Schema.rules_picking(self, layer: Str, feature: Feature) -> List<RuleIndex> {
   picking
 }
 
-// A polygon with no id can't be matched with any other, so it's known by its place in its tile.
+// A feature with no id can't be matched with any other, so it's known by its place in its tile.
 pub type Id = named(Text) | unnamed(Tile, Size)
 
 pub fn Id.name(self) -> Text {
@@ -45,8 +45,9 @@ pub fn Id.name(self) -> Text {
 }
 
 // Pieces with the same key are parts of the same parcel or restriction.
-pub data Key { layer: Text, id: Id }
+pub data Key { layer: Text, id: Id, kind: Kind = :polygon }
 
+// A line or a point has no land and reaches nothing, so it's never followed.
 pub data Piece {
   key: Key,
   tile: Tile,
@@ -71,7 +72,7 @@ pub data Sheet {
   feature_editions: Set<Text?> = Set(),
   kinds_picked: Set<(RuleIndex, Kind)> = Set(),
 
-  // What the margin shows in other tiles, even of polygons that have no land in this one.
+  // What the margin shows in other tiles, even of features that have no land in this one.
   overhangs: Map<Overhang, List<List<Edge>>> = Map(),
 }
 
@@ -85,7 +86,6 @@ pub fn read(bytes: [u8], edition: Text?, tile: Tile, zoom: Zoom, schema: Schema)
     }
 
     units = Units.at(zoom, layer.extent) else fail Damage.bad_layer
-    square = units.square_of(tile)
     for feature in layer.features {
       picked_by = schema.rules_picking(layer.name, feature)
       if schema.rules.is_empty() {
@@ -95,46 +95,117 @@ pub fn read(bytes: [u8], edition: Text?, tile: Tile, zoom: Zoom, schema: Schema)
         continue
       }
 
-      for rule in picked_by { sheet.kinds_picked.add((rule, feature.kind)) }
-      if feature.kind != :polygon { continue }
-
-      drawn = shifted(feature.shape(), square.low)
-      name = id_of(feature, schema)
-      feature_edition = feature.attributes.get(schema.edition_field)?.text()
-      sheet.feature_editions.add(feature_edition)
-      for (into, land) in margins.beyond(drawn, tile, units) {
-        overhang = Overhang { label: label_of(layer.name, name, feature_edition), units, into }
-        sheet.overhangs.get_or_insert(overhang, []).push(land)
+      about = About {
+        layer: layer.name,
+        kind: feature.kind,
+        name: id_of(feature, schema),
+        edition: feature.attributes.get(schema.edition_field)?.text(),
+        has_setback: picked_by.any(at => schema.rules[at].setback > 0),
+        picked_by,
       }
 
-      // A hair that rounds to no land is still a piece, or the tile would seem to lack it.
-      land = trim(drawn, square)
-      if land.is_empty() and not margins.may_show(drawn, tile, units) { continue }
-      if twice_area(land) > i128(units.extent) * units.extent * 2 { fail Damage.bad_polygon }
+      sheet.feature_editions.add(about.edition)
+      for rule in about.picked_by { sheet.kinds_picked.add((rule, about.kind)) }
 
-      id: Id = if name is some(text) { :named(text) } else { :unnamed(tile, sheet.pieces.size) }
-      has_setback = picked_by.any(at => schema.rules[at].setback > 0)
-      sheet.pieces.push(Frozen.of(Piece {
-        key: Key { layer: layer.name, id },
-        tile,
-        units,
-        edition: feature_edition,
-        reaches: neighbors_reached(tile, units, drawn, land),
-        box: units.bounds_to_map(bounds_of(land) else drawn_box(drawn, square)),
-        rim: if has_setback {
-          rim_of(drawn, land, square).map(edge => units.edge_to_map(edge))
-        } else {
-          []
-        },
-        drawn,
-        land,
-        bounds: units.bounds_to_map(bounds_of(land) else square),
-        picked_by,
-      }))
+      shape = shifted(feature.shape(), units.square_of(tile).low)
+      if about.kind == :polygon {
+        sheet.add_polygon(about, shape, tile, units)
+      } else {
+        sheet.add_paths(about, shape, tile, units)
+      }
     }
   }
 
   sheet
+}
+
+// What's known of a chosen feature, apart from its shape.
+data About {
+  layer: Str,
+  kind: Kind,
+  name: Text?,
+  edition: Text?,
+  has_setback: Bool,
+  picked_by: List<RuleIndex>,
+}
+
+fn About.key_at(self, tile: Tile, place: Size) -> Key {
+  id: Id = if @name is some(text) { :named(text) } else { :unnamed(tile, place) }
+  Key { layer: @layer, id, kind: @kind }
+}
+
+fn About.label(self) -> Label {
+  if @name is some(text) {
+    :named(Key { layer: @layer, id: :named(text), kind: @kind })
+  } else {
+    :unnamed(@layer, @kind, @edition, @picked_by)
+  }
+}
+
+fn About.rim_along(self, edges: [Edge], units: Units) -> List<Edge> {
+  if @has_setback { edges.map(edge => units.edge_to_map(edge)) } else { [] }
+}
+
+fn Sheet.add_polygon(edit self, about: About, take drawn: List<Edge>, tile: Tile, units: Units) {
+  @add_overhangs(about, units, margins.beyond(drawn, tile, units))
+
+  // A hair that rounds to no land is still a piece, or the tile would seem to lack it.
+  square = units.square_of(tile)
+  land = trim(drawn, square)
+  if land.is_empty() and not margins.may_show(drawn, tile, units) { return }
+  if twice_area(land) > i128(units.extent) * units.extent * 2 { fail Damage.bad_polygon }
+
+  // A server's clipping leaves edges along the margin that aren't the polygon's, so a setback is
+  // only measured from what's inside the tile.
+  rim = about.rim_along(if land.is_empty() { clip(drawn, square) } else { land }, units)
+  @pieces.push(Frozen.of(Piece {
+    key: about.key_at(tile, @pieces.size),
+    tile,
+    units,
+    edition: about.edition,
+    reaches: neighbors_reached(tile, units, drawn, land),
+    box: units.bounds_to_map(bounds_of(land) else drawn_box(drawn, square)),
+    drawn,
+    land,
+    bounds: units.bounds_to_map(bounds_of(land) else square),
+    picked_by: about.picked_by,
+    rim,
+  }))
+}
+
+// What's in the margin is kept, since a well that's on a border may be in either tile. What's past
+// the tile's neighbors may be off the map.
+fn Sheet.add_paths(edit self, about: About, shape: [Edge], tile: Tile, units: Units) {
+  paths = clip(shape, units.square_of(tile).grown(units.extent))
+  @add_overhangs(about, units, margins.paths_beyond(paths, tile, units))
+
+  // A point's bounds need some width, to overlap the place where another tile has drawn it.
+  drawn = there_and_back(paths)
+  bounds = units.bounds_to_map((bounds_of(drawn) else return).grown(2))
+  @pieces.push(Frozen.of(Piece {
+    key: about.key_at(tile, @pieces.size),
+    tile,
+    units,
+    edition: about.edition,
+    reaches: [],
+    box: bounds,
+    drawn,
+    land: [],
+    bounds,
+    picked_by: about.picked_by,
+    rim: about.rim_along(paths, units),
+  }))
+}
+
+fn Sheet.add_overhangs(
+  edit self,
+  about: About,
+  units: Units,
+  take shown: List<(Tile, List<Edge>)>,
+) {
+  for (into, shape) in take shown {
+    @overhangs.get_or_insert(Overhang { label: about.label(), units, into }, []).push(shape)
+  }
 }
 
 // Without rules, a broken polygon spoils its tile, even in a layer that's left out.
@@ -156,25 +227,11 @@ fn id_of(feature: Feature, schema: Schema) -> Text? {
   }
 }
 
-fn label_of(layer: Str, name: Text?, edition: Text?) -> Label {
-  if name is some(text) {
-    :named(Key { layer, id: :named(text) })
-  } else {
-    :unnamed(layer, edition)
-  }
-}
-
 fn shifted(shape: [Edge], offset: Point) -> List<Edge> {
   shape.map(edge => Edge {
     from: Point { x: edge.from.x + offset.x, y: edge.from.y + offset.y },
     to: Point { x: edge.to.x + offset.x, y: edge.to.y + offset.y },
   })
-}
-
-// A server's clipping leaves edges along the margin that aren't the polygon's, so only what's
-// inside the tile is used.
-fn rim_of(drawn: [Edge], land: [Edge], square: Bounds) -> List<Edge> {
-  if land.is_empty() { clip(drawn, square) } else { land }
 }
 
 fn drawn_box(drawn: [Edge], square: Bounds) -> Bounds {

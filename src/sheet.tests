@@ -105,3 +105,17 @@ test "a hair with no land still has a setback" {
   expect piece.land.is_empty()
   expect bounds_of(piece.rim) == piece.units.bounds_to_map(shapes.bounds(590, 710, 600, 720))
 }
+
+test "a line may be drawn far off the map" {
+  far = (1 << 31) - 1
+  bytes = layer("lots", each(1, 100), [
+    Drawing { id: 1, rings: [[(-far, 0), (0, 0), (far, 1)]], kind: 2 },
+  ])
+  sheet = read(bytes, none, Tile { x: 0, y: 0 }, each(0, 16), with_rules("a,lots,,,500"))
+  expect sheet.pieces.size == 1 and sheet.pieces[0].rim.size == 2
+}
+
+test "a broken line spoils its tile if it's picked" {
+  too_long = Drawing { id: 1, rings: [[(1 << 30, 0), (1 << 31, 0)]], kind: 2 }
+  expect sheet_of([too_long], with_rules("a,lots,,,5")) fails :bad_line
+}

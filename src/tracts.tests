@@ -16,6 +16,7 @@ const origin = first_tile * extent
 pub type Corner = (Int, Int)
 type Place = (F64, F64)
 
+// With `kind` 2 the rings are lines, and with 1 each is a point.
 pub data Tract {
   id: Int?,
   rings: List<List<Corner>>,
@@ -23,6 +24,7 @@ pub data Tract {
   edition: Text? = none,
   attributes: List<(Text, Text)> = [],
   numbers: List<(Text, Int)> = [],
+  kind: Int = 3,
 }
 
 pub fn box(west: Int, north: Int, east: Int, south: Int) -> List<Corner> {
@@ -80,7 +82,11 @@ fn sides(ring: [Corner]) -> List<(Corner, Corner)> {
   List.filled_by(ring.size, at => (ring[at], ring[(at + 1) % ring.size]))
 }
 
-pub fn Tract.sides(self) -> List<(Corner, Corner)> { @rings.flat_map(ring => sides(ring)) }
+pub fn Tract.sides(self) -> List<(Corner, Corner)> {
+  @rings.flat_map(
+    ring => sides(ring).first_items(if @kind == 2 { ring.size - 1 } else { ring.size })
+  )
+}
 
 pub fn Tract.twice_area(self) -> Int { @sides().sum(((a, b)) => a.0 * b.1 - b.0 * a.1) }
 
@@ -131,10 +137,41 @@ fn clip(ring: [Place], depth: fn(Place) -> F64) -> List<Place> {
   kept
 }
 
+// Keeps the part of a line that's from `low` to `high` both ways.
+fn clip_side(a: Corner, b: Corner, low: F64, high: F64) -> (Corner, Corner)? {
+  (x, y, east, south) = (F64(a.0), F64(a.1), F64(b.0 - a.0), F64(b.1 - a.1))
+  var enters = 0.0, leaves = 1.0
+  for (start, step) in [(x, east), (y, south)] {
+    if step != 0.0 {
+      enters = max(enters, min((low - start) / step, (high - start) / step))
+      leaves = min(leaves, max((low - start) / step, (high - start) / step))
+    } else if start < low or high < start {
+      return none
+    }
+  }
+
+  if enters > leaves { return none }
+
+  (
+    rounded((x + enters * east, y + enters * south)),
+    rounded((x + leaves * east, y + leaves * south)),
+  )
+}
+
 // Returns what a server draws of the tract in one tile, counting from that tile's corner.
 pub fn Tract.cut(self, tile: Tile, margin: Int) -> Tract {
   (left, top) = (tile.x * extent - origin, tile.y * extent - origin)
   (low, high) = (F64(-margin), F64(extent + margin))
+  if @kind != 3 {
+    parts = @sides().filter_map(((a, b)) => {
+      (from, to) = try clip_side((a.0 - left, a.1 - top), (b.0 - left, b.1 - top), low, high)
+      path: List<Corner> = if @kind == 1 { [from] } else { [from, to] }
+      path
+    })
+
+    return Tract { ..self, rings: parts }
+  }
+
   rings = @rings.map(ring => {
     places = ring.map(((x, y)) => (F64(x - left), F64(y - top)))
     column = clip(clip(places, place => place.0 - low), place => high - place.0)
@@ -154,8 +191,8 @@ pub fn Tract.shows_in_margin(self, tile: Tile, neighbor: Tile) -> Bool {
 pub fn draw(tracts: [Tract], tile: Tile, margin: Int = 64) -> List<u8> {
   var layers = Map<Text, List<Drawing>>()
   for tract in tracts {
-    Tract { id, attributes, numbers, .. } = tract
-    var drawing = Drawing { id, rings: tract.cut(tile, margin).rings, attributes, numbers }
+    Tract { id, attributes, numbers, kind, .. } = tract
+    var drawing = Drawing { id, rings: tract.cut(tile, margin).rings, attributes, numbers, kind }
     if tract.edition is some(edition) { drawing.attributes.push(("edition", edition)) }
     if not drawing.rings.is_empty() { layers.get_or_insert(tract.layer, []).push(drawing) }
   }
