@@ -107,6 +107,8 @@ pub fn Tract.has_border_at(self, place: Corner, slack: F64 = 1.5) -> Bool {
   @sides().any(((a, b)) => {
     (east, south) = (F64(b.0 - a.0), F64(b.1 - a.1))
     (x, y) = (F64(place.0 - a.0), F64(place.1 - a.1))
+    if a == b { return x.hypot(y) < slack }
+
     along = ((x * east + y * south) / (east * east + south * south)).clamp(0.0, 1.0)
     (x - along * east).hypot(y - along * south) < slack
   })
