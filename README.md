@@ -59,6 +59,46 @@ stray hole or its tiles' extents differ.
 It exits with 0 if everything is whole and measured, 1 if it saved results with something missing, 2
 for a bad option, and 3 if it found no parcel or couldn't save.
 
+## Rules
+`--rules FILE` says what restricts land and how far, in place of `--restriction-layer`. It's a CSV file
+in UTF-8, such as test/sample_rules.csv:
+
+    name,layer,attribute,value,setback_m
+    flood,flood,FLD_ZONE,AE,
+    pipe,pipelines,,,15
+    well,wells,,,30
+
+The made-up county has a flood map, a pipeline and a well to try it on. While that's running:
+
+    tmp/main --site -93.621,41.595,-93.616,41.6 --out tmp/plan --rules test/sample_rules.csv \
+      --parcels 'http://127.0.0.1:8000/parcels/{z}/{x}/{y}.pbf' --zoom 16 \
+      --restrictions 'http://127.0.0.1:8000/hazards/{z}/{x}/{y}.pbf'
+
+areas.csv then has a column for each name:
+
+    parcel,status,edition,area_m2,restricted_m2,open_m2,restricted_by,note,flood_m2,pipe_m2,well_m2
+    101,final,2026-12,60004.56,10397.76,49606.80,pipe and well,,0.00,8985.79,1411.97
+    102,final,2026-12,240002.80,86971.19,153031.61,flood and pipe,,60010.21,35947.32,0.00
+
+- A name is a lowercase letter, then lowercase letters, digits or `_`, and isn't `area`, `restricted` or
+  `open`. Rules may share one. Its column has what `restricted_m2` would be if only its rules subtracted
+  anything, so land under two names is in both columns. `restricted_by` lists names.
+- A rule picks the features of its layer, or with an attribute and a value, just those that have it.
+  Text must match exactly, and a value that's sent as a number matches an equal number. A feature that
+  no rule picks isn't subtracted, followed, checked or written.
+- A rule restricts each cell whose center is in a picked polygon, or within the setback of a picked
+  polygon, line or point. The setback is 0 to 500 meters, with at most two decimals, and blank is 0.
+  Ends and corners are round.
+
+The bounding box of each of a parcel's pieces is widened by the file's largest setback, and the
+restriction tiles that overlap it are fetched and checked like those under the parcel. They count against
+`--max-tiles`, and go before the tiles that only follow a zone. Picked polygons in those boxes are
+followed and written, without their setbacks. Lines and points aren't, and need no id.
+
+A warning gives the line of each rule that picks nothing in the fetched tiles, or that picks lines or
+points but has no setback. It changes neither the rows nor the exit code. A file that's wrong is refused
+with exit code 2, before anything is fetched.
+
 ## Limits
 The program only knows what the tiles show. In these cases a row can be `final` though its areas are
 wrong, and the exit code may be 0.

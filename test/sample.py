@@ -2,6 +2,7 @@
 # Runs the built program against the sample county, whose true areas are known in meters.
 import csv
 import json
+import math
 import os
 import subprocess
 
@@ -11,11 +12,11 @@ url, lost = os.environ["URL"], set()
 sample_county.serve_sample(int(os.environ["PORT"]), lost)
 
 
-def run():
+def run(second="restrictions", options=("--restriction-zoom", "15")):
     done = subprocess.run([
         os.environ["PROGRAM"], "--site", "-93.621,41.595,-93.616,41.6", "--out", "plan",
         "--parcels", url + "/parcels/{z}/{x}/{y}.pbf", "--zoom", "16",
-        "--restrictions", url + "/restrictions/{z}/{x}/{y}.pbf", "--restriction-zoom", "15",
+        "--restrictions", f"{url}/{second}" + "/{z}/{x}/{y}.pbf", *options,
     ])
     rows = {row["parcel"]: row for row in csv.DictReader(open("plan/areas.csv"))}
     return done.returncode, rows, json.load(open("plan/outlines.geojson"))["features"]
@@ -52,6 +53,20 @@ for feature in features:
     pieces = sum(float(piece["area_units"]) for piece in about["pieces"])
     zoom = 16 if about["kind"] == "parcel" else 15
     assert area_in_units(feature, zoom) == float(about["area_units"]) == pieces, about
+
+# The well is on the line between two parcels.
+code, rows, _ = run("hazards", ["--rules", os.path.join(os.path.dirname(__file__), "sample_rules.csv")])
+assert code == 0
+half_well = math.pi * 30**2 / 2
+true_areas = {
+    "101": (9000 + half_well, 0, 9000, half_well),
+    "102": (87_000, 60_000, 36_000, 0),
+    "103": (140_000 + half_well, 140_000, 0, half_well),
+    "104": (0, 0, 0, 0),
+}
+for parcel, areas in true_areas.items():
+    for name, area in zip(["restricted", "flood", "pipe", "well"], areas):
+        assert abs(float(rows[parcel][f"{name}_m2"]) - area) <= area / 100, rows[parcel]
 
 lost.add(f"/parcels/{features[1]['properties']['pieces'][-1]['tile']}.pbf")
 code, rows, _ = run()

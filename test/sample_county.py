@@ -1,10 +1,10 @@
-"""Two made-up tile servers, for the tests and for trying the program.
+"""Made-up tile servers, for the tests and for trying the program.
 
     python3 test/sample_county.py PORT
 
-It serves /parcels/{z}/{x}/{y}.pbf and /restrictions/{z}/{x}/{y}.pbf for ten minutes. Like a real
-server, it clips with a margin, rounds each tile by itself and gzips. It shares no code with the
-program.
+It serves /parcels/{z}/{x}/{y}.pbf, and the same under /restrictions and /hazards, for ten minutes.
+Like a real server, it clips with a margin, rounds each tile by itself and gzips. It shares no code
+with the program.
 """
 import collections
 import gzip
@@ -15,6 +15,7 @@ import threading
 import time
 
 MARGIN = 64
+POINT, LINE, POLYGON = 1, 2, 3
 
 # Shapes are in meters east and south of this place, and turned so that no edge follows a border.
 LONGITUDE, LATITUDE = -93.62, 41.6
@@ -57,6 +58,19 @@ def clip(ring, low, high):
     return ring
 
 
+def clip_line(line, low, high):
+    """Returns the stretches of a line that are in a rectangle."""
+    parts = []
+    for a, b in zip(line, line[1:] or line):
+        if kept := clip([a, b], low, high):
+            kept.sort(key=lambda point: math.dist(a, point))
+            if parts and parts[-1][-1] == a:
+                parts[-1].append(kept[-1])
+            else:
+                parts.append([kept[0]] if a == b else [kept[0], kept[-1]])
+    return parts
+
+
 def varint(number):
     return bytes([number]) if number < 128 else bytes([number & 127 | 128]) + varint(number >> 7)
 
@@ -67,7 +81,7 @@ def field(number, value):
     return varint(number * 8 + 2) + varint(len(value)) + value
 
 
-def commands(rings):
+def commands(rings, kind=POLYGON):
     numbers, pen = [], (0, 0)
     for ring in rings:
         for at, point in enumerate(ring):
@@ -75,14 +89,23 @@ def commands(rings):
             steps = (point[0] - pen[0], point[1] - pen[1])
             numbers += [2 * step if step >= 0 else -2 * step - 1 for step in steps]
             pen = point
-        numbers.append(15)
+        if kind == POLYGON:
+            numbers.append(15)
     return b"".join(map(varint, numbers))
 
 
 def cut(features, zoom, extent):
-    """Returns the bytes of each tile, given each feature as (layer, id, rings)."""
+    """Returns the bytes of each tile, given each feature as (layer, id, rings).
+
+    That may be followed by its kind, and then by its FLD_ZONE.
+    """
     tiles = collections.defaultdict(lambda: collections.defaultdict(list))
-    for layer, number, rings in features:
+    zones = sorted({feature[4] for feature in features if len(feature) > 4})
+    values = b"".join(field(4, field(1, zone.encode())) for zone in zones)
+    attributes = field(3, b"FLD_ZONE") + values if zones else b""
+    for layer, number, rings, *more in features:
+        kind = more[0] if more else POLYGON
+        tags = field(2, bytes([0, zones.index(more[1])])) if more[1:] else b""
         rings = [[on_map(*degrees(*point), extent << zoom) for point in ring] for ring in rings]
         columns, rows = (
             range(int(min(values) - MARGIN) // extent, int(max(values) + MARGIN) // extent + 1)
@@ -91,23 +114,26 @@ def cut(features, zoom, extent):
         for x, y in ((x, y) for x in columns for y in rows):
             left, top = x * extent, y * extent
             low, high = (left - MARGIN, top - MARGIN), (left + extent + MARGIN, top + extent + MARGIN)
-            parts = [clip(ring, low, high) for ring in rings]
+            if kind == POLYGON:
+                parts = [clip(ring, low, high) for ring in rings]
+            else:
+                parts = [part for line in rings for part in clip_line(line, low, high)]
             parts = [[(round(a) - left, round(b) - top) for a, b in part] for part in parts if part]
             if parts:
-                feature = field(1, number) + field(3, 3) + field(4, commands(parts))
+                feature = field(1, number) + tags + field(3, kind) + field(4, commands(parts, kind))
                 tiles[f"{zoom}/{x}/{y}"][layer].append(field(2, feature))
     return {
         name: b"".join(
-            field(3, field(15, 2) + field(1, layer.encode()) + b"".join(items) + field(5, extent))
+            field(3, field(15, 2) + field(1, layer.encode()) + b"".join(items) + attributes + field(5, extent))
             for layer, items in layers.items()
         )
         for name, layers in tiles.items()
     }
 
 
-def serve(port, parcels, restrictions, lost=()):
-    """Starts both servers on one port. A path that's in `lost` gets a 404."""
-    servers = {"parcels": parcels, "restrictions": restrictions}
+def serve(port, parcels, restrictions, lost=(), hazards=None):
+    """Starts the servers on one port. A path that's in `lost` gets a 404."""
+    servers = {"parcels": parcels, "restrictions": restrictions, "hazards": hazards or {}}
 
     class Tiles(http.server.BaseHTTPRequestHandler):
         protocol_version = "HTTP/1.1"
@@ -148,7 +174,14 @@ def serve_sample(port, lost=()):
         ("flood", 1, [rectangle(600, -2000, 900, 3000)]),
         ("utility", 1, [rectangle(-500, 100, 2500, 120)]),
     ]
-    serve(port, cut(parcels, 16, 4096), cut(restrictions, 15, 8192), lost)
+    hazards = [
+        ("flood", 1, [rectangle(600, -2000, 900, 3000)], POLYGON, "AE"),
+        ("flood", 2, [rectangle(-2000, -2000, 600, 3000)], POLYGON, "X"),
+        ("flood", 3, [rectangle(900, -2000, 3000, 3000)], POLYGON, "X"),
+        ("pipelines", 0, [[(-500, 110), (2500, 110)]], LINE),
+        ("wells", 0, [[(150, 200)]], POINT),
+    ]
+    serve(port, cut(parcels, 16, 4096), cut(restrictions, 15, 8192), lost, cut(hazards, 16, 4096))
 
 
 if __name__ == "__main__":
