@@ -1,12 +1,12 @@
 // Works out how much of a parcel is open.
 import ./atlas { Atlas }
+import ./covers { Cover, covers_of, runs_of }
 import ./flaws { Flaw, check_pieces, check_tiles, has_every_tile, tiles_agree }
-import ./geometry { Bounds, Edge, Point }
+import ./geometry { Bounds, Point }
 import ./grid { Cell, Run }
 import ./margins { Overhang }
 import ./mercator { Length, Meters, Tile }
 import ./rules { MapRule, largest_setback }
-import ./setback
 import ./sheet { Key, Piece }
 import ./stitch { SquareMeters, Stitched }
 
@@ -251,80 +251,24 @@ fn count_on_grid(
   if cells == 0 { return :grid_too_coarse }
 
   whole = parcel.square_meters()
-  covers = polygon_covers(restrictions, rules, cell, bounds)
-    + setback_covers(restrictions, rules, cell, bounds)
-  areas = share_out(whole, grid.count_open(land, covers.flat_map(cover => cover.runs)), cells)
+  found = covers_of(restrictions, rules, cell, bounds)
+  areas = share_out(whole, grid.count_open(land, found.flat_map(cover => cover.runs)), cells)
+  :measured(areas, shares_of(whole, land, found))
+}
 
+// Returns a share for each name that restricts some of the land, in order.
+fn shares_of(whole: SquareMeters, land: [Run], found: [Cover]) -> List<Share> {
+  cells = grid.count_cells(land)
   var shares = List<Share>()
-  for name in Set.of(covers.flat_map(cover => cover.names)).keys().sorted() {
-    named = covers.filter(cover => cover.names.has(name))
-    open_cells = grid.count_open(land, named.flat_map(cover => cover.runs))
+  for name in Set.of(found.flat_map(cover => cover.names)).keys().sorted() {
+    runs = found.flat_map(cover => if cover.names.has(name) { cover.runs[..] } else { [] })
+    open_cells = grid.count_open(land, runs)
     if open_cells < cells {
       shares.push(Share { name, area: share_out(whole, open_cells, cells).restricted })
     }
   }
 
-  :measured(areas, shares)
-}
-
-// Some cells that are restricted under each of these names.
-data Cover { names: List<Text>, runs: List<Run> }
-
-fn polygon_covers(
-  pieces: [Frozen<Piece>],
-  rules: [MapRule],
-  cell: Cell,
-  bounds: Bounds,
-) -> List<Cover> {
-  pieces.filter_map(piece => if piece.bounds.overlaps(bounds) {
-    Cover { names: names_of(piece, rules), runs: runs_of(piece, cell, bounds) }
-  } else {
-    none
-  })
-}
-
-fn setback_covers(
-  pieces: [Frozen<Piece>],
-  rules: [MapRule],
-  cell: Cell,
-  bounds: Bounds,
-) -> List<Cover> {
-  var rims = List.filled(rules.size, List<[Edge]>())
-  for piece in pieces {
-    for at in piece.picked_by {
-      distance = rules[at].setback
-      if distance > 0 and piece.bounds.overlaps(bounds.grown(distance)) { rims[at].push(piece.rim) }
-    }
-  }
-
-  var covers = List<Cover>()
-  for at, rule in rules {
-    if not rims[at].is_empty() {
-      covers.push(Cover {
-        names: [rule.name],
-        runs: setback.runs_near(rims[at], rule.setback, cell, bounds),
-      })
-    }
-  }
-
-  covers
-}
-
-fn names_of(piece: Piece, rules: [MapRule]) -> List<Text> {
-  if piece.picked_by.is_empty() {
-    [piece.key.layer]
-  } else {
-    piece.picked_by.map(at => rules[at].name)
-  }
-}
-
-fn runs_of(piece: Piece, cell: Cell, within: Bounds) -> List<Run> {
-  // Of a large restriction, few edges are in any one parcel's rows.
-  rows = piece.units.around(within)
-  shape =
-    piece.land.filter(edge => edge.is_in_rows_of(rows)).map(edge => piece.units.edge_to_map(edge))
-
-  grid.runs_of(shape, cell, within)
+  shares
 }
 
 // The grid only gives the share that's open, so a parcel with no restriction keeps its exact area.
