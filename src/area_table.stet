@@ -1,8 +1,8 @@
 // Writes the table of areas, as CSV for a spreadsheet.
 import csv
 import ./flaws
-import ./measure { Share, Verdict }
-import ./stitch { SquareMeters, Stitched }
+import ./measure { Verdict, area_under }
+import ./stitch { Stitched }
 
 const header: List<Text> = [
   "parcel", "status", "edition", "area_m2", "restricted_m2", "open_m2", "restricted_by", "note",
@@ -49,12 +49,15 @@ fn row_of(parcel: Stitched, verdict: Verdict) -> List<Text> {
 }
 
 fn cells_by_name(verdict: Verdict, names: [Text]) -> List<Text> {
-  names.map(name => if verdict is :measured(_, shares) { "{area_under(name, shares)}" } else { "" })
-}
+  claim result.size == names.size and every at, name in names {
+    if verdict is :measured(_, shares) {
+      result[at] == "{area_under(name, shares)}"
+    } else {
+      result[at].is_empty()
+    }
+  }
 
-// A name that restricts none of the parcel has no share.
-fn area_under(name: Str, shares: [Share]) -> SquareMeters {
-  shares.first_where(share => share.name == name)?.area else 0
+  names.map(name => if verdict is :measured(_, shares) { "{area_under(name, shares)}" } else { "" })
 }
 
 fn status_and_note(verdict: Verdict) -> (Text, Text) {

@@ -130,6 +130,8 @@ pub fn gather(
   var atlas = Atlas { zoom, part_gap }, wave = areas_by_tile.keys()
   atlas.record(wave, fetch(wave))
 
+  prove count_outside(atlas.answers.keys(), zoom, areas) == 0
+
   var tiles_left: Int = max_tiles
   around = Set.of(mercator.tiles_under_any(surroundings, zoom))
   wave += atlas.ask(around, areas, edit tiles_left, fetch)
@@ -141,6 +143,10 @@ pub fn gather(
     invariant atlas.answers.keys() == done + wave
     invariant every tile, _ in areas_by_tile { atlas.answers.has(tile) }
     invariant every key, pieces in followed { pieces == pieces_of(atlas.answers, key, done) }
+    invariant atlas.is_cut_short or every tile in around {
+      if tile.is_on_map(zoom) { atlas.answers.has(tile) }
+    }
+
     invariant atlas.is_cut_short or every tile: Tile {
       if reaches(followed, tile) and tile.is_on_map(zoom)
           or is_near_any(tile, followed, zoom, part_gap) {
@@ -155,13 +161,13 @@ pub fn gather(
     spec done = done + wave
     spec before = atlas.answers
     wave = atlas.ask(reached, areas, edit tiles_left, fetch)
-    if wave.is_empty() { return Atlas { ..atlas, followed } }
-
     prove every key: Key {
       pieces_of(atlas.answers, key, done) == pieces_of(before, key, done)
     } by {
       same_pieces(before, atlas.answers, key, done)
     }
+
+    if wave.is_empty() { return Atlas { ..atlas, followed } }
   }
 }
 
@@ -174,6 +180,29 @@ fn Atlas.ask(
   edit tiles_left: Int,
   fetch: fn([Tile]) -> List<Answer>,
 ) -> List<Tile> {
+  proved require tiles_left >= 0
+  proved require every tile: Tile {
+    if is_under_any(tile, @zoom, areas) { @answers.has(tile) }
+  }
+
+  claim @zoom == old @zoom and @part_gap == old @part_gap
+  claim @answers.keys() == (old @answers).keys() + result
+  claim every tile: Tile {
+    if (old @answers).has(tile) { identical(@answers.get(tile), (old @answers).get(tile)) }
+  }
+
+  claim every tile in result { not (old @answers).has(tile) }
+  claim tiles_left == old tiles_left - result.size >= 0
+  claim count_outside(@answers.keys(), @zoom, areas)
+    == count_outside((old @answers).keys(), @zoom, areas) + result.size
+  claim if @is_cut_short {
+    old @is_cut_short or tiles_left == 0
+  } else {
+    not old @is_cut_short and every tile in wanted {
+      if tile.is_on_map(@zoom) { @answers.has(tile) }
+    }
+  }
+
   var wave = wanted.keys().filter(tile => tile.is_on_map(@zoom) and not @answers.has(tile))
   if wave.size > tiles_left {
     wave = nearest(wave, areas, @zoom, tiles_left)

@@ -1,12 +1,86 @@
 // Finds the cells that restrictions and their setbacks cover, and the names that each is under.
 import ./geometry { Bounds, Edge }
 import ./grid { Cell, Run }
+import ./mercator { Length }
 import ./rules { MapRule }
 import ./setback
 import ./sheet { Piece }
 
 // Some cells that are restricted under each of these names.
 pub data Cover { names: List<Text>, runs: List<Run> }
+
+// The cells that are restricted under this name, or under any name if it's none.
+pub spec fn restricted_runs(
+  pieces: [Frozen<Piece>],
+  rules: [MapRule],
+  name: Text?,
+  cell: Cell,
+  bounds: Bounds,
+) -> [Run] {
+  rims = rims_by_rule(pieces, rules, bounds)
+  if rims.size != rules.size { return [] }  // This is never so, if that call returns.
+
+  pieces.flat_map(piece => polygon_runs(piece, rules, name, cell, bounds))
+    + range_list(0, rules.size)
+      .flat_map(at => setback_runs(rims[at], rules[at], name, cell, bounds))
+}
+
+spec fn polygon_runs(
+  piece: Piece,
+  rules: [MapRule],
+  name: Text?,
+  cell: Cell,
+  bounds: Bounds,
+) -> [Run] {
+  if piece.bounds.overlaps(bounds)
+      and (name is none or name is some(text) and is_named(piece, rules, text)) {
+    runs_of(piece, cell, bounds)
+  } else {
+    []
+  }
+}
+
+// Without rules, a piece goes by its layer's name.
+spec fn is_named(piece: Piece, rules: [MapRule], name: Text) -> Bool {
+  if piece.picked_by.is_empty() {
+    piece.key.layer == name
+  } else {
+    any at in piece.picked_by { at < rules.size and rules[at].name == name }
+  }
+}
+
+spec fn setback_runs(
+  rims: [[Edge]],
+  rule: MapRule,
+  name: Text?,
+  cell: Cell,
+  bounds: Bounds,
+) -> [Run] {
+  if not rims.is_empty() and (name is none or name == rule.name) {
+    setback.runs_near(rims, rule.setback, cell, bounds)
+  } else {
+    []
+  }
+}
+
+spec fn rims_near(
+  pieces: [Frozen<Piece>],
+  rule: Int,
+  distance: Length,
+  bounds: Bounds,
+) -> [[Edge]] {
+  pieces
+    .filter(piece => piece.picked_by.has(rule) and may_reach(piece, distance, bounds))
+    .map(piece => piece.rim[..])
+}
+
+pub spec fn runs_under(covers: [Cover], name: Text?) -> [Run] {
+  covers.flat_map(cover => if name is some(text) and not cover.names.has(text) {
+    []
+  } else {
+    cover.runs
+  })
+}
 
 // Only the cells in `bounds` are sure to be there.
 pub fn covers_of(
@@ -15,7 +89,13 @@ pub fn covers_of(
   cell: Cell,
   bounds: Bounds,
 ) -> List<Cover> {
-  polygon_covers(pieces, rules, cell, bounds) + setback_covers(pieces, rules, cell, bounds)
+  claim every cover in result { not cover.names.is_empty() }
+  claim every name: Text? {
+    runs_under(result, name) == restricted_runs(pieces, rules, name, cell, bounds)
+  }
+
+  polygon_covers(pieces, rules, cell, bounds)
+    + setback_covers(rims_by_rule(pieces, rules, bounds), rules, cell, bounds)
 }
 
 fn polygon_covers(
@@ -24,8 +104,19 @@ fn polygon_covers(
   cell: Cell,
   bounds: Bounds,
 ) -> List<Cover> {
+  claim every cover in result { not cover.names.is_empty() }
+  claim every name: Text? {
+    runs_under(result, name)
+      == pieces.flat_map(piece => polygon_runs(piece, rules, name, cell, bounds))
+  }
+
   var covers = List<Cover>()
-  for piece in pieces {
+  for at, piece in pieces {
+    invariant every name: Text? {
+      runs_under(covers, name)
+        == pieces[..at].flat_map(done => polygon_runs(done, rules, name, cell, bounds))
+    }
+
     if piece.bounds.overlaps(bounds) {
       covers.push(Cover { names: names_of(piece, rules), runs: runs_of(piece, cell, bounds) })
     }
@@ -35,6 +126,9 @@ fn polygon_covers(
 }
 
 fn names_of(piece: Piece, rules: [MapRule]) -> List<Text> {
+  claim not result.is_empty()
+    and every name: Text { result.has(name) == is_named(piece, rules, name) }
+
   if piece.picked_by.is_empty() {
     [piece.key.layer]
   } else {
@@ -52,14 +146,25 @@ pub fn runs_of(piece: Piece, cell: Cell, within: Bounds) -> List<Run> {
 }
 
 fn setback_covers(
-  pieces: [Frozen<Piece>],
+  rims: [List<[Edge]>],
   rules: [MapRule],
   cell: Cell,
   bounds: Bounds,
 ) -> List<Cover> {
-  rims = rims_by_rule(pieces, rules, bounds)
+  proved require rims.size == rules.size
+  claim every cover in result { not cover.names.is_empty() }
+  claim every name: Text? {
+    runs_under(result, name) == range_list(0, rules.size)
+      .flat_map(at => setback_runs(rims[at], rules[at], name, cell, bounds))
+  }
+
   var covers = List<Cover>()
   for at, rule in rules {
+    invariant every name: Text? {
+      runs_under(covers, name) == range_list(0, at)
+        .flat_map(done => setback_runs(rims[done], rules[done], name, cell, bounds))
+    }
+
     if not rims[at].is_empty() {
       runs = setback.runs_near(rims[at], rule.setback, cell, bounds)
       covers.push(Cover { names: [rule.name], runs })
@@ -71,13 +176,35 @@ fn setback_covers(
 
 // Returns what each rule's setback may reach `bounds` from.
 fn rims_by_rule(pieces: [Frozen<Piece>], rules: [MapRule], bounds: Bounds) -> List<List<[Edge]>> {
+  claim result.size == rules.size
+  claim every at, rule in rules { result[at] == rims_near(pieces, at, rule.setback, bounds) }
+
   var rims = List.filled(rules.size, List<[Edge]>())
-  for piece in pieces {
-    for at in piece.picked_by {
-      distance = rules[at].setback
-      if distance > 0 and piece.bounds.overlaps(bounds.grown(distance)) { rims[at].push(piece.rim) }
+  for place, piece in pieces {
+    invariant rims.size == rules.size
+    invariant every at, rule in rules {
+      rims[at] == rims_near(pieces[..place], at, rule.setback, bounds)
+    }
+
+    spec before = rims
+    for done, at in piece.picked_by {
+      invariant rims.size == rules.size
+      invariant every other, rule in rules {
+        rims[other]
+          == if piece.picked_by[..done].has(other) and may_reach(piece, rule.setback, bounds) {
+            before[other] + [piece.rim[..]]
+          } else {
+            before[other]
+          }
+      }
+
+      if may_reach(piece, rules[at].setback, bounds) { rims[at].push(piece.rim) }
     }
   }
 
   rims
+}
+
+fn may_reach(piece: Piece, distance: Length, bounds: Bounds) -> Bool {
+  distance > 0 and piece.bounds.overlaps(bounds.grown(distance))
 }

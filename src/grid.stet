@@ -58,6 +58,20 @@ pub spec fn open_between(restricted: [Run], row: Int, start: Int, end: Int) -> I
   range_list(start, end).count(column => not is_in_any(restricted, row, column))
 }
 
+pub spec fn open_in(land: [Run], restricted: [Run]) -> Int {
+  land.sum(run => open_between(restricted, run.row, run.start, run.end))
+}
+
+pub proof fn more_opens_nothing(land: [Run], fewer: [Run], more: [Run]) {
+  require every run in fewer { more.has(run) }
+  claim open_in(land, more) <= open_in(land, fewer)
+}
+
+pub proof fn two_take_at_most_their_sum(land: [Run], one: [Run], other: [Run]) {
+  claim open_in(land, one) + open_in(land, other)
+    <= open_in(land, one + other) + land.sum(run => run.end - run.start)
+}
+
 // Returns how many of the land's cells are in none of the restricted runs.
 pub fn count_open(land: [Run], restricted: [Run]) -> Int {
   // A cell is taken off if it's restricted, and just once, however many restrictions it's under.

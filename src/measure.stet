@@ -1,6 +1,6 @@
 // Works out how much of a parcel is open.
 import ./atlas { Atlas }
-import ./covers { Cover, covers_of, runs_of }
+import ./covers { Cover, covers_of, restricted_runs, runs_of, runs_under }
 import ./flaws { Flaw, check_pieces, check_tiles, has_every_tile, tiles_agree }
 import ./geometry { Bounds, Point }
 import ./grid { Cell, Run }
@@ -37,6 +37,7 @@ pub type Restrictions {
   mixed: Set<Key>,
 }
   claim every rule in @rules { rule.setback <= @largest_setback }
+  claim @largest_setback == 0 or any rule in @rules { rule.setback == @largest_setback }
   claim has_mixed_keys(@mixed, @atlas)
   claim every overhang: Overhang {
     if margins.is_dropped(@atlas, overhang) { @open_cuts.has(overhang.into) }
@@ -47,7 +48,7 @@ pub fn Restrictions.of(
   outlines: [Stitched],
   rules: [MapRule] = [],
 ) -> Restrictions {
-  claim identical(result.atlas, old atlas)
+  claim identical(result.atlas, old atlas) and result.rules == rules
 
   // A polygon with no id is never joined, so all of its cuts look open. Its margins are still
   // checked, as are those of the polygons that weren't followed.
@@ -110,8 +111,24 @@ pub fn measure(parcel: Stitched, restrictions: Restrictions, cell: Cell) -> Verd
       and tiles_agree(restrictions.atlas, tiles)
   }
 
-  // Nor does it get one if one of those has dropped a restriction that a margin shows there,
-  // whether or not that has an id.
+  // So no rule's setback stops at a tile's border.
+  claim if result is :measured(_, _) {
+    every rule in restrictions.rules {
+      every piece in parcel.pieces {
+        every tile: Tile {
+          zoom = restrictions.atlas.zoom
+          if rule.setback > 0
+              and tile.is_on_map(zoom)
+              and mercator.is_within(tile, zoom, piece.box, rule.setback) {
+            restrictions.atlas.answers.get(tile) is some(:sheet(_))
+          }
+        }
+      }
+    }
+  }
+
+  // Nor does it get an area if one of those tiles has dropped a restriction that a margin shows
+  // there, whether or not that has an id.
   claim if result is :measured(_, _) {
     every overhang: Overhang {
       if margins.is_dropped(restrictions.atlas, overhang) {
@@ -134,17 +151,13 @@ pub fn measure(parcel: Stitched, restrictions: Restrictions, cell: Cell) -> Verd
     result is not :parcel_flaw(_)
   }
 
-  // Its open area is the share of its cells that no piece in any of those tiles restricts.
-  claim if result is :measured(areas, _) {
-    bounds = parcel.bounds()
+  // Its areas are the shares of its cells that the pieces in those tiles restrict.
+  claim if result is :measured(areas, shares) {
     pieces = restrictions.tiles_for(parcel).flat_map(tile => restrictions.atlas.pieces_in(tile))
-    areas.whole == parcel.square_meters()
-      and is_shared_out(
-        areas,
-        land_runs(parcel, cell, bounds),
-        restricted_runs(pieces, cell, bounds),
-      )
+    is_counted(areas, shares, parcel, pieces, restrictions.rules, cell)
   }
+
+  claim if result is :measured(areas, shares) { are_consistent(areas.restricted.units, shares) }
 
   if parcel.flaw is some(flaw) { return :parcel_flaw(flaw) }
 
@@ -177,18 +190,44 @@ spec fn land_runs(parcel: Stitched, cell: Cell, bounds: Bounds) -> [Run] {
   parcel.pieces.flat_map(piece => runs_of(piece, cell, bounds))
 }
 
-spec fn restricted_runs(pieces: [Frozen<Piece>], cell: Cell, bounds: Bounds) -> [Run] {
-  pieces.flat_map(piece => if piece.bounds.overlaps(bounds) {
-    runs_of(piece, cell, bounds)
-  } else {
-    []
-  })
+// The open area is the share of the cells that no piece or setback restricts, and each name has the
+// area that would be restricted if there were no other.
+spec fn is_counted(
+  areas: Areas,
+  shares: [Share],
+  parcel: Stitched,
+  pieces: [Frozen<Piece>],
+  rules: [MapRule],
+  cell: Cell,
+) -> Bool {
+  bounds = parcel.bounds()
+  land = land_runs(parcel, cell, bounds)
+  areas.whole == parcel.square_meters()
+    and cells_in(land) > 0
+    and areas.restricted.units
+      == taken(areas.whole.units, land, restricted_runs(pieces, rules, none, cell, bounds))
+    and every name: Text {
+      area_under(name, shares).units
+        == taken(areas.whole.units, land, restricted_runs(pieces, rules, name, cell, bounds))
+    }
 }
 
-spec fn is_shared_out(areas: Areas, land: [Run], restricted: [Run]) -> Bool {
-  cells = land.sum(run => run.end - run.start)
-  open_cells = land.sum(run => grid.open_between(restricted, run.row, run.start, run.end))
-  cells > 0 and areas.open.units == areas.whole.units * open_cells / cells
+spec fn cells_in(land: [Run]) -> Int { land.sum(run => run.end - run.start) }
+
+// What's left of `whole` when the open cells have had their share of it, rounded down.
+spec fn taken(whole: Int, land: [Run], restricted: [Run]) -> Int {
+  if cells_in(land) > 0 {
+    whole - whole * grid.open_in(land, restricted) / cells_in(land)
+  } else {
+    0
+  }
+}
+
+// The restricted area is at least each name's, and at most their sum, which has no name twice.
+spec fn are_consistent(restricted: Int, shares: [Share]) -> Bool {
+  restricted <= shares.sum(share => share.area.units) and every at, share in shares {
+    0 <= share.area.units <= restricted and every other in shares[..at] { other.name != share.name }
+  }
 }
 
 // The tiles under the parcel, and then the others on the map that are within the largest setback.
@@ -232,15 +271,8 @@ fn count_on_grid(
   cell: Cell,
 ) -> Verdict {
   claim match result {
-    :measured(areas, _) => {
-      bounds = parcel.bounds()
-      areas.whole == parcel.square_meters()
-        and is_shared_out(
-          areas,
-          land_runs(parcel, cell, bounds),
-          restricted_runs(restrictions, cell, bounds),
-        )
-    }
+    :measured(areas, shares) => is_counted(areas, shares, parcel, restrictions, rules, cell)
+      and are_consistent(areas.restricted.units, shares)
     :grid_too_coarse => land_runs(parcel, cell, parcel.bounds()).is_empty()
     else => false
   }
@@ -252,23 +284,105 @@ fn count_on_grid(
 
   whole = parcel.square_meters()
   found = covers_of(restrictions, rules, cell, bounds)
-  areas = share_out(whole, grid.count_open(land, found.flat_map(cover => cover.runs)), cells)
+  restricted = found.flat_map(cover => cover.runs)
+  prove restricted == runs_under(found, none)
+  areas = share_out(whole, grid.count_open(land, restricted), cells)
   :measured(areas, shares_of(whole, land, found))
 }
 
 // Returns a share for each name that restricts some of the land, in order.
 fn shares_of(whole: SquareMeters, land: [Run], found: [Cover]) -> List<Share> {
+  require whole >= 0
+  proved require cells_in(land) > 0 and every cover in found { not cover.names.is_empty() }
+  claim every name: Text {
+    area_under(name, result).units == taken(whole.units, land, runs_under(found, name))
+  }
+
+  claim are_consistent(taken(whole.units, land, runs_under(found, none)), result)
+
   cells = grid.count_cells(land)
+  names = names_in(found)
   var shares = List<Share>()
-  for name in Set.of(found.flat_map(cover => cover.names)).keys().sorted() {
+  spec var so_far: [Run] = []
+  proof nothing_takes_nothing(whole.units, land)
+  for at, name in names {
+    invariant every share in shares {
+      names[..at].has(share.name)
+        and share.area.units == taken(whole.units, land, runs_under(found, share.name))
+    }
+
+    invariant every done in names[..at] {
+      (any share in shares { share.name == done })
+        or taken(whole.units, land, runs_under(found, done)) == 0
+    }
+
+    invariant every i, share in shares {
+      0 <= share.area.units <= taken(whole.units, land, runs_under(found, none))
+        and every other in shares[..i] { other.name != share.name }
+    }
+
+    invariant so_far == names[..at].flat_map(done => runs_under(found, done))
+    invariant taken(whole.units, land, so_far) <= shares.sum(share => share.area.units)
+
     runs = found.flat_map(cover => if cover.names.has(name) { cover.runs[..] } else { [] })
+    prove runs == runs_under(found, name)
     open_cells = grid.count_open(land, runs)
     if open_cells < cells {
       shares.push(Share { name, area: share_out(whole, open_cells, cells).restricted })
     }
+
+    proof more_takes_more(whole.units, land, runs, runs_under(found, none))
+    proof two_take_at_most_their_sum(whole.units, land, so_far, runs)
+    spec so_far = so_far + runs
+  }
+
+  prove every cover in found {
+    names.has(cover.names[0]) and every run in cover.runs {
+      runs_under(found, cover.names[0]).has(run) and so_far.has(run)
+    }
+  }
+
+  proof more_takes_more(whole.units, land, runs_under(found, none), so_far)
+  prove every name: Text {
+    if not names.has(name) { runs_under(found, name) == [] }
   }
 
   shares
+}
+
+fn names_in(found: [Cover]) -> List<Text> {
+  claim every name: Text {
+    result.has(name) == any cover in found { cover.names.has(name) }
+  }
+
+  claim every at, name in result { not result[..at].has(name) }
+
+  Set.of(found.flat_map(cover => cover.names)).keys().sorted()
+}
+
+// A name that restricts none of the parcel has no share.
+pub fn area_under(name: Str, shares: [Share]) -> SquareMeters {
+  shares.first_where(share => share.name == name)?.area else 0
+}
+
+proof fn nothing_takes_nothing(whole: Int, land: [Run]) {
+  require whole >= 0
+  claim taken(whole, land, []) == 0
+}
+
+proof fn more_takes_more(whole: Int, land: [Run], fewer: [Run], more: [Run]) {
+  require whole >= 0 and every run in fewer { more.has(run) }
+  claim taken(whole, land, fewer) <= taken(whole, land, more)
+
+  grid.more_opens_nothing(land, fewer, more)
+}
+
+// This depends on the open area being rounded down.
+proof fn two_take_at_most_their_sum(whole: Int, land: [Run], one: [Run], other: [Run]) {
+  require whole >= 0
+  claim taken(whole, land, one + other) <= taken(whole, land, one) + taken(whole, land, other)
+
+  grid.two_take_at_most_their_sum(land, one, other)
 }
 
 // The grid only gives the share that's open, so a parcel with no restriction keeps its exact area.

@@ -17,6 +17,11 @@ pub data Schema {
 // A rule is known by its place among the schema's.
 pub type RuleIndex = Size
 
+pub type PickedBy = List<RuleIndex>
+  where every i in 0..it.size {
+    every j in 0..i { it[j] < it[i] }
+  }
+
 fn Schema.has_layer(self, name: Str) -> Bool {
   if @rules.is_empty() {
     @layers.is_empty() or @layers.has(name)
@@ -25,7 +30,7 @@ fn Schema.has_layer(self, name: Str) -> Bool {
   }
 }
 
-fn Schema.rules_picking(self, layer: Str, feature: Feature) -> List<RuleIndex> {
+fn Schema.rules_picking(self, layer: Str, feature: Feature) -> PickedBy {
   var picking = List<RuleIndex>()
   for at, rule in @rules {
     if rule.picks(layer, feature) { picking.push(at) }
@@ -58,7 +63,7 @@ pub data Piece {
   bounds: Bounds,       // Of `land`, or of the tile if there's none, in map units.
   box: Bounds,          // The same, but a hair with no land is just where it's drawn.
   reaches: List<Tile>,  // The neighbors in which it may go on.
-  picked_by: List<RuleIndex>,
+  picked_by: PickedBy,
   rim: List<Edge>,  // What its setback is measured from, in map units, if it has one.
 }
 
@@ -126,7 +131,7 @@ data About {
   name: Text?,
   edition: Text?,
   has_setback: Bool,
-  picked_by: List<RuleIndex>,
+  picked_by: PickedBy,
 }
 
 fn About.key_at(self, tile: Tile, place: Size) -> Key {
