@@ -181,14 +181,12 @@ fn rims_by_rule(pieces: [Frozen<Piece>], rules: [MapRule], bounds: Bounds) -> Li
 
   var rims = List.filled(rules.size, List<[Edge]>())
   for place, piece in pieces {
-    invariant rims.size == rules.size
     invariant every at, rule in rules {
       rims[at] == rims_near(pieces[..place], at, rule.setback, bounds)
     }
 
     spec before = rims
     for done, at in piece.picked_by {
-      invariant rims.size == rules.size
       invariant every other, rule in rules {
         rims[other]
           == if piece.picked_by[..done].has(other) and may_reach(piece, rule.setback, bounds) {
