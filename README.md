@@ -4,7 +4,8 @@ much of each parcel remains open for planning.
 
 It fetches a site's vector tiles (MVT) and follows each cut edge into the next tile until the outline
 closes. It does the same for flood zones and utility strips from a second server, and measures their
-overlap with each parcel on a grid.
+overlap with each parcel on a grid. A file of [rules](#rules) can say which features restrict land, and
+how far.
 
 ## Running it
 `stet build` writes the program to tmp/main. To try it, start the made-up county, which stops by
@@ -17,10 +18,10 @@ itself after ten minutes:
       --restrictions 'http://127.0.0.1:8000/restrictions/{z}/{x}/{y}.pbf' --restriction-zoom 15
 
 `--site` is west, south, east and north in degrees, and `--grid` is a cell's side in meters. Parcels
-come from the layer `parcels`, and every polygon on the second server is a restriction. Editions come
-from the header `X-Edition` and the attribute `edition`. `--help` lists the options that change these.
-If a server sends polygons but names no edition in either way, a warning says that its editions weren't
-checked.
+come from the layer `parcels`, and without `--rules` every polygon on the second server is a restriction.
+Editions come from the header `X-Edition` and the attribute `edition`. `--help` lists the options that
+change these. If a server sends polygons, or features that a rule picks, but names no edition in either
+way, a warning says that its editions weren't checked.
 
 A parcel may be in several parts, as when a road splits a farm. So a parcel with an id *touches* each
 tile that overlaps the bounding box of one of its pieces, widened on every side by `--part-gap` meters
@@ -48,7 +49,7 @@ Only a `final` row has areas. In any other, the note says what went wrong.
 | `open_cut` | One tile shows it going on into the next, which has nothing to meet it. |
 | `no_id` | It reaches a tile's border, and has no id to follow it by. Try `--parcel-id`. |
 | `bad_geometry` | It crosses or overlaps itself, has a stray hole, or its tiles' extents differ. |
-| `restrictions_unknown` | One of the first three applies to the restriction tiles under it. |
+| `restrictions_unknown` | One of the first three applies to the restriction tiles under it, or within the largest setback. |
 | `grid_too_coarse` | No cell has its center in the parcel. Use a finer `--grid`. |
 
 **outlines.geojson** has each joined parcel and restriction. One that's `whole` has its area in square
@@ -57,7 +58,7 @@ has one of the first five statuses above and no area. It's drawn as far as it's 
 stray hole or its tiles' extents differ.
 
 It exits with 0 if everything is whole and measured, 1 if it saved results with something missing, 2
-for a bad option, and 3 if it found no parcel or couldn't save.
+for a bad option or rules file, and 3 if it found no parcel or couldn't save.
 
 ## Rules
 `--rules FILE` says what restricts land and how far, in place of `--restriction-layer`. It's a CSV file
@@ -114,9 +115,10 @@ wrong, and the exit code may be 0.
   may a sliver that's one unit wide. Then a parcel is too small, or a restriction is.
 - **A tile that wrongly comes empty is believed, unless a fetched neighbor's margin shows otherwise.**
   So a restriction or a whole parcel that no other fetched tile shows is lost with it.
-- **Only polygons in the chosen layers are subtracted.** A strip that's drawn as a line, or a misspelled
-  `--restriction-layer`, gets just a warning. A restriction with `bad_geometry` is subtracted as it's
-  drawn, and the exit code is 1.
+- **Only polygons in the chosen layers are subtracted, or with `--rules`, what the rules pick.** A line
+  with no setback, or a misspelled `--restriction-layer` or rule, gets just a warning. A rule that picks
+  some features gets none for those that it misses, such as one whose value is spelled another way.
+- **A restriction with `bad_geometry` is subtracted as it's drawn,** and the exit code is 1.
 - **A restriction that's narrower than a cell may be missed.** Choose a `--grid` that's finer than the
   narrowest strip.
 - **A tangle in up to 1% of an outline is put down to rounding.** Its area may then be off by 2%.
@@ -125,53 +127,60 @@ Tiles that disagree by over 4 units are refused, as happens when a server simpli
 itself.
 
 Every tile is kept in memory, so a sea that's followed for 1,000,000 tiles takes about 4 GB. At a high
-zoom the gap covers many tiles, and may need a higher `--max-tiles`. The restriction tiles under an
-unfinished parcel don't count against the limit either, however far it was followed.
+zoom the gap or a setback covers many tiles, and may need a higher `--max-tiles`. The restriction tiles
+under an unfinished parcel don't count against the limit either, however far it was followed.
 
 ## What's proved
 - **Following.** Every tile under the site is asked for. Unless `--max-tiles` is used up, so is every
-  tile on the map that a followed piece reaches, or that's within the gap of a parcel's piece with an
-  id. An outline has each of its pieces from all the tiles that came, just once. Choosing the outlines
-  to follow, working out a piece's box and the tiles that it reaches, and converting the gap from
-  meters are only tested.
+  tile on the map that a followed piece reaches, that's within the gap of a parcel's piece with an id,
+  or that's under a box which the setback has widened. An outline has each of its pieces from all the
+  tiles that came, just once. Choosing the outlines to follow, working out a piece's box and the tiles
+  that it reaches, and converting the gap from meters are only tested.
 - **The limit.** Besides the tiles that don't count, no more than `--max-tiles` of a server's answers
-  are recorded. That it's asked for no other tiles, and for the nearest first, is only tested.
+  are recorded. That it's asked for no other tiles, and in what order, is only tested.
 - **Joining.** A whole outline is made of closed rings, and their area is exactly the sum of its pieces'
   areas, in the server's integer coordinates. The polygons for outlines.geojson keep every ring and
   that area, and each corner is written in its order. Trimming each piece to its tile, putting a hole
   in the right polygon, converting to degrees, and the file's text and figures are only tested.
-- **Measuring.** A parcel's open area is its area times the share of its cells that no restriction in
-  the tiles under it covers, rounded down. So a cell is taken off once, however many restrictions it's
-  under. The open and restricted areas add up to the whole, and neither is negative. Finding each
-  piece's bounds and cells, and converting to square meters, are only tested.
+- **Measuring.** A parcel's open area is its area times the share of its cells that no restriction or
+  setback in its restriction tiles covers, rounded down. Those are the tiles under it or within the
+  largest setback. So a cell is taken off once, however many restrictions it's under. The open and
+  restricted areas add up to the whole, and neither is negative. Picking features, finding each piece's
+  bounds, its cells and its setback's cells, and converting to square meters are only tested.
+- **Names.** A name's area is what would be restricted if only its rules subtracted anything. The
+  restricted area is at least each name's, and at most their sum. That every name has a column, under
+  the right heading, is only tested.
 - **Missing tiles and editions.** An outline gets no area, and a parcel isn't measured, if a tile that
   its known pieces reach is missing or was left unasked, or if those tiles or the pieces themselves
   name different editions. For a parcel with an id, that takes in every tile within the gap, but not a
   part that's further off. Reading the editions, and telling which tiles are completely empty and so
   needn't name one, are only tested.
-- **Unknown restrictions.** Nor is it measured if a restriction tile under it is missing, or if those
+- **Unknown restrictions.** Nor is it measured if a restriction tile on the map that's under it, or
+  within any rule's setback of one of its pieces' boxes, is missing or was left unasked. Nor if those
   tiles, or one restriction's pieces in them, name different editions. Nor if a margin shows a
-  restriction in one of them, and it has no piece with that id, or for one with no id, no such piece in
-  that layer and edition. Reading the margins, and judging whether a piece that is there meets them,
-  are only tested.
+  restriction in one of them, and it has no piece with that id, or for one with no id, no piece like it.
+  That goes for picked lines and points too. Converting a setback from meters, reading the margins, and
+  judging whether a piece that is there meets them are only tested.
 - **No other refusals.** A parcel with a whole outline is measured unless the grid has no cell in it, or
-  the restriction tiles under it are missing, differ in edition or were found to lack a piece. That
-  sound tiles give a whole outline, and aren't found to lack one, is only tested.
-- **The table.** A row is `final` and has areas just when its parcel was measured. Writing the rows as
-  CSV is only tested.
+  its restriction tiles are missing, differ in edition or were found to lack a piece. That sound tiles
+  give a whole outline, and aren't found to lack one, is only tested.
+- **The table.** A row is `final` and has areas, in the names' columns too, just when its parcel was
+  measured. Writing the rows as CSV is only tested.
 
 The proofs cover runs that finish. Overflow and indexes are checked at run time.
 
 ## What's only tested
-Besides what's named above: the options, reading tiles, the checks behind `open_cut`, `no_id` and
-`bad_geometry`, handing each step's results to the next, the warnings, the exit code, and fetching and
-saving while servers or disks fail.
+Besides what's named above: the options, reading the rules and the tiles, the checks behind `open_cut`,
+`no_id` and `bad_geometry`, handing each step's results to the next, the warnings, the exit code, and
+fetching and saving while servers or disks fail.
 
 Following and measuring are compared with a separate model, on generated shapes that have slanted cuts
 and holes, and that leave a tile and come back. Those shapes are also run with one tile lost, emptied
 or from another edition. Parcels in scattered parts have a model too, and the limit is tried against
-servers whose shapes never end.
+servers whose shapes never end. The areas under generated rules, polygons, lines and points are compared
+with a model that knows nothing of tiles.
 
 The built program is run against the sample county, against a sea, and on 40,000 parcels, which take
 about three seconds and 125 MB. It's also timed with restrictions that have many corners, islands, parts
-or features. It hasn't been tried on a real county's server.
+or features, and on 40,000 lots that 100 streams cross, which take under two seconds with a setback of
+30 m or 500 m. It hasn't been tried on a real county's server.
