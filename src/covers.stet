@@ -180,6 +180,8 @@ fn rims_by_rule(pieces: [Frozen<Piece>], rules: [MapRule], bounds: Bounds) -> Li
   claim every at, rule in rules { result[at] == rims_near(pieces, at, rule.setback, bounds) }
 
   var rims = List.filled(rules.size, List<[Edge]>())
+  if rules.is_empty() { return rims }
+
   for place, piece in pieces {
     invariant every at, rule in rules {
       rims[at] == rims_near(pieces[..place], at, rule.setback, bounds)

@@ -257,8 +257,10 @@ fn Restrictions.check_fit(self, tiles: [Tile], nearby: [Frozen<Piece>]) -> Flaw?
   claim (result is none)
     == (each_agrees(nearby) and every tile in tiles { not @open_cuts.has(tile) })
 
-  for _, pieces in nearby.filter(piece => @mixed.has(piece.key)).group_by(piece => piece.key) {
-    if check_pieces(pieces) is some(flaw) { return flaw }
+  if not @mixed.is_empty() {
+    for _, pieces in nearby.filter(piece => @mixed.has(piece.key)).group_by(piece => piece.key) {
+      if check_pieces(pieces) is some(flaw) { return flaw }
+    }
   }
 
   :open_cut((try tiles.first_where(tile => @open_cuts.has(tile))).name(@atlas.zoom))
