@@ -126,7 +126,7 @@ wrong, and the exit code may be 0.
 Tiles that disagree by over 4 units are refused, as happens when a server simplifies each tile by
 itself.
 
-Every tile is kept in memory, so a sea that's followed for 1,000,000 tiles takes about 4 GB. At a high
+Every tile is kept in memory, so a sea that's followed for 1,000,000 tiles takes about 5 GB. At a high
 zoom the gap or a setback covers many tiles, and may need a higher `--max-tiles`. The restriction tiles
 under an unfinished parcel don't count against the limit either, however far it was followed.
 
