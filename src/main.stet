@@ -26,6 +26,7 @@ data Options {
   grid: GridMeters = 1,                // the side of a cell of the measuring grid
   part_gap: GapMeters = 100,           // how far from a parcel to look for its other parts
   max_tiles: MaxTiles = 10_000,        // the most tiles that each server is followed into
+  sparse: Sparse?,                     // use if a server answers 404 for tiles with nothing in them
   restriction_zoom: Zoom?,             // the second server's zoom, if it differs
   parcel_layer: Text = "parcels",      // the layer that has the parcels
   restriction_layers: List<Text>,      // a layer to subtract (all of them, if none is named)
@@ -46,6 +47,7 @@ Options is cli.Cli {
   grid as "--grid METERS"
   part_gap as "--part-gap METERS"
   max_tiles as "--max-tiles N"
+  sparse as "--sparse SERVER"
   parcel_layer as "--parcel-layer NAME"
   restriction_layers as "--restriction-layer NAME"
   rules as "--rules FILE"
@@ -54,6 +56,9 @@ Options is cli.Cli {
   edition_field as "--edition-field NAME"
   edition_header as "--edition-header NAME"
 }
+
+// The servers that keep no empty tiles.
+type Sparse = parcels | restrictions | both
 
 table Exit   | code: u8 {
   complete   | 0
@@ -95,6 +100,7 @@ fn servers_of(options: Options, ordinance: [Rule]) -> (TileServer, TileServer) {
     zoom: options.zoom,
     schema: Schema { layers: [options.parcel_layer], id_field: options.parcel_id, edition_field },
     edition_header,
+    is_sparse: options.sparse is some(:parcels | :both),
   }
 
   for_restrictions = tile_server.Settings {
@@ -106,6 +112,7 @@ fn servers_of(options: Options, ordinance: [Rule]) -> (TileServer, TileServer) {
       rules: ordinance,
     },
     edition_header,
+    is_sparse: options.sparse is some(:restrictions | :both),
   }
 
   county = server_at(settings.parse_url(options.parcels.setting()), for_parcels)

@@ -3,12 +3,17 @@ import tasks
 import web
 import ./atlas { Answer }
 import ./mercator { Tile, Zoom }
-import ./sheet { Schema }
+import ./sheet { Schema, Sheet }
 
 // A browser makes as many calls at once, so a county's server is used to it.
 const calls_at_once = 6
 
-pub data Settings { zoom: Zoom, schema: Schema, edition_header: Text }
+pub data Settings {
+  zoom: Zoom,
+  schema: Schema,
+  edition_header: Text,
+  is_sparse: Bool = false,  // It keeps no empty tiles, and answers 404 for them.
+}
 
 // `template` is the address without its host. It may hold a key, so it's never printed.
 pub type TileServer { api: web.Client, template: Text, pub readonly settings: Settings }
@@ -38,6 +43,8 @@ fn TileServer.fetch(self, tile: Tile) -> Answer {
   path = @path_of(tile) else panic("one tile's address is as valid as another's")
   sent = @api.send(path, web.Request { decompress: true, max_redirects: 5 })
   :response(response) = sent else return :missing(sent.describe())
+  edition = edition_in(response.headers, @settings.edition_header)
+  if @settings.is_sparse and response.status == 404 { return :sheet(Sheet { edition }) }
   if response.status is not 200 | 204 { return :missing("the server answered {response.status}") }
 
   // A tile that's cut off between two layers would still be read, without the second.
@@ -45,7 +52,6 @@ fn TileServer.fetch(self, tile: Tile) -> Answer {
     return :missing("the server didn't give its length, so it may be cut short")
   }
 
-  edition = edition_in(response.headers, @settings.edition_header)
   :sheet(sheet.read(response.body, edition, tile, @settings.zoom, @settings.schema) catch damage {
     return :missing(damage.message)
   })

@@ -1,12 +1,13 @@
 import ./county { Plot, tile_at }
 
-fn server_at(address: Url) -> TileServer? {
+fn server_at(address: Url, is_sparse: Bool = false) -> TileServer? {
   schema = Schema { layers: [], id_field: none, edition_field: "edition" }
-  at(address, Settings { zoom: 16, schema, edition_header: "X-Edition" })
+  at(address, Settings { zoom: 16, schema, edition_header: "X-Edition", is_sparse })
 }
 
-fn answer_to(take replies: List<web.SendResult>) -> Answer {
-  server = server_at(`https://maps.example/{z}/{y}/{x}.pbf?key=k`) else panic("that's a template")
+fn answer_to(take replies: List<web.SendResult>, is_sparse: Bool = false) -> Answer {
+  server = server_at(`https://maps.example/{z}/{y}/{x}.pbf?key=k`, is_sparse)
+    else panic("that's a template")
   var http = web.FakeHttp { replies }
   with Http = edit http { server.fetch(tile_at(1, 0)) }
 }
@@ -42,6 +43,29 @@ test "no other status is a tile, even with a sound body" {
 test "204 is an empty tile, but 404 is a missing one" {
   expect answer_to([web.reply(204)]) == :sheet(sheet.Sheet { edition: none })
   expect answer_to([web.reply(404)]) == :missing("the server answered 404")
+}
+
+test "at a sparse server a 404 is an empty tile, whatever its body has" {
+  response = each(
+    whole_tile(),
+    web.Response { status: 404 },
+    web.Response { status: 404, body: copy "<html>Not found</html>".bytes, maybe_truncated: true },
+  )
+  earlier = List.filled(each(0, 3), web.reply(503))
+  expect answer_to(earlier + [:response(web.Response { ..response, status: 404 })], is_sparse: true)
+    == :sheet(Sheet { edition: none })
+}
+
+test "any other result is the same at a sparse server" {
+  status: u16 = each(200, 204, 302, 400, 403, 405, 410, 503)
+  sent = each(
+    web.SendResult.response(web.Response { ..whole_tile(), status }),
+    web.reply(status, "<html>Not found</html>"),
+    web.SendResult.truncated(status, :ended_early),
+    web.SendResult.too_large(status, :body),
+    web.SendResult.timed_out,
+  )
+  expect answer_to(List.filled(4, sent), is_sparse: true) == answer_to(List.filled(4, sent))
 }
 
 test "a tile that can't be read, or may be cut short, is missing" {

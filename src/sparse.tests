@@ -1,0 +1,222 @@
+// These tests run the real main with `--sparse`, against two fake tile servers for some land in
+// Iowa. Coordinates count from the northwest corner of tile 16/15724/24420. A tile is 4096 units
+// across, and a unit is about 0.1116 meters.
+import csv
+import server/scenarios {
+  CommandResult, FakeResponse, PeerRequest, Peers, peer_address, read_file, run_command, write_file,
+}
+import ./county { tile_at }
+import ./main
+import ./tracts { Tract, box }
+
+with scenarios
+
+// A tile's column and row, counting from that one.
+type Place = (Int, Int)
+
+data Server {
+  tracts: List<Tract>,
+  if_empty: Int = 204,  // The status of a tile with nothing in it.
+  empty_edition: Text? = none,
+  emptied: Place? = none,  // This tile is sent as if it had nothing in it.
+}
+
+shared type Servers {
+  county: Server = Server { tracts: [farm()] },
+  zones: Server = Server { tracts: [flood(2000, 3000)] },
+  calls: List<(Text, Place)> = [],
+}
+
+Servers is Peers {
+  fn respond(edit self, request: PeerRequest) -> FakeResponse {
+    ["GET", "16", column, row] = request.route else return FakeResponse { status: 404 }
+    (some(x), some(y)) = (column.to_int(), row.to_int()) else return FakeResponse { status: 404 }
+    place = (x - 15_724, y - 24_420)
+    @calls.push((request.peer, place))
+    if request.peer == "county" { @county.response_for(place) } else { @zones.response_for(place) }
+  }
+}
+
+with Peers = Servers {}
+
+fn Server.response_for(self, place: Place) -> FakeResponse {
+  tile = tracts.draw(@tracts, tile_at(place.0, place.1))
+  if not tile.is_empty() and place != @emptied {
+    return FakeResponse { headers: [("x-edition", "e1")], binary_body: tile }
+  }
+
+  var response = FakeResponse { status: @if_empty, body: "<html>There's no such file.</html>" }
+  if @empty_edition is some(edition) { response.headers.push(("x-edition", edition)) }
+  response
+}
+
+fn farm() -> Tract { Tract { id: 1, rings: [box(1000, 1000, 6000, 3000)] } }
+
+fn lot() -> Tract { Tract { id: 2, rings: [box(3700, 1000, 4000, 1300)] } }
+
+fn flood(west: Int, east: Int) -> Tract {
+  Tract { id: 1, rings: [box(west, 500, east, 3500)], layer: "flood" }
+}
+
+fn with_servers(scene: fn()) {
+  _ = (peer_address("county"), peer_address("zones"))
+  scenarios.run(main.main, autostart: false, scene)
+}
+
+// The site is from 100 to 3900 both ways, unless `options` has another.
+fn run_with(options: Str) -> CommandResult {
+  template = `/{z}/{x}/{y}`
+  arguments = "--site -93.6253542,41.6197455,-93.6202580,41.6235551 --zoom 16 --out plan --grid 0.1"
+    + " --parcels {peer_address("county")}{template} --restrictions {peer_address("zones")}{template}"
+  run_command("{arguments} {options}".trim())
+}
+
+// Its west side is at -100.
+const wider_site = "--site -93.6256224,41.6197455,-93.6202580,41.6235551"
+
+// Returns the only parcel's cell in one column of the table.
+fn saved(column: Str) -> Text {
+  [header, row] = csv.rows(read_file("plan/areas.csv") else "", ',') else panic("expected one row")
+  row[header.find(column) else panic("the table has no column {column}")]
+}
+
+// True if the figure is right to within 1%.
+fn is_about(column: Str, square_meters: F64) -> Bool {
+  saved(column).to_float() is some(area) and (area / square_meters - 1.0).abs() < 0.01
+}
+
+// All that a user or a server can see of a run.
+data Outcome { run: CommandResult, table: Text?, outlines: Text?, calls: List<(Text, Place)> }
+
+fn outcome_of(options: Str) -> Outcome {
+  Peers.calls.clear()
+  run = run_with(options)
+  Outcome {
+    run,
+    table: read_file("plan/areas.csv"),
+    outlines: read_file("plan/outlines.geojson"),
+    calls: Peers.calls.sorted(),
+  }
+}
+
+test "a farm is measured though a restriction tile under it has no file" {
+  with_servers(() => {
+    Peers.zones.if_empty = 404
+    run = run_with("--sparse restrictions")
+    expect run.exit_code == 0 and run.stderr.is_empty() and saved("status") == "final"
+    expect saved("area_m2") == "124450.55" and is_about("restricted_m2", 24_890.0)
+  })
+}
+
+test "a 404 is still a missing tile at a server that isn't named" {
+  with_servers(() => {
+    Peers.zones.if_empty = 404
+    expect run_with(each("--sparse parcels", "")).exit_code == 1
+    expect saved("status") == "restrictions_unknown"
+    expect saved("note").contains("tile 16/15725/24420 is missing: the server answered 404")
+  })
+}
+
+test "any other failure is still a missing tile" {
+  with_servers(() => {
+    Peers.zones.if_empty = each(403, 410, 503)
+    expect run_with("--sparse both").exit_code == 1 and saved("status") == "restrictions_unknown"
+  })
+}
+
+test "so is a refused connection" {
+  with_servers(() => {
+    nobody = `http://127.0.0.1:1/{z}/{x}/{y}.pbf`
+    server = each("parcels", "restrictions", "both")
+    run = run_with("--parcels {nobody} --restrictions {nobody} --sparse {server}")
+    expect run.exit_code == 3 and run.stdout.is_empty() and run.stderr.contains("refused")
+  })
+}
+
+test "parcel tiles with no file, on the site or within the gap, cost a lot nothing" {
+  with_servers(() => {
+    Peers.county = Server { tracts: [lot()], if_empty: 404 }
+    run = run_with("{wider_site} --sparse parcels")
+    expect run.exit_code == 0 and run.stderr.is_empty()
+    expect saved("status") == "final" and saved("open_m2") == "1120.03"
+
+    unnamed = run_with("{wider_site} {each("", "--sparse restrictions")}")
+    expect unnamed.exit_code == 1 and saved("status") == "missing_tile"
+    expect unnamed.stderr.contains("parcel tile 16/15723/24420 is missing")
+  })
+}
+
+test "with a setback, two sparse servers give the files that a 204 would" {
+  with_servers(() => {
+    Peers.county.tracts = [lot()]
+    Peers.zones.tracts.push(Tract { id: none, rings: [[(3500, 1150)]], layer: "wells", kind: 1 })
+    write_file("rules.csv", "name,layer,attribute,value,setback_m\nwell,wells,,,30\n")
+    options = "{wider_site} --rules rules.csv"
+    plain = outcome_of(options)
+
+    Peers.county.if_empty = 404
+    Peers.zones.if_empty = 404
+    expect outcome_of("{options} --sparse both") == plain
+    expect plain.run.exit_code == 0 and saved("status") == "final" and is_about("well_m2", 202.5)
+  })
+}
+
+test "a 404 counts against --max-tiles" {
+  (limit, status) = each((0, "missing_tile"), (1, "final"))
+  with_servers(() => {
+    Peers.county = Server { tracts: [lot()], if_empty: 404 }
+    run = run_with("--sparse parcels --max-tiles {limit}")
+    expect saved("status") == status and run.stderr.contains("--max-tiles") == (limit == 0)
+    expect Peers.calls.count(((server, _)) => server == "county") == 1 + limit
+  })
+}
+
+test "a 404 isn't believed where a margin shows that a farm or a zone goes on" {
+  with_servers(() => {
+    Peers.zones = Server { tracts: [flood(2000, 5000)], if_empty: 404, emptied: (1, 0) }
+    expect run_with("--sparse both").exit_code == 1 and saved("status") == "restrictions_unknown"
+
+    Peers.county = Server { tracts: [farm()], if_empty: 404, emptied: (1, 0) }
+    expect run_with("--sparse both").exit_code == 1 and saved("status") == "open_cut"
+  })
+}
+
+test "an edition that a 404 names is compared" {
+  (edition, status) = each(("e1", "final"), ("e2", "mixed_editions"))
+  with_servers(() => {
+    Peers.county = Server { tracts: [lot()], if_empty: 404, empty_edition: edition }
+    _ = run_with("--sparse parcels")
+    expect saved("status") == status
+  })
+}
+
+test "a restriction server with no file at all is warned of" {
+  with_servers(() => {
+    Peers.zones = Server { tracts: [], if_empty: 404 }
+    run = run_with("--sparse restrictions")
+    expect run.exit_code == 0 and run.stderr == "parcels: no restriction was found in any tile\n"
+  })
+}
+
+test "--sparse only turns the 404s of the servers that it names into 204s" {
+  sparse = each("parcels", "restrictions", "both")
+  (at_county, at_zones) = (each(204, 404, 410), each(204, 404, 410))
+  with_servers(() => {
+    Peers.county.if_empty = at_county
+    Peers.zones.if_empty = at_zones
+    options = "{wider_site} --grid 5"
+    found = outcome_of("{options} --sparse {sparse}")
+
+    if at_county == 404 and sparse != "restrictions" { Peers.county.if_empty = 204 }
+    if at_zones == 404 and sparse != "parcels" { Peers.zones.if_empty = 204 }
+    expect found == outcome_of(options)
+  })
+}
+
+test "any other server, or none, is refused before anything is fetched" {
+  with_servers(() => {
+    run = run_with("--sparse {each("flood", "Both", "parcels,restrictions", "--grid 1", "")}")
+    expect run.exit_code == 2 and run.stdout.is_empty() and run.stderr.contains("--sparse")
+    expect Peers.calls.is_empty()
+  })
+}
