@@ -41,7 +41,19 @@ pub fn TileServer.fetch_all(self, tiles: [Tile]) -> List<Answer> {
 
 fn TileServer.fetch(self, tile: Tile) -> Answer {
   path = @path_of(tile) else panic("one tile's address is as valid as another's")
-  sent = @api.send(path, web.Request { decompress: true, max_redirects: 5 })
+  request = web.Request { decompress: true, max_redirects: 5 }
+  sent = @api.send(path, request)
+
+  // A 404's headers may name an edition, and the client drops them if it can't read the body.
+  if @settings.is_sparse and sent is :truncated(404, _) | :too_large(404, :body | :decompressed) {
+    again = @api.send(path, web.Request { ..request, decompress: false, status_only: true })
+    if again is :response(response) and response.status == 404 { return @answer_from(again, tile) }
+  }
+
+  @answer_from(sent, tile)
+}
+
+fn TileServer.answer_from(self, sent: web.SendResult, tile: Tile) -> Answer {
   :response(response) = sent else return :missing(sent.describe())
   edition = edition_in(response.headers, @settings.edition_header)
   if @settings.is_sparse and response.status == 404 { return :sheet(Sheet { edition }) }

@@ -56,6 +56,32 @@ test "at a sparse server a 404 is an empty tile, whatever its body has" {
     == :sheet(Sheet { edition: none })
 }
 
+fn unreadable_404() -> web.SendResult {
+  each(
+    web.SendResult.truncated(404, :ended_early),
+    web.SendResult.truncated(404, :bad_gzip),
+    web.SendResult.too_large(404, :body),
+    web.SendResult.too_large(404, :decompressed),
+  )
+}
+
+test "a 404 whose body can't be read is asked for again for its edition, if the server is sparse" {
+  headers = web.Headers { head: copy "x-edition: e2\r\n".bytes }
+  replies: List<web.SendResult> = [
+    unreadable_404(),
+    :response(web.Response { status: 404, headers }),
+  ]
+  expect answer_to(replies, is_sparse: true) == :sheet(Sheet { edition: "e2" })
+  expect answer_to(replies) == :missing(replies[0].describe())
+}
+
+test "it's missing if that isn't a 404 too, or if its headers can't be read" {
+  first = unreadable_404()
+  again = each(web.reply(200), web.reply(204), web.reply(403), web.SendResult.timed_out)
+  expect answer_to([first] + List.filled(4, again), is_sparse: true) == :missing(first.describe())
+  expect answer_to([:too_large(404, :headers), web.reply(404)], is_sparse: true) is :missing(_)
+}
+
 test "any other result is the same at a sparse server" {
   status: u16 = each(200, 204, 302, 400, 403, 405, 410, 503)
   sent = each(
