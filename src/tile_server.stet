@@ -40,6 +40,12 @@ pub fn TileServer.fetch_all(self, tiles: [Tile]) -> List<Answer> {
 }
 
 fn TileServer.fetch(self, tile: Tile) -> Answer {
+  // No failure passes for a tile: the server's last answer was a 200 or a 204, or a 404 if it's
+  // sparse.
+  claim if result is :sheet(_) {
+    last web.Client.send returned reply and is_tile(reply, @settings.is_sparse)
+  }
+
   path = @path_of(tile) else panic("one tile's address is as valid as another's")
   request = web.Request { decompress: true, max_redirects: 5 }
   sent = @api.send(path, request)
@@ -53,7 +59,19 @@ fn TileServer.fetch(self, tile: Tile) -> Answer {
   @answer_from(sent, tile)
 }
 
+spec fn is_tile(sent: web.SendResult, is_sparse: Bool) -> Bool {
+  sent is :response(response)
+    and (response.status is 200 | 204 or is_sparse and response.status == 404)
+}
+
 fn TileServer.answer_from(self, sent: web.SendResult, tile: Tile) -> Answer {
+  claim if result is :sheet(_) { is_tile(sent, @settings.is_sparse) }
+
+  // A sparse server's 404 is a tile with nothing in it, whatever its body has.
+  claim if @settings.is_sparse and sent is :response(response) and response.status == 404 {
+    result is :sheet(sheet) and identical(sheet, Sheet { edition: sheet.edition })
+  }
+
   :response(response) = sent else return :missing(sent.describe())
   edition = edition_in(response.headers, @settings.edition_header)
   if @settings.is_sparse and response.status == 404 { return :sheet(Sheet { edition }) }
