@@ -60,6 +60,19 @@ stray hole or its tiles' extents differ.
 It exits with 0 if everything is whole and measured, 1 if it saved results with something missing, 2
 for a bad option or rules file, and 3 if it found no parcel or couldn't save.
 
+## Servers that keep no empty tiles
+If a server's tiles are plain files, there may be no file where there's nothing to draw. It then answers
+404, and parcels come out `missing_tile` or `restrictions_unknown` however often you run it. For such a
+server, add `--sparse parcels`, `--sparse restrictions` or `--sparse both`.
+
+That server's 404 is then an empty tile, just as a 204 is. It costs no parcel its area, isn't reported
+and doesn't change the exit code, unless a neighbor's margin shows something in it or it names another
+edition. Its body is ignored, it needn't name an edition, and it counts against `--max-tiles` like any
+other tile. Any other failure, such as 403, 410, 503 or a refused connection, is still a missing tile.
+
+Only use it for a server that you know works this way, and check the address and the zoom first, since a
+wrong one gets 404s too (see [Limits](#limits)).
+
 ## Rules
 `--rules FILE` says what restricts land and how far, in place of `--restriction-layer`. It's a CSV file
 in UTF-8, such as test/sample_rules.csv:
@@ -115,6 +128,9 @@ wrong, and the exit code may be 0.
   may a sliver that's one unit wide. Then a parcel is too small, or a restriction is.
 - **A tile that wrongly comes empty is believed, unless a fetched neighbor's margin shows otherwise.**
   So a restriction or a whole parcel that no other fetched tile shows is lost with it.
+- **With `--sparse`, a tile that the server has lost looks empty, and so does a wrong address or zoom.**
+  If every restriction tile answers 404, all the land is called open. The only sign is the warning that
+  no restriction was found, or that each rule picks nothing.
 - **Only polygons in the chosen layers are subtracted, or with `--rules`, what the rules pick.** A line
   with no setback, or a misspelled `--restriction-layer` or rule, gets just a warning. A rule that picks
   some features gets none for those that it misses, such as one whose value is spelled another way.
@@ -131,6 +147,10 @@ zoom the gap or a setback covers many tiles, and may need a higher `--max-tiles`
 under an unfinished parcel don't count against the limit either, however far it was followed.
 
 ## What's proved
+- **Failures and 404s.** A tile is missing unless the server answered 200 or 204, or is sparse and
+  answered 404. A sparse server's 404 that was received is a tile with nothing in it, whatever its body
+  says. Which servers `--sparse` names, getting past a 404's body that can't be read, and that the option
+  changes nothing else are only tested.
 - **Following.** Every tile under the site is asked for. Unless `--max-tiles` is used up, so is every
   tile on the map that a followed piece reaches, that's within the gap of a parcel's piece with an id,
   or that's under a box which the setback has widened. An outline has each of its pieces from all the
@@ -183,4 +203,5 @@ with a model that knows nothing of tiles.
 The built program is run against the sample county, against a sea, and on 40,000 parcels, which take
 about three seconds and 125 MB. It's also timed with restrictions that have many corners, islands, parts
 or features, and on 40,000 lots that 100 streams cross, which take under two seconds with a setback of
-30 m or 500 m. It hasn't been tried on a real county's server.
+30 m or 500 m. With `--sparse`, it's run against 404s whose bodies are damaged, cut short or huge, and
+has to give what it does for 204s. It hasn't been tried on a real county's server.
