@@ -147,52 +147,57 @@ zoom the gap or a setback covers many tiles, and may need a higher `--max-tiles`
 under an unfinished parcel don't count against the limit either, however far it was followed.
 
 ## What's proved
-- **Failures and 404s.** A tile is missing unless the server answered 200 or 204, or is sparse and
-  answered 404. A sparse server's 404 that was received is a tile with nothing in it, whatever its body
+Each step below is proved on what it's given. Reading the tiles, working out where each piece lies, and
+handing one step's results to the next are [only tested](#whats-only-tested).
+
+- **Failures and 404s.** A tile is missing unless the server's last answer, after any retries and
+  redirects, was 200 or 204, or 404 at a sparse server. Such a 404 is an empty tile, whatever its body
   says. Which servers `--sparse` names, getting past a 404's body that can't be read, and that the option
   changes nothing else are only tested.
-- **Following.** Every tile under the site is asked for. Unless `--max-tiles` is used up, so is every
-  tile on the map that a followed piece reaches, that's within the gap of a parcel's piece with an id,
-  or that's under a box which the setback has widened. An outline has each of its pieces from all the
-  tiles that came, just once. Choosing the outlines to follow, working out a piece's box and the tiles
-  that it reaches, and converting the gap from meters are only tested.
-- **The limit.** Besides the tiles that don't count, no more than `--max-tiles` of a server's answers
-  are recorded. That it's asked for no other tiles, and in what order, is only tested.
-- **Joining.** A whole outline is made of closed rings, and their area is exactly the sum of its pieces'
-  areas, in the server's integer coordinates. The polygons for outlines.geojson keep every ring and
-  that area, and each corner is written in its order. Trimming each piece to its tile, putting a hole
-  in the right polygon, converting to degrees, and the file's text and figures are only tested.
+- **Following.** Every tile under the site is asked for. Until `--max-tiles` is used up, so is every tile
+  on the map that a followed outline reaches, that's within the gap of a parcel with an id, or that's
+  within the largest setback of a parcel. An outline has each of its pieces from the tiles that came,
+  just once.
+- **The limit.** No more than `--max-tiles` answers are kept from each server, besides the tiles that
+  don't count. That no other tiles are asked for, and the order of asking, are only tested.
+- **Joining.** A whole outline is made of closed rings, and its area is exactly the sum of its pieces'
+  areas, in the server's integer coordinates. outlines.geojson gets every ring, with its corners in
+  order. Putting a hole in the right polygon is only tested.
 - **Measuring.** A parcel's open area is its area times the share of its cells that no restriction or
-  setback in its restriction tiles covers, rounded down. Those are the tiles under it or within the
-  largest setback. So a cell is taken off once, however many restrictions it's under. The open and
-  restricted areas add up to the whole, and neither is negative. Picking features, finding each piece's
-  bounds, its cells and its setback's cells, and converting to square meters are only tested.
+  setback covers, rounded down. So a cell is taken off once, however many restrictions it's under. The
+  open and restricted areas add up to the whole, and neither is negative. Finding the cells that a piece
+  or its setback covers is only tested.
 - **Names.** A name's area is what would be restricted if only its rules subtracted anything. The
-  restricted area is at least each name's, and at most their sum. That every name has a column, under
-  the right heading, is only tested.
-- **Missing tiles and editions.** An outline gets no area, and a parcel isn't measured, if a tile that
-  its known pieces reach is missing or was left unasked, or if those tiles or the pieces themselves
-  name different editions. For a parcel with an id, that takes in every tile within the gap, but not a
-  part that's further off. Reading the editions, and telling which tiles are completely empty and so
-  needn't name one, are only tested.
-- **Unknown restrictions.** Nor is it measured if a restriction tile on the map that's under it, or
-  within any rule's setback of one of its pieces' boxes, is missing or was left unasked. Nor if those
-  tiles, or one restriction's pieces in them, name different editions. Nor if a margin shows a
-  restriction in one of them, and it has no piece with that id, or for one with no id, no piece like it.
-  That goes for picked lines and points too. Converting a setback from meters, reading the margins, and
-  judging whether a piece that is there meets them are only tested.
+  restricted area is at least each name's, and at most their sum.
+- **Missing tiles and editions.** An outline gets no area if a tile that its known pieces reach is
+  missing or was left unasked, if those tiles differ in edition, or if the pieces do. For a parcel with
+  an id, that takes in every tile within the gap.
+- **Unknown restrictions.** A parcel's restriction tiles are those on the map that are under it, or
+  within the largest setback of it. It gets no area if:
+  - one of them is missing or was left unasked;
+  - they differ in edition, or one restriction's pieces in them do; or
+  - a fetched tile's margin shows a restriction in one of them, which has no piece of it at all. With no
+    id, any piece like it counts. Whether a piece that is there meets the margin is only tested.
 - **No other refusals.** A parcel with a whole outline is measured unless the grid has no cell in it, or
   its restriction tiles are missing, differ in edition or were found to lack a piece. That sound tiles
-  give a whole outline, and aren't found to lack one, is only tested.
+  are accepted and give a whole outline is only tested. A tile that came can still count as missing, as
+  when one polygon in it is broken.
 - **The table.** A row is `final` and has areas, in the names' columns too, just when its parcel was
-  measured. Writing the rows as CSV is only tested.
+  measured. That each parcel on the site gets a row, and each name its own column, is only tested.
 
 The proofs cover runs that finish. Overflow and indexes are checked at run time.
 
 ## What's only tested
-Besides what's named above: the options, reading the rules and the tiles, the checks behind `open_cut`,
-`no_id` and `bad_geometry`, handing each step's results to the next, the warnings, the exit code, and
-fetching and saving while servers or disks fail.
+Besides what's named above:
+
+- Reading the options, the rules and the tiles, with their editions and margins, and telling which tiles
+  are completely empty and so needn't name an edition.
+- Picking features, and choosing the outlines to follow.
+- Trimming each piece to its tile, and working out its box and the tiles that it reaches.
+- The checks behind `open_cut`, `no_id` and `bad_geometry`.
+- Converting to and from meters, square meters and degrees.
+- The text and figures of both files, the warnings and the exit code.
+- Fetching and saving while servers or disks fail.
 
 Following and measuring are compared with a separate model, on generated shapes that have slanted cuts
 and holes, and that leave a tile and come back. Those shapes are also run with one tile lost, emptied
