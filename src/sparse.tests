@@ -190,11 +190,50 @@ test "an edition that a 404 names is compared" {
   })
 }
 
-test "a restriction server with no file at all is warned of" {
+test "a restriction server that answers nothing but 404 isn't believed" {
   with_servers(() => {
     Peers.zones = Server { tracts: [], if_empty: 404 }
     run = run_with("--sparse restrictions")
+    expect run.exit_code == 1 and saved("status") == "restrictions_unknown"
+    expect saved("note").contains("tile 16/15724/24420 is missing: the server answered 404")
+    expect doubts_server(run, "restriction") and not doubts_server(run, "parcel")
+  })
+}
+
+fn doubts_server(run: CommandResult, kind: Str) -> Bool {
+  run.stderr.lines()
+    .any(line => line.contains("{kind} server") and line.contains("check the address and the zoom"))
+}
+
+test "nor is such a parcel server" {
+  with_servers(() => {
+    Peers.county = Server { tracts: [], if_empty: 404 }
+    run = run_with("--sparse both")
+    expect run.exit_code == 3 and run.stderr.contains("parcel tile 16/15724/24420 is missing")
+    expect doubts_server(run, "parcel") and not doubts_server(run, "restriction")
+  })
+}
+
+test "one that answers nothing but 204 is believed, and warned of" {
+  with_servers(() => {
+    Peers.zones.tracts = []
+    run = run_with("--sparse restrictions")
     expect run.exit_code == 0 and run.stderr == "parcels: no restriction was found in any tile\n"
+    expect saved("status") == "final" and saved("open_m2") == "124450.55"
+  })
+}
+
+test "a site with no restrictions can be widened until it takes in a tile that the server has" {
+  with_servers(() => {
+    far = Tract { id: 1, rings: [box(9000, 1000, 10_000, 2000)], layer: "flood" }
+    Peers.zones = Server { tracts: [far], if_empty: 404 }
+    expect run_with("--sparse restrictions").exit_code == 1
+    expect saved("status") == "restrictions_unknown"
+
+    // Its east side is at 9500.
+    run = run_with("--sparse restrictions --site -93.6253542,41.6197455,-93.6127478,41.6235551")
+    expect run.exit_code == 0 and run.stderr.is_empty()
+    expect saved("status") == "final" and saved("open_m2") == "124450.55"
   })
 }
 
