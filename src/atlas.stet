@@ -17,7 +17,8 @@ pub data Atlas {
   part_gap: Length,  // How far from each piece its outline's other parts are looked for.
   answers: Map<Tile, Answer> = Map(),
   followed: Outlines = Map(),
-  is_cut_short: Bool = false,  // A tile that's needed was left unasked, and so has no answer.
+  is_cut_short: Bool = false,   // A tile that's needed was left unasked, and so has no answer.
+  has_sent_tile: Bool = false,  // Some answer is a tile, and not a 404 that's taken for one.
 }
 
 pub fn Atlas.sheet_at(self, tile: Tile) -> read Sheet? {
@@ -125,6 +126,9 @@ pub fn gather(
   claim every key, pieces in result.followed {
     pieces == pieces_of(result.answers, key, result.answers.keys())
   }
+
+  claim result.has_sent_tile
+    == any _, answer in result.answers { answer is :sheet(sheet) and not sheet.is_404 }
 
   areas_by_tile = by_tile(areas, zoom)
   var atlas = Atlas { zoom, part_gap }, wave = areas_by_tile.keys()

@@ -34,8 +34,11 @@ pub fn explain(flaw: Flaw) -> Text {
   }
 }
 
+// A wrong address or zoom gets nothing but 404s, so those only count if the server sent some tile.
 pub spec fn has_every_tile(atlas: Atlas, tiles: [Tile]) -> Bool {
-  every tile in tiles { atlas.answers.get(tile) is some(:sheet(_)) }
+  every tile in tiles {
+    atlas.answers.get(tile) is some(:sheet(sheet)) and (not sheet.is_404 or atlas.has_sent_tile)
+  }
 }
 
 pub spec fn tiles_agree(atlas: Atlas, tiles: [Tile]) -> Bool {

@@ -67,14 +67,19 @@ spec fn is_tile(sent: web.SendResult, is_sparse: Bool) -> Bool {
 fn TileServer.answer_from(self, sent: web.SendResult, tile: Tile) -> Answer {
   claim if result is :sheet(_) { is_tile(sent, @settings.is_sparse) }
 
-  // A sparse server's 404 is a tile with nothing in it, whatever its body has.
+  // A sparse server's 404 is a tile with nothing in it, whatever its body has, and is marked so.
   claim if @settings.is_sparse and sent is :response(response) and response.status == 404 {
-    result is :sheet(sheet) and identical(sheet, Sheet { edition: sheet.edition })
+    result is :sheet(sheet) and identical(sheet, Sheet { edition: sheet.edition, is_404: true })
+  } else {
+    not (result is :sheet(sheet) and sheet.is_404)
   }
 
   :response(response) = sent else return :missing(sent.describe())
   edition = edition_in(response.headers, @settings.edition_header)
-  if @settings.is_sparse and response.status == 404 { return :sheet(Sheet { edition }) }
+  if @settings.is_sparse and response.status == 404 {
+    return :sheet(Sheet { edition, is_404: true })
+  }
+
   if response.status is not 200 | 204 { return :missing("the server answered {response.status}") }
 
   // A tile that's cut off between two layers would still be read, without the second.
