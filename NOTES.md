@@ -1,7 +1,7 @@
 # Notes
 
 ## Open questions
-- Should a `--sparse` restriction server that answers 404 for every tile be believed? A wrong address or zoom looks just like a site with no restrictions, and then land is called open that may not be (rule 4). For now it's believed, since `--sparse` says what a 404 means. The run gets the warning that no restriction was found, or that each rule picks nothing, and the exit code is 0.
+None.
 
 ## Rules that must always hold
 1. Joining neither adds land nor loses any: a parcel's joined area equals the sum of its pieces, exactly, in the server's integer coordinates.
@@ -15,6 +15,7 @@
 9. A setback doesn't stop at a tile's border. A parcel gets no final area unless every restriction tile within the largest setback of it came.
 10. `restricted_m2` is at least each name's area, and at most their sum.
 11. `--sparse` changes nothing about a server that it doesn't name, or about a run in which no tile answers 404.
+12. Land is never called open on the word of a server that answered nothing but 404.
 
 ## Other rules
 - The servers speak Mapbox Vector Tiles in Web Mercator, at addresses with `{z}`, `{x}` and `{y}` in them.
@@ -33,7 +34,7 @@
 - A tile has to have each polygon, and each picked line or point, that a fetched neighbor's margin shows in it, to within 4 units. One with no id needs a piece of its own with no id, of the same kind, layer and edition, and picked by the same rules. A sliver that's a unit wide, or a tip, line or point that's under 5 units deep, may be absent. A restriction tile that lacks one gives no area to any parcel over it, or within the largest setback of it. A tile on the site that lacks one is reported like a missing tile, and the exit code is 1.
 - A piece or a tile that names no edition differs from one that does, except for a completely empty tile. Editions are never compared between the two servers.
 - An edition header that isn't UTF-8 is read as Latin-1. If it has several lines, their distinct values together are the edition.
-- A 204, or a 200 with no bytes, is an empty tile, and so is a 404 at a server that `--sparse` names. Any other status is a missing one, and so is a tile's body that can't be read, is over 16 MB, or has neither a length nor chunks.
+- A 204, or a 200 with no bytes, is an empty tile, and so is a 404 at a server that `--sparse` names, if that server sent some tile in the run. Any other status is a missing one, and so is a tile's body that can't be read, is over 16 MB, or has neither a length nor chunks.
 - A `--sparse` server's 404 is held to what a 204 is, even after a retry or a redirect. If it names an edition, that's compared (rule 7), and it isn't believed where a neighbor's margin shows something in it (rule 4).
 - Such a 404's body is ignored even if it's damaged, cut short or over 16 MB. The tile is then asked for once more, just for its headers, and is missing unless that's a 404 too. It's also missing if its headers can't be read.
 - If `--sparse` is given twice, the last one counts, so naming both servers takes `both`.

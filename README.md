@@ -70,8 +70,12 @@ and doesn't change the exit code, unless a neighbor's margin shows something in 
 edition. Its body is ignored, it needn't name an edition, and it counts against `--max-tiles` like any
 other tile. Any other failure, such as 403, 410, 503 or a refused connection, is still a missing tile.
 
-Only use it for a server that you know works this way, and check the address and the zoom first, since a
-wrong one gets 404s too (see [Limits](#limits)).
+A wrong address or zoom gets 404s too. So they only count as empty if that server sent some tile in the
+run, as a readable 200 or a 204. Otherwise they're missing tiles, and a line on standard error names the
+server and says to check the address and the zoom. A site that truly has no restrictions can be widened
+until it takes in a tile that the server has.
+
+Only use `--sparse` for a server that you know works this way (see [Limits](#limits)).
 
 ## Rules
 `--rules FILE` says what restricts land and how far, in place of `--restriction-layer`. It's a CSV file
@@ -128,9 +132,7 @@ wrong, and the exit code may be 0.
   may a sliver that's one unit wide. Then a parcel is too small, or a restriction is.
 - **A tile that wrongly comes empty is believed, unless a fetched neighbor's margin shows otherwise.**
   So a restriction or a whole parcel that no other fetched tile shows is lost with it.
-- **With `--sparse`, a tile that the server has lost looks empty, and so does a wrong address or zoom.**
-  If every restriction tile answers 404, all the land is called open. The only sign is the warning that
-  no restriction was found, or that each rule picks nothing.
+- **With `--sparse`, a tile that the server has lost looks empty,** so long as it sent some other tile.
 - **Only polygons in the chosen layers are subtracted, or with `--rules`, what the rules pick.** A line
   with no setback, or a misspelled `--restriction-layer` or rule, gets just a warning. A rule that picks
   some features gets none for those that it misses, such as one whose value is spelled another way.
@@ -152,7 +154,7 @@ handing one step's results to the next are [only tested](#whats-only-tested).
 
 - **Failures and 404s.** A tile is missing unless the server's last answer, after any retries and
   redirects, was 200 or 204, or 404 at a sparse server. Such a 404 is an empty tile, whatever its body
-  says. Which servers `--sparse` names, getting past a 404's body that can't be read, and that the option
+  says, but counts as missing if none of that server's answers was a tile. Which servers `--sparse` names, getting past a 404's body that can't be read, and that the option
   changes nothing else are only tested.
 - **Following.** Every tile under the site is asked for. Until `--max-tiles` is used up, so is every tile
   on the map that a followed outline reaches, that's within the gap of a parcel with an id, or that's

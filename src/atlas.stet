@@ -171,7 +171,10 @@ pub fn gather(
       same_pieces(before, atlas.answers, key, done)
     }
 
-    if wave.is_empty() { return Atlas { ..atlas, followed } }
+    if wave.is_empty() {
+      has_sent_tile = atlas.answers.any((_, answer) => answer is :sheet(sheet) and not sheet.is_404)
+      return Atlas { ..atlas, followed, has_sent_tile }
+    }
   }
 }
 

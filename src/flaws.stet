@@ -71,6 +71,8 @@ pub fn check_tiles(atlas: Atlas, tiles: [Tile]) -> Flaw? {
     invariant editions == tiles[..at].flat_map(done => edition_claimed(atlas, done))
 
     match atlas.answers.get(tile) {
+      some(:sheet(sheet)) if sheet.is_404 and not atlas.has_sent_tile =>
+        return :missing_tile(tile.name(atlas.zoom), "the server answered 404")
       some(:sheet(sheet)) => if not is_blank(sheet) { editions.push(sheet.edition) }
       some(:missing(reason)) => return :missing_tile(tile.name(atlas.zoom), reason)
       none => return :missing_tile(tile.name(atlas.zoom), why_unasked(tile, atlas))

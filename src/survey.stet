@@ -142,6 +142,13 @@ fn server_warnings(atlas: Atlas, kind: Str, plan: Plan) -> List<Text> {
     )
   }
 
+  if not atlas.has_sent_tile and atlas.answers.any((_, answer) => answer is :sheet(_)) {
+    warnings.push(
+      "the {kind} server sent no tile at all, so its 404s aren't taken as empty tiles: "
+        + "check the address and the zoom"
+    )
+  }
+
   if has_no_editions(atlas) {
     chosen = if kind == "parcel" or plan.rules.is_empty() { "polygon" } else { "picked feature" }
     warnings.push(
