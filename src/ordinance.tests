@@ -27,6 +27,10 @@ shared type Servers {
 
 Servers is Peers {
   fn respond(edit self, request: PeerRequest) -> FakeResponse {
+    if request.route is ["GET", "13", "1965", "3052"] {
+      return response_of(tracts.draw(@zones.map(zone => at_zoom_13(zone)), tile_at(0, 0)))
+    }
+
     ["GET", "16", column, row] = request.route else return FakeResponse { status: 404 }
     (some(x), some(y)) = (column.to_int(), row.to_int()) else return FakeResponse { status: 404 }
     place = (x - 15_724, y - 24_420)
@@ -52,6 +56,12 @@ fn response_of(take body: List<u8>, edition: Str = "e1") -> FakeResponse {
   if body.is_empty() { return FakeResponse { status: 204 } }
 
   FakeResponse { headers: [("x-edition", edition)], binary_body: body }
+}
+
+// The first tile's corner is in the middle of tile 13/1965/3052.
+fn at_zoom_13(tract: Tract) -> Tract {
+  rings = tract.rings.map(ring => ring.map(((x, y)) => (2048 + (x + 4) / 8, 2048 + (y + 4) / 8)))
+  Tract { ..tract, rings }
 }
 
 fn flood_map() -> List<Tract> {
@@ -104,9 +114,9 @@ fn saved(column: Str) -> List<Text> {
   rows[1..].map(row => row[at])
 }
 
-// True if the first parcel's figure is right to within 1%.
-fn is_about(column: Str, square_meters: F64) -> Bool {
-  saved(column)[0].to_float() is some(area) and (area / square_meters - 1.0).abs() < 0.01
+// True if the first parcel's figure is right to within this share of it.
+fn is_about(column: Str, square_meters: F64, share: F64 = 0.01) -> Bool {
+  saved(column)[0].to_float() is some(area) and (area / square_meters - 1.0).abs() < share
 }
 
 // Returns the layer, id and status of each saved restriction.
@@ -294,6 +304,38 @@ test "a setback isn't measured from where a server has clipped a polygon" {
     Peers.zones = [Tract { id: 1, rings: [ends + inside], layer: "wetlands" }]
     Peers.lots = [Tract { id: 1, rings: [box(3700, 1000, 4500, 3000)] }]
     expect run_rules("wet,wetlands,,,50").exit_code == 0 and saved("wet_m2") == ["0.00"]
+  })
+}
+
+test "a ditch that rounds to no width keeps its setback, with its pond or without" {
+  pond: List<tracts.Corner> = [(3000, 500), (3400, 500), (3400, 900), (3000, 900)]
+  end = each(pond, [])
+  with_servers(() => {
+    ring = [(200, 702), (3000, 702)] + end + [(3000, 706), (200, 706)]
+    Peers.zones = [Tract { id: 1, rings: [ring], layer: "water" }]
+    Peers.lots = [Tract { id: 1, rings: [box(500, 500, 900, 900)] }]
+    expect run_rules("water,water,,,15", "--restriction-zoom 13").exit_code == 0
+    expect saved("status") == ["final"] and is_about("water_m2", 1350.0, share: 0.02)
+  })
+}
+
+test "so does one on a tile's border, or just beside it" {
+  (x, square_meters) = each((4094, 338.0), (4096, 330.0), (4098, 323.0))
+  id: Int? = each(some(1), none)
+  with_servers(() => {
+    Peers.zones = [Tract { id, rings: [box(x, 500, x, 2000)], layer: "water" }]
+    Peers.lots = [Tract { id: 1, rings: [box(3700, 1000, 4050, 1300)] }]
+    expect run_rules("water,water,,,15").exit_code == 0
+    expect saved("status") == ["final"] and is_about("water_m2", square_meters, share: 0.02)
+  })
+}
+
+test "even if the next tile comes empty, and only a margin draws it" {
+  with_servers(() => {
+    Peers.zones = [Tract { id: 1, rings: [box(4098, 500, 4098, 2000)], layer: "water" }]
+    Peers.lots = [Tract { id: 1, rings: [box(3700, 1000, 4050, 1300)] }]
+    Peers.east = :empty
+    expect run_rules("water,water,,,15").exit_code == 0 and is_about("water_m2", 323.0, share: 0.02)
   })
 }
 
