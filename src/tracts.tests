@@ -59,6 +59,46 @@ pub fn random_tract(edit rng: random.Rng, form: Form) -> Tract {
   Tract { id: 1, rings: rings.map(ring => ring.map(((x, y)) => (x + east, y + south))) }
 }
 
+// Returns a strip that's under two units wide, with a square field at none, one or both of its
+// `ends`. It's up to two tiles long, and often runs along a border or just beside it.
+pub fn random_dumbbell(edit rng: random.Rng, margin: Int, ends: Int) -> Tract {
+  var x = shift_for(edit rng, 0)
+  (north, slant) = (1 + 2 * rng.below(2000), [0, 0, 1, 700][rng.below(4)])
+
+  // With no margin, a hair that's right on a border can't be told from what clipping leaves there.
+  if margin == 0 and x % extent == 0 { x += 1 }
+
+  south = north + 500 + 2 * rng.below(extent)
+  var ring: List<Corner> = [(x, north)]
+  if ends > 0 { ring.extend(field_at((x, north), -400)) }
+
+  ring.extend([(x, north), (x + slant, south)])
+  if ends > 1 { ring.extend(field_at((x + slant, south), 400)) }
+
+  ring.push((x + slant, south))
+  if rng.below(3) == 0 { ring.push((x + slant / 2 - 1, (north + south) / 2)) }
+
+  Tract { id: 1, rings: [ring] }.turned(rng.below(8), (extent / 2, extent / 2))
+}
+
+// The corners of a square that has `gate` in the middle of a side, and lies to its north or south.
+fn field_at(gate: Corner, side: Int) -> List<Corner> {
+  (x, y) = gate
+  [(x + side / 2, y), (x + side / 2, y + side), (x - side / 2, y + side), (x - side / 2, y)]
+}
+
+// Returns one of the tract's eight turns and mirror images, which has its land on the same hand.
+pub fn Tract.turned(self, way: Int, center: Corner) -> Tract {
+  rings = @rings.map(ring => {
+    var offsets = ring.map(((x, y)) => (x - center.0, y - center.1))
+    if way >= 4 { offsets = offsets.reversed().map(((x, y)) => (-x, y)) }
+    for _ in 0..way % 4 { offsets = offsets.map(((x, y)) => (-y, x)) }
+    offsets.map(((x, y)) => (x + center.0, y + center.1))
+  })
+
+  Tract { ..self, rings }
+}
+
 fn toward(angle: F64, distance: Int) -> Corner {
   rounded((angle.cos() * F64(distance), angle.sin() * F64(distance)))
 }

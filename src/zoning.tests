@@ -135,19 +135,31 @@ fn Scene.expect_area(self, rules: [Rule], area: Int, whole: Int) {
     <= (whole * (most + unsure)).ceil_div(cells + unsure)
 }
 
-test "each name's area, and the whole restricted area, match a look at each cell's center" (
-  seed: u64,
-) {
-  scene = random_scene(seed)
-  :measured(areas, shares) = scene.verdict() else panic("every tile is sound")
-  scene.expect_area(scene.rules, areas.restricted.units, areas.whole.units)
+fn Scene.expect_areas(self) {
+  :measured(areas, shares) = @verdict() else panic("every tile is sound")
+  @expect_area(@rules, areas.restricted.units, areas.whole.units)
   for name in names {
     area = shares.filter(share => share.name == name).sum(share => share.area.units)
-    scene.expect_area(scene.rules.filter(rule => rule.name == name), area, areas.whole.units)
+    @expect_area(@rules.filter(rule => rule.name == name), area, areas.whole.units)
     expect area <= areas.restricted.units
   }
 
   expect areas.restricted <= shares.sum(share => share.area)
+}
+
+test "each name's area, and the whole restricted area, match a look at each cell's center" (
+  seed: u64,
+) {
+  random_scene(seed).expect_areas()
+}
+
+test "a polygon's setback is measured from all of it, however thin" (seed: u64, has_id: Bool) {
+  var rng = random.new(seed)
+  scene = random_scene(seed)
+  dumbbell = tracts.random_dumbbell(edit rng, scene.margin, ends: rng.below(3))
+  ditch = Tract { ..dumbbell, id: if has_id { 1 } else { none }, layer: "zones" }
+  rule = Rule { line: 2, name: "flood", layer: "zones", filter: none, setback: 100 }
+  Scene { ..scene, features: [ditch], rules: [rule] }.expect_areas()
 }
 
 type Step = Int where -3 <= it <= 3
