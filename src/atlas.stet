@@ -62,7 +62,7 @@ spec fn are_distinct(tiles: [Tile]) -> Bool {
 pub spec fn is_near(tile: Tile, piece: Piece, zoom: Zoom, part_gap: Length) -> Bool {
   piece.key.id is :named(_)
     and tile.is_on_map(zoom)
-    and mercator.is_within(tile, zoom, piece.box, part_gap)
+    and mercator.is_within(tile, zoom, piece.bounds, part_gap)
 }
 
 spec fn is_near_any(tile: Tile, outlines: Outlines, zoom: Zoom, part_gap: Length) -> Bool {
@@ -77,7 +77,7 @@ pub fn Atlas.tiles_near(self, pieces: [Frozen<Piece>]) -> List<Tile> {
   }
 
   named = pieces.filter(piece => piece.key.id is :named(_))
-  widened = named.map(piece => piece.box.grown(@part_gap))
+  widened = named.map(piece => piece.bounds.grown(@part_gap))
   mercator.tiles_under_any(widened, @zoom).filter(tile => tile.is_on_map(@zoom))
 }
 

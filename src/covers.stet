@@ -206,5 +206,5 @@ fn rims_by_rule(pieces: [Frozen<Piece>], rules: [MapRule], bounds: Bounds) -> Li
 }
 
 fn may_reach(piece: Piece, distance: Length, bounds: Bounds) -> Bool {
-  distance > 0 and piece.bounds.overlaps(bounds.grown(distance))
+  distance > 0 and piece.drawn_bounds.overlaps(bounds.grown(distance))
 }

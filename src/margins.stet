@@ -102,7 +102,7 @@ fn is_met(shape: [Edge], alike: [List<Edge>], units: Units, pieces: [Frozen<Piec
 
   bounds = bounds_of(shape) else panic("an overhang has land")
   reach = units.bounds_to_map(bounds.grown(slack))
-  nearby = pieces.filter(piece => piece.bounds.overlaps(reach))
+  nearby = pieces.filter(piece => piece.drawn_bounds.overlaps(reach))
   if nearby.is_empty() { return false }
 
   probes_of(shape, bounds).all(probe => {

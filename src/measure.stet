@@ -119,7 +119,7 @@ pub fn measure(parcel: Stitched, restrictions: Restrictions, cell: Cell) -> Verd
           zoom = restrictions.atlas.zoom
           if rule.setback > 0
               and tile.is_on_map(zoom)
-              and mercator.is_within(tile, zoom, piece.box, rule.setback) {
+              and mercator.is_within(tile, zoom, piece.bounds, rule.setback) {
             restrictions.atlas.answers.get(tile) is some(:sheet(_))
           }
         }
@@ -237,7 +237,7 @@ fn Restrictions.tiles_for(self, parcel: Stitched) -> List<Tile> {
       mercator.is_under(tile, @atlas.zoom, piece.bounds)
         or @largest_setback > 0
           and tile.is_on_map(@atlas.zoom)
-          and mercator.is_within(tile, @atlas.zoom, piece.box, @largest_setback)
+          and mercator.is_within(tile, @atlas.zoom, piece.bounds, @largest_setback)
     }
   }
 
@@ -248,7 +248,7 @@ fn Restrictions.tiles_for(self, parcel: Stitched) -> List<Tile> {
 
 // Returns where a feature has to be for its setback to reach the parcel.
 pub fn surroundings_of(parcel: Stitched, distance: Length) -> List<Bounds> {
-  if distance == 0 { [] } else { parcel.pieces.map(piece => piece.box.grown(distance)) }
+  if distance == 0 { [] } else { parcel.pieces.map(piece => piece.bounds.grown(distance)) }
 }
 
 // What's wrong with a restriction in other tiles doesn't change its overlap in these.

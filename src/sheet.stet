@@ -57,12 +57,12 @@ pub data Piece {
   key: Key,
   tile: Tile,
   units: Units,
-  edition: Text?,       // From the feature's attributes.
-  drawn: List<Edge>,    // As the server sent it, with its margin.
-  land: List<Edge>,     // Just what's inside the tile.
-  bounds: Bounds,       // Of `land`, or of the tile if there's none, in map units.
-  box: Bounds,          // The same, but a hair with no land is just where it's drawn.
-  reaches: List<Tile>,  // The neighbors in which it may go on.
+  edition: Text?,        // From the feature's attributes.
+  drawn: List<Edge>,     // As the server sent it, with its margin.
+  land: List<Edge>,      // Just what's inside the tile.
+  bounds: Bounds,        // Of `land`, or of a hair that has none, in map units.
+  drawn_bounds: Bounds,  // Of `drawn`, as far as the tile's neighbors go, in map units.
+  reaches: List<Tile>,   // The neighbors in which it may go on.
   picked_by: PickedBy,
   rim: List<Edge>,  // What its setback is measured from, in map units, if it has one.
 }
@@ -172,10 +172,10 @@ fn Sheet.add_polygon(edit self, about: About, take drawn: List<Edge>, tile: Tile
     units,
     edition: about.edition,
     reaches: neighbors_reached(tile, units, drawn, land),
-    box: units.bounds_to_map(bounds_of(land) else drawn_box(drawn, square)),
+    bounds: units.bounds_to_map(bounds_of(land) else drawn_box(drawn, square)),
+    drawn_bounds: units.bounds_to_map(drawn_box(drawn, square.grown(units.extent))),
     drawn,
     land,
-    bounds: units.bounds_to_map(bounds_of(land) else square),
     picked_by: about.picked_by,
     rim,
   }))
@@ -196,10 +196,10 @@ fn Sheet.add_paths(edit self, about: About, shape: [Edge], tile: Tile, units: Un
     units,
     edition: about.edition,
     reaches: [],
-    box: bounds,
     drawn,
     land: [],
     bounds,
+    drawn_bounds: bounds,
     picked_by: about.picked_by,
     rim: about.rim_along(paths, units),
   }))
@@ -242,9 +242,9 @@ fn shifted(shape: [Edge], offset: Point) -> List<Edge> {
   })
 }
 
-fn drawn_box(drawn: [Edge], square: Bounds) -> Bounds {
-  bounds = bounds_of(drawn) else panic("a piece is drawn in its tile")
-  Bounds { low: square.nearest_to(bounds.low), high: square.nearest_to(bounds.high) }
+fn drawn_box(drawn: [Edge], within: Bounds) -> Bounds {
+  bounds = bounds_of(drawn) else panic("a piece has edges")
+  Bounds { low: within.nearest_to(bounds.low), high: within.nearest_to(bounds.high) }
 }
 
 // Touching a neighbor at one point is enough, since rounding can shrink a narrow cut to that. The

@@ -35,7 +35,8 @@ test "a piece reaches the tiles that it touches, or is drawn in" {
 test "a hair with no land is boxed where it's drawn, and not by its whole tile" {
   piece = sheet_of([Drawing { id: 1, rings: [[(90, 10), (140, 59), (140, 60)]] }]).pieces[0]
   expect piece.land.is_empty()
-  expect piece.box == piece.units.bounds_to_map(shapes.bounds(590, 710, 600, 760))
+  expect piece.bounds == piece.units.bounds_to_map(shapes.bounds(590, 710, 600, 760))
+  expect piece.drawn_bounds == piece.units.bounds_to_map(shapes.bounds(590, 710, 640, 760))
 }
 
 test "what's only in the margin isn't a piece" {
