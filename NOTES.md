@@ -1,7 +1,7 @@
 # Notes
 
 ## Open questions
-None.
+- What should a hair that lies exactly on a tile's border count for, if the server draws no margin? Clipping leaves just such a hair wherever a polygon bends out of a tile and back, and a setback from those would restrict land that's far from any polygon. So for now a hair there has no setback if it's joined to land in both tiles, or runs to a tile's corner. Rule 13 then fails for a real one. With a margin, that's only so for a ditch by itself that ends exactly on a tile's corner. Any other hair counts, so with no margin, two arms of a polygon that end exactly on a border may get a setback from the gap between them.
 
 ## Rules that must always hold
 1. Joining neither adds land nor loses any: a parcel's joined area equals the sum of its pieces, exactly, in the server's integer coordinates.
@@ -16,6 +16,7 @@ None.
 10. `restricted_m2` is at least each name's area, and at most their sum.
 11. `--sparse` changes nothing about a server that it doesn't name, or about a run in which no tile answers 404.
 12. Land is never called open on the word of a server that answered nothing but 404.
+13. Every parcel that's drawn with land on the site has a row, and a `final` row takes in all of its outline and every setback that the tiles draw.
 
 ## Other rules
 - The servers speak Mapbox Vector Tiles in Web Mercator, at addresses with `{z}`, `{x}` and `{y}` in them.
@@ -25,7 +26,7 @@ None.
 - A restriction with bad geometry is subtracted as it's drawn, so a hole that runs the wrong way counts as restricted. The parcels over it keep their areas.
 - If a server draws no margin, a cut that nothing meets is taken as a boundary, so long as the next tile came and names no other edition. A margin of 6 units or more shows the difference, and gives `open_cut`, or `restrictions_unknown` at the second server.
 - An empty tile is believed, unless the margin of a neighbor that was fetched shows land in it. No tile is fetched just to check that another is empty.
-- A piece is what's inside its own tile. Where an edge crosses the border, it's rounded to a whole unit. If two tiles round it differently, the outline keeps the small step between them. A hair that rounds to nothing is listed as a piece with no area.
+- A piece is what's inside its own tile. Where an edge crosses the border, it's rounded to a whole unit. If two tiles round it differently, the outline keeps the small step between them. A hair that rounds to nothing is listed as a piece with no area, and so is a polygon with a setback of which only the margin shows a sliver.
 - `--part-gap` is measured at the site's center, as the grid is. A tile that only borders on a piece's widened box isn't within it. A hair with no area has the box of what's drawn in its tile.
 - A part that's further off is still joined if it's in a tile that was fetched for any reason, or shows in such a tile's margin. A missing tile on the site is reported and the exit code is 1, but it only costs the parcels that touch it their areas.
 - Tiles are asked for in rounds. The first has the tiles that don't count against `--max-tiles`, and each of the others has what the last round's pieces reach or are near. At the second server, the tiles within the largest setback are a round of their own, right after the first. If the limit ends a round early, the tiles that are fewest steps from the first round's rectangle go first. A diagonal is one step.
@@ -46,7 +47,7 @@ None.
 - In a rules file, a row whose cells are all blank is a blank line, since that's how a spreadsheet saves one. Cells aren't trimmed. A setback is read as `--grid` is, so it may have zeros past its second decimal. A rule whose cell has a line break in it is known by its first line.
 - A value that's sent as a float matches a number that rounds to it, so a 32-bit 0.1 matches `0.1`. One that's sent as true or false matches that word in any case, since a spreadsheet saves `TRUE`.
 - A feature with an unknown kind of geometry, or with nothing drawn, is never picked. One that's only in a tile's margin is. A broken shape makes its tile a missing one, but with `--rules` only if it's picked.
-- A polygon's setback is measured from its pieces, even a hair. That of a line or a point is measured from all that's drawn of it, margins included. A line or a point that's picked with no setback is still checked.
+- A setback is measured from all that's drawn of a polygon, line or point, however thin, margins included, but not from the hairs that a server's clipping leaves along a margin's end. A line or a point that's picked with no setback is still checked.
 - With `--rules`, picked polygons on the site are followed and written too, even if they're near no parcel.
 - An outline that crosses or overlaps itself over less than 1% of its whole area, or 2 square units, is taken as rounding, and keeps its area. A bit that's under a unit wide, and that rounding turned inside out, is written as a hole of the largest polygon, though it lies outside it.
 - A run that finds no parcel leaves earlier results alone. After a crash, areas.csv may be gone, but it's never beside another run's outlines.

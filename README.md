@@ -106,7 +106,7 @@ areas.csv then has a column for each name:
   no rule picks isn't subtracted, followed, checked or written.
 - A rule restricts each cell whose center is in a picked polygon, or within the setback of a picked
   polygon, line or point. The setback is 0 to 500 meters, with at most two decimals, and blank is 0.
-  Ends and corners are round.
+  Ends and corners are round. It's measured from all that's drawn, even where a polygon has no width.
 
 The bounding box of each of a parcel's pieces is widened by the file's largest setback, and the
 restriction tiles that overlap it are fetched and checked like those under the parcel. They count against
@@ -130,6 +130,9 @@ wrong, and the exit code may be 0.
 - **A piece that a server with no margin drops is left out.** The margin is what a tile draws past its
   border. With less than 6 units of it, a cut that nothing meets may pass for a true boundary, and so
   may a sliver that's one unit wide. Then a parcel is too small, or a restriction is.
+- **A ditch that has no width, and lies exactly on a tile's border, may lose its setback,** since it can
+  look just like what a server's clipping leaves there. With no margin, that's if it runs to a tile's
+  corner, or is joined to land on both sides of the border. With one, it has to end right on a corner.
 - **A tile that wrongly comes empty is believed, unless a fetched neighbor's margin shows otherwise.**
   So a restriction or a whole parcel that no other fetched tile shows is lost with it.
 - **With `--sparse`, a tile that the server has lost looks empty,** so long as it sent some other tile.
@@ -205,7 +208,7 @@ Following and measuring are compared with a separate model, on generated shapes 
 and holes, and that leave a tile and come back. Those shapes are also run with one tile lost, emptied
 or from another edition. Parcels in scattered parts have a model too, and the limit is tried against
 servers whose shapes never end. The areas under generated rules, polygons, lines and points are compared
-with a model that knows nothing of tiles.
+with a model that knows nothing of tiles, and so are the setbacks of ditches that have no width.
 
 The built program is run against the sample county, against a sea, and on 40,000 parcels, which take
 about three seconds and 125 MB. It's also timed with restrictions that have many corners, islands, parts

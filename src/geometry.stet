@@ -128,6 +128,17 @@ pub fn Bounds.grown(self, distance: Int) -> Bounds {
   }
 }
 
+// Each is a rectangle with no width.
+pub fn Bounds.sides(self) -> [Bounds; 4] {
+  (northeast, southwest) = (Point { x: @high.x, y: @low.y }, Point { x: @low.x, y: @high.y })
+  [
+    Bounds { low: @low, high: northeast },
+    Bounds { low: northeast, high: @high },
+    Bounds { low: southwest, high: @high },
+    Bounds { low: @low, high: southwest },
+  ]
+}
+
 pub fn Bounds.nearest_to(self, point: Point) -> Point {
   Point { x: point.x.clamp(@low.x, @high.x), y: point.y.clamp(@low.y, @high.y) }
 }

@@ -1,6 +1,6 @@
 // Removes the edges that cutting has left in a shape. A cut runs along a tile's border, once in
 // each direction, though the two sides needn't break it at the same places.
-import ./geometry { Coordinate, Edge, Point, shoelace, shoelace_term }
+import ./geometry { Coordinate, Edge, Point, perimeter, shoelace, shoelace_term }
 
 type Line = column(Coordinate) | row(Coordinate) | between(Point, Point)
 
@@ -35,6 +35,9 @@ pub fn dissolve(shape: [Edge]) -> List<Edge> {
 
   kept
 }
+
+// True if these edges go along some stretch both ways, as they do where a shape has no width.
+pub fn has_hair(edges: [Edge]) -> Bool { perimeter(dissolve(edges)) < perimeter(edges) }
 
 // On one line, it only matters where edges start and where they end, and not which start goes with
 // which end. Pairing them in order leaves no two edges that overlap in opposite directions.

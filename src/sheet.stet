@@ -3,7 +3,8 @@ import ./geometry { Bounds, Edge, Point, bounds_of, there_and_back, twice_area }
 import ./margins { Label, Overhang }
 import ./mercator { Tile, Units, Zoom }
 import ./rules { Rule }
-import ./trim { clip, has_land_in, trim }
+import ./seams
+import ./trim { clip, has_land_in, own_edges, trim }
 import ./vector_tile { Damage, Feature, Kind, Layer }
 
 // Where a server keeps things in its tiles.
@@ -155,17 +156,23 @@ fn About.rim_along(self, edges: [Edge], units: Units) -> List<Edge> {
 }
 
 fn Sheet.add_polygon(edit self, about: About, take drawn: List<Edge>, tile: Tile, units: Units) {
-  @add_overhangs(about, units, margins.beyond(drawn, tile, units))
-
-  // A hair that rounds to no land is still a piece, or the tile would seem to lack it.
+  beyond = margins.beyond(drawn, tile, units)
   square = units.square_of(tile)
   land = trim(drawn, square)
-  if land.is_empty() and not margins.may_show(drawn, tile, units) { return }
+  own = own_edges(drawn, square)
+  rim = about.rim_along(clip(own, square.grown(units.extent)), units)
+
+  // A hair that rounds to no land is still a piece, or the tile would seem to lack it. So is what
+  // only the margin shows, if it has a setback and is too thin for a neighbor to have to have it.
+  is_piece = not land.is_empty()
+    or margins.may_show(drawn, tile, units)
+    or seams.has_hair(clip(own, square))
+    or beyond.is_empty() and not rim.is_empty()
+
+  @add_overhangs(about, units, beyond)
+  if not is_piece { return }
   if twice_area(land) > i128(units.extent) * units.extent * 2 { fail Damage.bad_polygon }
 
-  // A server's clipping leaves edges along the margin that aren't the polygon's, so a setback is
-  // only measured from what's inside the tile.
-  rim = about.rim_along(if land.is_empty() { clip(drawn, square) } else { land }, units)
   @pieces.push(Frozen.of(Piece {
     key: about.key_at(tile, @pieces.size),
     tile,

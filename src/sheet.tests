@@ -104,7 +104,7 @@ test "a hair with no land still has a setback" {
   hair = Drawing { id: 1, rings: [[(90, 10), (140, 59), (140, 60)]] }
   piece = sheet_of([hair], with_rules("a,lots,,,10")).pieces[0]
   expect piece.land.is_empty()
-  expect bounds_of(piece.rim) == piece.units.bounds_to_map(shapes.bounds(590, 710, 600, 720))
+  expect bounds_of(piece.rim) == piece.units.bounds_to_map(shapes.bounds(590, 710, 640, 760))
 }
 
 test "a line may be drawn far off the map" {

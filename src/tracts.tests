@@ -62,12 +62,8 @@ pub fn random_tract(edit rng: random.Rng, form: Form) -> Tract {
 // Returns a strip that's under two units wide, with a square field at none, one or both of its
 // `ends`. It's up to two tiles long, and often runs along a border or just beside it.
 pub fn random_dumbbell(edit rng: random.Rng, margin: Int, ends: Int) -> Tract {
-  var x = shift_for(edit rng, 0)
+  x = shift_for(edit rng, 0)
   (north, slant) = (1 + 2 * rng.below(2000), [0, 0, 1, 700][rng.below(4)])
-
-  // With no margin, a hair that's right on a border can't be told from what clipping leaves there.
-  if margin == 0 and x % extent == 0 { x += 1 }
-
   south = north + 500 + 2 * rng.below(extent)
   var ring: List<Corner> = [(x, north)]
   if ends > 0 { ring.extend(field_at((x, north), -400)) }
@@ -77,6 +73,11 @@ pub fn random_dumbbell(edit rng: random.Rng, margin: Int, ends: Int) -> Tract {
 
   ring.push((x + slant, south))
   if rng.below(3) == 0 { ring.push((x + slant / 2 - 1, (north + south) / 2)) }
+
+  // With no margin, a hair that's right on a border can't be told from what clipping leaves there.
+  if margin == 0 and ring.any(corner => corner.0 % extent == 0) {
+    return random_dumbbell(edit rng, margin, ends)
+  }
 
   Tract { id: 1, rings: [ring] }.turned(rng.below(8), (extent / 2, extent / 2))
 }

@@ -34,6 +34,32 @@ pub fn clip(edges: [Edge], bounds: Bounds) -> List<Edge> {
   })
 }
 
+// Returns the edges that a server drew of a polygon in the tile with this `square`, without the
+// hairs that its clipping left. Those lie along the frame that it clips to, where they join what's
+// left of the polygon, or run to one of the frame's corners. A hair with two loose ends is real.
+pub fn own_edges(drawn: [Edge], square: Bounds) -> List<Edge> {
+  bounds = bounds_of(drawn) else return []
+  has_margin = not (square.has(bounds.low) and square.has(bounds.high))
+  frame = if has_margin { bounds.union(square.grown(1)) } else { square }
+  var edges: List<Edge> = copy drawn
+  for side in frame.sides() {
+    is_joined =
+      drawn.any(edge => side.has(edge.from) and (not side.has(edge.to) or ends(side, edge)))
+    if not is_joined { continue }
+
+    along = edges.filter(edge => side.has(edge.from) and side.has(edge.to))
+    edges.retain(edge => not (side.has(edge.from) and side.has(edge.to)))
+    edges += seams.dissolve(along)
+
+    // An edge with no length is a side that rounding has shrunk, unless it's on a corner.
+    edges += along.filter(edge => edge.from == edge.to and not ends(side, edge))
+  }
+
+  edges
+}
+
+fn ends(side: Bounds, edge: Edge) -> Bool { edge.from == side.low or edge.from == side.high }
+
 // Returns the edge's ends and its crossings of the border's four lines, in order.
 fn stops_along(edge: Edge, bounds: Bounds) -> List<Point> {
   (from, to) = (edge.from, edge.to)

@@ -49,3 +49,22 @@ fn is_clear_of(edge: Edge, place: Point) -> Bool {
   length = (edge.to.x - edge.from.x).abs() + (edge.to.y - edge.from.y).abs()
   edge.turn_to(Edge { from: edge.from, to: place }).abs() >= length
 }
+
+test "the hair that clipping leaves between two prongs isn't the polygon's own" {
+  x = 10 + each(0, 1, 3)
+  fork = polygon([(6, 1), (x, 1), (x, 9), (6, 9), (6, 7), (x, 7), (x, 3), (6, 3)])
+  expect Set.of(own_edges(fork, bounds(0, 0, 10, 10)))
+    == Set.of(rectangle(6, 1, x, 3) + rectangle(6, 7, x, 9))
+}
+
+test "nor is one that goes around a corner" {
+  x = 10 + each(0, 1, 3)
+  around = polygon([(5, x), (x, x), (x, 5), (x, x), (x, x)])
+  expect own_edges(around, bounds(0, 0, 10, 10)).is_empty()
+}
+
+test "a hair with two loose ends is its own, and so is one that's short of the margin's end" {
+  x = 10 + each(-1, 0, 1, 3)
+  shape = rectangle(x, 2, x, 8) + each([], rectangle(4, 8, 14, 9))
+  expect Set.of(own_edges(shape, bounds(0, 0, 10, 10))) == Set.of(shape)
+}
