@@ -22,6 +22,7 @@ shared type Servers {
   lots: List<Tract> = lots(),
   zones: List<Tract> = [],
   down: Place? = none,
+  down_status: Int = 503,
   renewed: Place? = none,
   delay: Duration = 0s,
   calls: List<Call> = [],
@@ -35,7 +36,7 @@ Servers is Peers {
     @calls.push(Call { server: request.peer, place, at: request.at })
 
     is_county = request.peer == "county"
-    if is_county and place == @down { return FakeResponse { status: 503 } }
+    if is_county and place == @down { return FakeResponse { status: @down_status } }
 
     body = tracts.draw(if is_county { @lots } else { @zones }, tile_at(place.0, place.1))
     delay_ms = @delay.ms()
@@ -240,5 +241,32 @@ test "a server has six requests in hand at once, and never more" {
     starts = calls_to(each("county", "zones")).map(call => call.at.ms())
     in_hand = starts.map(now => starts.count(start => start <= now < start + 50))
     expect starts.size == 30 and in_hand.max() == 6
+  })
+}
+
+// The strip between the two fields is 0.4 units wide, which the server rounds to nothing.
+fn joined_fields() -> Tract {
+  west: List<tracts.Corner> = [(2000, 1500), (2000, 2000), (1000, 2000), (1000, 1000), (2000, 1000)]
+  east: List<tracts.Corner> = [(5000, 1500), (5000, 1000), (6000, 1000), (6000, 2000), (5000, 2000)]
+  Tract { id: 1, rings: [west + [west[0]] + east + [east[0]]] }
+}
+
+test "a parcel is followed along a strip that rounds to no width" {
+  options = each("", "--part-gap 0")
+  with_servers(() => {
+    Peers.lots = [joined_fields()]
+    expect run_with(options).exit_code == 0
+    expect saved_rows() == ["1,final,e1,24889.73,0.00,24889.73,,"]
+
+    Peers.down = (1, 0)
+    Peers.down_status = 403
+    expect run_with(options).exit_code == 1 and saved_statuses() == ["missing_tile"]
+  })
+}
+
+test "if it has no id to follow it by, it gets no area" {
+  with_servers(() => {
+    Peers.lots = [Tract { ..joined_fields(), id: none }]
+    expect run_with("").exit_code == 1 and saved_statuses() == ["no_id"]
   })
 }
