@@ -263,6 +263,29 @@ test "a sound tract is whole, wherever a hair-thin part of it crosses a border" 
   }
 }
 
+test "an outline is followed however thin it is, and needs each tile that it goes through" (
+  seed: u64,
+) {
+  var rng = random.new(seed)
+  margin = [0, 1, 8, 64][rng.below(4)]
+  tract = tracts.random_dumbbell(edit rng, margin, ends: 2)
+  parcel = followed_from_a_corner(tract, tile => tracts.serve([tract], tile, margin))
+  area = outline.twice_joined_area(parcel.rings)
+  expect parcel.flaw is none and F64(area - tract.twice_area()).abs() < tract.perimeter()
+
+  (from, to) = tract.sides().max_by(((a, b)) => (b.0 - a.0).abs() + (b.1 - a.1).abs())
+    else panic("it has a strip")
+  (x, y) = ((from.0 + to.0) / 2, (from.1 + to.1) / 2)
+  lost = tile_at(x.floor_div(tracts.extent), y.floor_div(tracts.extent))
+  atlas = tracts.gather_from(tract.site(), tile => if tile == lost {
+    :missing("503")
+  } else {
+    tracts.serve([tract], tile, margin)
+  })
+
+  expect stitch_all(atlas).all(each => each.flaw == :missing_tile(lost.name(16), "503"))
+}
+
 test "a cut that nothing meets is a flaw, even if it's narrow, slanted or notched" {
   lot = box(1000, 1000, 4000, 3000)
   rings: List<List<Corner>> = each(
