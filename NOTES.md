@@ -9,7 +9,7 @@
 3. A parcel with a missing tile, or with pieces from different editions, gets no final area.
 4. Land is never called open because its restrictions couldn't be fetched.
 5. A parcel's open and restricted areas add up to its area, and neither is negative.
-6. A parcel on the site is followed across every cut, however far from the site that is, unless `--max-tiles` is reached first.
+6. A parcel on the site is followed across every cut, however thin it is and however far from the site, unless `--max-tiles` is reached first.
 7. A parcel with an id gets no final area if a tile within `--part-gap` of one of its pieces is missing or from another edition.
 8. No server is asked for more tiles than `--max-tiles` allows, and an outline that the limit cuts short never gets an area.
 9. A setback doesn't stop at a tile's border. A parcel gets no final area unless every restriction tile within the largest setback of it came.

@@ -205,7 +205,7 @@ Besides what's named above:
 - Fetching and saving while servers or disks fail.
 
 Following and measuring are compared with a separate model, on generated shapes that have slanted cuts
-and holes, and that leave a tile and come back. Those shapes are also run with one tile lost, emptied
+and holes, that leave a tile and come back, or that have a strip with no width. Those shapes are also run with one tile lost, emptied
 or from another edition. Parcels in scattered parts have a model too, and the limit is tried against
 servers whose shapes never end. The areas under generated rules, polygons, lines and points are compared
 with a model that knows nothing of tiles, and so are the setbacks of ditches that have no width.

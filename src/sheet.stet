@@ -1,10 +1,10 @@
 // What one tile says about the parcels or restrictions in it.
-import ./geometry { Bounds, Edge, Point, bounds_of, there_and_back, twice_area }
+import ./geometry { Bounds, Edge, Point, bounds_of, there_and_back, touches, twice_area }
 import ./margins { Label, Overhang }
 import ./mercator { Tile, Units, Zoom }
 import ./rules { Rule }
 import ./seams
-import ./trim { clip, has_land_in, own_edges, trim }
+import ./trim { clip, own_edges, trim }
 import ./vector_tile { Damage, Feature, Kind, Layer }
 
 // Where a server keeps things in its tiles.
@@ -178,7 +178,7 @@ fn Sheet.add_polygon(edit self, about: About, take drawn: List<Edge>, tile: Tile
     tile,
     units,
     edition: about.edition,
-    reaches: neighbors_reached(tile, units, drawn, land),
+    reaches: neighbors_reached(tile, units, land + clip(drawn, square), own),
     bounds: units.bounds_to_map(bounds_of(land) else drawn_box(drawn, square)),
     drawn_bounds: units.bounds_to_map(drawn_box(drawn, square.grown(units.extent))),
     drawn,
@@ -254,11 +254,11 @@ fn drawn_box(drawn: [Edge], within: Bounds) -> Bounds {
   Bounds { low: within.nearest_to(bounds.low), high: within.nearest_to(bounds.high) }
 }
 
-// Touching a neighbor at one point is enough, since rounding can shrink a narrow cut to that. The
-// margin may also show a detached part, such as one across a road.
-fn neighbors_reached(tile: Tile, units: Units, drawn: [Edge], land: [Edge]) -> List<Tile> {
+// Touching a neighbor at one point is enough, since rounding can shrink a narrow cut to that, or to
+// a hair that isn't in `land`. The margin may also show a detached part, such as one across a road.
+fn neighbors_reached(tile: Tile, units: Units, inside: [Edge], own: [Edge]) -> List<Tile> {
   tile.neighbors().filter(neighbor => {
     square = units.square_of(neighbor)
-    land.any(edge => square.has(edge.from)) or has_land_in(drawn, square)
+    inside.any(edge => square.has(edge.from)) or touches(own, square)
   })
 }

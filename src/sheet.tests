@@ -30,6 +30,8 @@ test "a piece reaches the tiles that it touches, or is drawn in" {
   expect reaches_of([box(0, 90, 10, 100)]) == [(4, 7), (4, 8), (5, 8)]
   expect reaches_of([box(80, 10, 95, 20), box(103, 10, 108, 20)]) == [(6, 7)]
   expect reaches_of([box(-8, -8, 108, 108)]).size == 8
+  expect reaches_of([box(80, 10, 95, 20), box(95, 15, each(100, 108), 15)]) == [(6, 7)]
+  expect reaches_of([box(80, 10, 95, 20), box(103, 10, 103, 20)]) == [(6, 7)]
 }
 
 test "a hair with no land is boxed where it's drawn, and not by its whole tile" {
