@@ -19,6 +19,7 @@ data Server {
   if_empty: Int = 204,  // The status of a tile with nothing in it.
   empty_edition: Text? = none,
   emptied: Place? = none,  // This tile is sent as if it had nothing in it.
+  margin: Int = 64,
 }
 
 shared type Servers {
@@ -40,7 +41,7 @@ Servers is Peers {
 with Peers = Servers {}
 
 fn Server.response_for(self, place: Place) -> FakeResponse {
-  tile = tracts.draw(@tracts, tile_at(place.0, place.1))
+  tile = tracts.draw(@tracts, tile_at(place.0, place.1), @margin)
   if not tile.is_empty() and place != @emptied {
     return FakeResponse { headers: [("x-edition", "e1")], binary_body: tile }
   }
@@ -178,6 +179,58 @@ test "a 404 isn't believed where a margin shows that a farm or a zone goes on" {
 
     Peers.county = Server { tracts: [farm()], if_empty: 404, emptied: (1, 0) }
     expect run_with("--sparse both").exit_code == 1 and saved("status") == "open_cut"
+  })
+}
+
+// A server with no margin, which has lost the tile east of the first.
+fn without_east(take tracts: List<Tract>, if_empty: Int = 404) -> Server {
+  Server { tracts, if_empty, emptied: (1, 0), margin: 0 }
+}
+
+test "with no margin, a farm's side on the border of a 404 goes on into it" {
+  with_servers(() => {
+    Peers.county = without_east([farm()])
+    expect run_with("--sparse both").exit_code == 1 and saved("status") == "open_cut"
+    expect saved("note").contains("16/15725/24420")
+  })
+}
+
+test "so does a zone's side, with an id or without, and a pipeline's end" {
+  pipeline = Tract { id: none, rings: [[(500, 2000), (7000, 2000)]], layer: "pipelines", kind: 2 }
+  (zone, options) = each(
+    (flood(2000, 5000), ""),
+    (Tract { ..flood(2000, 5000), id: none }, ""),
+    (pipeline, "--rules rules.csv"),
+  )
+  with_servers(() => {
+    write_file("rules.csv", "name,layer,attribute,value,setback_m\npipe,pipelines,,,15\n")
+    Peers.zones = without_east([zone])
+    expect run_with("--sparse both {options}").exit_code == 1
+    expect saved("status") == "restrictions_unknown" and saved("note").contains("16/15725/24420")
+  })
+}
+
+test "a zone that stops short of the border doesn't, nor does a corner or a well that's on it" {
+  wedge = Tract { id: 2, rings: [[(3900, 100), (4096, 200), (3900, 300)]], layer: "flood" }
+  well = Tract { id: none, rings: [[(4096, 200)]], layer: "flood", kind: 1 }
+  others: List<Tract> = each([], [wedge], [well])
+  with_servers(() => {
+    write_file("rules.csv", "name,layer,attribute,value,setback_m\nflood,flood,,,0.01\n")
+    Peers.zones = without_east([flood(2000, 3000)] + others)
+    options = if others.is_empty() { "" } else { "--rules rules.csv" }
+    expect run_with("--sparse both {options}").exit_code == 0
+    expect saved("status") == "final" and is_about("restricted_m2", 24_890.0)
+  })
+}
+
+test "a true boundary on the border of a 404 is refused too, but a 204 is believed" {
+  (if_empty, status) = each((404, "open_cut"), (204, "final"))
+  margin = each(0, 64)
+  with_servers(() => {
+    lot = Tract { id: 1, rings: [box(1000, 1000, 4096, 3000)] }
+    Peers.county = Server { ..without_east([lot], if_empty), margin }
+    _ = run_with("--sparse both")
+    expect saved("status") == status
   })
 }
 
