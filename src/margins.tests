@@ -1,6 +1,9 @@
+import random
 import ./county { answer_of, tile_at }
+import ./rules
+import ./sheet { Schema }
 import ./tile_writer { Drawing }
-import ./tracts { Corner, Tract, box }
+import ./tracts { Corner, Form, Tract, box }
 
 // Two tiles side by side each have a zone with no id, made of these rings.
 fn is_refused(
@@ -40,4 +43,40 @@ test "a sliver that's one unit wide may round away" {
 test "a tile may be only a few units across" {
   bytes = tile_writer.layer("flood", each(1..10), [Drawing { id: 1, rings: [box(-9, -9, 20, 20)] }])
   expect answer_of(bytes, tile_at(0, 0)) is :sheet(sheet) and sheet.pieces.size == 1
+}
+
+// True if some of the feature is in the tile, or within `reach` of it.
+fn is_in(feature: Tract, tile: Tile, reach: Int) -> Bool {
+  part = feature.cut(tile, reach)
+  if feature.kind == 3 { part.twice_area() > 0 } else { not part.rings.is_empty() }
+}
+
+test "whatever the margin, a 404 is doubted if a polygon or a line goes on in it, and not if it's clear" (
+  seed: u64,
+  form: Form,
+  is_line: Bool,
+  has_id: Bool,
+) {
+  var rng = random.new(seed)
+  margin = [0, 0, 1, 4, 8, 64][rng.below(6)]
+  tract = tracts.random_tract(edit rng, form)
+  feature = Tract { ..tract, id: if has_id { 1 } else { none }, kind: if is_line { 2 } else { 3 } }
+
+  everywhere = (-9000, -9000, 13_000, 13_000)
+  tiles = mercator.tiles_under(tracts.area_of(everywhere), county.zoom)
+  crossed = tiles.filter(tile => is_in(feature, tile, -20))
+  lost: List<Tile> = if crossed.size > 1 { [crossed[rng.below(crossed.size)]] } else { [] }
+
+  picking = rules.read("name,layer,attribute,value,setback_m\nall,parcels,,,15")
+  schema = Schema { layers: [], id_field: none, edition_field: "edition", rules: picking }
+  atlas = tracts.gather_from(everywhere, tile => {
+    if lost.has(tile) or not is_in(feature, tile, 20) {
+      return :sheet(Sheet { edition: none, is_404: true })
+    }
+
+    bytes = tracts.draw([feature], tile, margin)
+    :sheet(sheet.read(bytes, none, tile, county.zoom, schema) catch e { panic("{e.message}") })
+  })
+
+  expect Set.of(unmet(atlas).map(overhang => overhang.into)) == Set.of(lost)
 }
