@@ -24,7 +24,7 @@
 - Tiles are compared by their headers, and attributes only among one parcel's or restriction's own pieces, since one tile may hold features of many ages. So another feature's attribute never makes a nearby tile "from another edition".
 - Only the restriction tiles under a parcel, or within the largest setback of it, can cost it its area. A gap elsewhere in a zone just marks that zone's outline as unfinished.
 - A restriction with bad geometry is subtracted as it's drawn, so a hole that runs the wrong way counts as restricted. The parcels over it keep their areas.
-- If a server draws no margin, a cut that nothing meets is taken as a boundary, so long as the next tile came and names no other edition. A margin of 6 units or more shows the difference, and gives `open_cut`, or `restrictions_unknown` at the second server.
+- If a server draws no margin, a cut that nothing meets is taken as a boundary, so long as the next tile came, isn't a 404 and names no other edition. A margin of 6 units or more shows the difference, and gives `open_cut`, or `restrictions_unknown` at the second server.
 - An empty tile is believed, unless the margin of a neighbor that was fetched shows land in it. No tile is fetched just to check that another is empty.
 - A piece is what's inside its own tile. Where an edge crosses the border, it's rounded to a whole unit. If two tiles round it differently, the outline keeps the small step between them. A hair that rounds to nothing is listed as a piece with no area, and so is a polygon with a setback of which only the margin shows a sliver.
 - `--part-gap` is measured at the site's center, as the grid is. A tile that only borders on a piece's widened box isn't within it. A hair with no area has the box of what's drawn in its tile.
@@ -36,7 +36,8 @@
 - A piece or a tile that names no edition differs from one that does, except for a completely empty tile. Editions are never compared between the two servers.
 - An edition header that isn't UTF-8 is read as Latin-1. If it has several lines, their distinct values together are the edition.
 - A 204, or a 200 with no bytes, is an empty tile, and so is a 404 at a server that `--sparse` names, if that server sent some tile in the run. Any other status is a missing one, and so is a tile's body that can't be read, is over 16 MB, or has neither a length nor chunks.
-- A `--sparse` server's 404 is held to what a 204 is, even after a retry or a redirect. If it names an edition, that's compared (rule 7), and it isn't believed where a neighbor's margin shows something in it (rule 4).
+- A `--sparse` server's 404 is held to all that a 204 is, even after a retry or a redirect. If it names an edition, that's compared (rule 7), and it isn't believed where a neighbor's margin shows something in it (rule 4).
+- Nor is it believed where a polygon's side or a picked line's end is on its border, or past it by however little. A hair's end counts as a side. A polygon's corner or a line's bend that just touches the border doesn't count, nor does a point.
 - Such a 404's body is ignored even if it's damaged, cut short or over 16 MB. The tile is then asked for once more, just for its headers, and is missing unless that's a 404 too. It's also missing if its headers can't be read.
 - If `--sparse` is given twice, the last one counts, so naming both servers takes `both`.
 - Six tiles are fetched at once. Each gets up to four tries of 30 seconds, and redirects are only followed on the same host.

@@ -65,15 +65,20 @@ If a server's tiles are plain files, there may be no file where there's nothing 
 404, and parcels come out `missing_tile` or `restrictions_unknown` however often you run it. For such a
 server, add `--sparse parcels`, `--sparse restrictions` or `--sparse both`.
 
-That server's 404 is then an empty tile, just as a 204 is. It costs no parcel its area, isn't reported
-and doesn't change the exit code, unless a neighbor's margin shows something in it or it names another
+That server's 404 is then an empty tile, as a 204 is. It costs no parcel its area, isn't reported and
+doesn't change the exit code, unless a neighbor's margin shows something in it or it names another
 edition. Its body is ignored, it needn't name an edition, and it counts against `--max-tiles` like any
 other tile. Any other failure, such as 403, 410, 503 or a refused connection, is still a missing tile.
 
-A wrong address or zoom gets 404s too. So they only count as empty if that server sent some tile in the
-run, as a readable 200 or a 204. Otherwise they're missing tiles, and a line on standard error names the
-server and says to check the address and the zoom. A site that truly has no restrictions can be widened
-until it takes in a tile that the server has.
+A wrong address or a lost tile gets a 404 too, so there are two limits that a 204 doesn't have:
+
+- **A server's 404s only count as empty if it sent some tile in that run,** as a readable 200 or a 204.
+  Otherwise they're missing tiles, and a line on standard error names the server and says to check the
+  address and the zoom. A site with truly no restrictions can be widened until it takes in a tile that
+  the server has.
+- **A polygon's side or a picked line's end that lies right on the border of a 404 is taken as going on
+  into it,** just as if a margin showed that. The parcel is then `open_cut`, or those over that tile are
+  `restrictions_unknown`. A true boundary on such a border is refused too.
 
 Only use `--sparse` for a server that you know works this way (see [Limits](#limits)).
 
@@ -129,13 +134,15 @@ wrong, and the exit code may be 0.
   isn't noticed.
 - **A piece that a server with no margin drops is left out.** The margin is what a tile draws past its
   border. With less than 6 units of it, a cut that nothing meets may pass for a true boundary, and so
-  may a sliver that's one unit wide. Then a parcel is too small, or a restriction is.
+  may a sliver that's one unit wide, unless the next tile is a 404. Then a parcel is too small, or a
+  restriction is.
 - **A ditch that has no width, and lies exactly on a tile's border, may lose its setback,** since it can
   look just like what a server's clipping leaves there. With no margin, that's if it runs to a tile's
   corner, or is joined to land on both sides of the border. With one, it has to end right on a corner.
 - **A tile that wrongly comes empty is believed, unless a fetched neighbor's margin shows otherwise.**
   So a restriction or a whole parcel that no other fetched tile shows is lost with it.
-- **With `--sparse`, a tile that the server has lost looks empty,** so long as it sent some other tile.
+- **With `--sparse`, a tile that the server has lost looks empty,** so long as it sent some other tile,
+  and nothing that was fetched is drawn up to the lost one's border.
 - **Only polygons in the chosen layers are subtracted, or with `--rules`, what the rules pick.** A line
   with no setback, or a misspelled `--restriction-layer` or rule, gets just a warning. A rule that picks
   some features gets none for those that it misses, such as one whose value is spelled another way.
@@ -182,7 +189,8 @@ handing one step's results to the next are [only tested](#whats-only-tested).
   - one of them is missing or was left unasked;
   - they differ in edition, or one restriction's pieces in them do; or
   - a fetched tile's margin shows a restriction in one of them, which has no piece of it at all. With no
-    id, any piece like it counts. Whether a piece that is there meets the margin is only tested.
+    id, any piece like it counts. A side or a line's end that was found on the border of a 404 counts as
+    shown there. Finding those, and whether a piece that is there meets the margin, are only tested.
 - **No other refusals.** A parcel with a whole outline is measured unless the grid has no cell in it, or
   its restriction tiles are missing, differ in edition or were found to lack a piece. That sound tiles
   are accepted and give a whole outline is only tested. A tile that came can still count as missing, as

@@ -85,7 +85,7 @@ pub fn touches(shape: [Edge], bounds: Bounds) -> Bool {
   shape.any(edge => edge.passes_through(bounds)) or covers(shape, bounds.low)
 }
 
-fn Edge.passes_through(self, bounds: Bounds) -> Bool {
+pub fn Edge.passes_through(self, bounds: Bounds) -> Bool {
   (low, high) = (bounds.low, bounds.high)
   if not @is_in_columns_of(bounds) or not @is_in_rows_of(bounds) { return false }
 

@@ -3,6 +3,7 @@
 import ./atlas { Atlas }
 import ./geometry { Bounds, Edge, Point, bounds_of, perimeter, there_and_back, touches, twice_area }
 import ./mercator { Tile, Units }
+import ./seams
 import ./sheet { Key, Piece, RuleIndex, Sheet }
 import ./trim { clip, trim }
 import ./vector_tile { Kind }
@@ -57,6 +58,23 @@ pub fn paths_beyond(paths: [Edge], tile: Tile, units: Units) -> List<(Tile, List
   })
 }
 
+// True if a polygon has a side on the border of this square or past it, even one that has rounded
+// to a point, as at a hair's end. A corner that just touches the border isn't a cut.
+pub fn has_side_in(own: [Edge], square: Bounds) -> Bool {
+  touching = own.filter(edge => edge.passes_through(square))
+  perimeter(clip(touching, square)) > 0 or seams.dissolve(touching).size < touching.size
+}
+
+// The same for a line's ends. Each line starts with an edge that has no length.
+pub fn has_end_in(lines: [Edge], square: Bounds) -> Bool {
+  for at, edge in lines {
+    is_last = lines.get(at + 1).map(next => next.from == next.to) else true
+    if (edge.from == edge.to or is_last) and square.has(edge.to) { return true }
+  }
+
+  false
+}
+
 // True if a polygon goes far enough into its own tile for a neighbor's margin to show it there.
 pub fn may_show(drawn: [Edge], tile: Tile, units: Units) -> Bool {
   units.extent > 2 * slack and touches(drawn, units.square_of(tile).grown(-slack))
@@ -67,12 +85,16 @@ fn is_sliver(shape: [Edge]) -> Bool { twice_area(shape).abs() <= perimeter(shape
 
 // Some tile's margin shows this land, and the tile that it's in has no piece with its label at all.
 pub spec fn is_dropped(atlas: Atlas, overhang: Overhang) -> Bool {
-  (any _, answer in atlas.answers { answer is :sheet(sheet) and shows(sheet, overhang) })
+  (any _, answer in atlas.answers { answer is :sheet(sheet) and shows(atlas, sheet, overhang) })
     and every piece in atlas.pieces_in(overhang.into) { not overhang.label.fits(piece) }
 }
 
-spec fn shows(sheet: Sheet, overhang: Overhang) -> Bool {
+// A cut on the border of a 404 counts just as if the margin showed the land.
+spec fn shows(atlas: Atlas, sheet: Sheet, overhang: Overhang) -> Bool {
   sheet.overhangs.get(overhang) is some(shapes) and not shapes.is_empty()
+    or sheet.possible_cuts.has(overhang)
+      and atlas.answers.get(overhang.into) is some(:sheet(next))
+      and next.is_404
 }
 
 // Returns the overhangs that the tile they go into has no piece for.
@@ -89,6 +111,10 @@ pub fn unmet(atlas: Atlas) -> List<Overhang> {
       if not shapes.all(shape => is_met(shape, shapes, overhang.units, pieces)) {
         found.push(overhang)
       }
+    }
+
+    for cut in sheet.possible_cuts {
+      if atlas.sheet_at(cut.into) is some(next) and next.is_404 { found.push(cut) }
     }
   }
 

@@ -81,6 +81,10 @@ pub data Sheet {
 
   // What the margin shows in other tiles, even of features that have no land in this one.
   overhangs: Map<Overhang, List<List<Edge>>> = Map(),
+
+  // Where else they may go on, since a side or a line's end is on that tile's border or just past
+  // it.
+  possible_cuts: Set<Overhang> = Set(),
 }
 
 pub fn read(bytes: [u8], edition: Text?, tile: Tile, zoom: Zoom, schema: Schema) -> Sheet {
@@ -169,7 +173,9 @@ fn Sheet.add_polygon(edit self, about: About, take drawn: List<Edge>, tile: Tile
     or seams.has_hair(clip(own, square))
     or beyond.is_empty() and not rim.is_empty()
 
-  @add_overhangs(about, units, beyond)
+  reaches = neighbors_reached(tile, units, land + clip(drawn, square), own)
+  bordered = reaches.filter(neighbor => margins.has_side_in(own, units.square_of(neighbor)))
+  @add_overhangs(about, units, beyond, bordered)
   if not is_piece { return }
   if twice_area(land) > i128(units.extent) * units.extent * 2 { fail Damage.bad_polygon }
 
@@ -178,7 +184,7 @@ fn Sheet.add_polygon(edit self, about: About, take drawn: List<Edge>, tile: Tile
     tile,
     units,
     edition: about.edition,
-    reaches: neighbors_reached(tile, units, land + clip(drawn, square), own),
+    reaches,
     bounds: units.bounds_to_map(bounds_of(land) else drawn_box(drawn, square)),
     drawn_bounds: units.bounds_to_map(drawn_box(drawn, square.grown(units.extent))),
     drawn,
@@ -192,7 +198,10 @@ fn Sheet.add_polygon(edit self, about: About, take drawn: List<Edge>, tile: Tile
 // the tile's neighbors may be off the map.
 fn Sheet.add_paths(edit self, about: About, shape: [Edge], tile: Tile, units: Units) {
   paths = clip(shape, units.square_of(tile).grown(units.extent))
-  @add_overhangs(about, units, margins.paths_beyond(paths, tile, units))
+  bordered = tile.neighbors().filter(
+    neighbor => about.kind == :line and margins.has_end_in(shape, units.square_of(neighbor))
+  )
+  @add_overhangs(about, units, margins.paths_beyond(paths, tile, units), bordered)
 
   // A point's bounds need some width, to overlap the place where another tile has drawn it.
   drawn = there_and_back(paths)
@@ -217,7 +226,14 @@ fn Sheet.add_overhangs(
   about: About,
   units: Units,
   take shown: List<(Tile, List<Edge>)>,
+  bordered: [Tile],
 ) {
+  for into in bordered {
+    if not shown.any(each => each.0 == into) {
+      @possible_cuts.add(Overhang { label: about.label(), units, into })
+    }
+  }
+
   for (into, shape) in take shown {
     @overhangs.get_or_insert(Overhang { label: about.label(), units, into }, []).push(shape)
   }
