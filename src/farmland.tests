@@ -270,3 +270,37 @@ test "if it has no id to follow it by, it gets no area" {
     expect run_with("").exit_code == 1 and saved_statuses() == ["no_id"]
   })
 }
+
+fn first_lot() -> Tract { Tract { id: 1, rings: [box(500, 500, 900, 900)] } }
+
+// A square with two corners swapped, whose halves wind opposite ways.
+fn bow_tie(low: Int, high: Int) -> List<tracts.Corner> {
+  [(low, low), (high, low), (low, high), (high, high)]
+}
+
+test "a lot that crosses itself evenly has a row, with another lot or alone" {
+  others: List<Tract> = each([first_lot()], [])
+  with_servers(() => {
+    Peers.lots = others + [Tract { id: 2, rings: [bow_tie(1000, 1400)] }]
+    run = run_with("")
+    expect run.exit_code == 1 and run.stdout.contains("{others.size} of {others.size + 1}")
+    expect saved_rows().last() == "2,bad_geometry,e1,,,,,its outline crosses or overlaps itself"
+  })
+}
+
+test "a zone whose windings cancel is subtracted, and written as bad geometry" {
+  farm = Tract { id: 1, rings: [box(1000, 1000, 6000, 3000)] }
+  (lot, rings, square_meters): (Tract, List<List<tracts.Corner>>, F64) = each(
+    (first_lot(), [bow_tie(500, 900)], 996.0),
+    (farm, [box(1000, 1000, 2000, 3000), box(2500, 1000, 3500, 3000).reversed()], 49_780.0),
+  )
+  with_servers(() => {
+    Peers.lots = [lot]
+    Peers.zones = [Tract { id: 1, rings, layer: "flood" }]
+    run = run_with("--grid 0.1")
+    expect run.exit_code == 1 and run.stderr.is_empty()
+    expect saved_outlines("status") == ["whole", "bad_geometry"]
+    restricted = saved_rows()[0].split(',').list()[4].to_float() else panic("the row has areas")
+    expect (restricted / square_meters - 1.0).abs() < 0.01
+  })
+}

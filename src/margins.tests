@@ -40,6 +40,10 @@ test "a sliver that's one unit wide may round away" {
   expect is_refused(zone_down_to(1002), [])
 }
 
+test "a part whose windings cancel isn't a sliver" {
+  expect is_refused([[(4110, 1000), (4150, 1000), (4110, 1400), (4150, 1400)]], [])
+}
+
 test "a tile may be only a few units across" {
   bytes = tile_writer.layer("flood", each(1..10), [Drawing { id: 1, rings: [box(-9, -9, 20, 20)] }])
   expect answer_of(bytes, tile_at(0, 0)) is :sheet(sheet) and sheet.pieces.size == 1
