@@ -186,6 +186,29 @@ test "whatever its proportions, a whole outline has the area of its land, to wit
   }
 }
 
+// The corners are on a coarse lattice, so the parts that wind each way often have the same area.
+test "any scribble that has land on the site has an outline" (seed: u64) {
+  var rng = random.new(seed)
+  for _ in 0..30 {
+    start = [1000, 3400, 3696][rng.below(3)]
+    rings = List.filled_by(1 + rng.below(2), _ => List.filled_by(4, _ => {
+      (start + 400 * rng.below(3), 1000 + 400 * rng.below(3))
+    }))
+
+    tract = Tract { id: 1, rings }
+    (west, north) = (start + 200 * rng.below(2), 1000 + 200 * rng.below(2))
+    (east, south) = (start + 800 - 200 * rng.below(2), 1800 - 200 * rng.below(2))
+    found = stitch_all(
+      tracts.gather_from((west, north, east, south), tile => tracts.serve([tract], tile))
+    )
+    for x in west + 37..east by 100 {
+      for y in north + 59..south by 100 {
+        if tract.has((x, y)) and not tract.has_border_at((x, y)) { expect found.size == 1 }
+      }
+    }
+  }
+}
+
 test "a tangle as small as rounding makes isn't a flaw" {
   lot = Drawing { id: 1, rings: [[(10, 10), (91, 10), (90, 9), (90, 90), (10, 90)]] }
   expect stitched_from(tile => answer_of(tile_writer.layer("parcels", 100, [lot]), tile)).flaw
