@@ -55,7 +55,7 @@ Only a `final` row has areas. In any other, the note says what went wrong.
 **outlines.geojson** has each joined parcel and restriction. One that's `whole` has its area in square
 meters, and its exact area in the server's coordinates beside those of its pieces. An unfinished one
 has one of the first five statuses above and no area. It's drawn as far as it's known, unless it has a
-stray hole or its tiles' extents differ.
+stray hole, it crosses itself so evenly that its area cancels, or its tiles' extents differ.
 
 It exits with 0 if everything is whole and measured, 1 if it saved results with something missing, 2
 for a bad option or rules file, and 3 if it found no parcel or couldn't save.
@@ -214,7 +214,8 @@ Besides what's named above:
 
 Following and measuring are compared with a separate model, on generated shapes that have slanted cuts
 and holes, that leave a tile and come back, or that have a strip with no width. Those shapes are also run with one tile lost, emptied
-or from another edition. Parcels in scattered parts have a model too, and the limit is tried against
+or from another edition. Generated scribbles that cross themselves have to be found if they have land on
+the site. Parcels in scattered parts have a model too, and the limit is tried against
 servers whose shapes never end. The areas under generated rules, polygons, lines and points are compared
 with a model that knows nothing of tiles, and so are the setbacks of ditches that have no width.
 

@@ -73,5 +73,5 @@ pub fn are_tangled(pieces: [Frozen<Piece>]) -> Bool {
     cover.add(together.flat_map(piece => piece.land))
   }
 
-  cover.tangled > 2.0 and cover.tangled * 100.0 > cover.land
+  cover.tangled > tangles.speck and cover.tangled * 100.0 > cover.land
 }

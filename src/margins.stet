@@ -5,6 +5,7 @@ import ./geometry { Bounds, Edge, Point, bounds_of, perimeter, there_and_back, t
 import ./mercator { Tile, Units }
 import ./seams
 import ./sheet { Key, Piece, RuleIndex, Sheet }
+import ./tangles
 import ./trim { clip, trim }
 import ./vector_tile { Kind }
 
@@ -80,8 +81,12 @@ pub fn may_show(drawn: [Edge], tile: Tile, units: Units) -> Bool {
   units.extent > 2 * slack and touches(drawn, units.square_of(tile).grown(-slack))
 }
 
-// What's no more than about a unit wide may round to nothing in the other tile.
-fn is_sliver(shape: [Edge]) -> Bool { twice_area(shape).abs() <= perimeter(shape) }
+// What's no more than about a unit wide may round to nothing in the other tile. The area
+// is quicker to find than the land, but leaves out the parts whose windings cancel.
+fn is_sliver(shape: [Edge]) -> Bool {
+  length = perimeter(shape)
+  twice_area(shape).abs() <= length and 2.0 * tangles.Cover.of(shape).land <= F64(length)
+}
 
 // Some tile's margin shows this land, and the tile that it's in has no piece with its label at all.
 pub spec fn is_dropped(atlas: Atlas, overhang: Overhang) -> Bool {

@@ -152,16 +152,26 @@ pub fn stitch(atlas: Atlas, pieces: [Frozen<Piece>], unmet: [Overhang]) -> Stitc
   rings = outline.join(pieces.map(piece => piece.land))
   polygons = outline.polygons_of(rings)
   open_cuts = Set.of(fit.open_cuts(pieces) + tiles_shown(unmet)).keys()
-  flaw = source_flaw else check_fit(pieces, open_cuts, polygons)
+  flaw = source_flaw else check_fit(pieces, open_cuts, rings, polygons)
   Stitched { ..unjoined, rings, polygons, open_cuts, flaw }
 }
 
-fn check_fit(pieces: [Frozen<Piece>], open_cuts: [Tile], polygons: List<Polygon>?) -> Flaw? {
+fn check_fit(
+  pieces: [Frozen<Piece>],
+  open_cuts: [Tile],
+  rings: [Ring],
+  polygons: List<Polygon>?,
+) -> Flaw? {
   first = pieces[0]
   if first.key.id is :unnamed(_, _) and not first.reaches.is_empty() { return :no_id }
   if open_cuts.first() is some(tile) { return :open_cut(tile.name(first.units.zoom)) }
   if fit.have_overlap(pieces) { return :overlapping_pieces }
-  if polygons is none { return :stray_hole }
+
+  // A ring that crosses itself evenly has no area, and so isn't among the rings.
+  if polygons is none {
+    return if rings.is_empty() { :tangled } else { :stray_hole }
+  }
+
   if fit.are_tangled(pieces) { return :tangled }
   none
 }

@@ -1,13 +1,14 @@
 // The whole job for one site, apart from how tiles are fetched and results are saved.
 import ./atlas { Answer, Atlas, MaxTiles }
 import ./flaws
-import ./geometry { Bounds, twice_area }
+import ./geometry { Bounds }
 import ./margins
 import ./measure { GridMeters, Restrictions, Verdict }
 import ./mercator { Meters, Tile, Zoom }
 import ./rules { Rule }
 import ./sheet { RuleIndex }
 import ./stitch { Stitched }
+import ./tangles
 import ./vector_tile { Kind }
 
 pub type GapMeters = Meters where 0 <= it <= 1000
@@ -196,7 +197,7 @@ fn warnings_about(zones: Atlas, wanted_layers: [Text]) -> List<Text> {
   }
 
   has_land =
-    zones.answers.any((tile, _) => zones.pieces_in(tile).any(piece => twice_area(piece.land) != 0))
+    zones.answers.any((tile, _) => zones.pieces_in(tile).any(piece => tangles.has_land(piece.land)))
 
   // Either of the other warnings would already say why there's none.
   if not has_land and warnings.is_empty() { warnings.push("no restriction was found in any tile") }

@@ -1,7 +1,8 @@
 // Cuts a shape down to a rectangle. Servers draw a little past a tile's border, and that margin
 // would otherwise be counted in two tiles.
-import ./geometry { Bounds, Edge, Point, bounds_of, twice_area }
+import ./geometry { Bounds, Edge, Point, bounds_of }
 import ./seams
+import ./tangles
 
 // Returns the part of the shape that's inside `bounds`. A point where an edge crosses the border is
 // rounded to whole numbers, in the same way from either side.
@@ -21,7 +22,7 @@ pub fn trim(shape: [Edge], bounds: Bounds) -> List<Edge> {
 }
 
 pub fn has_land_in(shape: [Edge], bounds: Bounds) -> Bool {
-  bounds_of(shape) is some(own) and own.overlaps(bounds) and twice_area(trim(shape, bounds)) != 0
+  bounds_of(shape) is some(own) and own.overlaps(bounds) and tangles.has_land(trim(shape, bounds))
 }
 
 // Returns the part of each edge that's in `bounds`, and adds nothing along the border.
