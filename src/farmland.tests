@@ -304,3 +304,32 @@ test "a zone whose windings cancel is subtracted, and written as bad geometry" {
     expect (restricted / square_meters - 1.0).abs() < 0.01
   })
 }
+
+test "a house lot may be cut out of a farm, close along its slanted side" {
+  with_servers(() => {
+    side: List<tracts.Corner> = [(5192, 3000), (2192, 3000), (2192, 1300), (5192, 1000)]
+    house: List<tracts.Corner> = [(4133, 1106), (4172, 1495), (4322, 1480), (4283, 1091)]
+    Peers.lots = [Tract { id: 1, rings: [side, house] }]
+    expect run_with("").exit_code == 0 and saved_statuses() == ["final"]
+    expect saved_outlines("area_m2")[0].to_float() is some(area) and (area - 68_337.0).abs() < 10.0
+  })
+}
+
+test "even if rounding leaves it just over that side, whichever way it faces" {
+  way = each(0..8)
+  with_servers(() => {
+    side: List<tracts.Corner> = [(1000, 1200), (3000, 1000), (3000, 3000), (1000, 3000)]
+    house: List<tracts.Corner> = [(1497, 1150), (1540, 1550), (2040, 1500), (1997, 1100)]
+    Peers.lots = [Tract { id: 1, rings: [side, house] }.turned(way, (2000, 2000))]
+    expect run_with("").exit_code == 0 and saved_rows() == ["1,final,e1,44775.44,0.00,44775.44,,"]
+  })
+}
+
+test "a hole that's beside a farm is still bad geometry" {
+  west = each(3200, 3000)
+  with_servers(() => {
+    stray = box(west, 1000, 3600, 1400).reversed()
+    Peers.lots = [Tract { id: 1, rings: [box(1000, 1000, 3000, 3000), stray] }]
+    expect run_with("").exit_code == 1 and saved_statuses() == ["bad_geometry"]
+  })
+}
