@@ -252,6 +252,41 @@ test "any tract comes back whole from one of its corners" (
   expect F64(joined.twice_area() - tract.twice_area()).abs() < tract.perimeter()
 }
 
+// Returns a farm with a hole of any depth along its slanted north side. Each of the hole's corners
+// there is rounded to the nearest unit, and so may be just outside. A border is often close by.
+fn random_farm_with_hole(edit rng: random.Rng) -> Tract {
+  (west, north) = (4096 - rng.below(3000), 4096 - rng.below(600))
+  (rise, depth) = (rng.below(1201) - 600, 1 + rng.below(400 >> rng.below(9)))
+  var along = List<Corner>(), x = 100 + rng.below(1000)
+  for _ in 0..2 + rng.below(4) {
+    along.push((west + x, north + (2 * x * rise + 3000).floor_div(6000)))
+    x += 1 + rng.below(400 >> rng.below(9))
+  }
+
+  hole = along.map(((x_on_side, y)) => (x_on_side, y + depth)) + along.reversed()
+  outside: List<Corner> = [
+    (west, north),
+    (west + 3000, north + rise),
+    (west + 3000, 6000),
+    (west, 6000),
+  ]
+  Tract { id: 1, rings: [outside, hole] }
+}
+
+test "a farm with a hole along its side is whole, whichever way it faces and wherever it's cut" (
+  seed: u64,
+) {
+  var rng = random.new(seed)
+  farm = random_farm_with_hole(edit rng)
+  margin = [0, 8, 64][rng.below(3)]
+  for way in 0..8 {
+    tract = farm.turned(way, (4096, 4096))
+    parcel = followed_from_a_corner(tract, tile => tracts.serve([tract], tile, margin))
+    area = outline.twice_joined_area(parcel.rings)
+    expect parcel.flaw is none and F64(area - tract.twice_area()).abs() < tract.perimeter()
+  }
+}
+
 test "a hair of land that rounding turns inside out doesn't cost a parcel its outline" {
   hair: List<Corner> = [(3812, 3998), (3848, 4046), (4255, 4592), (4170, 4478), (3939, 4170)]
   tract = Tract { id: 1, rings: [[(3512, 3500)] + hair + [(3812, 4002), (3512, 4500)]] }
