@@ -51,4 +51,5 @@
 - A setback is measured from all that's drawn of a polygon, line or point, however thin, margins included, but not from the hairs that a server's clipping leaves along a margin's end. A line or a point that's picked with no setback is still checked.
 - With `--rules`, picked polygons on the site are followed and written too, even if they're near no parcel.
 - An outline that crosses or overlaps itself over less than 1% of its whole area, or 2 square units, is taken as rounding, and keeps its area. If that area is 0, it has no land, and so no row. A bit that's under a unit wide, and that rounding turned inside out, is written as a hole of the largest polygon, though it lies outside it.
+- A hole belongs to the smallest ring around a point well inside it, or else to one within about 2 units of that point. Any of it that's outside that ring counts as a tangle.
 - A run that finds no parcel leaves earlier results alone. After a crash, areas.csv may be gone, but it's never beside another run's outlines.

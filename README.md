@@ -214,7 +214,8 @@ Besides what's named above:
 
 Following and measuring are compared with a separate model, on generated shapes that have slanted cuts
 and holes, that leave a tile and come back, or that have a strip with no width. Those shapes are also run with one tile lost, emptied
-or from another edition. Generated scribbles that cross themselves have to be found if they have land on
+or from another edition. Farms with a hole along a side are tried in all eight turns and mirror images.
+Generated scribbles that cross themselves have to be found if they have land on
 the site. Parcels in scattered parts have a model too, and the limit is tried against
 servers whose shapes never end. The areas under generated rules, polygons, lines and points are compared
 with a model that knows nothing of tiles, and so are the setbacks of ditches that have no width.

@@ -81,6 +81,10 @@ fn saved_rows() -> List<Text> {
 
 fn saved_statuses() -> List<Text> { saved_rows().map(row => "{row.split(',').list()[1]}") }
 
+fn first_figure(column: Int) -> F64 {
+  saved_rows()[0].split(',').list()[column].to_float() else panic("the first row has areas")
+}
+
 // Returns one property of each saved outline.
 fn saved_outlines(property: Str) -> List<Text> {
   json.parse(read_file("plan/outlines.geojson") else "")
@@ -300,8 +304,7 @@ test "a zone whose windings cancel is subtracted, and written as bad geometry" {
     run = run_with("--grid 0.1")
     expect run.exit_code == 1 and run.stderr.is_empty()
     expect saved_outlines("status") == ["whole", "bad_geometry"]
-    restricted = saved_rows()[0].split(',').list()[4].to_float() else panic("the row has areas")
-    expect (restricted / square_meters - 1.0).abs() < 0.01
+    expect (first_figure(4) / square_meters - 1.0).abs() < 0.01
   })
 }
 
@@ -311,7 +314,7 @@ test "a house lot may be cut out of a farm, close along its slanted side" {
     house: List<tracts.Corner> = [(4133, 1106), (4172, 1495), (4322, 1480), (4283, 1091)]
     Peers.lots = [Tract { id: 1, rings: [side, house] }]
     expect run_with("").exit_code == 0 and saved_statuses() == ["final"]
-    expect saved_outlines("area_m2")[0].to_float() is some(area) and (area - 68_337.0).abs() < 10.0
+    expect (first_figure(3) - 68_337.0).abs() < 10.0
   })
 }
 

@@ -1,8 +1,9 @@
 // Joins pieces into one outline.
 import ./fence { Fence }
-import ./geometry { Edge, perimeter, shoelace, twice_area }
+import ./geometry { Edge, Point, bounds_of, perimeter, shoelace, twice_area }
 import ./rings { Ring, is_closed, total_shoelace }
 import ./seams
+import ./trim { interpolate }
 
 pub data Polygon { outside: Ring, holes: List<Ring> }
 
@@ -89,14 +90,29 @@ pub fn polygons_of(outline: [Ring]) -> List<Polygon>? {
 
 // `outsides` go from the largest down.
 fn owner_of(hole: [Edge], outsides: [Fence]) -> Int? {
-  if outsides.find_last_where(outside => surrounds(outside, hole)) is some(at) { return at }
+  // Rounding may leave a hole's corners over the ring around it, and even the middle of a thin one.
+  middle = point_inside(hole)
+  for east in [0, -2, 2] {
+    for south in [0, -2, 2] {
+      point = Point { x: middle.x + east, y: middle.y + south }
+      if outsides.find_last_where(outside => outside.covers(point)) is some(at) { return at }
+    }
+  }
 
   // Rounding can turn land that's under a unit wide inside out. The largest polygon takes it, so
   // that the area stays exact.
   if twice_area(hole).abs() < perimeter(hole) and not outsides.is_empty() { 0 } else { none }
 }
 
-// A hole may touch the ring around it at one point, so one corner isn't enough to go by.
-fn surrounds(outside: Fence, hole: [Edge]) -> Bool {
-  hole.first_items(3).count(edge => outside.covers(edge.from)) >= 2
+// Returns the middle of the ring's widest part, halfway from its top to its bottom.
+fn point_inside(ring: [Edge]) -> Point {
+  bounds = bounds_of(ring) else panic("a ring has edges")
+  y = (bounds.low.y + bounds.high.y).floor_div(2)
+  sides = ring.filter(edge => (edge.from.y <= y) != (edge.to.y <= y))
+  xs = sides.map(
+    edge => interpolate(edge.from.x, edge.to.x, y - edge.from.y, edge.to.y - edge.from.y)
+  )
+  chords = xs.sorted().chunks(2).map(ends => (ends[0], ends[1]))
+  (west, east) = chords.max_by(chord => chord.1 - chord.0) else panic("a ring has some height")
+  Point { x: (west + east) / 2, y }
 }

@@ -84,6 +84,6 @@ fn stops_along(edge: Edge, bounds: Bounds) -> List<Point> {
 
 // Goes `part / whole` of the way from `start` to `end`. A half rounds up, so that the answer
 // doesn't depend on which way the edge runs.
-fn interpolate(start: Int, end: Int, part: Int, whole: Int) -> Int {
+pub fn interpolate(start: Int, end: Int, part: Int, whole: Int) -> Int {
   start + Int((i128(end - start) * part * 2 + whole).floor_div(i128(whole) * 2))
 }
