@@ -134,6 +134,24 @@ test "so is a refused connection" {
   })
 }
 
+test "the other options are checked and used as they are without --sparse" {
+  (options, exit_code, reported) = each(
+    ("--sparse both --restriction-zoom 13 --rules rules.csv", 3, "refused"),
+    ("--sparse parcels --part-gap 0 --max-tiles 0", 3, "16/15724/24426"),
+    ("--sparse restrictions --restriction-zoom 25", 2, "--restriction-zoom"),
+    ("--sparse both --grid 0", 2, "--grid"),
+  )
+  with_servers(() => {
+    write_file("rules.csv", "name,layer,attribute,value,setback_m\nwater,water,,,15\n")
+    nobody = `http://127.0.0.1:1/{z}/{x}/{y}.pbf`
+    run = run_command(
+      "--site -93.621,41.595,-93.620,41.596 --parcels {nobody} --restrictions {nobody} --zoom 16"
+        + " --out plan {options}"
+    )
+    expect run.exit_code == exit_code and run.stdout.is_empty() and run.stderr.contains(reported)
+  })
+}
+
 test "parcel tiles with no file, on the site or within the gap, cost a lot nothing" {
   with_servers(() => {
     Peers.county = Server { tracts: [lot()], if_empty: 404 }
