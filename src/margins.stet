@@ -88,24 +88,52 @@ fn is_sliver(shape: [Edge]) -> Bool {
   twice_area(shape).abs() <= length and 2.0 * tangles.Cover.of(shape).land <= F64(length)
 }
 
-// Some tile's margin shows this land, and the tile that it's in has no piece with its label at all.
+// Some tile shows this land going on, and the tile that it's in has no piece with its label at all.
 pub spec fn is_dropped(atlas: Atlas, overhang: Overhang) -> Bool {
-  (any _, answer in atlas.answers { answer is :sheet(sheet) and shows(atlas, sheet, overhang) })
-    and every piece in atlas.pieces_in(overhang.into) { not overhang.label.fits(piece) }
+  (is_in_a_margin(atlas, overhang) or is_cut_by_a_404(atlas, overhang))
+    and has_no_piece(atlas, overhang)
 }
 
-// A cut on the border of a 404 counts just as if the margin showed the land.
-spec fn shows(atlas: Atlas, sheet: Sheet, overhang: Overhang) -> Bool {
+spec fn is_in_a_margin(atlas: Atlas, overhang: Overhang) -> Bool {
+  any _, answer in atlas.answers { answer is :sheet(sheet) and shows(sheet, overhang) }
+}
+
+spec fn shows(sheet: Sheet, overhang: Overhang) -> Bool {
   sheet.overhangs.get(overhang) is some(shapes) and not shapes.is_empty()
-    or sheet.possible_cuts.has(overhang)
-      and atlas.answers.get(overhang.into) is some(:sheet(next))
-      and next.is_404
 }
 
-// Returns the overhangs that the tile they go into has no piece for.
+spec fn is_cut_by_a_404(atlas: Atlas, cut: Overhang) -> Bool {
+  atlas.answers.get(cut.into) is some(:sheet(next))
+    and next.is_404
+    and any _, answer in atlas.answers { answer is :sheet(sheet) and sheet.possible_cuts.has(cut) }
+}
+
+spec fn has_no_piece(atlas: Atlas, overhang: Overhang) -> Bool {
+  every piece in atlas.pieces_in(overhang.into) { not overhang.label.fits(piece) }
+}
+
+// Returns the overhangs that the tile they go into has no piece for. A cut on the border of a 404
+// counts just as if a margin showed the land there.
 pub fn unmet(atlas: Atlas) -> List<Overhang> {
   claim every overhang: Overhang {
     if is_dropped(atlas, overhang) { result.has(overhang) }
+  }
+
+  unmet_in_margins(atlas) + cuts_into_404s(atlas)
+}
+
+fn cuts_into_404s(atlas: Atlas) -> List<Overhang> {
+  claim every cut: Overhang {
+    if is_cut_by_a_404(atlas, cut) { result.has(cut) }
+  }
+
+  cuts = atlas.answers.keys().flat_map(tile => atlas.sheet_at(tile)?.possible_cuts.keys() else [])
+  cuts.filter(cut => atlas.sheet_at(cut.into) is some(next) and next.is_404)
+}
+
+fn unmet_in_margins(atlas: Atlas) -> List<Overhang> {
+  claim every overhang: Overhang {
+    if is_in_a_margin(atlas, overhang) and has_no_piece(atlas, overhang) { result.has(overhang) }
   }
 
   var found = List<Overhang>()
@@ -116,10 +144,6 @@ pub fn unmet(atlas: Atlas) -> List<Overhang> {
       if not shapes.all(shape => is_met(shape, shapes, overhang.units, pieces)) {
         found.push(overhang)
       }
-    }
-
-    for cut in sheet.possible_cuts {
-      if atlas.sheet_at(cut.into) is some(next) and next.is_404 { found.push(cut) }
     }
   }
 
