@@ -1,7 +1,7 @@
 # Notes
 
 ## Open questions
-- What should a hair that lies exactly on a tile's border count for, if the server draws no margin? Clipping leaves just such a hair wherever a polygon bends out of a tile and back, and a setback from those would restrict land that's far from any polygon. So for now a hair there has no setback if it's joined to land in both tiles, or runs to a tile's corner. Rule 13 then fails for a real one. With a margin, that's only so for a ditch by itself that ends exactly on a tile's corner. Any other hair counts, so with no margin, two arms of a polygon that end exactly on a border may get a setback from the gap between them.
+- What should a hair that lies exactly on a tile's border count for, if the server draws no margin? Clipping leaves just such a hair wherever a polygon bends out of a tile and back, and a setback from those would restrict land that's far from any polygon. So for now a hair there has no setback if it's joined to land in each tile that draws it, or runs to a tile's corner. Rule 13 then fails for a real one. With a margin, that's only so for a ditch by itself that ends exactly on a tile's corner. Any other hair counts, so with no margin, two arms of a polygon that end exactly on a border may get a setback from the gap between them.
 
 ## Rules that must always hold
 1. Joining neither adds land nor loses any: a parcel's joined area equals the sum of its pieces, exactly, in the server's integer coordinates.
@@ -32,13 +32,13 @@
 - Tiles are asked for in rounds. The first has the tiles that don't count against `--max-tiles`, and each of the others has what the last round's pieces reach or are near. At the second server, the tiles within the largest setback are a round of their own, right after the first. If the limit ends a round early, the tiles that are fewest steps from the first round's rectangle go first. A diagonal is one step.
 - At the second server, the tiles under a parcel are those under its pieces' bounding boxes, even if it's unfinished. The boxes that the largest setback widens are those that `--part-gap` does, but a parcel needs no id for it.
 - Pieces belong together if they have the same layer and id, and are all polygons, all lines or all points. The feature id 0 and a blank attribute mean no id. A restriction with no id is still subtracted.
-- A tile has to have each polygon, and each picked line or point, that a fetched neighbor's margin shows in it, to within 4 units. One with no id needs a piece of its own with no id, of the same kind, layer and edition, and picked by the same rules. A sliver that's a unit wide, or a tip, line or point that's under 5 units deep, may be absent. A restriction tile that lacks one gives no area to any parcel over it, or within the largest setback of it. A tile on the site that lacks one is reported like a missing tile, and the exit code is 1.
+- A tile has to have each polygon, and each picked line or point, that a fetched neighbor's margin shows in it, to within 4 units. One with no id needs a piece of its own with no id, of the same kind, layer and edition, and picked by the same rules. A sliver that's a unit wide, or a tip, line or point that's under 5 units deep, may be absent, though a 404 is held to more (see below). A restriction tile that lacks one gives no area to any parcel over it, or within the largest setback of it. A tile on the site that lacks one is reported like a missing tile, and the exit code is 1.
 - A piece or a tile that names no edition differs from one that does, except for a completely empty tile. Editions are never compared between the two servers.
 - An edition header that isn't UTF-8 is read as Latin-1. If it has several lines, their distinct values together are the edition.
 - A 204, or a 200 with no bytes, is an empty tile, and so is a 404 at a server that `--sparse` names, if that server sent some tile in the run. Any other status is a missing one, and so is a tile's body that can't be read, is over 16 MB, or has neither a length nor chunks.
 - A `--sparse` server's 404 is held to all that a 204 is, even after a retry or a redirect. If it names an edition, that's compared (rule 7), and it isn't believed where a neighbor's margin shows something in it (rule 4).
 - Nor is it believed where a polygon's side or a picked line's end is on its border, or past it by however little. A hair's end counts as a side. A polygon's corner or a line's bend that just touches the border doesn't count, nor does a point.
-- Such a 404's body is ignored even if it's damaged, cut short or over 16 MB. The tile is then asked for once more, just for its headers, and is missing unless that's a 404 too. It's also missing if its headers can't be read.
+- A `--sparse` server's 404 has its body ignored even if it's damaged, cut short or over 16 MB. The tile is then asked for once more, just for its headers, and is missing unless that's a 404 too. It's also missing if its headers can't be read.
 - If `--sparse` is given twice, the last one counts, so naming both servers takes `both`.
 - Six tiles are fetched at once. Each gets up to four tries of 30 seconds, and redirects are only followed on the same host.
 - An outline that reaches the edge of the map, as at 180 degrees, has a missing tile.

@@ -138,11 +138,12 @@ wrong, and the exit code may be 0.
   restriction is.
 - **A ditch that has no width, and lies exactly on a tile's border, may lose its setback,** since it can
   look just like what a server's clipping leaves there. With no margin, that's if it runs to a tile's
-  corner, or is joined to land on both sides of the border. With one, it has to end right on a corner.
+  corner, or is joined to land in each tile that draws it. With one, it has to end right on a corner.
+  And with no margin, the gap between two arms that end exactly on a border may pass for such a ditch.
 - **A tile that wrongly comes empty is believed, unless a fetched neighbor's margin shows otherwise.**
   So a restriction or a whole parcel that no other fetched tile shows is lost with it.
 - **With `--sparse`, a tile that the server has lost looks empty,** so long as it sent some other tile,
-  and nothing that was fetched is drawn up to the lost one's border.
+  and no fetched tile has a side or a line's end on the lost one's border, or shows anything in it.
 - **Only polygons in the chosen layers are subtracted, or with `--rules`, what the rules pick.** A line
   with no setback, or a misspelled `--restriction-layer` or rule, gets just a warning. A rule that picks
   some features gets none for those that it misses, such as one whose value is spelled another way.
@@ -164,8 +165,9 @@ handing one step's results to the next are [only tested](#whats-only-tested).
 
 - **Failures and 404s.** A tile is missing unless the server's last answer, after any retries and
   redirects, was 200 or 204, or 404 at a sparse server. Such a 404 is an empty tile, whatever its body
-  says, but counts as missing if none of that server's answers was a tile. Which servers `--sparse` names, getting past a 404's body that can't be read, and that the option
-  changes nothing else are only tested.
+  says, but counts as missing if none of that server's answers was a tile. Which servers `--sparse`
+  names, getting past a 404's body that can't be read, and that the option changes nothing else are only
+  tested.
 - **Following.** Every tile under the site is asked for. Until `--max-tiles` is used up, so is every tile
   on the map that a followed outline reaches, that's within the gap of a parcel with an id, or that's
   within the largest setback of a parcel. An outline has each of its pieces from the tiles that came,
@@ -213,12 +215,12 @@ Besides what's named above:
 - Fetching and saving while servers or disks fail.
 
 Following and measuring are compared with a separate model, on generated shapes that have slanted cuts
-and holes, that leave a tile and come back, or that have a strip with no width. Those shapes are also run with one tile lost, emptied
-or from another edition. Farms with a hole along a side are tried in all eight turns and mirror images.
-Generated scribbles that cross themselves have to be found if they have land on
-the site. Parcels in scattered parts have a model too, and the limit is tried against
-servers whose shapes never end. The areas under generated rules, polygons, lines and points are compared
-with a model that knows nothing of tiles, and so are the setbacks of ditches that have no width.
+and holes, and that leave a tile and come back. Those shapes are also run with one tile lost, emptied
+or from another edition, and with a 404 at servers of any margin. Other generated parcels have a strip
+with no width, cross themselves, or have a hole along a side and face each way. Parcels in scattered
+parts have a model too, and the limit is tried against servers whose shapes never end. The areas under
+generated rules, polygons, lines, points and ditches with no width are compared with a model that knows
+nothing of tiles.
 
 The built program is run against the sample county, against a sea, and on 40,000 parcels, which take
 about three seconds and 125 MB. It's also timed with restrictions that have many corners, islands, parts

@@ -82,8 +82,7 @@ pub data Sheet {
   // What the margin shows in other tiles, even of features that have no land in this one.
   overhangs: Map<Overhang, List<List<Edge>>> = Map(),
 
-  // Where else they may go on, since a side or a line's end is on that tile's border or just past
-  // it.
+  // The other tiles that have one of their sides, or a line's end, on the border or just inside.
   possible_cuts: Set<Overhang> = Set(),
 }
 
@@ -167,7 +166,7 @@ fn Sheet.add_polygon(edit self, about: About, take drawn: List<Edge>, tile: Tile
   rim = about.rim_along(clip(own, square.grown(units.extent)), units)
 
   // A hair that rounds to no land is still a piece, or the tile would seem to lack it. So is what
-  // only the margin shows, if it has a setback and is too thin for a neighbor to have to have it.
+  // only the margin shows, if it has a setback and is so thin that its own tile may lack it.
   is_piece = not land.is_empty()
     or margins.may_show(drawn, tile, units)
     or seams.has_hair(clip(own, square))

@@ -44,8 +44,9 @@ pub fn own_edges(drawn: [Edge], square: Bounds) -> List<Edge> {
   frame = if has_margin { bounds.union(square.grown(1)) } else { square }
   var edges: List<Edge> = copy drawn
   for side in frame.sides() {
-    is_joined =
-      drawn.any(edge => side.has(edge.from) and (not side.has(edge.to) or ends(side, edge)))
+    is_joined = drawn.any(
+      edge => side.has(edge.from) and (not side.has(edge.to) or is_end_of(side, edge.from))
+    )
     if not is_joined { continue }
 
     along = edges.filter(edge => side.has(edge.from) and side.has(edge.to))
@@ -53,13 +54,13 @@ pub fn own_edges(drawn: [Edge], square: Bounds) -> List<Edge> {
     edges += seams.dissolve(along)
 
     // An edge with no length is a side that rounding has shrunk, unless it's on a corner.
-    edges += along.filter(edge => edge.from == edge.to and not ends(side, edge))
+    edges += along.filter(edge => edge.from == edge.to and not is_end_of(side, edge.from))
   }
 
   edges
 }
 
-fn ends(side: Bounds, edge: Edge) -> Bool { edge.from == side.low or edge.from == side.high }
+fn is_end_of(side: Bounds, point: Point) -> Bool { point == side.low or point == side.high }
 
 // Returns the edge's ends and its crossings of the border's four lines, in order.
 fn stops_along(edge: Edge, bounds: Bounds) -> List<Point> {
