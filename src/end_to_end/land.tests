@@ -13,3 +13,25 @@ pub fn lots_by_road() -> List<Tract> {
     Tract { id: 4, rings: [box(4500, 3100, 4800, 3400)] },
   ]
 }
+
+// These all cross the farm, or lie on it.
+pub fn hazards() -> List<Tract> {
+  flood_map = [zone(1, 2000, 3000, "AE"), zone(2, 500, 2000, "X"), zone(3, 3000, 20_000, "X")]
+  flood_map + [pipeline(), well(5000, 1500)]
+}
+
+fn zone(id: Int, west: Int, east: Int, code: Str) -> Tract {
+  Tract { ..flood(west, east), id, attributes: [("FLD_ZONE", code)] }
+}
+
+pub fn flood(west: Int, east: Int) -> Tract {
+  Tract { id: 1, rings: [box(west, 500, east, 3500)], layer: "flood" }
+}
+
+pub fn pipeline() -> Tract {
+  Tract { id: none, rings: [[(500, 2000), (7000, 2000)]], layer: "pipelines", kind: 2 }
+}
+
+pub fn well(x: Int, y: Int) -> Tract {
+  Tract { id: none, rings: [[(x, y)]], layer: "wells", kind: 1 }
+}

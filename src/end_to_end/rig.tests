@@ -151,3 +151,13 @@ pub fn saved_outlines(property: Str) -> List<Text> {
     .items()
     .map(each => each.at("properties").at(property).text())
 }
+
+// Returns the layer, id and status of each saved restriction.
+pub fn saved_restrictions() -> List<Text> {
+  json.parse(read_file("plan/outlines.geojson") else "")
+    .at("features")
+    .items()
+    .map(each => each.at("properties"))
+    .filter(about => about.at("kind").text() == "restriction")
+    .map(about => "{about.at("layer").text()} {about.at("id").text()} {about.at("status").text()}")
+}
