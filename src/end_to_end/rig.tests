@@ -105,6 +105,17 @@ pub fn run_with(options: Str) -> CommandResult {
   run_command("{usual} {Peers.options} {options}".words().list().join(" "))
 }
 
+// Every connection to this is refused.
+pub const nobody = `http://127.0.0.1:1/{z}/{x}/{y}.pbf`
+
+// Runs a command line that reaches no server. Its site's first tile is 16/15724/24426.
+pub fn run_offline(options: Str) -> CommandResult {
+  run_command(
+    "--site -93.621,41.595,-93.620,41.596 --parcels {nobody} --restrictions {nobody} --zoom 16"
+      + " --out plan {options}"
+  )
+}
+
 pub fn write_rules(rules: Str) {
   write_file("rules.csv", "name,layer,attribute,value,setback_m\n{rules}\n")
 }

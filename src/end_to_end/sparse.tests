@@ -1,90 +1,23 @@
-// These tests run the real main with `--sparse`, against two fake tile servers for some land in
-// Iowa. Coordinates count from the northwest corner of tile 16/15724/24420. A tile is 4096 units
-// across, and a unit is about 0.1116 meters.
-import csv
-import server/scenarios {
-  CommandResult, FakeResponse, PeerRequest, Peers, peer_address, read_file, run_command, write_file,
-}
-import ./county { tile_at }
-import ./main
-import ./tracts { Tract, box }
-
-with scenarios
-
-// A tile's column and row, counting from that one.
-type Place = (Int, Int)
-
-data Server {
-  tracts: List<Tract>,
-  if_empty: Int = 204,  // The status of a tile with nothing in it.
-  empty_edition: Text? = none,
-  emptied: Place? = none,  // This tile is sent as if it had nothing in it.
-  margin: Int = 64,
+// When `--sparse` makes a 404 an empty tile, and when it's still doubted.
+import server/scenarios { CommandResult, Peers, read_file }
+import ../tracts { Tract, box }
+import ./land { farm, flood, pipeline }
+import ./rig {
+  Place, Server, Servers, Trouble, calls_to, is_about, nobody, run_offline, run_with, saved,
+  with_servers, write_rules,
 }
 
-shared type Servers {
-  county: Server = Server { tracts: [farm()] },
-  zones: Server = Server { tracts: [flood(2000, 3000)] },
-  calls: List<(Text, Place)> = [],
-}
-
-Servers is Peers {
-  fn respond(edit self, request: PeerRequest) -> FakeResponse {
-    ["GET", "16", column, row] = request.route else return FakeResponse { status: 404 }
-    (some(x), some(y)) = (column.to_int(), row.to_int()) else return FakeResponse { status: 404 }
-    place = (x - 15_724, y - 24_420)
-    @calls.push((request.peer, place))
-    if request.peer == "county" { @county.response_for(place) } else { @zones.response_for(place) }
+with scenarios,
+  Peers = Servers {
+    county: Server { tracts: [farm()] },
+    zones: Server { tracts: [flood(2000, 3000)] },
+    options: "--grid 0.1",
   }
-}
-
-with Peers = Servers {}
-
-fn Server.response_for(self, place: Place) -> FakeResponse {
-  tile = tracts.draw(@tracts, tile_at(place.0, place.1), @margin)
-  if not tile.is_empty() and place != @emptied {
-    return FakeResponse { headers: [("x-edition", "e1")], binary_body: tile }
-  }
-
-  var response = FakeResponse { status: @if_empty, body: "<html>There's no such file.</html>" }
-  if @empty_edition is some(edition) { response.headers.push(("x-edition", edition)) }
-  response
-}
-
-fn farm() -> Tract { Tract { id: 1, rings: [box(1000, 1000, 6000, 3000)] } }
 
 fn lot() -> Tract { Tract { id: 2, rings: [box(3700, 1000, 4000, 1300)] } }
 
-fn flood(west: Int, east: Int) -> Tract {
-  Tract { id: 1, rings: [box(west, 500, east, 3500)], layer: "flood" }
-}
-
-fn with_servers(scene: fn()) {
-  _ = (peer_address("county"), peer_address("zones"))
-  scenarios.run(main.main, autostart: false, scene)
-}
-
-// The site is from 100 to 3900 both ways, unless `options` has another.
-fn run_with(options: Str) -> CommandResult {
-  template = `/{z}/{x}/{y}`
-  arguments = "--site -93.6253542,41.6197455,-93.6202580,41.6235551 --zoom 16 --out plan --grid 0.1"
-    + " --parcels {peer_address("county")}{template} --restrictions {peer_address("zones")}{template}"
-  run_command("{arguments} {options}".trim())
-}
-
 // Its west side is at -100.
 const wider_site = "--site -93.6256224,41.6197455,-93.6202580,41.6235551"
-
-// Returns the only parcel's cell in one column of the table.
-fn saved(column: Str) -> Text {
-  [header, row] = csv.rows(read_file("plan/areas.csv") else "", ',') else panic("expected one row")
-  row[header.find(column) else panic("the table has no column {column}")]
-}
-
-// True if the figure is right to within 1%.
-fn is_about(column: Str, square_meters: F64) -> Bool {
-  saved(column).to_float() is some(area) and (area / square_meters - 1.0).abs() < 0.01
-}
 
 // All that a user or a server can see of a run.
 data Outcome { run: CommandResult, table: Text?, outlines: Text?, calls: List<(Text, Place)> }
@@ -96,7 +29,7 @@ fn outcome_of(options: Str) -> Outcome {
     run,
     table: read_file("plan/areas.csv"),
     outlines: read_file("plan/outlines.geojson"),
-    calls: Peers.calls.sorted(),
+    calls: Peers.calls.map(call => (call.server, call.place)).sorted(),
   }
 }
 
@@ -104,8 +37,8 @@ test "a farm is measured though a restriction tile under it has no file" {
   with_servers(() => {
     Peers.zones.if_empty = 404
     run = run_with("--sparse restrictions")
-    expect run.exit_code == 0 and run.stderr.is_empty() and saved("status") == "final"
-    expect saved("area_m2") == "124450.55" and is_about("restricted_m2", 24_890.0)
+    expect run.exit_code == 0 and run.stderr.is_empty() and saved("status") == ["final"]
+    expect saved("area_m2") == ["124450.55"] and is_about("restricted_m2", 24_890.0)
   })
 }
 
@@ -113,21 +46,20 @@ test "a 404 is still a missing tile at a server that isn't named" {
   with_servers(() => {
     Peers.zones.if_empty = 404
     expect run_with(each("--sparse parcels", "")).exit_code == 1
-    expect saved("status") == "restrictions_unknown"
-    expect saved("note").contains("tile 16/15725/24420 is missing: the server answered 404")
+    expect saved("status") == ["restrictions_unknown"]
+    expect saved("note")[0].contains("tile 16/15725/24420 is missing: the server answered 404")
   })
 }
 
 test "any other failure is still a missing tile" {
   with_servers(() => {
     Peers.zones.if_empty = each(403, 410, 503)
-    expect run_with("--sparse both").exit_code == 1 and saved("status") == "restrictions_unknown"
+    expect run_with("--sparse both").exit_code == 1 and saved("status") == ["restrictions_unknown"]
   })
 }
 
 test "so is a refused connection" {
   with_servers(() => {
-    nobody = `http://127.0.0.1:1/{z}/{x}/{y}.pbf`
     server = each("parcels", "restrictions", "both")
     run = run_with("--parcels {nobody} --restrictions {nobody} --sparse {server}")
     expect run.exit_code == 3 and run.stdout.is_empty() and run.stderr.contains("refused")
@@ -142,12 +74,8 @@ test "the other options are checked and used as they are without --sparse" {
     ("--sparse both --grid 0", 2, "--grid"),
   )
   with_servers(() => {
-    write_file("rules.csv", "name,layer,attribute,value,setback_m\nwater,water,,,15\n")
-    nobody = `http://127.0.0.1:1/{z}/{x}/{y}.pbf`
-    run = run_command(
-      "--site -93.621,41.595,-93.620,41.596 --parcels {nobody} --restrictions {nobody} --zoom 16"
-        + " --out plan {options}"
-    )
+    write_rules("water,water,,,15")
+    run = run_offline(options)
     expect run.exit_code == exit_code and run.stdout.is_empty() and run.stderr.contains(reported)
   })
 }
@@ -157,10 +85,10 @@ test "parcel tiles with no file, on the site or within the gap, cost a lot nothi
     Peers.county = Server { tracts: [lot()], if_empty: 404 }
     run = run_with("{wider_site} --sparse parcels")
     expect run.exit_code == 0 and run.stderr.is_empty()
-    expect saved("status") == "final" and saved("open_m2") == "1120.03"
+    expect saved("status") == ["final"] and saved("open_m2") == ["1120.03"]
 
     unnamed = run_with("{wider_site} {each("", "--sparse restrictions")}")
-    expect unnamed.exit_code == 1 and saved("status") == "missing_tile"
+    expect unnamed.exit_code == 1 and saved("status") == ["missing_tile"]
     expect unnamed.stderr.contains("parcel tile 16/15723/24420 is missing")
   })
 }
@@ -169,14 +97,14 @@ test "with a setback, two sparse servers give the files that a 204 would" {
   with_servers(() => {
     Peers.county.tracts = [lot()]
     Peers.zones.tracts.push(Tract { id: none, rings: [[(3500, 1150)]], layer: "wells", kind: 1 })
-    write_file("rules.csv", "name,layer,attribute,value,setback_m\nwell,wells,,,30\n")
+    write_rules("well,wells,,,30")
     options = "{wider_site} --rules rules.csv"
     plain = outcome_of(options)
 
     Peers.county.if_empty = 404
     Peers.zones.if_empty = 404
     expect outcome_of("{options} --sparse both") == plain
-    expect plain.run.exit_code == 0 and saved("status") == "final" and is_about("well_m2", 202.5)
+    expect plain.run.exit_code == 0 and saved("status") == ["final"] and is_about("well_m2", 202.5)
   })
 }
 
@@ -185,46 +113,46 @@ test "a 404 counts against --max-tiles" {
   with_servers(() => {
     Peers.county = Server { tracts: [lot()], if_empty: 404 }
     run = run_with("--sparse parcels --max-tiles {limit}")
-    expect saved("status") == status and run.stderr.contains("--max-tiles") == (limit == 0)
-    expect Peers.calls.count(((server, _)) => server == "county") == 1 + limit
+    expect saved("status") == [status] and run.stderr.contains("--max-tiles") == (limit == 0)
+    expect calls_to("county").size == 1 + limit
   })
+}
+
+// A server that has lost the tile east of the first.
+fn without_east(take tracts: List<Tract>, margin: Int = 0, if_empty: Int = 404) -> Server {
+  Server { tracts, margin, if_empty, trouble: Map.of_pairs([((1, 0), Trouble.redrawn([]))]) }
 }
 
 test "a 404 isn't believed where a margin shows that a farm or a zone goes on" {
   with_servers(() => {
-    Peers.zones = Server { tracts: [flood(2000, 5000)], if_empty: 404, emptied: (1, 0) }
-    expect run_with("--sparse both").exit_code == 1 and saved("status") == "restrictions_unknown"
+    Peers.zones = without_east([flood(2000, 5000)], margin: 64)
+    expect run_with("--sparse both").exit_code == 1 and saved("status") == ["restrictions_unknown"]
 
-    Peers.county = Server { tracts: [farm()], if_empty: 404, emptied: (1, 0) }
-    expect run_with("--sparse both").exit_code == 1 and saved("status") == "open_cut"
+    Peers.county = without_east([farm()], margin: 64)
+    expect run_with("--sparse both").exit_code == 1 and saved("status") == ["open_cut"]
   })
-}
-
-// A server with no margin, which has lost the tile east of the first.
-fn without_east(take tracts: List<Tract>, if_empty: Int = 404) -> Server {
-  Server { tracts, if_empty, emptied: (1, 0), margin: 0 }
 }
 
 test "with no margin, a farm's side on the border of a 404 goes on into it" {
   with_servers(() => {
     Peers.county = without_east([farm()])
-    expect run_with("--sparse both").exit_code == 1 and saved("status") == "open_cut"
-    expect saved("note").contains("16/15725/24420")
+    expect run_with("--sparse both").exit_code == 1 and saved("status") == ["open_cut"]
+    expect saved("note")[0].contains("16/15725/24420")
   })
 }
 
 test "so does a zone's side, with an id or without, and a pipeline's end" {
-  pipeline = Tract { id: none, rings: [[(500, 2000), (7000, 2000)]], layer: "pipelines", kind: 2 }
   (zone, options) = each(
     (flood(2000, 5000), ""),
     (Tract { ..flood(2000, 5000), id: none }, ""),
-    (pipeline, "--rules rules.csv"),
+    (pipeline(), "--rules rules.csv"),
   )
   with_servers(() => {
-    write_file("rules.csv", "name,layer,attribute,value,setback_m\npipe,pipelines,,,15\n")
+    write_rules("pipe,pipelines,,,15")
     Peers.zones = without_east([zone])
     expect run_with("--sparse both {options}").exit_code == 1
-    expect saved("status") == "restrictions_unknown" and saved("note").contains("16/15725/24420")
+    expect saved("status") == ["restrictions_unknown"]
+      and saved("note")[0].contains("16/15725/24420")
   })
 }
 
@@ -233,11 +161,11 @@ test "a zone that stops short of the border doesn't, nor does a corner or a well
   well = Tract { id: none, rings: [[(4096, 200)]], layer: "flood", kind: 1 }
   others: List<Tract> = each([], [wedge], [well])
   with_servers(() => {
-    write_file("rules.csv", "name,layer,attribute,value,setback_m\nflood,flood,,,0.01\n")
+    write_rules("flood,flood,,,0.01")
     Peers.zones = without_east([flood(2000, 3000)] + others)
     options = if others.is_empty() { "" } else { "--rules rules.csv" }
     expect run_with("--sparse both {options}").exit_code == 0
-    expect saved("status") == "final" and is_about("restricted_m2", 24_890.0)
+    expect saved("status") == ["final"] and is_about("restricted_m2", 24_890.0)
   })
 }
 
@@ -246,9 +174,9 @@ test "a true boundary on the border of a 404 is refused too, but a 204 is believ
   margin = each(0, 64)
   with_servers(() => {
     lot = Tract { id: 1, rings: [box(1000, 1000, 4096, 3000)] }
-    Peers.county = Server { ..without_east([lot], if_empty), margin }
+    Peers.county = without_east([lot], margin, if_empty)
     _ = run_with("--sparse both")
-    expect saved("status") == status
+    expect saved("status") == [status]
   })
 }
 
@@ -257,7 +185,7 @@ test "an edition that a 404 names is compared" {
   with_servers(() => {
     Peers.county = Server { tracts: [lot()], if_empty: 404, empty_edition: edition }
     _ = run_with("--sparse parcels")
-    expect saved("status") == status
+    expect saved("status") == [status]
   })
 }
 
@@ -265,8 +193,8 @@ test "a restriction server that answers nothing but 404 isn't believed" {
   with_servers(() => {
     Peers.zones = Server { tracts: [], if_empty: 404 }
     run = run_with("--sparse restrictions")
-    expect run.exit_code == 1 and saved("status") == "restrictions_unknown"
-    expect saved("note").contains("tile 16/15724/24420 is missing: the server answered 404")
+    expect run.exit_code == 1 and saved("status") == ["restrictions_unknown"]
+    expect saved("note")[0].contains("tile 16/15724/24420 is missing: the server answered 404")
     expect doubts_server(run, "restriction") and not doubts_server(run, "parcel")
   })
 }
@@ -290,7 +218,7 @@ test "one that answers nothing but 204 is believed, and warned of" {
     Peers.zones.tracts = []
     run = run_with("--sparse restrictions")
     expect run.exit_code == 0 and run.stderr == "parcels: no restriction was found in any tile\n"
-    expect saved("status") == "final" and saved("open_m2") == "124450.55"
+    expect saved("status") == ["final"] and saved("open_m2") == ["124450.55"]
   })
 }
 
@@ -299,12 +227,12 @@ test "a site with no restrictions can be widened until it takes in a tile that t
     far = Tract { id: 1, rings: [box(9000, 1000, 10_000, 2000)], layer: "flood" }
     Peers.zones = Server { tracts: [far], if_empty: 404 }
     expect run_with("--sparse restrictions").exit_code == 1
-    expect saved("status") == "restrictions_unknown"
+    expect saved("status") == ["restrictions_unknown"]
 
     // Its east side is at 9500.
     run = run_with("--sparse restrictions --site -93.6253542,41.6197455,-93.6127478,41.6235551")
     expect run.exit_code == 0 and run.stderr.is_empty()
-    expect saved("status") == "final" and saved("open_m2") == "124450.55"
+    expect saved("status") == ["final"] and saved("open_m2") == ["124450.55"]
   })
 }
 
