@@ -2,8 +2,8 @@
 // Each file says what its servers start with, in `with Peers = Servers { … }`, and each test
 // changes that through `Peers`, inside `with_servers`.
 //
-// The land is in Iowa, unless a file moves it. Coordinates count from the northwest corner of tile
-// 16/15724/24420. A tile is 4096 units across, and a unit is about 0.1116 meters.
+// The land is in Iowa, unless a file uses `equator.servers()`. Coordinates count from the northwest
+// corner of tile 16/15724/24420. A tile is 4096 units across, and a unit is about 0.1116 meters.
 import csv
 import json
 import server/scenarios {
@@ -80,8 +80,8 @@ fn Server.response_at(self, place: Place) -> FakeResponse {
     return FakeResponse { headers: [("x-edition", @edition)], binary_body: body }
   }
 
-  var response = FakeResponse { status: @if_empty }
-  if @if_empty >= 400 { response.body = "<html>There's no such file.</html>" }
+  page = if @if_empty == 200 { "" } else { "<html>There's no such file.</html>" }
+  var response = FakeResponse { status: @if_empty, body: page }
   if @empty_edition is some(edition) { response.headers.push(("x-edition", edition)) }
   response
 }
@@ -97,7 +97,8 @@ pub fn with_servers(scene: fn()) {
   scenarios.run(main.main, autostart: false, scene)
 }
 
-// The site is from 100 to 3900 both ways, unless `options` has another.
+// The site is from 100 to 3900 both ways, unless `options` has another. The addresses hold a key,
+// which mustn't be shown.
 pub fn run_with(options: Str) -> CommandResult {
   template = `/{z}/{x}/{y}?key=hush`
   usual = "--site -93.6253542,41.6197455,-93.6202580,41.6235551 --zoom 16 --out plan"
