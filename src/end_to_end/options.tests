@@ -101,3 +101,23 @@ test "the limits of --part-gap and --max-tiles are allowed" {
     expect run.exit_code == 3 and run.stdout.is_empty() and run.stderr.contains(reported)
   })
 }
+
+test "a site is west, south, east and north, and an address is an HTTP template" {
+  option = each(
+    "--site -93.620,41.595,-93.621,41.596",
+    "--site 41.595,-93.621,41.596,-93.620",
+    `--parcels http://127.0.0.1:1/{z}/{x}.pbf`,
+    `--restrictions ftp://127.0.0.1:1/{z}/{x}/{y}.pbf`,
+  )
+  with_servers(() => {
+    run = run_offline(option)
+    expect run.exit_code == 2 and run.stdout.is_empty() and run.stderr.contains(option.cut(' ').0)
+  })
+}
+
+test "at zoom 0 the whole map is one tile" {
+  with_servers(() => {
+    run = run_offline("--zoom 0")
+    expect run.exit_code == 3 and run.stdout.is_empty() and run.stderr.contains("0/0/0")
+  })
+}
