@@ -62,15 +62,12 @@ test "no tile off the edge of the map is asked for" {
   everything = tile_writer.layer("sea", 100, [
     tile_writer.Drawing { id: 1, rings: [[(-8, -8), (108, -8), (108, 108), (-8, 108)]] },
   ])
-  schema = sheet.Schema { layers: [], id_field: none, edition_field: "edition" }
   atlas = gather(
     1,
     [county.area_of((0, 0, 9, 9))],
     part_gap: each(0, mercator.map_size),
     max_tiles: 1000,
-    tiles => tiles.map(tile => :sheet(sheet.read(everything, none, tile, 1, schema) catch e {
-      panic("{e.message}")
-    })),
+    tiles => tiles.map(tile => answer_of(everything, tile, at_zoom: 1)),
   )
   expect atlas.answers.size == 4
 }

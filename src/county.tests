@@ -2,9 +2,10 @@
 // A tile is 100 units across, and a unit is about 6.1 meters.
 import ./atlas { Answer, Atlas }
 import ./geometry { Bounds }
-import ./mercator { Tile, Units }
+import ./mercator { Tile, Units, Zoom }
 import ./shapes { point }
 import ./sheet { Schema }
+import ./survey { Plan }
 import ./tile_writer { Drawing }
 
 pub const zoom = 16
@@ -59,9 +60,37 @@ pub fn draw(plots: [Plot], tile: Tile, margin: Int = 8) -> List<u8> {
   bytes
 }
 
-pub fn answer_of(bytes: [u8], tile: Tile, edition: Text? = none) -> Answer {
-  schema = Schema { layers: [], id_field: none, edition_field: "edition" }
-  :sheet(sheet.read(bytes, edition, tile, zoom, schema) catch e { panic("{e.message}") })
+// This takes every layer, and each feature's own id.
+pub const plain_schema = Schema { layers: [], id_field: none, edition_field: "edition" }
+
+pub fn answer_of(
+  bytes: [u8],
+  tile: Tile,
+  edition: Text? = none,
+  schema: Schema = plain_schema,
+  at_zoom: Zoom = zoom,
+) -> Answer {
+  :sheet(sheet.read(bytes, edition, tile, at_zoom, schema) catch e { panic("{e.message}") })
+}
+
+// `edition` is the one in the tile's header.
+pub fn served(plot: Plot, tile: Tile, edition: Text? = none) -> Answer {
+  answer_of(draw([plot], tile), tile, edition)
+}
+
+// This has the command's defaults, but for a lower limit.
+pub fn plan_for(site: Bounds) -> Plan {
+  Plan {
+    site,
+    grid: 1,
+    part_gap: 100,
+    max_tiles: 1000,
+    parcel_zoom: zoom,
+    restriction_zoom: zoom,
+    restriction_layers: [],
+    edition_header: "X-Edition",
+    edition_field: "edition",
+  }
 }
 
 // Gathers what's on a site, from a server that answers as `serve` does.

@@ -72,14 +72,13 @@ test "whatever the margin, a 404 is doubted if a polygon or a line goes on in it
   lost: List<Tile> = if crossed.size > 1 { [crossed[rng.below(crossed.size)]] } else { [] }
 
   picking = rules.read("name,layer,attribute,value,setback_m\nall,parcels,,,15")
-  schema = Schema { layers: [], id_field: none, edition_field: "edition", rules: picking }
+  schema = Schema { ..county.plain_schema, rules: picking }
   atlas = tracts.gather_from(everywhere, tile => {
     if lost.has(tile) or not is_in(feature, tile, 20) {
       return :sheet(Sheet { edition: none, is_404: true })
     }
 
-    bytes = tracts.draw([feature], tile, margin)
-    :sheet(sheet.read(bytes, none, tile, county.zoom, schema) catch e { panic("{e.message}") })
+    answer_of(tracts.draw([feature], tile, margin), tile, schema: schema)
   })
 
   expect Set.of(unmet(atlas).map(overhang => overhang.into)) == Set.of(lost)

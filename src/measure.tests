@@ -1,6 +1,6 @@
 import random
 import ./atlas { Answer }
-import ./county { Plot, Rectangle, answer_of, area_of, draw, tile_at }
+import ./county { Plot, Rectangle, answer_of, area_of, served, tile_at }
 import ./tile_writer { Drawing }
 import ./tracts { Corner, Form, Tract, box, random_tract }
 
@@ -20,10 +20,6 @@ fn is_open_share(verdict: Verdict, part: Int, whole: Int) -> Bool {
 
 fn flood(rectangle: Rectangle, take edition: Text? = none) -> Plot {
   Plot { id: 1, rectangles: [rectangle], layer: "flood", edition }
-}
-
-fn served(plot: Plot, tile: Tile, take edition: Text? = none) -> Answer {
-  answer_of(draw([plot], tile), tile, edition)
 }
 
 test "a parcel with no restriction is all open" {
@@ -46,7 +42,6 @@ test "land that's both flooded and under a strip is subtracted once" {
 test "restrictions may have another zoom and extent" {
   west_half = Drawing { id: 1, rings: [[(0, 0), (2048, 0), (2048, 2048), (0, 2048)]] }
   bytes = tile_writer.layer("flood", 4096, [west_half])
-  schema = sheet.Schema { layers: [], id_field: none, edition_field: "edition" }
   zones = atlas.gather(
     15,
     [area_of(lot)],
@@ -54,7 +49,7 @@ test "restrictions may have another zoom and extent" {
     max_tiles: 1000,
     tiles => tiles.map(tile => {
       sent = if tile == Tile { x: 1 << 14, y: 1 << 14 } { bytes } else { [] }
-      :sheet(sheet.read(sent, none, tile, 15, schema) catch e { panic("{e.message}") })
+      answer_of(sent, tile, at_zoom: 15)
     }),
   )
 

@@ -1,14 +1,10 @@
+import ./county { plain_schema }
 import ./outline { join }
 import ./shapes { rectangle }
 import ./tile_writer { Drawing, layer }
+import ./tracts { box }
 
-const plain = Schema { layers: [], id_field: none, edition_field: "edition" }
-
-fn box(west: Int, north: Int, east: Int, south: Int) -> List<(Int, Int)> {
-  [(west, north), (east, north), (east, south), (west, south)]
-}
-
-fn sheet_of(drawings: [Drawing], schema: Schema = plain) -> Sheet {
+fn sheet_of(drawings: [Drawing], schema: Schema = plain_schema) -> Sheet {
   read(layer("lots", 100, drawings), none, Tile { x: 5, y: 7 }, 16, schema)
 }
 
@@ -60,19 +56,20 @@ test "an id can come from an attribute, and polygons without one are kept apart"
   tile = Tile { x: 5, y: 7 }
   expect sheet_of(drawings).pieces.map(piece => piece.key.id)
     == [:unnamed(tile, 0), :unnamed(tile, 1)]
-  expect sheet_of(drawings, Schema { ..plain, id_field: "apn" }).pieces.map(piece => piece.key.id)
+  expect sheet_of(drawings, Schema { ..plain_schema, id_field: "apn" }).pieces
+      .map(piece => piece.key.id)
     == [:named("12-A"), :unnamed(tile, 1)]
 }
 
 test "other layers are left out, and lines are noted" {
   drawings = [Drawing { id: 1, rings: [box(1, 1, 9, 9)] }, Drawing { id: 2, rings: [], kind: 2 }]
   expect sheet_of(drawings).layers_with_lines == ["lots"]
-  expect sheet_of(drawings, Schema { ..plain, layers: ["flood"] })
+  expect sheet_of(drawings, Schema { ..plain_schema, layers: ["flood"] })
     == Sheet { edition: none, layer_names: ["lots"] }
 }
 
 test "a broken polygon spoils its tile in any layer, but a broken line doesn't" {
-  schema = Schema { ..plain, layers: [each("lots", "flood")] }
+  schema = Schema { ..plain_schema, layers: [each("lots", "flood")] }
   expect sheet_of([Drawing { id: 1, rings: [[(1, 1)]] }], schema) fails :bad_polygon
 
   too_long = Drawing { id: 1, rings: [[(1 << 30, 0), (1 << 31, 0)]], kind: 2 }
@@ -80,7 +77,7 @@ test "a broken polygon spoils its tile in any layer, but a broken line doesn't" 
 }
 
 fn with_rules(lines: Str) -> Schema {
-  Schema { ..plain, rules: rules.read("name,layer,attribute,value,setback_m\n{lines}") }
+  Schema { ..plain_schema, rules: rules.read("name,layer,attribute,value,setback_m\n{lines}") }
 }
 
 test "a piece knows each rule that picked it" {

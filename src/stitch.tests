@@ -1,6 +1,6 @@
 import random
 import ./atlas { Answer }
-import ./county { Plot, answer_of, draw, tile_at }
+import ./county { Plot, answer_of, draw, served, tile_at }
 import ./tile_writer { Drawing }
 import ./tracts { Corner, Form, Tract, box, random_tract }
 
@@ -9,10 +9,6 @@ const site = (10, 10, 40, 40)
 // This runs through the first three tiles of the top row.
 fn long_lot(take edition: Text? = none) -> Plot {
   Plot { id: 1, rectangles: [(20, 20, 250, 30)], edition }
-}
-
-fn served(plot: Plot, tile: Tile, take edition: Text? = none) -> Answer {
-  answer_of(draw([plot], tile), tile, edition)
 }
 
 fn stitched_from(serve: fn(Tile) -> Answer) -> Stitched {

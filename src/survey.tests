@@ -11,18 +11,7 @@ fn serve(plots: [Plot], tiles: [Tile], lost: Tile? = none) -> List<Answer> {
 
 // The site covers the first two tiles of the top row.
 fn plan(take restriction_layers: List<Text> = []) -> Plan {
-  site = area_of((10, 10, 190, 40))
-  Plan {
-    site,
-    grid: 1,
-    part_gap: 100,
-    max_tiles: 1000,
-    parcel_zoom: 16,
-    restriction_zoom: 16,
-    restriction_layers,
-    edition_header: "X-Edition",
-    edition_field: "edition",
-  }
+  Plan { ..county.plan_for(area_of((10, 10, 190, 40))), restriction_layers }
 }
 
 fn lots() -> List<Plot> { [Plot { id: 1, rectangles: [(20, 20, 30, 420)] }] }

@@ -1,7 +1,7 @@
 import ./county { Plot, tile_at }
 
 fn server_at(address: Url, is_sparse: Bool = false) -> TileServer? {
-  schema = Schema { layers: [], id_field: none, edition_field: "edition" }
+  schema = county.plain_schema
   at(address, Settings { zoom: 16, schema, edition_header: "X-Edition", is_sparse })
 }
 

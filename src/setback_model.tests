@@ -2,7 +2,7 @@
 // knows nothing of tiles.
 import random
 import ./atlas { Answer }
-import ./county { tile_at, zoom }
+import ./county { answer_of, plain_schema, tile_at }
 import ./geometry { Bounds }
 import ./measure { Verdict }
 import ./mercator { Tile }
@@ -53,24 +53,12 @@ fn random_feature(edit rng: random.Rng, id: Int) -> Tract {
 }
 
 fn Scene.plan(self) -> Plan {
-  Plan {
-    site: tracts.area_of(@lot.site()),
-    grid: 50,
-    part_gap: 0,
-    max_tiles: 1000,
-    parcel_zoom: zoom,
-    restriction_zoom: zoom,
-    restriction_layers: [],
-    rules: @rules,
-    edition_header: "X-Edition",
-    edition_field: "edition",
-  }
+  Plan { ..county.plan_for(tracts.area_of(@lot.site())), grid: 50, part_gap: 0, rules: @rules }
 }
 
 fn Scene.answer_for(self, tile: Tile) -> Answer {
-  schema = Schema { layers: [], id_field: none, edition_field: "edition", rules: @rules }
-  bytes = tracts.draw(@features, tile, @margin)
-  :sheet(sheet.read(bytes, none, tile, zoom, schema) catch e { panic("{e.message}") })
+  schema = Schema { ..plain_schema, rules: @rules }
+  answer_of(tracts.draw(@features, tile, @margin), tile, schema: schema)
 }
 
 fn Scene.verdict(self, lost: Tile? = none) -> Verdict {

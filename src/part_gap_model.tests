@@ -56,18 +56,9 @@ fn tiles_touched(parts: [Rectangle], gap: Int, lost: Tile?) -> List<Tile> {
 }
 
 // A unit is 6.0945 m, as the grid measures it.
-fn plan(gap: Int) -> Plan {
-  Plan {
-    site: area_of((10, 10, 90, 90)),
-    grid: 10,
-    part_gap: GapMeters.units((2 * gap + 1) * 60_945 / 200),
-    max_tiles: 1000,
-    parcel_zoom: 16,
-    restriction_zoom: 16,
-    restriction_layers: [],
-    edition_header: "X-Edition",
-    edition_field: "edition",
-  }
+fn with_gap(site: Rectangle, gap: Int) -> Plan {
+  part_gap = GapMeters.units((2 * gap + 1) * 60_945 / 200)
+  Plan { ..county.plan_for(area_of(site)), grid: 10, part_gap }
 }
 
 type Trouble = sound | lost | renewed
@@ -84,7 +75,7 @@ test "a parcel has every part within the gap, or no area if a tile there is in t
 
   var asked = List<Tile>()
   found = survey.run(
-    plan(gap),
+    with_gap((10, 10, 90, 90), gap),
     tiles => tiles.map(tile => {
       asked.push(tile)
       bytes = draw([Plot { id: 1, rectangles: parts }], tile, margin: 0)
@@ -114,7 +105,7 @@ test "a parcel by the edge of the map isn't refused for the tiles that aren't th
   corner = -county.first_tile * county.extent
   lot = (corner + 5, corner + 5, corner + 20, corner + 20)
   parcels = survey.run(
-    Plan { ..plan(150), site: area_of(lot) },
+    with_gap(lot, 150),
     tiles => tiles.map(tile => answer_of(draw([Plot { id: 1, rectangles: [lot] }], tile), tile)),
     tiles => tiles.map(tile => answer_of([], tile)),
   ).parcels
