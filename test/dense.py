@@ -2,13 +2,11 @@
 # Runs the built program on a town whose restrictions are finely drawn. Each kind of detail may add
 # its own cost, but not that cost again for every parcel. Times are compared with that of the town
 # alone, so a slow machine doesn't matter.
-import csv
-import os
 import resource
-import subprocess
 
+import rig
 import sample_county
-from sample_county import cut, degrees, rectangle
+from sample_county import cut, rectangle
 
 COUNT, SIDE = 100, 20
 WIDTH = COUNT * SIDE
@@ -22,19 +20,14 @@ town = cut(
 
 def run(restrictions):
     """Returns the processor's time, and the share of the town that's restricted."""
-    server = sample_county.serve(int(os.environ["PORT"]), town, cut(restrictions, 12, 1 << 16))
-    longitudes, latitudes = zip(*(degrees(*corner) for corner in rectangle(0, 0, WIDTH, WIDTH)))
-    site = f"{min(longitudes)},{min(latitudes)},{max(longitudes)},{max(latitudes)}"
-    url, before = os.environ["URL"], resource.getrusage(resource.RUSAGE_CHILDREN).ru_utime
-    subprocess.run([
-        os.environ["PROGRAM"], "--site", site, "--out", "plan",
-        "--parcels", url + "/parcels/{z}/{x}/{y}.pbf", "--zoom", "16",
-        "--restrictions", url + "/restrictions/{z}/{x}/{y}.pbf", "--restriction-zoom", "12",
-    ], check=True, timeout=300, capture_output=True)
+    server = sample_county.serve(rig.PORT, town, cut(restrictions, 12, 1 << 16))
+    site = rig.site_around(rectangle(0, 0, WIDTH, WIDTH))
+    before = resource.getrusage(resource.RUSAGE_CHILDREN).ru_utime
+    rig.run(site, "--restriction-zoom", "12", check=True, timeout=300, capture_output=True)
     seconds = resource.getrusage(resource.RUSAGE_CHILDREN).ru_utime - before
     server.shutdown()
     server.server_close()
-    rows = list(csv.DictReader(open("plan/areas.csv")))
+    rows = rig.saved_rows()
     assert len(rows) == len(corners)
     return seconds, sum(float(row["restricted_m2"]) for row in rows) / WIDTH**2
 

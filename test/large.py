@@ -1,15 +1,13 @@
 #!/usr/bin/env python3
 # Runs the built program on 40,000 irregular parcels, with a winding river that goes on for 60 km.
 # Every tile is sound, so rounding at their borders mustn't cost any parcel its area.
-import csv
 import math
-import os
 import random
-import subprocess
 import time
 
+import rig
 import sample_county
-from sample_county import degrees, rectangle, sides
+from sample_county import rectangle, sides
 
 COUNT, SIDE = 200, 50
 random.seed(1)
@@ -27,22 +25,16 @@ restrictions += [("utility", y, [rectangle(-900, y, 11_000, y + 10)]) for y in r
 
 parcels = [("parcels", at + 1, [lot]) for at, lot in enumerate(lots)]
 sample_county.serve(
-    int(os.environ["PORT"]),
+    rig.PORT,
     sample_county.cut(parcels, 16, 4096),
     sample_county.cut(restrictions, 15, 4096),
 )
 
-longitudes, latitudes = zip(*(degrees(*corner) for corner in corners.values()))
-site = f"{min(longitudes)},{min(latitudes)},{max(longitudes)},{max(latitudes)}"
-url, start = os.environ["URL"], time.monotonic()
-subprocess.run([
-    os.environ["PROGRAM"], "--site", site, "--out", "plan",
-    "--parcels", url + "/parcels/{z}/{x}/{y}.pbf", "--zoom", "16",
-    "--restrictions", url + "/restrictions/{z}/{x}/{y}.pbf", "--restriction-zoom", "15",
-], check=True, timeout=120)
+site, start = rig.site_around(corners.values()), time.monotonic()
+rig.run(site, "--restriction-zoom", "15", check=True, timeout=120)
 print(f"{len(lots)} parcels took {time.monotonic() - start:.1f} s")
 
-rows = list(csv.DictReader(open("plan/areas.csv")))
+rows = rig.saved_rows()
 assert len(rows) == len(lots)
 for row, lot in zip(rows, lots):
     true_area = sum(a[0] * b[1] - b[0] * a[1] for a, b in sides(lot)) / 2

@@ -1,25 +1,18 @@
 #!/usr/bin/env python3
 # Runs the built program against the sample county, whose true areas are known in meters.
-import csv
-import json
 import math
 import os
-import subprocess
 
+import rig
 import sample_county
 
-url, lost = os.environ["URL"], set()
-sample_county.serve_sample(int(os.environ["PORT"]), lost)
+lost = set()
+sample_county.serve_sample(rig.PORT, lost)
 
 
 def run(second="restrictions", options=("--restriction-zoom", "15")):
-    done = subprocess.run([
-        os.environ["PROGRAM"], "--site", "-93.621,41.595,-93.616,41.6", "--out", "plan",
-        "--parcels", url + "/parcels/{z}/{x}/{y}.pbf", "--zoom", "16",
-        "--restrictions", f"{url}/{second}" + "/{z}/{x}/{y}.pbf", *options,
-    ])
-    rows = {row["parcel"]: row for row in csv.DictReader(open("plan/areas.csv"))}
-    return done.returncode, rows, json.load(open("plan/outlines.geojson"))["features"]
+    done = rig.run("-93.621,41.595,-93.616,41.6", *options, restrictions=second)
+    return done.returncode, {row["parcel"]: row for row in rig.saved_rows()}, rig.saved_outlines()
 
 
 def area_in_units(feature, zoom):

@@ -1,10 +1,6 @@
 #!/usr/bin/env python3
 # Runs the built program against a server that sends the same full tile for every address.
-import csv
-import json
-import os
-import subprocess
-
+import rig
 import sample_county
 from sample_county import MARGIN, commands, cut, field, rectangle
 
@@ -24,29 +20,24 @@ class Sea:
         return water if len(self.asked) <= 15_000 else None
 
 
-def run(parcels, restrictions, *options):
+def run(parcels, restrictions, *options, zoom=16):
     """Returns the table's one row, and each outline's properties."""
-    server = sample_county.serve(int(os.environ["PORT"]), parcels, restrictions)
-    url = os.environ["URL"]
-    done = subprocess.run([
-        os.environ["PROGRAM"], "--site", "-93.6201,41.5999,-93.6199,41.6001", "--out", "plan",
-        "--parcels", url + "/parcels/{z}/{x}/{y}.pbf",
-        "--restrictions", url + "/restrictions/{z}/{x}/{y}.pbf", *options,
-    ], timeout=300)
+    server = sample_county.serve(rig.PORT, parcels, restrictions)
+    done = rig.run("-93.6201,41.5999,-93.6199,41.6001", *options, zoom=zoom, timeout=300)
     server.shutdown()
     server.server_close()
     assert done.returncode == 1
-    [row] = csv.DictReader(open("plan/areas.csv"))
-    return row, [each["properties"] for each in json.load(open("plan/outlines.geojson"))["features"]]
+    [row] = rig.saved_rows()
+    return row, [each["properties"] for each in rig.saved_outlines()]
 
 
 # Two tiles are under the site and the lot, and the rest are the default limit.
 sea = Sea()
-row, outlines = run(cut([("parcels", 1, [rectangle(0, 0, 30, 30)])], 16, 4096), sea, "--zoom", "16")
+row, outlines = run(cut([("parcels", 1, [rectangle(0, 0, 30, 30)])], 16, 4096), sea)
 assert len(sea.asked) == len(set(sea.asked)) == 2 + 10_000, len(sea.asked)
 assert (row["status"], row["open_m2"]) == ("final", "0.00"), row
 assert (outlines[1]["status"], outlines[1]["area_m2"]) == ("missing_tile", None)
 
 # At the highest zoom, the widest gap puts over a million tiles near each piece.
-row, _ = run(Sea(), {}, "--zoom", "24", "--parcel-layer", "sea", "--part-gap", "1000", "--max-tiles", "100")
+row, _ = run(Sea(), {}, "--parcel-layer", "sea", "--part-gap", "1000", "--max-tiles", "100", zoom=24)
 assert row["status"] == "missing_tile" and "--max-tiles" in row["note"], row

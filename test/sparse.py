@@ -2,10 +2,9 @@
 # Runs the built program with --sparse against servers whose 404s have every kind of bad body.
 import gzip
 import http.server
-import os
-import subprocess
 import threading
 
+import rig
 from sample_county import cut, rectangle
 
 tiles = {
@@ -37,9 +36,9 @@ class Tiles(http.server.BaseHTTPRequestHandler):
     if_empty = None
 
     def do_GET(self):
-        kind, _, name = self.path[1:].partition("/")
+        kind, _, name = self.path[1:].removesuffix(".pbf").partition("/")
         if kind == "moved":
-            status, headers, body = 302, *sized(b"", Location=f"/{name}")
+            status, headers, body = 302, *sized(b"", Location=f"/{name}.pbf")
         elif name in tiles[kind]:
             status, headers, body = 200, *sized(tiles[kind][name], X_Edition="e1")
         else:
@@ -59,24 +58,22 @@ class Tiles(http.server.BaseHTTPRequestHandler):
 
 def run(prefix, if_empty, *options):
     Tiles.if_empty = if_empty
-    url = os.environ["URL"] + prefix
-    done = subprocess.run([
-        os.environ["PROGRAM"], "--site", "-93.621,41.599,-93.619,41.601", "--zoom", "16", "--out", "plan",
-        "--parcels", url + "/parcels/{z}/{x}/{y}", "--restrictions", url + "/restrictions/{z}/{x}/{y}",
-        "--part-gap", "300", *options,
-    ], capture_output=True, timeout=120)
+    done = rig.run(
+        "-93.621,41.599,-93.619,41.601", "--part-gap", "300", *options,
+        parcels=f"{prefix}parcels", restrictions=f"{prefix}restrictions", capture_output=True, timeout=120,
+    )
     files = [open(f"plan/{name}").read() for name in ("areas.csv", "outlines.geojson")]
     return done.returncode, done.stdout, done.stderr, files
 
 
 http.server.ThreadingHTTPServer.request_queue_size = 32
-server = http.server.ThreadingHTTPServer(("127.0.0.1", int(os.environ["PORT"])), Tiles)
+server = http.server.ThreadingHTTPServer(("127.0.0.1", rig.PORT), Tiles)
 threading.Thread(target=server.serve_forever, daemon=True).start()
 
 for edition, status in (({}, "final"), ({"X_Edition": "e2"}, "mixed_editions")):
     expected = run("", (204, edition, b""))
     assert f"1,{status}," in expected[3][0], expected
     for about, (headers, body) in bodies.items():
-        for prefix in ("", "/moved"):
+        for prefix in ("", "moved/"):
             found = run(prefix, (404, {**headers, **edition}, body), "--sparse", "both")
             assert found == expected, (about, prefix, edition, found[:3], found[3][0])

@@ -1,14 +1,12 @@
 #!/usr/bin/env python3
 # Runs the built program on a town of 40,000 lots that's crossed by 100 winding streams, with an
 # ordinary setback and with the widest.
-import csv
 import math
-import os
-import subprocess
 import time
 
+import rig
 import sample_county
-from sample_county import LINE, cut, degrees, rectangle
+from sample_county import LINE, cut, rectangle
 
 COUNT, WIDTH, DEPTH = 200, 20, 35
 EAST, SOUTH = COUNT * WIDTH, COUNT * DEPTH
@@ -22,26 +20,20 @@ streams = [[(x, y + 35 + 70 * at) for x, y in course] for at in range(100)]
 assert len(course) == 200
 
 sample_county.serve(
-    int(os.environ["PORT"]),
+    rig.PORT,
     cut([("parcels", at + 1, [lot]) for at, lot in enumerate(lots)], 16, 4096),
     cut([("streams", 0, [stream], LINE) for stream in streams], 16, 4096),
 )
 
-longitudes, latitudes = zip(*(degrees(*corner) for corner in rectangle(0, 0, EAST, SOUTH)))
-site = f"{min(longitudes)},{min(latitudes)},{max(longitudes)},{max(latitudes)}"
-url = os.environ["URL"]
+site = rig.site_around(rectangle(0, 0, EAST, SOUTH))
 for setback, true_share in [(30, 60 / 70), (500, 1)]:
     with open("rules.csv", "w") as rules:
         rules.write(f"name,layer,attribute,value,setback_m\nstream,streams,,,{setback}\n")
     start = time.monotonic()
-    subprocess.run([
-        os.environ["PROGRAM"], "--site", site, "--out", "plan", "--rules", "rules.csv",
-        "--parcels", url + "/parcels/{z}/{x}/{y}.pbf", "--zoom", "16",
-        "--restrictions", url + "/restrictions/{z}/{x}/{y}.pbf",
-    ], check=True, timeout=60)
+    rig.run(site, "--rules", "rules.csv", check=True, timeout=60)
     print(f"A setback of {setback} m took {time.monotonic() - start:.1f} s")
 
-    rows = list(csv.DictReader(open("plan/areas.csv")))
+    rows = rig.saved_rows()
     assert len(rows) == len(lots)
     assert all(row["status"] == "final" and row["stream_m2"] == row["restricted_m2"] for row in rows)
     share = sum(float(row["stream_m2"]) for row in rows) / (EAST * SOUTH)
