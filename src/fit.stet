@@ -5,6 +5,7 @@ import ./mercator { Tile }
 import ./seams
 import ./sheet { Piece }
 import ./tangles
+import ./tolerances { clear_depth, max_disagreement, max_speck, max_tangle_percent }
 
 // Returns the tiles into which a piece is cut off with nothing there to meet it.
 //
@@ -20,15 +21,30 @@ pub fn open_cuts(pieces: [Frozen<Piece>]) -> List<Tile> {
   for edge in joined {
     if not is_on_border(edge, extent) { continue }
 
-    inside = by_tile.get(tile_of(beside(edge, -1, 0), extent)) else continue
-    patch = [beside(edge, 1, -2), beside(edge, 1, 2), beside(edge, 5, -2), beside(edge, 5, 2)]
-    goes_on = inside.any(piece => patch.all(corner => covers(piece.drawn, corner)))
-    if goes_on and not patch.any(corner => covers(joined, corner)) {
-      tiles.push_unique(tile_of(beside(edge, 1, 0), extent))
+    inside = by_tile.get(tile_of(beside(edge, -off_border, 0), extent)) else continue
+    probes = probes_past(edge)
+    goes_on = inside.any(piece => probes.all(probe => covers(piece.drawn, probe)))
+    if goes_on and not probes.any(probe => covers(joined, probe)) {
+      tiles.push_unique(tile_of(beside(edge, off_border, 0), extent))
     }
   }
 
   tiles
+}
+
+// The least step that takes a point off a border, and so into just one tile.
+const off_border = 1
+
+// Returns the corners of a rectangle just outside the edge, which is too wide and too deep for
+// rounding to have put land in all of it.
+fn probes_past(edge: Edge) -> [Point; 4] {
+  half = max_disagreement / 2
+  [
+    beside(edge, off_border, -half),
+    beside(edge, off_border, half),
+    beside(edge, clear_depth, -half),
+    beside(edge, clear_depth, half),
+  ]
 }
 
 fn is_on_border(edge: Edge, extent: Int) -> Bool {
@@ -66,12 +82,12 @@ pub fn have_overlap(pieces: [Frozen<Piece>]) -> Bool {
 }
 
 // True if the pieces cross or overlap themselves, so that their area isn't that of their land.
-// Rounding makes tiny tangles in sound polygons, so it takes over 1% of the land.
+// Rounding makes tiny tangles in sound polygons, and those don't count.
 pub fn are_tangled(pieces: [Frozen<Piece>]) -> Bool {
   var cover = tangles.Cover {}
   for _, together in pieces.group_by(piece => piece.tile) {
     cover.add(together.flat_map(piece => piece.land))
   }
 
-  cover.tangled > tangles.speck and cover.tangled * 100.0 > cover.land
+  cover.tangled > max_speck and cover.tangled * 100.0 > cover.land * max_tangle_percent
 }

@@ -6,11 +6,9 @@ import ./mercator { Tile, Units }
 import ./seams
 import ./sheet { Key, Piece, RuleIndex, Sheet }
 import ./tangles
+import ./tolerances { border_slack, clear_depth, next_tile_slack, sliver_width }
 import ./trim { clip, trim }
 import ./vector_tile { Kind }
-
-// Two tiles may draw the same land this many units apart, since each is rounded by itself.
-const slack = 3
 
 // What a feature has in common with its piece in the next tile.
 pub type Label = named(Key) | unnamed(layer: Text, Kind, edition: Text?, picked_by: List<RuleIndex>)
@@ -33,10 +31,10 @@ pub data Overhang { label: Label, units: Units, into: Tile }
 pub fn beyond(drawn: [Edge], tile: Tile, units: Units) -> List<(Tile, List<Edge>)> {
   var found = List<(Tile, List<Edge>)>()
   bounds = bounds_of(drawn) else return found
-  if units.extent <= 2 * slack { return found }
+  if units.extent <= 2 * border_slack { return found }
 
   for neighbor in tile.neighbors() {
-    inner = units.square_of(neighbor).grown(-slack)
+    inner = units.square_of(neighbor).grown(-border_slack)
     if not bounds.overlaps(inner) { continue }
 
     land = trim(drawn, inner)
@@ -48,13 +46,12 @@ pub fn beyond(drawn: [Edge], tile: Tile, units: Units) -> List<(Tile, List<Edge>
 
 // The same for lines or points, which have to be as deep as a polygon's tip that isn't a sliver.
 pub fn paths_beyond(paths: [Edge], tile: Tile, units: Units) -> List<(Tile, List<Edge>)> {
-  depth = slack + 2
-  if units.extent < 2 * depth { return [] }
+  if units.extent < 2 * clear_depth { return [] }
 
   square = units.square_of(tile)
   leaving = paths.filter(edge => not (square.has(edge.from) and square.has(edge.to)))
   tile.neighbors().filter_map(neighbor => {
-    shown = clip(leaving, units.square_of(neighbor).grown(-depth))
+    shown = clip(leaving, units.square_of(neighbor).grown(-clear_depth))
     if shown.is_empty() { none } else { (neighbor, there_and_back(shown)) }
   })
 }
@@ -78,14 +75,14 @@ pub fn has_end_in(lines: [Edge], square: Bounds) -> Bool {
 
 // True if a polygon goes far enough into its own tile for a neighbor's margin to show it there.
 pub fn may_show(drawn: [Edge], tile: Tile, units: Units) -> Bool {
-  units.extent > 2 * slack and touches(drawn, units.square_of(tile).grown(-slack))
+  units.extent > 2 * border_slack and touches(drawn, units.square_of(tile).grown(-border_slack))
 }
 
-// What's no more than about a unit wide may round to nothing in the other tile. The area
-// is quicker to find than the land, but leaves out the parts whose windings cancel.
+// A sliver may round to nothing in the other tile. The area is quicker to find than the land, but
+// leaves out the parts whose windings cancel.
 fn is_sliver(shape: [Edge]) -> Bool {
-  length = perimeter(shape)
-  twice_area(shape).abs() <= length and 2.0 * tangles.Cover.of(shape).land <= F64(length)
+  limit = sliver_width * perimeter(shape)
+  twice_area(shape).abs() <= limit and 2.0 * tangles.Cover.of(shape).land <= F64(limit)
 }
 
 // Some tile shows this land going on, and the tile that it's in has no piece with its label at all.
@@ -156,14 +153,15 @@ fn is_met(shape: [Edge], alike: [List<Edge>], units: Units, pieces: [Frozen<Piec
   claim if pieces.is_empty() { not result }
 
   bounds = bounds_of(shape) else panic("an overhang has land")
-  reach = units.bounds_to_map(bounds.grown(slack))
+  reach = units.bounds_to_map(bounds.grown(border_slack))
   nearby = pieces.filter(piece => piece.drawn_bounds.overlaps(reach))
   if nearby.is_empty() { return false }
 
   probes_of(shape, bounds).all(probe => {
     spot = Bounds { low: probe, high: probe }
-    around = units.bounds_to_map(spot.grown(slack))
-    found = nearby.count(piece => touches(piece.drawn, piece.units.around(around).grown(1)))
+    around = units.bounds_to_map(spot.grown(border_slack))
+    found =
+      nearby.count(piece => touches(piece.drawn, piece.units.around(around).grown(next_tile_slack)))
     found >= max(alike.count(other => touches(other, spot)), 1)
   })
 }

@@ -3,6 +3,7 @@ import ./fence { Fence }
 import ./geometry { Edge, Point, bounds_of, perimeter, shoelace, twice_area }
 import ./rings { Ring, is_closed, total_shoelace }
 import ./seams
+import ./tolerances { hole_slack, sliver_width }
 import ./trim { interpolate }
 
 pub data Polygon { outside: Ring, holes: List<Ring> }
@@ -92,16 +93,17 @@ pub fn polygons_of(outline: [Ring]) -> List<Polygon>? {
 fn owner_of(hole: [Edge], outsides: [Fence]) -> Int? {
   // Rounding may leave a hole's corners over the ring around it, and even the middle of a thin one.
   middle = point_inside(hole)
-  for east in [0, -2, 2] {
-    for south in [0, -2, 2] {
+  for east in [0, -hole_slack, hole_slack] {
+    for south in [0, -hole_slack, hole_slack] {
       point = Point { x: middle.x + east, y: middle.y + south }
       if outsides.find_last_where(outside => outside.covers(point)) is some(at) { return at }
     }
   }
 
-  // Rounding can turn land that's under a unit wide inside out. The largest polygon takes it, so
-  // that the area stays exact.
-  if twice_area(hole).abs() < perimeter(hole) and not outsides.is_empty() { 0 } else { none }
+  // Rounding can turn a sliver of land inside out. The largest polygon takes it, so that the area
+  // stays exact.
+  is_sliver = twice_area(hole).abs() < sliver_width * perimeter(hole)
+  if is_sliver and not outsides.is_empty() { 0 } else { none }
 }
 
 // Returns the middle of the ring's widest part, halfway from its top to its bottom.

@@ -41,13 +41,15 @@ pub fn runs_near(shapes: [[Edge]], distance: Length, cell: Cell, within: Bounds)
   runs
 }
 
+// In map units. No answer depends on it, so long as it's enough.
+const room_for_rounding = 2.0
+
 // Returns the edges that may be near some of `within`, or none if one is near all of it. With a
 // wide setback that's so for most parcels, and thousands of edges needn't each be traced.
 fn edges_near(shapes: [[Edge]], distance: Length, within: Bounds) -> List<Edge>? {
   (reach, center) = (within.grown(distance), within.center())
-
-  // This leaves room for rounding.
-  radius = F64(within.high.x - within.low.x).hypot(F64(within.high.y - within.low.y)) / 2.0 + 2.0
+  diagonal = F64(within.high.x - within.low.x).hypot(F64(within.high.y - within.low.y))
+  radius = diagonal / 2.0 + room_for_rounding
   var near = List<Edge>()
   for shape in shapes {
     for edge in shape {

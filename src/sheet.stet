@@ -4,6 +4,7 @@ import ./margins { Label, Overhang }
 import ./mercator { Tile, Units, Zoom }
 import ./rules { Rule }
 import ./seams
+import ./tolerances { path_padding }
 import ./trim { clip, own_edges, trim }
 import ./vector_tile { Damage, Feature, Kind, Layer }
 
@@ -204,7 +205,7 @@ fn Sheet.add_paths(edit self, about: About, shape: [Edge], tile: Tile, units: Un
 
   // A point's bounds need some width, to overlap the place where another tile has drawn it.
   drawn = there_and_back(paths)
-  bounds = units.bounds_to_map((bounds_of(drawn) else return).grown(2))
+  bounds = units.bounds_to_map((bounds_of(drawn) else return).grown(path_padding))
   @pieces.push(Frozen.of(Piece {
     key: about.key_at(tile, @pieces.size),
     tile,

@@ -3,17 +3,17 @@
 // The shape is cut into level bands at its own corners, so no part is too thin or too small to be
 // seen, as it could be between the points of a grid.
 import ./geometry { Edge, twice_area }
+import ./tolerances { max_speck }
 
 // In square units. `tangled` is the part of `land` that's covered twice, or inside out.
 pub data Cover { land: F64 = 0.0, tangled: F64 = 0.0 }
 
-// Rounding can make a tangle of this many square units in a sound polygon.
-pub const speck = 2.0
-
 const max_slices = 64
 
 // A shape's area can't tell, since what's inside out is taken off it, and may cancel all the rest.
-pub fn has_land(shape: [Edge]) -> Bool { twice_area(shape) != 0 or Cover.of(shape).tangled > speck }
+pub fn has_land(shape: [Edge]) -> Bool {
+  twice_area(shape) != 0 or Cover.of(shape).tangled > max_speck
+}
 
 pub fn Cover.of(shape: [Edge]) -> Cover {
   var cover = Cover {}

@@ -35,13 +35,16 @@ pub fn clip(edges: [Edge], bounds: Bounds) -> List<Edge> {
   })
 }
 
+// If a polygon is drawn past one border, the server clips at least this far past the others.
+const thinnest_margin = 1
+
 // Returns the edges that a server drew of a polygon in the tile with this `square`, without the
 // hairs that its clipping left. Those lie along the frame that it clips to, where they join what's
 // left of the polygon, or run to one of the frame's corners. A hair with two loose ends is real.
 pub fn own_edges(drawn: [Edge], square: Bounds) -> List<Edge> {
   bounds = bounds_of(drawn) else return []
   has_margin = not (square.has(bounds.low) and square.has(bounds.high))
-  frame = if has_margin { bounds.union(square.grown(1)) } else { square }
+  frame = if has_margin { bounds.union(square.grown(thinnest_margin)) } else { square }
   var edges: List<Edge> = copy drawn
   for side in frame.sides() {
     is_joined = drawn.any(
