@@ -1,7 +1,8 @@
 // Follows outlines from tile to tile, and keeps what one server has sent.
 import ./geometry { Bounds }
 import ./mercator { Length, Tile, Zoom }
-import ./sheet { Key, Piece, Sheet }
+import ./piece { Key, Piece }
+import ./sheet { Sheet }
 import ./trim { has_land_in }
 
 // A tile is missing, for the reason given, unless the server sent it or said that it's empty.

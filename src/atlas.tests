@@ -3,7 +3,7 @@ import ./outline { join, twice_joined_area }
 import ./shapes
 import ./tile_writer
 
-fn followed_ids(atlas: Atlas) -> List<sheet.Id> { atlas.followed.keys().map(key => key.id) }
+fn followed_ids(atlas: Atlas) -> List<piece.Id> { atlas.followed.keys().map(key => key.id) }
 
 test "a parcel is followed away from the site and back, and each tile is fetched once" {
   horseshoe = Plot {

@@ -2,9 +2,9 @@
 import ./geometry { Bounds, Edge }
 import ./grid { Cell, Run }
 import ./mercator { Length }
+import ./piece { Piece }
 import ./rules { MapRule }
 import ./setback
-import ./sheet { Piece }
 
 // Some cells that are restricted under each of these names.
 pub data Cover { names: List<Text>, runs: List<Run> }

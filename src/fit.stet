@@ -2,8 +2,8 @@
 import ./geometry { Edge, Point, covers }
 import ./grid
 import ./mercator { Tile }
+import ./piece { Piece }
 import ./seams
-import ./sheet { Piece }
 import ./tangles
 import ./tolerances { clear_depth, max_disagreement, max_speck, max_tangle_percent }
 

@@ -1,7 +1,8 @@
 // The reasons that an outline or a parcel gets no final area.
 import ./atlas { Atlas }
 import ./mercator { Tile }
-import ./sheet { Piece, Sheet }
+import ./piece { Piece }
+import ./sheet { Sheet }
 
 pub type Flaw =
   | missing_tile(name: Text, reason: Text)

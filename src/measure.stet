@@ -1,13 +1,14 @@
 // Works out how much of a parcel is open.
 import ./atlas { Atlas }
+import ./continuation { Overhang }
 import ./covers { Cover, covers_of, restricted_runs, runs_of, runs_under }
+import ./cross_check
 import ./flaws { Flaw, check_pieces, check_tiles, has_every_tile, tiles_agree }
 import ./geometry { Bounds, Point }
 import ./grid { Cell, Run }
-import ./margins { Overhang }
 import ./mercator { Length, Meters, Tile }
+import ./piece { Key, Piece }
 import ./rules { MapRule, largest_setback }
-import ./sheet { Key, Piece }
 import ./stitch { SquareMeters, Stitched }
 
 pub type Areas {
@@ -40,7 +41,7 @@ pub type Restrictions {
   claim @largest_setback == 0 or any rule in @rules { rule.setback == @largest_setback }
   claim has_mixed_keys(@mixed, @atlas)
   claim every overhang: Overhang {
-    if margins.is_dropped(@atlas, overhang) { @open_cuts.has(overhang.into) }
+    if cross_check.is_dropped(@atlas, overhang) { @open_cuts.has(overhang.into) }
   }
 
 pub fn Restrictions.of(
@@ -53,7 +54,7 @@ pub fn Restrictions.of(
   // A polygon with no id is never joined, so all of its cuts look open. Its margins are still
   // checked, as are those of the polygons that weren't followed.
   named = outlines.filter(each => each.key.id is :named(_))
-  unmet = margins.unmet(atlas).map(overhang => overhang.into)
+  unmet = cross_check.unmet(atlas).map(overhang => overhang.into)
   open_cuts = Set.of(named.flat_map(each => each.open_cuts) + unmet)
   mixed = mixed_keys(atlas)
   Restrictions { atlas, rules, largest_setback: largest_setback(rules), open_cuts, mixed }
@@ -131,7 +132,7 @@ pub fn measure(parcel: Stitched, restrictions: Restrictions, cell: Cell) -> Verd
   // there, whether or not that has an id.
   claim if result is :measured(_, _) {
     every overhang: Overhang {
-      if margins.is_dropped(restrictions.atlas, overhang) {
+      if cross_check.is_dropped(restrictions.atlas, overhang) {
         not restrictions.tiles_for(parcel).has(overhang.into)
       }
     }

@@ -1,13 +1,14 @@
 // Joins a parcel's or a restriction's pieces, and decides whether the outline can be relied on.
 import ./atlas { Atlas, is_near }
+import ./continuation { Overhang }
+import ./cross_check
 import ./fit
 import ./flaws { Flaw, check_pieces, check_tiles, has_every_tile, pieces_agree, tiles_agree }
 import ./geometry { Bounds, shoelace }
-import ./margins { Overhang }
 import ./mercator { Tile, Units }
 import ./outline { Polygon }
+import ./piece { Key, Piece }
 import ./rings { Ring, total_shoelace }
-import ./sheet { Key, Piece }
 
 pub type Stitched {
   pub readonly key: Key,
@@ -89,7 +90,7 @@ pub fn stitch_all(atlas: Atlas) -> List<Stitched> {
     if each.flaw is none { has_one_source(atlas, each.pieces) }
   }
 
-  unmet = margins.unmet(atlas).group_by(overhang => overhang.label)
+  unmet = cross_check.unmet(atlas).group_by(overhang => overhang.label)
   atlas.followed
     .map((key, pieces) => stitch(atlas, pieces, unmet.get(:named(key)) else []))
     .sorted_by(each => sort_key(each.key))

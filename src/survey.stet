@@ -1,12 +1,12 @@
 // The whole job for one site, apart from how tiles are fetched and results are saved.
 import ./atlas { Answer, Atlas, MaxTiles }
+import ./cross_check
 import ./flaws
 import ./geometry { Bounds }
-import ./margins
 import ./measure { GridMeters, Restrictions, Verdict }
 import ./mercator { Meters, Tile, Zoom }
+import ./piece { RuleIndex }
 import ./rules { Rule }
-import ./sheet { RuleIndex }
 import ./stitch { Stitched }
 import ./tangles
 import ./vector_tile { Kind }
@@ -112,7 +112,7 @@ pub fn Survey.is_complete(self) -> Bool {
 }
 
 fn gaps_in(atlas: Atlas, site: Bounds, kind: Str) -> List<Text> {
-  lacking = Set.of(margins.unmet(atlas).map(overhang => overhang.into))
+  lacking = Set.of(cross_check.unmet(atlas).map(overhang => overhang.into))
   var gaps = List<Text>()
   for tile in mercator.tiles_under(site, atlas.zoom) {
     if flaws.check_tiles(atlas, [tile]) is some(flaw) {

@@ -1,5 +1,6 @@
 import random
 import ./county { answer_of, tile_at }
+import ./mercator { Tile }
 import ./rules
 import ./sheet { Schema }
 import ./tile_writer { Drawing }

@@ -1,0 +1,107 @@
+// Holds each tile to what its neighbors show going on into it. That's how a tile that came empty,
+// or without one of its features, is told from one where there's really nothing.
+import ./atlas { Atlas }
+import ./continuation { Overhang }
+import ./geometry { Bounds, Edge, Point, bounds_of, touches }
+import ./mercator { Units }
+import ./piece { Piece }
+import ./sheet { Sheet }
+import ./tolerances { border_slack, next_tile_slack }
+
+// Some tile shows this land going on, and the tile that it's in has no piece with its label at all.
+pub spec fn is_dropped(atlas: Atlas, overhang: Overhang) -> Bool {
+  (is_in_a_margin(atlas, overhang) or is_cut_by_a_404(atlas, overhang))
+    and has_no_piece(atlas, overhang)
+}
+
+spec fn is_in_a_margin(atlas: Atlas, overhang: Overhang) -> Bool {
+  any _, answer in atlas.answers { answer is :sheet(sheet) and shows(sheet, overhang) }
+}
+
+spec fn shows(sheet: Sheet, overhang: Overhang) -> Bool {
+  sheet.overhangs.get(overhang) is some(shapes) and not shapes.is_empty()
+}
+
+spec fn is_cut_by_a_404(atlas: Atlas, cut: Overhang) -> Bool {
+  atlas.answers.get(cut.into) is some(:sheet(next))
+    and next.is_404
+    and any _, answer in atlas.answers { answer is :sheet(sheet) and sheet.possible_cuts.has(cut) }
+}
+
+spec fn has_no_piece(atlas: Atlas, overhang: Overhang) -> Bool {
+  every piece in atlas.pieces_in(overhang.into) { not overhang.label.fits(piece) }
+}
+
+// Returns the overhangs that the tile they go into has no piece for. A cut on the border of a 404
+// counts just as if a margin showed the land there.
+pub fn unmet(atlas: Atlas) -> List<Overhang> {
+  claim every overhang: Overhang {
+    if is_dropped(atlas, overhang) { result.has(overhang) }
+  }
+
+  unmet_in_margins(atlas) + cuts_into_404s(atlas)
+}
+
+fn cuts_into_404s(atlas: Atlas) -> List<Overhang> {
+  claim every cut: Overhang {
+    if is_cut_by_a_404(atlas, cut) { result.has(cut) }
+  }
+
+  cuts = atlas.answers.keys().flat_map(tile => atlas.sheet_at(tile)?.possible_cuts.keys() else [])
+  cuts.filter(cut => atlas.sheet_at(cut.into) is some(next) and next.is_404)
+}
+
+fn unmet_in_margins(atlas: Atlas) -> List<Overhang> {
+  claim every overhang: Overhang {
+    if is_in_a_margin(atlas, overhang) and has_no_piece(atlas, overhang) { result.has(overhang) }
+  }
+
+  var found = List<Overhang>()
+  for _, answer in atlas.answers {
+    :sheet(sheet) = answer else continue
+    for overhang, shapes in sheet.overhangs {
+      pieces = atlas.pieces_in(overhang.into).filter(piece => overhang.label.fits(piece))
+      if not shapes.all(shape => is_met(shape, shapes, overhang.units, pieces)) {
+        found.push(overhang)
+      }
+    }
+  }
+
+  found
+}
+
+// Features with no id can only be told apart by where they are. So those that are `alike` are
+// counted, or one that lies over another could stand in for it.
+fn is_met(shape: [Edge], alike: [List<Edge>], units: Units, pieces: [Frozen<Piece>]) -> Bool {
+  claim if pieces.is_empty() { not result }
+
+  bounds = bounds_of(shape) else panic("an overhang has land")
+  reach = units.bounds_to_map(bounds.grown(border_slack))
+  nearby = pieces.filter(piece => piece.drawn_bounds.overlaps(reach))
+  if nearby.is_empty() { return false }
+
+  probes_of(shape, bounds).all(probe => {
+    spot = Bounds { low: probe, high: probe }
+    around = units.bounds_to_map(spot.grown(border_slack))
+    found =
+      nearby.count(piece => touches(piece.drawn, piece.units.around(around).grown(next_tile_slack)))
+    found >= max(alike.count(other => touches(other, spot)), 1)
+  })
+}
+
+// The outermost corners, and the middles of the edges that leave them. That takes in the ends and
+// the middle of each cut, however many other corners the shape has.
+fn probes_of(shape: [Edge], bounds: Bounds) -> List<Point> {
+  var probes = List<Point>()
+  for edge in shape {
+    if edge.from.x == bounds.low.x
+        or edge.from.x == bounds.high.x
+        or edge.from.y == bounds.low.y
+        or edge.from.y == bounds.high.y {
+      probes.push(edge.from)
+      probes.push(Point { x: (edge.from.x + edge.to.x) / 2, y: (edge.from.y + edge.to.y) / 2 })
+    }
+  }
+
+  probes
+}
