@@ -360,13 +360,10 @@ fn add_pieces(pieces: [Frozen<Piece>], edit followed: Outlines, edit reached: Se
 
 // A detached part may show in the margin of a tile that has none of its outline's land.
 fn detached_parts(sheet: Sheet, followed: Outlines) -> List<Tile> {
-  sheet.overhangs.filter_map(
-    (overhang, _) => if overhang.label is :named(key) and followed.has(key) {
-      overhang.into
-    } else {
-      none
-    }
-  )
+  sheet.continuations.filter_map((continuation, _) => {
+    :named(key) = continuation.label else return none
+    if continuation.sign == :in_margin and followed.has(key) { continuation.into } else { none }
+  })
 }
 
 fn Atlas.record(edit self, tiles: [Tile], take answers: List<Answer>) {

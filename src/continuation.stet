@@ -17,5 +17,12 @@ pub fn Label.fits(self, piece: Piece) -> Bool {
   }
 }
 
-// Says that a tile's margin shows land with this label in a neighboring tile.
-pub data Overhang { label: Label, units: Units, into: Tile }
+// A tile's sign that a feature with this label goes on into a neighbor.
+pub data Continuation { label: Label, units: Units, into: Tile, sign: Sign }
+
+pub type Sign =
+  // The tile's margin clearly shows it in the neighbor, which then has to have a piece of it.
+  | in_margin
+  // The margin doesn't, but a side or a line's end is on the border or past it. That may be a true
+  // boundary, so it's only held against a neighbor that answered 404.
+  | on_border

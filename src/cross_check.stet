@@ -1,7 +1,7 @@
 // Holds each tile to what its neighbors show going on into it. That's how a tile that came empty,
 // or without one of its features, is told from one where there's really nothing.
 import ./atlas { Atlas }
-import ./continuation { Overhang }
+import ./continuation { Continuation }
 import ./geometry { Bounds, Edge, Point, bounds_of, touches }
 import ./mercator { Units }
 import ./piece { Piece }
@@ -9,60 +9,76 @@ import ./sheet { Sheet }
 import ./tolerances { border_slack, next_tile_slack }
 
 // Some tile shows this land going on, and the tile that it's in has no piece with its label at all.
-pub spec fn is_dropped(atlas: Atlas, overhang: Overhang) -> Bool {
-  (is_in_a_margin(atlas, overhang) or is_cut_by_a_404(atlas, overhang))
-    and has_no_piece(atlas, overhang)
+pub spec fn is_dropped(atlas: Atlas, continuation: Continuation) -> Bool {
+  (is_in_a_margin(atlas, continuation) or is_cut_by_a_404(atlas, continuation))
+    and has_no_piece(atlas, continuation)
 }
 
-spec fn is_in_a_margin(atlas: Atlas, overhang: Overhang) -> Bool {
-  any _, answer in atlas.answers { answer is :sheet(sheet) and shows(sheet, overhang) }
+spec fn is_in_a_margin(atlas: Atlas, continuation: Continuation) -> Bool {
+  any _, answer in atlas.answers { answer is :sheet(sheet) and shows(sheet, continuation) }
 }
 
-spec fn shows(sheet: Sheet, overhang: Overhang) -> Bool {
-  sheet.overhangs.get(overhang) is some(shapes) and not shapes.is_empty()
+spec fn shows(sheet: Sheet, continuation: Continuation) -> Bool {
+  continuation.sign == :in_margin
+    and sheet.continuations.get(continuation) is some(shapes)
+    and not shapes.is_empty()
 }
 
-spec fn is_cut_by_a_404(atlas: Atlas, cut: Overhang) -> Bool {
-  atlas.answers.get(cut.into) is some(:sheet(next))
+spec fn is_cut_by_a_404(atlas: Atlas, cut: Continuation) -> Bool {
+  cut.sign == :on_border
+    and atlas.answers.get(cut.into) is some(:sheet(next))
     and next.is_404
-    and any _, answer in atlas.answers { answer is :sheet(sheet) and sheet.possible_cuts.has(cut) }
+    and any _, answer in atlas.answers { answer is :sheet(sheet) and sheet.continuations.has(cut) }
 }
 
-spec fn has_no_piece(atlas: Atlas, overhang: Overhang) -> Bool {
-  every piece in atlas.pieces_in(overhang.into) { not overhang.label.fits(piece) }
+spec fn has_no_piece(atlas: Atlas, continuation: Continuation) -> Bool {
+  every piece in atlas.pieces_in(continuation.into) { not continuation.label.fits(piece) }
 }
 
-// Returns the overhangs that the tile they go into has no piece for. A cut on the border of a 404
-// counts just as if a margin showed the land there.
-pub fn unmet(atlas: Atlas) -> List<Overhang> {
-  claim every overhang: Overhang {
-    if is_dropped(atlas, overhang) { result.has(overhang) }
+// Returns the continuations that the tile they go into has no piece for. A cut on the border of a
+// 404 counts just as if a margin showed the land there.
+pub fn unmet(atlas: Atlas) -> List<Continuation> {
+  claim every continuation: Continuation {
+    if is_dropped(atlas, continuation) { result.has(continuation) }
   }
 
   unmet_in_margins(atlas) + cuts_into_404s(atlas)
 }
 
-fn cuts_into_404s(atlas: Atlas) -> List<Overhang> {
-  claim every cut: Overhang {
+fn cuts_into_404s(atlas: Atlas) -> List<Continuation> {
+  claim every cut: Continuation {
     if is_cut_by_a_404(atlas, cut) { result.has(cut) }
   }
 
-  cuts = atlas.answers.keys().flat_map(tile => atlas.sheet_at(tile)?.possible_cuts.keys() else [])
-  cuts.filter(cut => atlas.sheet_at(cut.into) is some(next) and next.is_404)
-}
-
-fn unmet_in_margins(atlas: Atlas) -> List<Overhang> {
-  claim every overhang: Overhang {
-    if is_in_a_margin(atlas, overhang) and has_no_piece(atlas, overhang) { result.has(overhang) }
-  }
-
-  var found = List<Overhang>()
+  var found = List<Continuation>()
   for _, answer in atlas.answers {
     :sheet(sheet) = answer else continue
-    for overhang, shapes in sheet.overhangs {
-      pieces = atlas.pieces_in(overhang.into).filter(piece => overhang.label.fits(piece))
-      if not shapes.all(shape => is_met(shape, shapes, overhang.units, pieces)) {
-        found.push(overhang)
+    for cut, _ in sheet.continuations {
+      if cut.sign == :on_border and atlas.sheet_at(cut.into) is some(next) and next.is_404 {
+        found.push(cut)
+      }
+    }
+  }
+
+  found
+}
+
+fn unmet_in_margins(atlas: Atlas) -> List<Continuation> {
+  claim every continuation: Continuation {
+    if is_in_a_margin(atlas, continuation) and has_no_piece(atlas, continuation) {
+      result.has(continuation)
+    }
+  }
+
+  var found = List<Continuation>()
+  for _, answer in atlas.answers {
+    :sheet(sheet) = answer else continue
+    for continuation, shapes in sheet.continuations {
+      if continuation.sign != :in_margin { continue }
+
+      pieces = atlas.pieces_in(continuation.into).filter(piece => continuation.label.fits(piece))
+      if not shapes.all(shape => is_met(shape, shapes, continuation.units, pieces)) {
+        found.push(continuation)
       }
     }
   }
@@ -75,7 +91,7 @@ fn unmet_in_margins(atlas: Atlas) -> List<Overhang> {
 fn is_met(shape: [Edge], alike: [List<Edge>], units: Units, pieces: [Frozen<Piece>]) -> Bool {
   claim if pieces.is_empty() { not result }
 
-  bounds = bounds_of(shape) else panic("an overhang has land")
+  bounds = bounds_of(shape) else panic("what a margin shows has edges")
   reach = units.bounds_to_map(bounds.grown(border_slack))
   nearby = pieces.filter(piece => piece.drawn_bounds.overlaps(reach))
   if nearby.is_empty() { return false }

@@ -82,5 +82,5 @@ test "whatever the margin, a 404 is doubted if a polygon or a line goes on in it
     answer_of(tracts.draw([feature], tile, margin), tile, schema: schema)
   })
 
-  expect Set.of(unmet(atlas).map(overhang => overhang.into)) == Set.of(lost)
+  expect Set.of(unmet(atlas).map(continuation => continuation.into)) == Set.of(lost)
 }

@@ -1,6 +1,6 @@
 // Works out how much of a parcel is open.
 import ./atlas { Atlas }
-import ./continuation { Overhang }
+import ./continuation { Continuation }
 import ./covers { Cover, covers_of, restricted_runs, runs_of, runs_under }
 import ./cross_check
 import ./flaws { Flaw, check_pieces, check_tiles, has_every_tile, tiles_agree }
@@ -40,8 +40,8 @@ pub type Restrictions {
   claim every rule in @rules { rule.setback <= @largest_setback }
   claim @largest_setback == 0 or any rule in @rules { rule.setback == @largest_setback }
   claim has_mixed_keys(@mixed, @atlas)
-  claim every overhang: Overhang {
-    if cross_check.is_dropped(@atlas, overhang) { @open_cuts.has(overhang.into) }
+  claim every continuation: Continuation {
+    if cross_check.is_dropped(@atlas, continuation) { @open_cuts.has(continuation.into) }
   }
 
 pub fn Restrictions.of(
@@ -54,7 +54,7 @@ pub fn Restrictions.of(
   // A polygon with no id is never joined, so all of its cuts look open. Its margins are still
   // checked, as are those of the polygons that weren't followed.
   named = outlines.filter(each => each.key.id is :named(_))
-  unmet = cross_check.unmet(atlas).map(overhang => overhang.into)
+  unmet = cross_check.unmet(atlas).map(continuation => continuation.into)
   open_cuts = Set.of(named.flat_map(each => each.open_cuts) + unmet)
   mixed = mixed_keys(atlas)
   Restrictions { atlas, rules, largest_setback: largest_setback(rules), open_cuts, mixed }
@@ -131,9 +131,9 @@ pub fn measure(parcel: Stitched, restrictions: Restrictions, cell: Cell) -> Verd
   // Nor does it get an area if one of those tiles has dropped a restriction that a margin shows
   // there, whether or not that has an id.
   claim if result is :measured(_, _) {
-    every overhang: Overhang {
-      if cross_check.is_dropped(restrictions.atlas, overhang) {
-        not restrictions.tiles_for(parcel).has(overhang.into)
+    every continuation: Continuation {
+      if cross_check.is_dropped(restrictions.atlas, continuation) {
+        not restrictions.tiles_for(parcel).has(continuation.into)
       }
     }
   }

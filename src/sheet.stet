@@ -1,5 +1,5 @@
 // What one tile says about the parcels or restrictions in it.
-import ./continuation { Label, Overhang }
+import ./continuation { Continuation, Label }
 import ./geometry { Bounds, Edge, Point, bounds_of, there_and_back, touches, twice_area }
 import ./margins
 import ./mercator { Tile, Units, Zoom }
@@ -46,11 +46,9 @@ pub data Sheet {
   feature_editions: Set<Text?> = Set(),
   kinds_picked: Set<(RuleIndex, Kind)> = Set(),
 
-  // What the margin shows in other tiles, even of features that have no land in this one.
-  overhangs: Map<Overhang, List<List<Edge>>> = Map(),
-
-  // The other tiles that have one of their sides, or a line's end, on the border or just inside.
-  possible_cuts: Set<Overhang> = Set(),
+  // Where its features go on, even those that have no piece here. One that's `in_margin` has what's
+  // shown in the neighbor, for each feature with that label.
+  continuations: Map<Continuation, List<List<Edge>>> = Map(),
 }
 
 pub fn read(bytes: [u8], edition: Text?, tile: Tile, zoom: Zoom, schema: Schema) -> Sheet {
@@ -141,7 +139,7 @@ fn Sheet.add_polygon(edit self, about: About, take drawn: List<Edge>, tile: Tile
 
   reaches = neighbors_reached(tile, units, land + clip(drawn, square), own)
   bordered = reaches.filter(neighbor => margins.has_side_in(own, units.square_of(neighbor)))
-  @add_overhangs(about, units, beyond, bordered)
+  @add_continuations(about, units, beyond, bordered)
   if not is_piece { return }
   if twice_area(land) > i128(units.extent) * units.extent * 2 { fail Damage.bad_polygon }
 
@@ -167,7 +165,7 @@ fn Sheet.add_paths(edit self, about: About, shape: [Edge], tile: Tile, units: Un
   bordered = tile.neighbors().filter(
     neighbor => about.kind == :line and margins.has_end_in(shape, units.square_of(neighbor))
   )
-  @add_overhangs(about, units, margins.paths_beyond(paths, tile, units), bordered)
+  @add_continuations(about, units, margins.paths_beyond(paths, tile, units), bordered)
 
   // A point's bounds need some width, to overlap the place where another tile has drawn it.
   drawn = there_and_back(paths)
@@ -187,7 +185,7 @@ fn Sheet.add_paths(edit self, about: About, shape: [Edge], tile: Tile, units: Un
   }))
 }
 
-fn Sheet.add_overhangs(
+fn Sheet.add_continuations(
   edit self,
   about: About,
   units: Units,
@@ -196,12 +194,13 @@ fn Sheet.add_overhangs(
 ) {
   for into in bordered {
     if not shown.any(each => each.0 == into) {
-      @possible_cuts.add(Overhang { label: about.label(), units, into })
+      @continuations[Continuation { label: about.label(), units, into, sign: :on_border }] = []
     }
   }
 
   for (into, shape) in take shown {
-    @overhangs.get_or_insert(Overhang { label: about.label(), units, into }, []).push(shape)
+    continuation = Continuation { label: about.label(), units, into, sign: :in_margin }
+    @continuations.get_or_insert(continuation, []).push(shape)
   }
 }
 

@@ -1,6 +1,6 @@
 // Joins a parcel's or a restriction's pieces, and decides whether the outline can be relied on.
 import ./atlas { Atlas, is_near }
-import ./continuation { Overhang }
+import ./continuation { Continuation }
 import ./cross_check
 import ./fit
 import ./flaws { Flaw, check_pieces, check_tiles, has_every_tile, pieces_agree, tiles_agree }
@@ -90,7 +90,7 @@ pub fn stitch_all(atlas: Atlas) -> List<Stitched> {
     if each.flaw is none { has_one_source(atlas, each.pieces) }
   }
 
-  unmet = cross_check.unmet(atlas).group_by(overhang => overhang.label)
+  unmet = cross_check.unmet(atlas).group_by(continuation => continuation.label)
   atlas.followed
     .map((key, pieces) => stitch(atlas, pieces, unmet.get(:named(key)) else []))
     .sorted_by(each => sort_key(each.key))
@@ -103,7 +103,7 @@ fn sort_key(key: Key) -> (Text, Int, Text) {
 }
 
 // `unmet` has what margins show of this outline in tiles that have no piece for it.
-pub fn stitch(atlas: Atlas, pieces: [Frozen<Piece>], unmet: [Overhang]) -> Stitched {
+pub fn stitch(atlas: Atlas, pieces: [Frozen<Piece>], unmet: [Continuation]) -> Stitched {
   require not pieces.is_empty()
 
   // An outline has a flaw if a tile that it touches is missing, or if editions differ.
@@ -178,10 +178,10 @@ fn check_fit(
 }
 
 // Those that it's known to be in come first, so that a note names one of them if it can.
-fn tiles_needed(atlas: Atlas, pieces: [Frozen<Piece>], unmet: [Overhang]) -> List<Tile> {
+fn tiles_needed(atlas: Atlas, pieces: [Frozen<Piece>], unmet: [Continuation]) -> List<Tile> {
   claim every tile: Tile {
     result.has(tile)
-      == (touches(atlas, pieces, tile) or any overhang in unmet { overhang.into == tile })
+      == (touches(atlas, pieces, tile) or any continuation in unmet { continuation.into == tile })
   }
 
   pieces.map(piece => piece.tile)
@@ -190,4 +190,4 @@ fn tiles_needed(atlas: Atlas, pieces: [Frozen<Piece>], unmet: [Overhang]) -> Lis
     + atlas.tiles_near(pieces)
 }
 
-fn tiles_shown(unmet: [Overhang]) -> List<Tile> { unmet.map(overhang => overhang.into) }
+fn tiles_shown(unmet: [Continuation]) -> List<Tile> { unmet.map(continuation => continuation.into) }

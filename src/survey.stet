@@ -112,7 +112,7 @@ pub fn Survey.is_complete(self) -> Bool {
 }
 
 fn gaps_in(atlas: Atlas, site: Bounds, kind: Str) -> List<Text> {
-  lacking = Set.of(cross_check.unmet(atlas).map(overhang => overhang.into))
+  lacking = Set.of(cross_check.unmet(atlas).map(continuation => continuation.into))
   var gaps = List<Text>()
   for tile in mercator.tiles_under(site, atlas.zoom) {
     if flaws.check_tiles(atlas, [tile]) is some(flaw) {
