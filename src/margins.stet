@@ -7,7 +7,7 @@ import ./tolerances { border_slack, clear_depth, sliver_width }
 import ./trim { clip, trim }
 
 // Returns the land that a polygon clearly has in each of its tile's neighbors.
-pub fn beyond(drawn: [Edge], tile: Tile, units: Units) -> List<(Tile, List<Edge>)> {
+pub fn land_shown(drawn: [Edge], tile: Tile, units: Units) -> List<(Tile, List<Edge>)> {
   var found = List<(Tile, List<Edge>)>()
   bounds = bounds_of(drawn) else return found
   if units.extent <= 2 * border_slack { return found }
@@ -24,7 +24,7 @@ pub fn beyond(drawn: [Edge], tile: Tile, units: Units) -> List<(Tile, List<Edge>
 }
 
 // The same for lines or points, which have to be as deep as a polygon's tip that isn't a sliver.
-pub fn paths_beyond(paths: [Edge], tile: Tile, units: Units) -> List<(Tile, List<Edge>)> {
+pub fn paths_shown(paths: [Edge], tile: Tile, units: Units) -> List<(Tile, List<Edge>)> {
   if units.extent < 2 * clear_depth { return [] }
 
   square = units.square_of(tile)

@@ -1,4 +1,5 @@
 import ./county { plain_schema }
+import ./geometry { bounds_of }
 import ./outline { join }
 import ./shapes { rectangle }
 import ./tile_writer { Drawing, layer }
