@@ -46,6 +46,12 @@ pub fn loop_through(corners: [Point]) -> List<Edge> {
 // Returns lines or points as loops that enclose nothing, so that they can be used as a shape.
 pub fn there_and_back(edges: [Edge]) -> List<Edge> { edges + edges.map(edge => edge.reversed()) }
 
+// An edge with no length is a dot. What it stands for depends on the shape that it's in:
+// - Among points, each is a dot.
+// - Among lines, a dot starts each one, and so marks where the one before it ends.
+// - In a polygon, it's a side that rounding has shrunk, such as the end of a hair.
+pub fn Edge.is_dot(self) -> Bool { @from == @to }
+
 pub fn Edge.reversed(self) -> Edge { Edge { from: @to, to: @from } }
 
 // Whether the edge goes east, and whether it goes south, each as 1, 0 or -1.

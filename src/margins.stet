@@ -35,18 +35,18 @@ pub fn paths_shown(paths: [Edge], tile: Tile, units: Units) -> List<(Tile, List<
   })
 }
 
-// True if a polygon has a side on the border of this square or past it, even one that has rounded
-// to a point, as at a hair's end. A corner that just touches the border isn't a cut.
+// True if a polygon has a side on the border of this square or past it, even one that's a dot or
+// part of a hair, which dissolve. A corner that just touches the border isn't a cut.
 pub fn has_side_in(own: [Edge], square: Bounds) -> Bool {
   touching = own.filter(edge => edge.passes_through(square))
   perimeter(clip(touching, square)) > 0 or seams.dissolve(touching).size < touching.size
 }
 
-// The same for a line's ends. Each line starts with an edge that has no length.
+// The same for a line's ends.
 pub fn has_end_in(lines: [Edge], square: Bounds) -> Bool {
   for at, edge in lines {
-    is_last = lines.get(at + 1).map(next => next.from == next.to) else true
-    if (edge.from == edge.to or is_last) and square.has(edge.to) { return true }
+    is_last = lines.get(at + 1).map(next => next.is_dot()) else true
+    if (edge.is_dot() or is_last) and square.has(edge.to) { return true }
   }
 
   false

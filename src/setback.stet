@@ -67,7 +67,7 @@ fn edges_near(shapes: [[Edge]], distance: Length, within: Bounds) -> List<Edge>?
 fn distance_to(edge: Edge, point: Point) -> F64 {
   (width, height) = (F64(edge.to.x - edge.from.x), F64(edge.to.y - edge.from.y))
   (x, y) = (F64(point.x - edge.from.x), F64(point.y - edge.from.y))
-  along = if edge.from == edge.to {
+  along = if edge.is_dot() {
     0.0
   } else {
     ((x * width + y * height) / (width * width + height * height)).clamp(0.0, 1.0)

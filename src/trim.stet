@@ -56,8 +56,8 @@ pub fn own_edges(drawn: [Edge], square: Bounds) -> List<Edge> {
     edges.retain(edge => not (side.has(edge.from) and side.has(edge.to)))
     edges += seams.dissolve(along)
 
-    // An edge with no length is a side that rounding has shrunk, unless it's on a corner.
-    edges += along.filter(edge => edge.from == edge.to and not is_end_of(side, edge.from))
+    // A dot is one of the polygon's own sides, unless it's on the frame's corner.
+    edges += along.filter(edge => edge.is_dot() and not is_end_of(side, edge.from))
   }
 
   edges

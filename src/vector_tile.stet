@@ -125,8 +125,8 @@ table kind_of(number: u64) -> Kind {
   else => :unknown
 }
 
-// Coordinates count from the tile's northwest corner. A point is an edge with no length, and
-// so is the start of each line.
+// Coordinates count from the tile's northwest corner. `Edge.is_dot` says how points and lines are
+// kept as edges.
 pub fn Feature.shape(self) -> List<Edge> fails Damage {
   match @kind {
     :polygon => read_polygon(@commands)
