@@ -5,21 +5,72 @@ import ./piece { Key, Piece }
 import ./sheet { Sheet }
 import ./trim { has_land_in }
 
-// A tile is missing, for the reason given, unless the server sent it or said that it's empty.
-pub type Answer = sheet(Sheet) | missing(Text)
+// What a server answered for one tile. `Atlas.came` says which answers count as a tile.
+pub type Answer =
+  | sheet(Sheet)               // It sent the tile, which may be empty.
+  | not_found(edition: Text?)  // It's sparse, and answered 404.
+  | missing(reason: Text)
+
+// The edition that the response's header names.
+pub fn Answer.edition(self) -> read Text? {
+  match self {
+    :sheet(sheet) => sheet.edition
+    :not_found(edition) => edition
+    :missing(_) => none
+  }
+}
 
 // Each parcel or restriction that was followed, with all the pieces that were found of it.
 pub type Outlines = Map<Key, List<Frozen<Piece>>>
 
 pub type MaxTiles = Int where 0 <= it <= 1_000_000
 
-pub data Atlas {
-  zoom: Zoom,
-  part_gap: Length,  // How far from each piece its outline's other parts are looked for.
-  answers: Map<Tile, Answer> = Map(),
-  followed: Outlines = Map(),
-  is_cut_short: Bool = false,   // A tile that's needed was left unasked, and so has no answer.
-  has_sent_tile: Bool = false,  // Some answer is a tile, and not a 404 that's taken for one.
+pub type Atlas {
+  pub readonly zoom: Zoom,
+  pub readonly part_gap: Length,  // How far from each piece its outline's other parts are sought.
+  pub readonly answers: Map<Tile, Answer> = Map(),
+  pub readonly followed: Outlines = Map(),
+  pub readonly is_cut_short: Bool = false,  // A needed tile was left unasked, and so has no answer.
+  has_sent_tile: Bool = false,
+}
+  claim @has_sent_tile == has_a_sheet(@answers)
+
+spec fn has_a_sheet(answers: Map<Tile, Answer>) -> Bool {
+  any _, answer in answers { answer is :sheet(_) }
+}
+
+// What counts as a tile that came. A sparse server's 404 is an empty tile, but a wrong address or
+// zoom gets nothing but 404s, so they only count if the server sent some tile.
+pub spec fn Atlas.came(self, tile: Tile) -> Bool {
+  match @answers.get(tile) {
+    some(:sheet(_)) => true
+    some(:not_found(_)) => has_a_sheet(@answers)
+    some(:missing(_)) | none => false
+  }
+}
+
+pub fn Atlas.why_missing(self, tile: Tile) -> Text? {
+  claim (result is none) == @came(tile)
+
+  answer = @answers.get(tile) else return why_unasked(tile, @zoom)
+  match answer {
+    :sheet(_) => none
+    :not_found(_) => if @has_sent_tile { none } else { "the server answered 404" }
+    :missing(reason) => reason
+  }
+}
+
+fn why_unasked(tile: Tile, zoom: Zoom) -> Text {
+  if tile.is_on_map(zoom) {
+    "--max-tiles was reached before it was asked for"
+  } else {
+    "it's off the edge of the map"
+  }
+}
+
+// True if a sparse server's 404s didn't count as tiles.
+pub fn Atlas.has_missing_404s(self) -> Bool {
+  @answers.any((tile, answer) => answer is :not_found(_) and @why_missing(tile) is not none)
 }
 
 pub fn Atlas.sheet_at(self, tile: Tile) -> read Sheet? {
@@ -128,9 +179,6 @@ pub fn gather(
     pieces == pieces_of(result.answers, key, result.answers.keys())
   }
 
-  claim result.has_sent_tile
-    == any _, answer in result.answers { answer is :sheet(sheet) and not sheet.is_404 }
-
   areas_by_tile = by_tile(areas, zoom)
   var atlas = Atlas { zoom, part_gap }, wave = areas_by_tile.keys()
   atlas.record(wave, fetch(wave))
@@ -172,10 +220,7 @@ pub fn gather(
       same_pieces(before, atlas.answers, key, done)
     }
 
-    if wave.is_empty() {
-      has_sent_tile = atlas.answers.any((_, answer) => answer is :sheet(sheet) and not sheet.is_404)
-      return Atlas { ..atlas, followed, has_sent_tile }
-    }
+    if wave.is_empty() { return Atlas { ..atlas, followed } }
   }
 }
 
@@ -371,7 +416,7 @@ fn Atlas.record(edit self, tiles: [Tile], take answers: List<Answer>) {
   proved require every tile in tiles { not @answers.has(tile) }
   proved require are_distinct(tiles)
 
-  claim identical(self, Atlas { ..old self, answers: @answers })
+  claim identical(self, Atlas { ..old self, answers: @answers, has_sent_tile: @has_sent_tile })
   claim @answers.keys() == (old @answers).keys() + tiles
   claim every tile: Tile {
     if tiles.has(tile) {
@@ -383,6 +428,7 @@ fn Atlas.record(edit self, tiles: [Tile], take answers: List<Answer>) {
 
   for at, answer in take answers {
     invariant @answers.keys() == (old @answers).keys() + tiles[..at]
+    invariant @has_sent_tile == has_a_sheet(@answers)
     invariant every tile: Tile {
       if tiles[..at].has(tile) {
         @answers.has(tile)
@@ -391,6 +437,7 @@ fn Atlas.record(edit self, tiles: [Tile], take answers: List<Answer>) {
       }
     }
 
+    if answer is :sheet(_) { @has_sent_tile = true }
     @answers[tiles[at]] = answer
   }
 }

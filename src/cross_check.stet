@@ -3,7 +3,7 @@
 import ./atlas { Atlas }
 import ./continuation { Continuation }
 import ./geometry { Bounds, Edge, Point, bounds_of, touches }
-import ./mercator { Units }
+import ./mercator { Tile, Units }
 import ./piece { Piece }
 import ./sheet { Sheet }
 import ./tolerances { border_slack, next_tile_slack }
@@ -26,8 +26,7 @@ spec fn shows(sheet: Sheet, continuation: Continuation) -> Bool {
 
 spec fn is_cut_by_a_404(atlas: Atlas, cut: Continuation) -> Bool {
   cut.sign == :on_border
-    and atlas.answers.get(cut.into) is some(:sheet(next))
-    and next.is_404
+    and atlas.answers.get(cut.into) is some(:not_found(_))
     and any _, answer in atlas.answers { answer is :sheet(sheet) and sheet.continuations.has(cut) }
 }
 
@@ -50,17 +49,19 @@ fn cuts_into_404s(atlas: Atlas) -> List<Continuation> {
     if is_cut_by_a_404(atlas, cut) { result.has(cut) }
   }
 
-  var found = List<Continuation>()
-  for _, answer in atlas.answers {
-    :sheet(sheet) = answer else continue
-    for cut, _ in sheet.continuations {
-      if cut.sign == :on_border and atlas.sheet_at(cut.into) is some(next) and next.is_404 {
-        found.push(cut)
-      }
+  cuts = atlas.answers.keys().flat_map(tile => border_cuts(atlas, tile))
+  cuts.filter(cut => atlas.answers.get(cut.into) is some(:not_found(_)))
+}
+
+fn border_cuts(atlas: Atlas, tile: Tile) -> List<Continuation> {
+  claim every cut: Continuation {
+    if atlas.sheet_at(tile) is some(sheet) and sheet.continuations.has(cut) {
+      result.has(cut) or cut.sign != :on_border
     }
   }
 
-  found
+  sheet = atlas.sheet_at(tile) else return []
+  sheet.continuations.filter_map((cut, _) => if cut.sign == :on_border { cut } else { none })
 }
 
 fn unmet_in_margins(atlas: Atlas) -> List<Continuation> {

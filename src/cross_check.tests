@@ -1,6 +1,5 @@
 import random
 import ./county { answer_of, tile_at }
-import ./mercator { Tile }
 import ./rules
 import ./sheet { Schema }
 import ./tile_writer { Drawing }
@@ -75,9 +74,7 @@ test "whatever the margin, a 404 is doubted if a polygon or a line goes on in it
   picking = rules.read("name,layer,attribute,value,setback_m\nall,parcels,,,15")
   schema = Schema { ..county.plain_schema, rules: picking }
   atlas = tracts.gather_from(everywhere, tile => {
-    if lost.has(tile) or not is_in(feature, tile, 20) {
-      return :sheet(Sheet { edition: none, is_404: true })
-    }
+    if lost.has(tile) or not is_in(feature, tile, 20) { return :not_found(none) }
 
     answer_of(tracts.draw([feature], tile, margin), tile, schema: schema)
   })

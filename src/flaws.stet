@@ -1,8 +1,7 @@
 // The reasons that an outline or a parcel gets no final area.
-import ./atlas { Atlas }
+import ./atlas { Answer, Atlas }
 import ./mercator { Tile }
 import ./piece { Piece }
-import ./sheet { Sheet }
 
 pub type Flaw =
   | missing_tile(name: Text, reason: Text)
@@ -35,18 +34,15 @@ pub fn explain(flaw: Flaw) -> Text {
   }
 }
 
-// A wrong address or zoom gets nothing but 404s, so those only count if the server sent some tile.
 pub spec fn has_every_tile(atlas: Atlas, tiles: [Tile]) -> Bool {
-  every tile in tiles {
-    atlas.answers.get(tile) is some(:sheet(sheet)) and (not sheet.is_404 or atlas.has_sent_tile)
-  }
+  every tile in tiles { atlas.came(tile) }
 }
 
 pub spec fn tiles_agree(atlas: Atlas, tiles: [Tile]) -> Bool {
   every one in tiles {
     every other in tiles {
-      if atlas.answers.get(one) is some(:sheet(a)) and atlas.answers.get(other) is some(:sheet(b)) {
-        a.edition == b.edition or is_blank(a) or is_blank(b)
+      if atlas.answers.get(one) is some(a) and atlas.answers.get(other) is some(b) {
+        a.edition() == b.edition() or is_blank(a) or is_blank(b)
       }
     }
   }
@@ -59,7 +55,10 @@ pub spec fn pieces_agree(pieces: [Frozen<Piece>]) -> Bool {
 }
 
 // Servers often send an empty tile without their usual headers, so that isn't another edition.
-pub fn is_blank(sheet: Sheet) -> Bool { sheet.edition is none and sheet.layer_names.is_empty() }
+fn is_blank(answer: Answer) -> Bool {
+  has_layers = answer is :sheet(sheet) and not sheet.layer_names.is_empty()
+  answer.edition() is none and not has_layers
+}
 
 // Checks that these tiles all came, and that their headers name one edition.
 pub fn check_tiles(atlas: Atlas, tiles: [Tile]) -> Flaw? {
@@ -71,29 +70,20 @@ pub fn check_tiles(atlas: Atlas, tiles: [Tile]) -> Flaw? {
     invariant has_every_tile(atlas, tiles[..at])
     invariant editions == tiles[..at].flat_map(done => edition_claimed(atlas, done))
 
-    match atlas.answers.get(tile) {
-      some(:sheet(sheet)) if sheet.is_404 and not atlas.has_sent_tile =>
-        return :missing_tile(tile.name(atlas.zoom), "the server answered 404")
-      some(:sheet(sheet)) => if not is_blank(sheet) { editions.push(sheet.edition) }
-      some(:missing(reason)) => return :missing_tile(tile.name(atlas.zoom), reason)
-      none => return :missing_tile(tile.name(atlas.zoom), why_unasked(tile, atlas))
+    if atlas.why_missing(tile) is some(reason) {
+      return :missing_tile(tile.name(atlas.zoom), reason)
     }
+
+    answer = atlas.answers[tile]
+    if not is_blank(answer) { editions.push(answer.edition()) }
   }
 
   check_editions(editions)
 }
 
-fn why_unasked(tile: Tile, atlas: Atlas) -> Str {
-  if tile.is_on_map(atlas.zoom) {
-    "--max-tiles was reached before it was asked for"
-  } else {
-    "it's off the edge of the map"
-  }
-}
-
 spec fn edition_claimed(atlas: Atlas, tile: Tile) -> [Text?] {
-  if atlas.answers.get(tile) is some(:sheet(sheet)) and not is_blank(sheet) {
-    [sheet.edition]
+  if atlas.answers.get(tile) is some(answer) and not is_blank(answer) {
+    [answer.edition()]
   } else {
     []
   }

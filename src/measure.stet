@@ -121,7 +121,7 @@ pub fn measure(parcel: Stitched, restrictions: Restrictions, cell: Cell) -> Verd
           if rule.setback > 0
               and tile.is_on_map(zoom)
               and mercator.is_within(tile, zoom, piece.bounds, rule.setback) {
-            restrictions.atlas.answers.get(tile) is some(:sheet(_))
+            restrictions.atlas.came(tile)
           }
         }
       }

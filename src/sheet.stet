@@ -33,8 +33,7 @@ fn Schema.rules_picking(self, layer: Str, feature: Feature) -> PickedBy {
 }
 
 pub data Sheet {
-  edition: Text?,        // From the response's header.
-  is_404: Bool = false,  // A sparse server has no such tile, which is empty unless it's been lost.
+  edition: Text?,  // From the response's header.
   pieces: List<Frozen<Piece>> = [],
   layer_names: List<Text> = [],        // Including those that the schema leaves out.
   layers_with_lines: List<Text> = [],  // Without rules, a line has no width to measure.
@@ -49,8 +48,6 @@ pub data Sheet {
 }
 
 pub fn read(bytes: [u8], edition: Text?, tile: Tile, zoom: Zoom, schema: Schema) -> Sheet {
-  claim if succeeds { not result.is_404 }
-
   var sheet = Sheet { edition }
   for layer in vector_tile.decode(bytes) {
     sheet.layer_names.push(layer.name)

@@ -91,9 +91,12 @@ pub fn stitch_all(atlas: Atlas) -> List<Stitched> {
   }
 
   unmet = cross_check.unmet(atlas).group_by(continuation => continuation.label)
-  atlas.followed
-    .map((key, pieces) => stitch(atlas, pieces, unmet.get(:named(key)) else []))
-    .sorted_by(each => sort_key(each.key))
+  var all = List<Stitched>()
+  for key, pieces in atlas.followed {
+    all.push(stitch(atlas, pieces, unmet.get(:named(key)) else []))
+  }
+
+  all.sorted_by(each => sort_key(each.key))
 }
 
 // Shorter ids come first, so that numbers are in order.

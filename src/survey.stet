@@ -143,7 +143,7 @@ fn server_warnings(atlas: Atlas, kind: Str, plan: Plan) -> List<Text> {
     )
   }
 
-  if not atlas.has_sent_tile and atlas.answers.any((_, answer) => answer is :sheet(_)) {
+  if atlas.has_missing_404s() {
     warnings.push(
       "the {kind} server sent no tile at all, so its 404s aren't taken as empty tiles: "
         + "check the address and the zoom"
@@ -166,11 +166,10 @@ fn server_warnings(atlas: Atlas, kind: Str, plan: Plan) -> List<Text> {
 fn has_no_editions(atlas: Atlas) -> Bool {
   var has_features = false
   for _, answer in atlas.answers {
-    :sheet(sheet) = answer else continue
-    if is_named(sheet.edition) or sheet.feature_editions.any(edition => is_named(edition)) {
-      return false
-    }
+    if is_named(answer.edition()) { return false }
 
+    :sheet(sheet) = answer else continue
+    if sheet.feature_editions.any(edition => is_named(edition)) { return false }
     if not sheet.feature_editions.is_empty() { has_features = true }
   }
 

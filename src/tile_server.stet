@@ -3,7 +3,7 @@ import tasks
 import web
 import ./atlas { Answer }
 import ./mercator { Tile, Zoom }
-import ./sheet { Schema, Sheet }
+import ./sheet { Schema }
 
 // A browser makes as many calls at once, so a county's server is used to it.
 const calls_at_once = 6
@@ -42,7 +42,7 @@ pub fn TileServer.fetch_all(self, tiles: [Tile]) -> List<Answer> {
 fn TileServer.fetch(self, tile: Tile) -> Answer {
   // No failure passes for a tile: the server's last answer was a 200 or a 204, or a 404 if it's
   // sparse.
-  claim if result is :sheet(_) {
+  claim if result is not :missing(_) {
     last web.Client.send returned reply and is_tile(reply, @settings.is_sparse)
   }
 
@@ -65,20 +65,15 @@ spec fn is_tile(sent: web.SendResult, is_sparse: Bool) -> Bool {
 }
 
 fn TileServer.answer_from(self, sent: web.SendResult, tile: Tile) -> Answer {
-  claim if result is :sheet(_) { is_tile(sent, @settings.is_sparse) }
+  claim if result is not :missing(_) { is_tile(sent, @settings.is_sparse) }
 
-  // A sparse server's 404 is a tile with nothing in it, whatever its body has, and is marked so.
-  claim if @settings.is_sparse and sent is :response(response) and response.status == 404 {
-    result is :sheet(sheet) and identical(sheet, Sheet { edition: sheet.edition, is_404: true })
-  } else {
-    not (result is :sheet(sheet) and sheet.is_404)
-  }
+  // A sparse server's 404 is known as one, whatever its body has, and nothing else is.
+  claim (result is :not_found(_))
+    == (@settings.is_sparse and sent is :response(response) and response.status == 404)
 
   :response(response) = sent else return :missing(sent.describe())
   edition = edition_in(response.headers, @settings.edition_header)
-  if @settings.is_sparse and response.status == 404 {
-    return :sheet(Sheet { edition, is_404: true })
-  }
+  if @settings.is_sparse and response.status == 404 { return :not_found(edition) }
 
   if response.status is not 200 | 204 { return :missing("the server answered {response.status}") }
 

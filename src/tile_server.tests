@@ -53,7 +53,7 @@ test "at a sparse server a 404 is an empty tile, whatever its body has" {
   )
   earlier = List.filled(each(0, 3), web.reply(503))
   expect answer_to(earlier + [:response(web.Response { ..response, status: 404 })], is_sparse: true)
-    == :sheet(Sheet { edition: none, is_404: true })
+    == :not_found(none)
 }
 
 fn unreadable_404() -> web.SendResult {
@@ -71,7 +71,7 @@ test "a 404 whose body can't be read is asked for again for its edition, if the 
     unreadable_404(),
     :response(web.Response { status: 404, headers }),
   ]
-  expect answer_to(replies, is_sparse: true) == :sheet(Sheet { edition: "e2", is_404: true })
+  expect answer_to(replies, is_sparse: true) == :not_found("e2")
   expect answer_to(replies) == :missing(replies[0].describe())
 }
 
