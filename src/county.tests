@@ -5,6 +5,7 @@ import ./geometry { Bounds }
 import ./mercator { Tile, Units, Zoom }
 import ./shapes { point }
 import ./sheet { Schema }
+import ./source { Role, Source }
 import ./survey { Plan }
 import ./tile_writer { Drawing }
 
@@ -78,18 +79,19 @@ pub fn served(plot: Plot, tile: Tile, edition: Text? = none) -> Answer {
   answer_of(draw([plot], tile), tile, edition)
 }
 
-// This has the command's defaults, but for a lower limit.
-pub fn plan_for(site: Bounds) -> Plan {
+pub fn source_of(role: Role, schema: Schema = plain_schema) -> Source {
+  Source { role, zoom, schema, edition_header: "X-Edition" }
+}
+
+// This has the command's defaults, but for a lower limit. `schema` is the second server's.
+pub fn plan_for(site: Bounds, schema: Schema = plain_schema) -> Plan {
   Plan {
     site,
     grid: 1,
     part_gap: 100,
     max_tiles: 1000,
-    parcel_zoom: zoom,
-    restriction_zoom: zoom,
-    restriction_layers: [],
-    edition_header: "X-Edition",
-    edition_field: "edition",
+    parcels: source_of(:parcel, Schema { ..plain_schema, layers: ["parcels"] }),
+    restrictions: source_of(:restriction, schema),
   }
 }
 

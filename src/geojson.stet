@@ -4,20 +4,19 @@ import ./flaws
 import ./geometry { Edge, Point, twice_area }
 import ./mercator { Units }
 import ./outline { Polygon }
+import ./source { Role }
 import ./stitch { SquareMeters, Stitched }
 
 // Nine places are a tenth of a millimeter.
 type Degrees = Decimal(9)
 type Position = (Degrees, Degrees)
 
-type Kind = parcel | restriction
-
 data Feature { type: Text = "Feature", properties: Properties, geometry: Geometry? }
 data Geometry { type: Text = "MultiPolygon", coordinates: List<List<List<Position>>> }
 
 // Areas in the server's units are text, so that no reader rounds them.
 data Properties {
-  kind: Kind,
+  kind: Role,
   layer: Text,
   id: Text,
   status: Text,
@@ -41,7 +40,7 @@ pub fn write(parcels: [Stitched], restrictions: [Stitched]) -> Text {
   `{"type":"FeatureCollection","features":[` + "\n{lines.join(",\n")}\n]}\n"
 }
 
-fn feature_of(kind: Kind, stitched: Stitched) -> Feature {
+fn feature_of(kind: Role, stitched: Stitched) -> Feature {
   // An unfinished outline is drawn as far as it's known, but has no area.
   claim if stitched.flaw is not none {
     result.properties.area_m2 is none and result.properties.area_units is none

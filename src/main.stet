@@ -13,6 +13,7 @@ import ./mercator { Zoom }
 import ./rules { Rule }
 import ./sheet { Schema }
 import ./site { Site }
+import ./source { Source }
 import ./survey { GapMeters, NoParcels, Survey }
 import ./tile_server { TileServer }
 
@@ -74,7 +75,7 @@ fn main() -> u8 {
     return stop(:bad_option, "{e.option} must be an http or https address with \{z}, \{x} and \{y}")
   }
 
-  found = run_survey(options, county, zones) catch e { return report_no_parcels(e, options) }
+  found = run_survey(options, county, zones) catch e { return report_no_parcels(e) }
   save(options.out.path(), found, rules.names_of(ordinance)) catch e {
     return stop(:no_results, "can't save the results: {e}")
   }
@@ -96,14 +97,16 @@ data BadAddress { option: Text }
 
 fn servers_of(options: Options, ordinance: [Rule]) -> (TileServer, TileServer) {
   Options { edition_field, edition_header, .. } = options
-  for_parcels = tile_server.Settings {
+  for_parcels = Source {
+    role: :parcel,
     zoom: options.zoom,
     schema: Schema { layers: [options.parcel_layer], id_field: options.parcel_id, edition_field },
     edition_header,
     is_sparse: options.sparse is some(:parcels | :both),
   }
 
-  for_restrictions = tile_server.Settings {
+  for_restrictions = Source {
+    role: :restriction,
     zoom: options.restriction_zoom else options.zoom,
     schema: Schema {
       layers: options.restriction_layers,
@@ -122,8 +125,8 @@ fn servers_of(options: Options, ordinance: [Rule]) -> (TileServer, TileServer) {
   (county, zones)
 }
 
-fn server_at(address: Url?, take wanted: tile_server.Settings) -> TileServer? {
-  tile_server.at(try address, wanted)
+fn server_at(address: Url?, take source: Source) -> TileServer? {
+  tile_server.at(try address, source)
 }
 
 fn run_survey(options: Options, county: TileServer, zones: TileServer) -> Survey {
@@ -132,12 +135,8 @@ fn run_survey(options: Options, county: TileServer, zones: TileServer) -> Survey
     grid: options.grid,
     part_gap: options.part_gap,
     max_tiles: options.max_tiles,
-    parcel_zoom: county.settings.zoom,
-    restriction_zoom: zones.settings.zoom,
-    restriction_layers: options.restriction_layers,
-    rules: zones.settings.schema.rules,
-    edition_header: options.edition_header,
-    edition_field: options.edition_field,
+    parcels: county.source,
+    restrictions: zones.source,
   }
 
   // The results say why a tile is missing, so the client needn't log it too.
@@ -158,13 +157,9 @@ fn save(folder: Path, found: Survey, names: [Text]) {
   io.save("{folder}/areas.csv", table)
 }
 
-fn report_no_parcels(failure: NoParcels, options: Options) -> u8 {
+fn report_no_parcels(failure: NoParcels) -> u8 {
   for gap in failure.site_gaps { warn(gap) }
   for warning in failure.warnings { warn(warning) }
-  if not failure.layers_seen.is_empty() and not failure.layers_seen.has(options.parcel_layer) {
-    warn("no tile has the layer {options.parcel_layer}, only: {failure.layers_seen.join(", ")}")
-  }
-
   stop(:no_results, "no parcel was found on the site, so nothing was saved")
 }
 

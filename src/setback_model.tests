@@ -52,13 +52,14 @@ fn random_feature(edit rng: random.Rng, id: Int) -> Tract {
   }
 }
 
+fn Scene.schema(self) -> Schema { Schema { ..plain_schema, rules: @rules } }
+
 fn Scene.plan(self) -> Plan {
-  Plan { ..county.plan_for(tracts.area_of(@lot.site())), grid: 50, part_gap: 0, rules: @rules }
+  Plan { ..county.plan_for(tracts.area_of(@lot.site()), @schema()), grid: 50, part_gap: 0 }
 }
 
 fn Scene.answer_for(self, tile: Tile) -> Answer {
-  schema = Schema { ..plain_schema, rules: @rules }
-  answer_of(tracts.draw(@features, tile, @margin), tile, schema: schema)
+  answer_of(tracts.draw(@features, tile, @margin), tile, schema: @schema())
 }
 
 fn Scene.verdict(self, lost: Tile? = none) -> Verdict {

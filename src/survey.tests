@@ -1,4 +1,6 @@
-import ./county { Plot, answer_of, area_of, draw, tile_at }
+import ./county { Plot, answer_of, area_of, draw, plain_schema, tile_at }
+import ./rules { Rule }
+import ./sheet { Schema }
 import ./tile_writer { Drawing }
 
 fn serve(plots: [Plot], tiles: [Tile], lost: Tile? = none) -> List<Answer> {
@@ -10,8 +12,8 @@ fn serve(plots: [Plot], tiles: [Tile], lost: Tile? = none) -> List<Answer> {
 }
 
 // The site covers the first two tiles of the top row.
-fn plan(take restriction_layers: List<Text> = []) -> Plan {
-  Plan { ..county.plan_for(area_of((10, 10, 190, 40))), restriction_layers }
+fn plan(take layers: List<Text> = []) -> Plan {
+  county.plan_for(area_of((10, 10, 190, 40)), Schema { ..plain_schema, layers })
 }
 
 fn lots() -> List<Plot> { [Plot { id: 1, rectangles: [(20, 20, 30, 420)] }] }
@@ -115,7 +117,7 @@ test "a site with no parcels is refused" {
     plan(),
     tiles => serve([], tiles),
     _ => panic("there's nothing to measure"),
-  ) fails NoParcels { site_gaps: [], layers_seen: [], warnings: [] }
+  ) fails NoParcels { site_gaps: [], warnings: [] }
 }
 
 test "restrictions that may have been overlooked are warned of" {
@@ -313,7 +315,7 @@ test "a parcel by the edge of the map isn't refused for a setback that goes off 
   lot = [Plot { id: 1, rectangles: [(corner + 5, corner + 5, corner + 20, corner + 20)] }]
   rule = Rule { line: 2, name: "well", layer: "wells", filter: none, setback: 20 }
   survey = run(
-    Plan { ..plan(), site: area_of(lot[0].rectangles[0]), rules: [rule] },
+    county.plan_for(area_of(lot[0].rectangles[0]), Schema { ..plain_schema, rules: [rule] }),
     tiles => serve(lot, tiles),
     tiles => {
       expect tiles == [Tile { x: 0, y: 0 }]

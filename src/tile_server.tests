@@ -1,8 +1,7 @@
 import ./county { Plot, tile_at }
 
 fn server_at(address: Url, is_sparse: Bool = false) -> TileServer? {
-  schema = county.plain_schema
-  at(address, Settings { zoom: 16, schema, edition_header: "X-Edition", is_sparse })
+  at(address, Source { ..county.source_of(:parcel), is_sparse })
 }
 
 fn answer_to(take replies: List<web.SendResult>, is_sparse: Bool = false) -> Answer {
