@@ -2,7 +2,7 @@
 // or without one of its features, is told from one where there's really nothing.
 import ./atlas { Atlas }
 import ./continuation { Continuation }
-import ./geometry { Bounds, Edge, Point, bounds_of, touches }
+import ./geometry { Bounds, Edge, Point, bounds_of, has_point_in }
 import ./mercator { Tile, Units }
 import ./piece { Piece }
 import ./sheet { Sheet }
@@ -100,9 +100,10 @@ fn is_met(shape: [Edge], alike: [List<Edge>], units: Units, pieces: [Frozen<Piec
   probes_of(shape, bounds).all(probe => {
     spot = Bounds { low: probe, high: probe }
     around = units.bounds_to_map(spot.grown(border_slack))
-    found =
-      nearby.count(piece => touches(piece.drawn, piece.units.around(around).grown(next_tile_slack)))
-    found >= max(alike.count(other => touches(other, spot)), 1)
+    found = nearby.count(
+      piece => has_point_in(piece.drawn, piece.units.around(around).grown(next_tile_slack))
+    )
+    found >= max(alike.count(other => has_point_in(other, spot)), 1)
   })
 }
 

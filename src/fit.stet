@@ -84,10 +84,10 @@ pub fn have_overlap(pieces: [Frozen<Piece>]) -> Bool {
 // True if the pieces cross or overlap themselves, so that their area isn't that of their land.
 // Rounding makes tiny tangles in sound polygons, and those don't count.
 pub fn are_tangled(pieces: [Frozen<Piece>]) -> Bool {
-  var cover = tangles.Cover {}
+  var tally = tangles.Tally {}
   for _, together in pieces.group_by(piece => piece.tile) {
-    cover.add(together.flat_map(piece => piece.land))
+    tally.add(together.flat_map(piece => piece.land))
   }
 
-  cover.tangled > max_speck and cover.tangled * 100.0 > cover.land * max_tangle_percent
+  tally.tangled > max_speck and tally.tangled * 100.0 > tally.land * max_tangle_percent
 }

@@ -1,6 +1,6 @@
 // Turns a feature into its tile's piece, and finds the neighbors that it goes on into.
 import ./continuation { Continuation, Label, Sign }
-import ./geometry { Bounds, Edge, Point, bounds_of, there_and_back, touches, twice_area }
+import ./geometry { Bounds, Edge, Point, bounds_of, there_and_back, has_point_in, twice_area }
 import ./margins
 import ./mercator { Tile, Units }
 import ./piece { Key, PickedBy, Piece }
@@ -95,7 +95,7 @@ fn Chosen.neighbors_reached(self, polygon: Clipped) -> List<Tile> {
   inside = polygon.land + clip(polygon.drawn, @square())
   @tile.neighbors().filter(neighbor => {
     square = @units.square_of(neighbor)
-    inside.any(edge => square.has(edge.from)) or touches(polygon.own, square)
+    inside.any(edge => square.has(edge.from)) or has_point_in(polygon.own, square)
   })
 }
 

@@ -87,7 +87,7 @@ pub fn covers(shape: [Edge], point: Point) -> Bool {
 }
 
 // True if the shape's land or its outline has a point in `bounds`.
-pub fn touches(shape: [Edge], bounds: Bounds) -> Bool {
+pub fn has_point_in(shape: [Edge], bounds: Bounds) -> Bool {
   shape.any(edge => edge.passes_through(bounds)) or covers(shape, bounds.low)
 }
 

@@ -27,7 +27,7 @@ test "a point on a slanted border is in just one of two neighbors" {
 test "a shape touches what's in it or on its outline" {
   triangle = polygon([(0, 0), (8, 0), (0, 8)])
   (x, y, side) = (each(-3..10), each(-3..10), each(0, 2))
-  expect touches(triangle, bounds(x, y, x + side, y + side))
+  expect has_point_in(triangle, bounds(x, y, x + side, y + side))
     == (x + side >= 0 and y + side >= 0 and max(x, 0) + max(y, 0) <= 8)
 }
 

@@ -76,7 +76,7 @@ fn main() -> u8 {
   }
 
   found = run_survey(options, county, zones) catch e { return report_no_parcels(e) }
-  save(options.out.path(), found, rules.names_of(ordinance)) catch e {
+  save(options.out.path(), found, rules.distinct_names(ordinance)) catch e {
     return stop(:no_results, "can't save the results: {e}")
   }
 

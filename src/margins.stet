@@ -1,5 +1,5 @@
 // Reads what one tile draws on its borders and past them.
-import ./geometry { Bounds, Edge, bounds_of, perimeter, there_and_back, touches, twice_area }
+import ./geometry { Bounds, Edge, bounds_of, perimeter, there_and_back, has_point_in, twice_area }
 import ./mercator { Tile, Units }
 import ./seams
 import ./tangles
@@ -54,12 +54,13 @@ pub fn has_end_in(lines: [Edge], square: Bounds) -> Bool {
 
 // True if a polygon goes far enough into its own tile for a neighbor's margin to show it there.
 pub fn may_show(drawn: [Edge], tile: Tile, units: Units) -> Bool {
-  units.extent > 2 * border_slack and touches(drawn, units.square_of(tile).grown(-border_slack))
+  units.extent > 2 * border_slack
+    and has_point_in(drawn, units.square_of(tile).grown(-border_slack))
 }
 
 // A sliver may round to nothing in the other tile. The area is quicker to find than the land, but
 // leaves out the parts whose windings cancel.
 fn is_sliver(shape: [Edge]) -> Bool {
   limit = sliver_width * perimeter(shape)
-  twice_area(shape).abs() <= limit and 2.0 * tangles.Cover.of(shape).land <= F64(limit)
+  twice_area(shape).abs() <= limit and 2.0 * tangles.Tally.of(shape).land <= F64(limit)
 }

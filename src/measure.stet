@@ -1,12 +1,12 @@
 // Works out how much of a parcel is open.
 import ./atlas { Atlas }
 import ./continuation { Continuation }
-import ./covers { Cover, covers_of, restricted_runs, runs_of, runs_under }
 import ./cross_check
 import ./flaws { Flaw, check_pieces, check_tiles, has_every_tile, tiles_agree }
 import ./geometry { Bounds, Point }
 import ./grid { Cell, Run }
 import ./mercator { Length, Meters, Tile }
+import ./patches { Patch, patches_of, restricted_runs, runs_of, runs_under }
 import ./piece { Key, Piece }
 import ./rules { MapRule, largest_setback }
 import ./stitch { SquareMeters, Stitched }
@@ -166,7 +166,7 @@ pub fn measure(parcel: Stitched, restrictions: Restrictions, cell: Cell) -> Verd
   if check_tiles(restrictions.atlas, tiles) is some(flaw) { return :restriction_flaw(flaw) }
 
   nearby = tiles.flat_map(tile => restrictions.atlas.pieces_in(tile))
-  if restrictions.check_fit(tiles, nearby) is some(flaw) { return :restriction_flaw(flaw) }
+  if restrictions.check_nearby(tiles, nearby) is some(flaw) { return :restriction_flaw(flaw) }
 
   count_on_grid(parcel, nearby, restrictions.rules, cell)
 }
@@ -253,7 +253,7 @@ pub fn surroundings_of(parcel: Stitched, distance: Length) -> List<Bounds> {
 }
 
 // What's wrong with a restriction in other tiles doesn't change its overlap in these.
-fn Restrictions.check_fit(self, tiles: [Tile], nearby: [Frozen<Piece>]) -> Flaw? {
+fn Restrictions.check_nearby(self, tiles: [Tile], nearby: [Frozen<Piece>]) -> Flaw? {
   proved require nearby == tiles.flat_map(tile => @atlas.pieces_in(tile))
   claim (result is none)
     == (each_agrees(nearby) and every tile in tiles { not @open_cuts.has(tile) })
@@ -286,17 +286,17 @@ fn count_on_grid(
   if cells == 0 { return :grid_too_coarse }
 
   whole = parcel.square_meters()
-  found = covers_of(restrictions, rules, cell, bounds)
-  restricted = found.flat_map(cover => cover.runs)
+  found = patches_of(restrictions, rules, cell, bounds)
+  restricted = found.flat_map(patch => patch.runs)
   prove restricted == runs_under(found, none)
   areas = share_out(whole, grid.count_open(land, restricted), cells)
   :measured(areas, shares_of(whole, land, found))
 }
 
 // Returns a share for each name that restricts some of the land, in order.
-fn shares_of(whole: SquareMeters, land: [Run], found: [Cover]) -> List<Share> {
+fn shares_of(whole: SquareMeters, land: [Run], found: [Patch]) -> List<Share> {
   require whole >= 0
-  proved require cells_in(land) > 0 and every cover in found { not cover.names.is_empty() }
+  proved require cells_in(land) > 0 and every patch in found { not patch.names.is_empty() }
   claim every name: Text {
     area_under(name, result).units == taken(whole.units, land, runs_under(found, name))
   }
@@ -327,7 +327,7 @@ fn shares_of(whole: SquareMeters, land: [Run], found: [Cover]) -> List<Share> {
     invariant so_far == names[..at].flat_map(done => runs_under(found, done))
     invariant taken(whole.units, land, so_far) <= shares.sum(share => share.area.units)
 
-    runs = found.flat_map(cover => if cover.names.has(name) { cover.runs[..] } else { [] })
+    runs = found.flat_map(patch => if patch.names.has(name) { patch.runs[..] } else { [] })
     prove runs == runs_under(found, name)
     open_cells = grid.count_open(land, runs)
     if open_cells < cells {
@@ -339,9 +339,9 @@ fn shares_of(whole: SquareMeters, land: [Run], found: [Cover]) -> List<Share> {
     spec so_far = so_far + runs
   }
 
-  prove every cover in found {
-    names.has(cover.names[0]) and every run in cover.runs {
-      runs_under(found, cover.names[0]).has(run) and so_far.has(run)
+  prove every patch in found {
+    names.has(patch.names[0]) and every run in patch.runs {
+      runs_under(found, patch.names[0]).has(run) and so_far.has(run)
     }
   }
 
@@ -353,14 +353,14 @@ fn shares_of(whole: SquareMeters, land: [Run], found: [Cover]) -> List<Share> {
   shares
 }
 
-fn names_in(found: [Cover]) -> List<Text> {
+fn names_in(found: [Patch]) -> List<Text> {
   claim every name: Text {
-    result.has(name) == any cover in found { cover.names.has(name) }
+    result.has(name) == any patch in found { patch.names.has(name) }
   }
 
   claim every at, name in result { not result[..at].has(name) }
 
-  Set.of(found.flat_map(cover => cover.names)).keys().sorted()
+  Set.of(found.flat_map(patch => patch.names)).keys().sorted()
 }
 
 // A name that restricts none of the parcel has no share.

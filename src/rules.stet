@@ -21,7 +21,7 @@ pub fn Rule.measured_at(self, place: Point) -> MapRule {
 pub fn largest_setback(rules: [MapRule]) -> Length { rules.map(rule => rule.setback).max() else 0 }
 
 // Returns each name once, in order of first appearance.
-pub fn names_of(rules: [Rule]) -> List<Text> { Set.of(rules.map(rule => rule.name)).keys() }
+pub fn distinct_names(rules: [Rule]) -> List<Text> { Set.of(rules.map(rule => rule.name)).keys() }
 
 pub fn Rule.picks(self, layer: Str, feature: Feature) -> Bool {
   if layer != @layer { return false }

@@ -156,11 +156,11 @@ pub fn stitch(atlas: Atlas, pieces: [Frozen<Piece>], unmet: [Continuation]) -> S
   rings = outline.join(pieces.map(piece => piece.land))
   polygons = outline.polygons_of(rings)
   open_cuts = Set.of(fit.open_cuts(pieces) + tiles_shown(unmet)).keys()
-  flaw = source_flaw else check_fit(pieces, open_cuts, rings, polygons)
+  flaw = source_flaw else check_outline(pieces, open_cuts, rings, polygons)
   Stitched { ..unjoined, rings, polygons, open_cuts, flaw }
 }
 
-fn check_fit(
+fn check_outline(
   pieces: [Frozen<Piece>],
   open_cuts: [Tile],
   rings: [Ring],

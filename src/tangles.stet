@@ -6,22 +6,22 @@ import ./geometry { Edge, twice_area }
 import ./tolerances { max_speck }
 
 // In square units. `tangled` is the part of `land` that's covered twice, or inside out.
-pub data Cover { land: F64 = 0.0, tangled: F64 = 0.0 }
+pub data Tally { land: F64 = 0.0, tangled: F64 = 0.0 }
 
 const max_slices = 64
 
 // A shape's area can't tell, since what's inside out is taken off it, and may cancel all the rest.
 pub fn has_land(shape: [Edge]) -> Bool {
-  twice_area(shape) != 0 or Cover.of(shape).tangled > max_speck
+  twice_area(shape) != 0 or Tally.of(shape).tangled > max_speck
 }
 
-pub fn Cover.of(shape: [Edge]) -> Cover {
-  var cover = Cover {}
-  cover.add(shape)
-  cover
+pub fn Tally.of(shape: [Edge]) -> Tally {
+  var tally = Tally {}
+  tally.add(shape)
+  tally
 }
 
-pub fn Cover.add(edit self, shape: [Edge]) {
+pub fn Tally.add(edit self, shape: [Edge]) {
   levels = Set.of(shape.map(edge => edge.from.y)).keys().sorted()
   var waiting = shape.sorted_by(edge => -top_of(edge)), sides = List<Edge>()
   for at in 1..levels.size {
@@ -42,7 +42,7 @@ pub fn Cover.add(edit self, shape: [Edge]) {
   }
 }
 
-fn Cover.add_slice(edit self, sides: [Edge], middle: F64, height: F64) {
+fn Tally.add_slice(edit self, sides: [Edge], middle: F64, height: F64) {
   crossings = sides.map(edge => (x_at(edge, middle), -edge.heading().1)).sorted_by(each => each.0)
   var winding = 0
   for at in 1..crossings.size {

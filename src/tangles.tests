@@ -8,7 +8,7 @@ test "land that's covered twice, or inside out, is tangled" {
     (rectangle(0, 0, 10, 10) + hole(rectangle(9, 2, 14, 3)), 103.0, 4.0),
     (polygon([(0, 0), (4000, 1), (4000, 0), (0, 1)]), 2000.0, 1000.0),
   )
-  var cover = Cover {}
-  cover.add(shape)
-  expect (cover.land - land).abs() < 0.001 and (cover.tangled - tangled).abs() < 0.001
+  var tally = Tally {}
+  tally.add(shape)
+  expect (tally.land - land).abs() < 0.001 and (tally.tangled - tangled).abs() < 0.001
 }

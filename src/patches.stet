@@ -7,7 +7,7 @@ import ./rules { MapRule }
 import ./setback
 
 // Some cells that are restricted under each of these names.
-pub data Cover { names: List<Text>, runs: List<Run> }
+pub data Patch { names: List<Text>, runs: List<Run> }
 
 // The cells that are restricted under this name, or under any name if it's none.
 pub spec fn restricted_runs(
@@ -33,7 +33,7 @@ spec fn polygon_runs(
   bounds: Bounds,
 ) -> [Run] {
   if piece.bounds.overlaps(bounds)
-      and (name is none or name is some(text) and is_named(piece, rules, text)) {
+      and (name is none or name is some(text) and goes_by(piece, rules, text)) {
     runs_of(piece, cell, bounds)
   } else {
     []
@@ -41,7 +41,7 @@ spec fn polygon_runs(
 }
 
 // Without rules, a piece goes by its layer's name.
-spec fn is_named(piece: Piece, rules: [MapRule], name: Text) -> Bool {
+spec fn goes_by(piece: Piece, rules: [MapRule], name: Text) -> Bool {
   if piece.picked_by.is_empty() {
     piece.key.layer == name
   } else {
@@ -74,60 +74,60 @@ spec fn rims_near(
     .map(piece => piece.rim[..])
 }
 
-pub spec fn runs_under(covers: [Cover], name: Text?) -> [Run] {
-  covers.flat_map(cover => if name is some(text) and not cover.names.has(text) {
+pub spec fn runs_under(patches: [Patch], name: Text?) -> [Run] {
+  patches.flat_map(patch => if name is some(text) and not patch.names.has(text) {
     []
   } else {
-    cover.runs
+    patch.runs
   })
 }
 
 // Only the cells in `bounds` are sure to be there.
-pub fn covers_of(
+pub fn patches_of(
   pieces: [Frozen<Piece>],
   rules: [MapRule],
   cell: Cell,
   bounds: Bounds,
-) -> List<Cover> {
-  claim every cover in result { not cover.names.is_empty() }
+) -> List<Patch> {
+  claim every patch in result { not patch.names.is_empty() }
   claim every name: Text? {
     runs_under(result, name) == restricted_runs(pieces, rules, name, cell, bounds)
   }
 
-  polygon_covers(pieces, rules, cell, bounds)
-    + setback_covers(rims_by_rule(pieces, rules, bounds), rules, cell, bounds)
+  polygon_patches(pieces, rules, cell, bounds)
+    + setback_patches(rims_by_rule(pieces, rules, bounds), rules, cell, bounds)
 }
 
-fn polygon_covers(
+fn polygon_patches(
   pieces: [Frozen<Piece>],
   rules: [MapRule],
   cell: Cell,
   bounds: Bounds,
-) -> List<Cover> {
-  claim every cover in result { not cover.names.is_empty() }
+) -> List<Patch> {
+  claim every patch in result { not patch.names.is_empty() }
   claim every name: Text? {
     runs_under(result, name)
       == pieces.flat_map(piece => polygon_runs(piece, rules, name, cell, bounds))
   }
 
-  var covers = List<Cover>()
+  var patches = List<Patch>()
   for at, piece in pieces {
     invariant every name: Text? {
-      runs_under(covers, name)
+      runs_under(patches, name)
         == pieces[..at].flat_map(done => polygon_runs(done, rules, name, cell, bounds))
     }
 
     if piece.bounds.overlaps(bounds) {
-      covers.push(Cover { names: names_of(piece, rules), runs: runs_of(piece, cell, bounds) })
+      patches.push(Patch { names: names_of(piece, rules), runs: runs_of(piece, cell, bounds) })
     }
   }
 
-  covers
+  patches
 }
 
 fn names_of(piece: Piece, rules: [MapRule]) -> List<Text> {
   claim not result.is_empty()
-    and every name: Text { result.has(name) == is_named(piece, rules, name) }
+    and every name: Text { result.has(name) == goes_by(piece, rules, name) }
 
   if piece.picked_by.is_empty() {
     [piece.key.layer]
@@ -145,33 +145,33 @@ pub fn runs_of(piece: Piece, cell: Cell, within: Bounds) -> List<Run> {
   grid.runs_of(shape, cell, within)
 }
 
-fn setback_covers(
+fn setback_patches(
   rims: [List<[Edge]>],
   rules: [MapRule],
   cell: Cell,
   bounds: Bounds,
-) -> List<Cover> {
+) -> List<Patch> {
   proved require rims.size == rules.size
-  claim every cover in result { not cover.names.is_empty() }
+  claim every patch in result { not patch.names.is_empty() }
   claim every name: Text? {
     runs_under(result, name) == range_list(0, rules.size)
       .flat_map(at => setback_runs(rims[at], rules[at], name, cell, bounds))
   }
 
-  var covers = List<Cover>()
+  var patches = List<Patch>()
   for at, rule in rules {
     invariant every name: Text? {
-      runs_under(covers, name) == range_list(0, at)
+      runs_under(patches, name) == range_list(0, at)
         .flat_map(done => setback_runs(rims[done], rules[done], name, cell, bounds))
     }
 
     if not rims[at].is_empty() {
       runs = setback.runs_near(rims[at], rule.setback, cell, bounds)
-      covers.push(Cover { names: [rule.name], runs })
+      patches.push(Patch { names: [rule.name], runs })
     }
   }
 
-  covers
+  patches
 }
 
 // Returns what each rule's setback may reach `bounds` from.
