@@ -47,8 +47,8 @@ fn feature_of(kind: Role, stitched: Stitched) -> Feature {
   }
 
   // Every ring of every polygon is written, corner by corner.
-  claim (result.geometry is none) == (stitched.polygons is none)
-  claim if result.geometry is some(geometry) and stitched.polygons is some(polygons) {
+  claim (result.geometry is none) == (stitched.figure is :undrawable(_))
+  claim if result.geometry is some(geometry) and stitched.figure is :polygons(polygons) {
     geometry.coordinates.size == polygons.size
       and every at, polygon in polygons { draws(geometry.coordinates[at], polygon, stitched.units) }
   }
@@ -70,9 +70,12 @@ fn feature_of(kind: Role, stitched: Stitched) -> Feature {
     }),
   }
 
-  geometry = stitched.polygons.map(polygons => Geometry {
-    coordinates: polygons.map(polygon => rings_of(polygon, stitched.units)),
-  })
+  geometry: Geometry? = match stitched.figure {
+    :polygons(polygons) => Geometry {
+      coordinates: polygons.map(polygon => rings_of(polygon, stitched.units)),
+    }
+    :undrawable(_) => none
+  }
 
   Feature { properties, geometry }
 }

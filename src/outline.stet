@@ -38,35 +38,39 @@ pub fn twice_joined_area(outline: [Ring]) -> i128 {
   total
 }
 
+pub type Undrawable =
+  | no_rings    // A ring that crosses itself evenly has no area, and so isn't among the rings.
+  | stray_hole  // A hole has no ring around it, or the holes leave no land.
+
 // Puts each hole in the smallest ring around it, and returns the polygons from the largest down.
-// Returns none if a hole belongs to none of them, or the holes leave no land.
-pub fn polygons_of(outline: [Ring]) -> List<Polygon>? {
+pub fn polygons_of(outline: [Ring]) -> List<Polygon> {
   // Each ring is in the polygons just as often as it's in the outline, so they have its area.
-  claim if result is some(polygons) {
+  claim if succeeds {
     every ring: Ring {
-      polygons.sum(polygon => polygon.times_using(ring)) == outline.count_of(ring)
+      result.sum(polygon => polygon.times_using(ring)) == outline.count_of(ring)
     }
   }
 
-  claim if result is some(polygons) {
-    polygons.sum(polygon => polygon.shoelace()) == total_shoelace(outline) > 0
+  claim if succeeds {
+    result.sum(polygon => polygon.shoelace()) == total_shoelace(outline) > 0
   }
 
-  claim if result is some(polygons) and every ring in outline { is_closed(ring) } {
-    every polygon in polygons { polygon.is_closed() }
+  claim if succeeds and every ring in outline { is_closed(ring) } {
+    every polygon in result { polygon.is_closed() }
   }
 
   // Land is never drawn as a hole, nor a hole as land.
-  claim if result is some(polygons) {
-    every polygon in polygons {
+  claim if succeeds {
+    every polygon in result {
       shoelace(polygon.outside) > 0 and every hole in polygon.holes { shoelace(hole) <= 0 }
     }
   }
 
   // An outline with no holes can always be drawn.
-  claim if outline.size > 0 and every ring in outline { shoelace(ring) > 0 } { result is not none }
+  claim if outline.size > 0 and every ring in outline { shoelace(ring) > 0 } { succeeds }
 
-  if twice_joined_area(outline) <= 0 { return none }
+  if outline.is_empty() { fail Undrawable.no_rings }
+  if twice_joined_area(outline) <= 0 { fail Undrawable.stray_hole }
 
   sorted = outline.sorted_by(ring => (-twice_area(ring).abs(), ring[0].from.y, ring[0].from.x))
   var polygons = List<Polygon>(), fences = List<Fence>()
@@ -81,7 +85,7 @@ pub fn polygons_of(outline: [Ring]) -> List<Polygon>? {
       polygons.push(Polygon { outside: ring, holes: [] })
       fences.push(Fence.along(ring))
     } else {
-      owner = try owner_of(ring, fences)
+      owner = owner_of(ring, fences) else fail Undrawable.stray_hole
       polygons[owner].holes.push(ring)
     }
   }

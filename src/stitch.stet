@@ -10,12 +10,15 @@ import ./outline { Polygon }
 import ./piece { Key, Piece }
 import ./rings { Ring, total_shoelace }
 
+// An outline's rings as polygons, or the flaw that keeps them from being drawn.
+pub type Figure = polygons(List<Polygon>) | undrawable(Flaw)
+
 pub type Stitched {
   pub readonly key: Key,
   pub readonly pieces: List<Frozen<Piece>>,
   pub readonly units: Units,
   pub readonly rings: List<Ring>,
-  pub readonly polygons: List<Polygon>?,  // The same rings, if they can be drawn.
+  pub readonly figure: Figure,
   pub readonly open_cuts: List<Tile>,
   pub readonly edition: Text?,
   pub readonly flaw: Flaw?,
@@ -27,7 +30,7 @@ pub type Stitched {
   claim if @flaw is none {
     area = @pieces.sum(piece => shoelace(piece.land))
     total_shoelace(@rings) == area
-      and @polygons is some(polygons)
+      and @figure is :polygons(polygons)
       and polygons.sum(polygon => polygon.shoelace()) == area
       and every polygon in polygons { polygon.is_closed() }
   }
@@ -145,7 +148,7 @@ pub fn stitch(atlas: Atlas, pieces: [Frozen<Piece>], unmet: [Continuation]) -> S
     pieces,
     units: first.units,
     rings: [],
-    polygons: none,
+    figure: :undrawable(:mixed_extents),
     open_cuts: [],
     edition,
     flaw: source_flaw else :mixed_extents,
@@ -154,28 +157,29 @@ pub fn stitch(atlas: Atlas, pieces: [Frozen<Piece>], unmet: [Continuation]) -> S
   if pieces.any(piece => piece.units != first.units) { return unjoined }
 
   rings = outline.join(pieces.map(piece => piece.land))
-  polygons = outline.polygons_of(rings)
+  figure = figure_of(rings)
   open_cuts = Set.of(fit.open_cuts(pieces) + tiles_shown(unmet)).keys()
-  flaw = source_flaw else check_outline(pieces, open_cuts, rings, polygons)
-  Stitched { ..unjoined, rings, polygons, open_cuts, flaw }
+  flaw = source_flaw else check_outline(pieces, open_cuts, figure)
+  Stitched { ..unjoined, rings, figure, open_cuts, flaw }
 }
 
-fn check_outline(
-  pieces: [Frozen<Piece>],
-  open_cuts: [Tile],
-  rings: [Ring],
-  polygons: List<Polygon>?,
-) -> Flaw? {
+fn figure_of(rings: [Ring]) -> Figure {
+  polygons = outline.polygons_of(rings) catch reason {
+    return :undrawable(match reason {
+      :no_rings => :tangled
+      :stray_hole => :stray_hole
+    })
+  }
+
+  :polygons(polygons)
+}
+
+fn check_outline(pieces: [Frozen<Piece>], open_cuts: [Tile], figure: Figure) -> Flaw? {
   first = pieces[0]
   if first.key.id is :unnamed(_, _) and not first.reaches.is_empty() { return :no_id }
   if open_cuts.first() is some(tile) { return :open_cut(tile.name(first.units.zoom)) }
   if fit.have_overlap(pieces) { return :overlapping_pieces }
-
-  // A ring that crosses itself evenly has no area, and so isn't among the rings.
-  if polygons is none {
-    return if rings.is_empty() { :tangled } else { :stray_hole }
-  }
-
+  if figure is :undrawable(flaw) { return flaw }
   if fit.are_tangled(pieces) { return :tangled }
   none
 }

@@ -111,7 +111,7 @@ test "pieces in different units aren't joined" {
     answer_of(tile_writer.layer("parcels", 200, [finer]), tile)
   })
 
-  expect parcel.flaw == :mixed_extents and parcel.polygons is none
+  expect parcel.flaw == :mixed_extents and parcel.figure == :undrawable(:mixed_extents)
 }
 
 test "a second part that runs the wrong way isn't taken off the first" {
@@ -237,7 +237,7 @@ test "any tract comes back whole from one of its corners" (
   expect parcel.flaw is none
 
   // Rounding can pinch off a sharp tip, which is kept as a speck of its own.
-  polygons = parcel.polygons else panic("an outline with no flaw can be drawn")
+  :polygons(polygons) = parcel.figure else panic("an outline with no flaw can be drawn")
   expect polygons[0].holes.size == tract.rings.size - 1
   expect polygons[1..].all(speck => geometry.twice_area(speck.outside) < 32)
 
@@ -313,7 +313,7 @@ test "a sound tract is whole, wherever a hair-thin part of it crosses a border" 
     hair = [(x, y), (x + east * steps, y + south * steps), (x + east, y + south + 1)]
     tract = Tract { id: 1, rings: [box(3000, 3000, 4096, 3800), hair] }
     parcel = followed_from_a_corner(tract, tile => tracts.serve([tract], tile))
-    expect parcel.flaw is none and parcel.polygons is not none
+    expect parcel.flaw is none and parcel.figure is :polygons(_)
   }
 }
 
