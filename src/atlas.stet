@@ -13,6 +13,10 @@ pub type Answer =
 
 // The edition that the response's header names.
 pub fn Answer.edition(self) -> read Text? {
+  // The claims about editions are worded with this, so it's held to what was sent.
+  claim if self is :sheet(sheet) { result == sheet.edition }
+  claim if self is :not_found(edition) { result == edition }
+
   match self {
     :sheet(sheet) => sheet.edition
     :not_found(edition) => edition
