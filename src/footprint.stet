@@ -70,7 +70,7 @@ fn Chosen.polygon_footprint(self, take drawn: List<Edge>) -> Footprint {
   reaches = @neighbors_reached(polygon)
   bordered = reaches.filter(next => margins.has_side_in(polygon.own, @units.square_of(next)))
   shown = margins.land_shown(polygon.drawn, @tile, @units)
-  rim = @rim_along(clip(polygon.own, @neighborhood()))
+  rim = @rim_along(polygon.own)
 
   // No neighbor has to have what isn't clearly shown there, so its setback is kept by this tile.
   keeps_setback = shown.is_empty() and not rim.is_empty()
@@ -137,7 +137,9 @@ fn Chosen.piece_with_no_land(
 }
 
 fn Chosen.rim_along(self, edges: [Edge]) -> List<Edge> {
-  if @has_setback { edges.map(edge => @units.edge_to_map(edge)) } else { [] }
+  if not @has_setback { return [] }
+
+  clip(edges, @neighborhood()).map(edge => @units.edge_to_map(edge))
 }
 
 fn Chosen.square(self) -> Bounds { @units.square_of(@tile) }
