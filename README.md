@@ -33,8 +33,8 @@ Retries don't count, nor do the tiles under the site or, at the second server, u
 that are fewer steps away go first. A tile that's needed but left unasked is a missing tile, and a line
 on standard error says which server reached the limit. The results are saved, and the exit code is 1.
 
-**areas.csv** has a row for each parcel with land on the site. Its areas take in the land that's
-off the site too, as far as the tiles show it (see [Limits](#limits)).
+**areas.csv** has a row for each parcel with land in the site's tiles that came. Its areas take in the land
+that's off the site too, as far as the tiles show it (see [Limits](#limits)).
 
     parcel,status,edition,area_m2,restricted_m2,open_m2,restricted_by,note
     101,final,2026-12,60004.56,5999.86,54004.70,utility,
@@ -108,7 +108,7 @@ areas.csv then has a column for each name:
   anything, so land under two names is in both columns. `restricted_by` lists names.
 - A rule picks the features of its layer, or with an attribute and a value, just those that have it.
   Text must match exactly, and a value that's sent as a number matches an equal number. A feature that
-  no rule picks isn't subtracted, followed, checked or written.
+  no rule picks isn't subtracted, followed or written, and its shape isn't checked.
 - A rule restricts each cell whose center is in a picked polygon, or within the setback of a picked
   polygon, line or point. The setback is 0 to 500 meters, with at most two decimals, and blank is 0.
   Ends and corners are round. It's measured from all that's drawn, even where a polygon has no width.
@@ -123,41 +123,69 @@ points but has no setback. It changes neither the rows nor the exit code. A file
 with exit code 2, before anything is fetched.
 
 ## Limits
-The program only knows what the tiles show. In these cases a row can be `final` though its areas are
-wrong, and the exit code may be 0.
+### A row can be `final` with wrong areas
+The program only knows what the tiles show. In these cases it gives no warning unless one is mentioned,
+and the exit code may be 0.
 
 - **A part that's further than `--part-gap` from the rest of its parcel may be left out.** It's joined
   only if it's in a tile that came, or shows in such a tile's margin. Choose a wider gap or a site that
   covers all the parts, and run again if one of the site's tiles is reported.
-- **A nearby tile's edition is only known by its header.** Attributes are only compared among a parcel's
-  own pieces. So at a server that sends no header, a part that another edition dropped or renumbered
-  isn't noticed.
-- **A piece that a server with no margin drops is left out.** The margin is what a tile draws past its
-  border. With less than 6 units of it, a cut that nothing meets may pass for a true boundary, and so
-  may a sliver that's one unit wide, unless the next tile is a 404. Then a parcel is too small, or a
-  restriction is.
-- **A ditch that has no width, and lies exactly on a tile's border, may lose its setback,** since it can
-  look just like what a server's clipping leaves there. With no margin, that's if it runs to a tile's
-  corner, or is joined to land in each tile that draws it. With one, it has to end right on a corner.
-  And with no margin, the gap between two arms that end exactly on a border may pass for such a ditch.
+- **A misspelled `--parcel-id` leaves every parcel with no id.** Each part that lies inside one tile
+  then passes for a whole parcel. The only sign is a name such as `unnamed-15724-24420-1`.
+- **Unrelated parcels that share an id are joined,** as happens if a server numbers each tile's features
+  from 1. Use `--parcel-id` for such a server.
+- **A nearby tile's edition is only known by its header.** At a server that sends no header, a part that
+  another edition dropped or renumbered isn't noticed.
 - **A tile that wrongly comes empty is believed, unless a fetched neighbor's margin shows otherwise.**
-  So a restriction or a whole parcel that no other fetched tile shows is lost with it.
-- **With `--sparse`, a tile that the server has lost looks empty,** so long as it sent some other tile,
-  and no fetched tile has a side or a line's end on the lost one's border, or shows anything in it.
-- **Only polygons in the chosen layers are subtracted, or with `--rules`, what the rules pick.** A line
-  with no setback, or a misspelled `--restriction-layer` or rule, gets just a warning. A rule that picks
-  some features gets none for those that it misses, such as one whose value is spelled another way.
-- **A restriction with `bad_geometry` is subtracted as it's drawn,** and the exit code is 1.
+  A restriction or a whole parcel that no other fetched tile shows is lost with it. That includes a file
+  with no bytes, and a redirect to a blank login page.
+- **A tile's file that's cut off exactly between two layers is believed,** if the server gives the
+  shorter length. The later layers are lost.
+- **With `--sparse`, a tile that the server has lost looks empty, and so does a redirect that ends in a
+  404.** It's only noticed if the server sent no other tile, or if a fetched tile shows something in it
+  or has a side or a line's end on its border.
+- **A piece that a server with no margin drops is left out.** With a margin of less than 6 units, a cut
+  that nothing meets may pass for a true boundary. With any margin, so may a sliver that's one unit wide.
+  Then a parcel is too small, or a restriction is. It's noticed if the next tile is a 404.
+- **A ditch that has no width, and lies exactly on a tile's border, may lose its setback,** since it can
+  look just like what a server's clipping leaves there. With no margin, that happens if it runs to a
+  tile's corner, or is joined to land in each tile that draws it. With a margin, it has to end right on a
+  corner. And with no margin, the gap between two arms that end exactly on a border may pass for such a
+  ditch, and get a setback.
+- **A rule misses a value that's spelled another way,** such as `AE` with a space after it. It only gets
+  a warning if it picks nothing at all. A line with no setback, or a misspelled `--restriction-layer`,
+  also subtracts nothing and gets just a warning.
 - **A restriction that's narrower than a cell may be missed.** Choose a `--grid` that's finer than the
   narrowest strip.
-- **A tangle in up to 1% of an outline is put down to rounding.** Its area may then be off by 2%.
+- **A tangle in up to 1% of an outline is put down to rounding,** and its area may then be off by 2%.
+  A hole of that size that runs the wrong way is added to its parcel.
+- **A restriction with `bad_geometry` is subtracted as it's drawn,** and the exit code is 1.
 
-Tiles that disagree by over 4 units are refused, as happens when a server simplifies each tile by
-itself.
+### A parcel can be refused though it could be measured
+- **Tiles that disagree by over 4 units are refused,** as happens when a server simplifies each tile by
+  itself.
+- **A wrong-way hole in a polygon that fills its tile makes the whole tile missing,** with the note
+  "a polygon is broken". A parcel that lies only in that tile gets no row.
+- **A parcel that's sent as two features in one tile is `bad_geometry` if they overlap at all,** even
+  by no more than rounding.
+- **A sliver that rounding turned inside out gives `bad_geometry` if it's its feature's first ring.**
+- **A tile may leave out a sliver, or a tip that's under 5 units deep, but not if the same feature also
+  crosses into that tile elsewhere.** That can give `open_cut` or `restrictions_unknown`.
+- **A broken attribute makes its tile missing, even in a layer that isn't used.** One label in Latin-1
+  is enough.
 
-Every tile is kept in memory, so a sea that's followed for 1,000,000 tiles takes about 5 GB. At a high
-zoom the gap or a setback covers many tiles, and may need a higher `--max-tiles`. The restriction tiles
-under an unfinished parcel don't count against the limit either, however far it was followed.
+### Time, memory and files
+- **A finely drawn zone that wraps around the site, without entering it, can take minutes.** One with
+  100,000 corners took 157 seconds around 40,000 lots.
+- **`--max-tiles` doesn't hold back a slip in `--site`.** With one minus sign left off, a server was
+  asked for 68,174 tiles, with no warning. Nor does it count the restriction tiles under an unfinished
+  parcel, however far that was followed.
+- **At a high zoom, the gap or a setback covers many tiles,** and may need a higher `--max-tiles`.
+- **Every tile is kept in memory,** so a sea that's followed for 1,000,000 tiles takes about 5 GB.
+- **A save that fails, as on a full disk, can cost the earlier areas.csv.**
+- **Each run makes areas.csv anew, so it loses its permissions, or its link if it's a symbolic one.**
+  outlines.geojson keeps both. A private table may become readable, and the folder that both links led
+  to is left with the new outlines beside the old table.
 
 ## What's proved
 Each step below is proved on what it's given. Reading the tiles, working out where each piece lies, and
