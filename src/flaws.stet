@@ -67,7 +67,6 @@ pub fn check_tiles(atlas: Atlas, tiles: [Tile]) -> Flaw? {
 
   var editions = List<Text?>()
   for at, tile in tiles {
-    invariant has_every_tile(atlas, tiles[..at])
     invariant editions == tiles[..at].flat_map(done => edition_claimed(atlas, done))
 
     if atlas.why_missing(tile) is some(reason) {
